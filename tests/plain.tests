@@ -1,0 +1,81 @@
+// The plain version, which divides big integers, and the values that it's compared on. It calls
+// nothing of the package's.
+
+import big { Integer, Nat }
+
+// An integer type that converts to and from a big integer.
+pub trait Sample: Plain + Ordered + Shown {
+  const width: Size
+  exact(self) -> Integer
+  from_exact(n: Integer) -> Self?
+}
+
+pub u8 is Sample {
+  width = 8
+  fn exact(self) -> Integer { Integer.from_i128(self) }
+  fn from_exact(n: Integer) -> u8? { u8.of(try n.to_i128()) }
+}
+
+pub u16 is Sample {
+  width = 16
+  fn exact(self) -> Integer { Integer.from_i128(self) }
+  fn from_exact(n: Integer) -> u16? { u16.of(try n.to_i128()) }
+}
+
+pub u32 is Sample {
+  width = 32
+  fn exact(self) -> Integer { Integer.from_i128(self) }
+  fn from_exact(n: Integer) -> u32? { u32.of(try n.to_i128()) }
+}
+
+pub u64 is Sample {
+  width = 64
+  fn exact(self) -> Integer { Integer.from_i128(self) }
+  fn from_exact(n: Integer) -> u64? { u64.of(try n.to_i128()) }
+}
+
+// Returns none if the quotient doesn't fit in T.
+pub fn plain_quotient<T: Sample>(x: T, by: T, rounding: Round) -> T? {
+  T.from_exact(exact_quotient(x.exact(), by.exact(), rounding))
+}
+
+fn exact_quotient(x: Integer, by: Integer, rounding: Round) -> Integer {
+  x.div_rounded(by, rounding) else panic("the plain version was given a zero divisor")
+}
+
+fn power_of_two(exponent: Size) -> Integer { Integer.from_int(1).shl(exponent) }
+
+// The values of T that are within 1 of a center, or of its negation.
+fn around<T: Sample>(centers: [Integer]) -> List<T> {
+  near = centers.flat_map(n => [n.sub_int(1), n, n.add_int(1)].list())
+  var values = (near + near.map(n => n.neg())).filter_map(n => T.from_exact(n)).sorted()
+  values.dedup()
+  values
+}
+
+// Small divisors, and those beside each power of two, which include the ends of the type.
+pub fn edge_divisors<T: Sample>() -> List<T> {
+  powers = List.filled_by(T.width + 1, exponent => power_of_two(exponent))
+  others = [6, 11, 20, 641, 1_000_000_007].map(n => Integer.from_int(n))
+  around<T>(powers + others).filter(n => not n.exact().is_zero())
+}
+
+// The values where a wrong reciprocal shows first. Its error grows with the value, and tips the
+// quotient beside a multiple, so these are around the first and last multiples and the type's ends.
+pub fn hard_values<T: Sample>(by: T) -> List<T> {
+  step = by.exact().abs()
+  ends = [power_of_two(T.width - 1), power_of_two(T.width)].list()
+  last_multiples = ends.map(end => exact_quotient(end.sub_int(1), step, :floor).mul(step))
+  around<T>([Integer.from_int(0), step].list() + ends + last_multiples)
+}
+
+// Random bits for a value of any type. Its length is drawn too, or nearly all would be huge.
+pub data Draw { high: u64, low: u64, dropped: u8, negative: Bool }
+
+pub fn Draw.value<T: Sample>(self) -> T {
+  // Generated numbers lean toward small ones, so they're spread over all the bits.
+  limbs = [@low, @high].map(limb => (limb +% 1) *% 0x9e37_79b9_7f4a_7c15)
+  n = Nat.from_limbs(limbs).low_bits(T.width).shr(Int(@dropped) % T.width).to_integer()
+  signed = if @negative { n.neg() } else { n }
+  T.from_exact(signed) else T.from_exact(n) else T.from_exact(signed.shr(1)) else panic("too wide")
+}

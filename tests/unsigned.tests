@@ -1,0 +1,49 @@
+import divisor { Unsigned, UnsignedDivisor, ZeroDivisor }
+import ./plain { Draw, Sample, edge_divisors, hard_values, plain_quotient }
+
+fn compare<T: Unsigned + Sample>(value: T, xs: [T]) {
+  by = UnsignedDivisor<T>.new(value)
+  expect by.value == value
+  for x in xs {
+    expect (x, value, by.quotient(x)) == (x, value, plain_quotient(x, value, :floor))
+  }
+}
+
+fn compare_edges<T: Unsigned + Sample>() {
+  for value in edge_divisors<T>() { compare(value, hard_values(value)) }
+}
+
+fn compare_drawn<T: Unsigned + Sample>(by: Draw, xs: [Draw]) {
+  value = by.value<T>()
+  if value.exact().is_zero() {
+    expect UnsignedDivisor<T>.new(value) fails ZeroDivisor {}
+  } else {
+    compare(value, hard_values(value) + xs.map(x => x.value<T>()))
+  }
+}
+
+test "every u8 by every u8" {
+  for value in 1..256 { compare(u8(value), List.filled_by(256, x => u8(x))) }
+}
+
+test "u16 at its edges" { compare_edges<u16>() }
+test "u32 at its edges" { compare_edges<u32>() }
+test "u64 at its edges" { compare_edges<u64>() }
+
+test "random unsigned values" (by: Draw, xs: [Draw; 4]) {
+  compare_drawn<u16>(by, xs)
+  compare_drawn<u32>(by, xs)
+  compare_drawn<u64>(by, xs)
+}
+
+test "an unsigned divisor of zero is reported" {
+  expect UnsignedDivisor<u8>.new(0) fails ZeroDivisor {}
+  expect UnsignedDivisor<u64>.new(0) fails ZeroDivisor {}
+  expect "{ZeroDivisor {}}" == "the divisor is zero"
+}
+
+test "each form is chosen for the divisors that are known to need it" {
+  expect [1, 2, 1 << 31].all(n => UnsignedDivisor<u32>.new(u32(n)).form is :shift)
+  expect [3, 5, 10, 641].all(n => UnsignedDivisor<u32>.new(u32(n)).form is :multiply)
+  expect [7, 14, 19].all(n => UnsignedDivisor<u32>.new(u32(n)).form is :multiply_with_correction)
+}
