@@ -1,6 +1,6 @@
 part of divisor
 
-// A prepared divisor of type u8, u16, u32 or u64.
+// A prepared divisor of type u8, u16, u32, u64 or U128.
 pub type UnsignedDivisor<T: Unsigned> {
   pub readonly value: T,
   pub readonly form: Form,

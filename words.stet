@@ -1,6 +1,7 @@
 // The arithmetic that a divisor needs from an integer type, so that each algorithm is written once.
 
 import u128 { U128 }
+import ./wide
 
 // What signed and unsigned types share. Sums and products wrap.
 pub trait Word: Plain + Ordered + Shown {
@@ -94,4 +95,18 @@ pub u64 is Word, Unsigned {
   }
 
   fn fraction(self, denominator: u64) -> u64 { @div_wide(0, denominator).0 }
+}
+
+pub U128 is Word, Unsigned {
+  bits = 128
+  inline fn from_bool(flag: Bool) -> U128 { U128 { low: u64(flag) } }
+  inline fn plus(self, other: U128) -> U128 { @wrapping_add(other) }
+  inline fn minus(self, other: U128) -> U128 { @wrapping_sub(other) }
+  inline fn times(self, other: U128) -> U128 { @wrapping_mul(other) }
+  inline fn shift_left(self, count: Int) -> U128 { @shl(count) }
+  inline fn shift_right(self, count: Int) -> U128 { @shr(count) }
+  inline fn top_bit(self) -> Int { @bit_width() - 1 }
+  inline fn scale(self, factor: U128) -> U128 { wide.mul_add_high(self, factor, u128.zero) }
+  inline fn scale_next(self, factor: U128) -> U128 { wide.mul_add_high(self, factor, factor) }
+  fn fraction(self, denominator: U128) -> U128 { wide.fraction(self, denominator) }
 }

@@ -2,6 +2,7 @@
 // nothing of the package's.
 
 import big { Integer, Nat }
+import u128 { U128 }
 
 // An integer type that converts to and from a big integer.
 pub trait Sample: Plain + Ordered + Shown {
@@ -32,6 +33,16 @@ pub u64 is Sample {
   width = 64
   fn exact(self) -> Integer { Integer.from_i128(self) }
   fn from_exact(n: Integer) -> u64? { u64.of(try n.to_i128()) }
+}
+
+pub U128 is Sample {
+  width = 128
+  fn exact(self) -> Integer { Nat.from_limbs([@low, @high]).to_integer() }
+  fn from_exact(n: Integer) -> U128? {
+    if n.negative or n.magnitude.bit_length() > 128 { return none }
+    digits = n.magnitude.low_limbs(2)
+    U128 { high: digits[1], low: digits[0] }
+  }
 }
 
 // Returns none if the quotient doesn't fit in T.

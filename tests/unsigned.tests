@@ -1,4 +1,5 @@
 import divisor { Unsigned, UnsignedDivisor, ZeroDivisor }
+import u128 { U128 }
 import ./plain { Draw, Sample, edge_divisors, hard_values, plain_quotient }
 
 fn compare<T: Unsigned + Sample>(value: T, xs: [T]) {
@@ -29,16 +30,19 @@ test "every u8 by every u8" {
 test "u16 at its edges" { compare_edges<u16>() }
 test "u32 at its edges" { compare_edges<u32>() }
 test "u64 at its edges" { compare_edges<u64>() }
+test "U128 at its edges" { compare_edges<U128>() }
 
 test "random unsigned values" (by: Draw, xs: [Draw; 4]) {
   compare_drawn<u16>(by, xs)
   compare_drawn<u32>(by, xs)
   compare_drawn<u64>(by, xs)
+  compare_drawn<U128>(by, xs)
 }
 
 test "an unsigned divisor of zero is reported" {
   expect UnsignedDivisor<u8>.new(0) fails ZeroDivisor {}
   expect UnsignedDivisor<u64>.new(0) fails ZeroDivisor {}
+  expect UnsignedDivisor<U128>.new(u128.zero) fails ZeroDivisor {}
   expect "{ZeroDivisor {}}" == "the divisor is zero"
 }
 
