@@ -10,6 +10,9 @@ part unsigned
 // The types that an UnsignedDivisor takes, for generic code to name.
 pub trait Unsigned = words.Unsigned
 
+// Which way an inexact quotient goes: toward minus infinity, toward plus infinity, or as `/` does.
+pub type Rounding = floor | ceiling | toward_zero
+
 // How a divisor finds its quotients, from the shortest form to the longest.
 pub type Form = shift | multiply | multiply_with_correction
 

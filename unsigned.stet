@@ -31,13 +31,48 @@ pub fn UnsignedDivisor.new(value: T) -> UnsignedDivisor<T> fails ZeroDivisor {
   UnsignedDivisor { value, form: :multiply_with_correction, shift, multiplier: reciprocal }
 }
 
-// Returns x divided by the divisor, rounded down.
-pub inline fn UnsignedDivisor.quotient(self, x: T) -> T {
-  scaled = match @form {
+// Returns x divided by the divisor.
+pub inline fn UnsignedDivisor.quotient(self, x: T, rounding: Rounding = :toward_zero) -> T {
+  match rounding {
+    :floor | :toward_zero => @floor(@form, x)
+    :ceiling => @ceiling(@form, x)
+  }
+}
+
+// Returns how far x is above the last multiple of the divisor, as `%` does.
+pub inline fn UnsignedDivisor.remainder(self, x: T) -> T { @above_multiple(@form, x) }
+
+// Returns how far x is below the next multiple of the divisor, or 0 if it's a multiple. Rounding up
+// leaves a remainder of minus this much, which an unsigned type can't hold.
+pub inline fn UnsignedDivisor.shortfall(self, x: T) -> T { @below_multiple(@form, x) }
+
+// The functions below take the divisor's own form as an argument, so that a caller who passes it as
+// a literal gets the code for that form alone.
+
+inline fn UnsignedDivisor.floor(self, form: Form, x: T) -> T {
+  scaled = match form {
     :shift => x
     :multiply => x.scale(@multiplier)
     :multiply_with_correction => x.scale_next(@multiplier)
   }
 
   scaled.shift_right(@shift)
+}
+
+// The usual `(x + divisor - 1) / divisor` would overflow near the top of the type.
+inline fn UnsignedDivisor.ceiling(self, form: Form, x: T) -> T {
+  step = T.from_bool(x != zero<T>())
+  @floor(form, x.minus(step)).plus(step)
+}
+
+inline fn UnsignedDivisor.above_multiple(self, form: Form, x: T) -> T {
+  if form is :shift { return x.masked(@value.minus(one<T>())) }
+  x.minus(@floor(form, x).times(@value))
+}
+
+inline fn UnsignedDivisor.below_multiple(self, form: Form, x: T) -> T {
+  if form is :shift { return zero<T>().minus(x).masked(@value.minus(one<T>())) }
+
+  // The next multiple may be past the top of the type, but the difference wraps back.
+  @ceiling(form, x).times(@value).minus(x)
 }

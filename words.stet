@@ -10,6 +10,7 @@ pub trait Word: Plain + Ordered + Shown {
   plus(self, other: Self) -> Self
   minus(self, other: Self) -> Self
   times(self, other: Self) -> Self
+  masked(self, mask: Self) -> Self
 
   shift_left(self, count: Int) -> Self
     require 0 <= count < Self.bits
@@ -43,6 +44,7 @@ pub u8 is Word, Unsigned {
   inline fn plus(self, other: u8) -> u8 { self +% other }
   inline fn minus(self, other: u8) -> u8 { self -% other }
   inline fn times(self, other: u8) -> u8 { self *% other }
+  inline fn masked(self, mask: u8) -> u8 { self & mask }
   inline fn shift_left(self, count: Int) -> u8 { self <<% count }
   inline fn shift_right(self, count: Int) -> u8 { self >> count }
   inline fn top_bit(self) -> Int { @bit_width() - 1 }
@@ -57,6 +59,7 @@ pub u16 is Word, Unsigned {
   inline fn plus(self, other: u16) -> u16 { self +% other }
   inline fn minus(self, other: u16) -> u16 { self -% other }
   inline fn times(self, other: u16) -> u16 { self *% other }
+  inline fn masked(self, mask: u16) -> u16 { self & mask }
   inline fn shift_left(self, count: Int) -> u16 { self <<% count }
   inline fn shift_right(self, count: Int) -> u16 { self >> count }
   inline fn top_bit(self) -> Int { @bit_width() - 1 }
@@ -71,6 +74,7 @@ pub u32 is Word, Unsigned {
   inline fn plus(self, other: u32) -> u32 { self +% other }
   inline fn minus(self, other: u32) -> u32 { self -% other }
   inline fn times(self, other: u32) -> u32 { self *% other }
+  inline fn masked(self, mask: u32) -> u32 { self & mask }
   inline fn shift_left(self, count: Int) -> u32 { self <<% count }
   inline fn shift_right(self, count: Int) -> u32 { self >> count }
   inline fn top_bit(self) -> Int { @bit_width() - 1 }
@@ -85,6 +89,7 @@ pub u64 is Word, Unsigned {
   inline fn plus(self, other: u64) -> u64 { self +% other }
   inline fn minus(self, other: u64) -> u64 { self -% other }
   inline fn times(self, other: u64) -> u64 { self *% other }
+  inline fn masked(self, mask: u64) -> u64 { self & mask }
   inline fn shift_left(self, count: Int) -> u64 { self <<% count }
   inline fn shift_right(self, count: Int) -> u64 { self >> count }
   inline fn top_bit(self) -> Int { @bit_width() - 1 }
@@ -103,6 +108,7 @@ pub U128 is Word, Unsigned {
   inline fn plus(self, other: U128) -> U128 { @wrapping_add(other) }
   inline fn minus(self, other: U128) -> U128 { @wrapping_sub(other) }
   inline fn times(self, other: U128) -> U128 { @wrapping_mul(other) }
+  inline fn masked(self, mask: U128) -> U128 { @bit_and(mask) }
   inline fn shift_left(self, count: Int) -> U128 { @shl(count) }
   inline fn shift_right(self, count: Int) -> U128 { @shr(count) }
   inline fn top_bit(self) -> Int { @bit_width() - 1 }

@@ -50,6 +50,11 @@ pub fn plain_quotient<T: Sample>(x: T, by: T, rounding: Round) -> T? {
   T.from_exact(exact_quotient(x.exact(), by.exact(), rounding))
 }
 
+// What's left of x after the quotient's multiple is taken away.
+pub fn plain_remainder<T: Sample>(x: T, by: T, rounding: Round) -> Integer {
+  x.exact().sub(exact_quotient(x.exact(), by.exact(), rounding).mul(by.exact()))
+}
+
 fn exact_quotient(x: Integer, by: Integer, rounding: Round) -> Integer {
   x.div_rounded(by, rounding) else panic("the plain version was given a zero divisor")
 }

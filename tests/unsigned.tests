@@ -1,12 +1,16 @@
 import divisor { Unsigned, UnsignedDivisor, ZeroDivisor }
 import u128 { U128 }
-import ./plain { Draw, Sample, edge_divisors, hard_values, plain_quotient }
+import ./plain { Draw, Sample, edge_divisors, hard_values, plain_quotient, plain_remainder }
 
 fn compare<T: Unsigned + Sample>(value: T, xs: [T]) {
   by = UnsignedDivisor<T>.new(value)
   expect by.value == value
   for x in xs {
-    expect (x, value, by.quotient(x)) == (x, value, plain_quotient(x, value, :floor))
+    floor = plain_quotient(x, value, :floor)
+    expect by.quotient(x) == floor and by.quotient(x, :floor) == floor
+    expect by.quotient(x, :ceiling) == plain_quotient(x, value, :ceiling)
+    expect by.remainder(x).exact() == plain_remainder(x, value, :floor)
+    expect by.shortfall(x).exact().neg() == plain_remainder(x, value, :ceiling)
   }
 }
 
@@ -50,4 +54,10 @@ test "each form is chosen for the divisors that are known to need it" {
   expect [1, 2, 1 << 31].all(n => UnsignedDivisor<u32>.new(u32(n)).form is :shift)
   expect [3, 5, 10, 641].all(n => UnsignedDivisor<u32>.new(u32(n)).form is :multiply)
   expect [7, 14, 19].all(n => UnsignedDivisor<u32>.new(u32(n)).form is :multiply_with_correction)
+}
+
+test "rounding up works where the next multiple doesn't fit" {
+  by = UnsignedDivisor<u8>.new(100)
+  expect by.quotient(255, :ceiling) == 3
+  expect by.shortfall(255) == 45
 }
