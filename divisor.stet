@@ -5,7 +5,7 @@ pub module
 
 import ./words { one, zero }
 
-part unsigned
+part unsigned, slices
 
 // The types that an UnsignedDivisor takes, for generic code to name.
 pub trait Unsigned = words.Unsigned

@@ -1,4 +1,4 @@
-import divisor { Unsigned, UnsignedDivisor, ZeroDivisor }
+import divisor { Rounding, Unsigned, UnsignedDivisor, ZeroDivisor }
 import u128 { U128 }
 import ./plain { Draw, Sample, edge_divisors, hard_values, plain_quotient, plain_remainder }
 
@@ -12,6 +12,13 @@ fn compare<T: Unsigned + Sample>(value: T, xs: [T]) {
     expect by.remainder(x).exact() == plain_remainder(x, value, :floor)
     expect by.shortfall(x).exact().neg() == plain_remainder(x, value, :ceiling)
   }
+
+  for rounding in Rounding.all {
+    expect by.quotients(xs, rounding) == xs.map(x => by.quotient(x, rounding))
+  }
+
+  expect by.remainders(xs) == xs.map(x => by.remainder(x))
+  expect by.shortfalls(xs) == xs.map(x => by.shortfall(x))
 }
 
 fn compare_edges<T: Unsigned + Sample>() {
@@ -60,4 +67,12 @@ test "rounding up works where the next multiple doesn't fit" {
   by = UnsignedDivisor<u8>.new(100)
   expect by.quotient(255, :ceiling) == 3
   expect by.shortfall(255) == 45
+}
+
+test "an empty slice has no answers" { compare(u32(each(4, 5, 7)), []) }
+
+test "only the part of a buffer that's passed is written" {
+  var buffer = [u32(99); 4]
+  UnsignedDivisor<u32>.new(7).quotients_into([20, 21], edit buffer[1..3])
+  expect buffer == [99, 2, 3, 99]
 }

@@ -1,0 +1,90 @@
+// Times each call beside a loop that uses the language's own division.
+
+import divisor { Unsigned, UnsignedDivisor }
+import random
+import u128 { U128 }
+import extra/timing
+
+// A type's own division, and a way to make its values.
+trait Native: Plain + Equal + Shown {
+  from_bits(bits: U128) -> Self
+  divided_by(self, by: Self) -> Self
+}
+
+u8 is Native {
+  fn from_bits(bits: U128) -> u8 { u8.wrap(bits.low) }
+  inline fn divided_by(self, by: u8) -> u8 { self / by }
+}
+
+u16 is Native {
+  fn from_bits(bits: U128) -> u16 { u16.wrap(bits.low) }
+  inline fn divided_by(self, by: u16) -> u16 { self / by }
+}
+
+u32 is Native {
+  fn from_bits(bits: U128) -> u32 { u32.wrap(bits.low) }
+  inline fn divided_by(self, by: u32) -> u32 { self / by }
+}
+
+u64 is Native {
+  fn from_bits(bits: U128) -> u64 { u64.wrap(bits.low) }
+  inline fn divided_by(self, by: u64) -> u64 { self / by }
+}
+
+U128 is Native {
+  fn from_bits(bits: U128) -> U128 { bits }
+  inline fn divided_by(self, by: U128) -> U128 { (@divmod(by) else panic("a zero divisor")).0 }
+}
+
+fn random_word(edit rng: random.Rng) -> u64 {
+  (u64(rng.below(1 << 32)) << 32) | u64(rng.below(1 << 32))
+}
+
+fn random_values<T: Native>(count: Size) -> List<T> {
+  var rng = random.new(1)
+  List.filled_by(count, _ => T.from_bits(U128 {
+    high: random_word(edit rng),
+    low: random_word(edit rng),
+  }))
+}
+
+simd fn divide_natively<T: Native>(values: [T], edit out: [T], by: T) {
+  require out.size == values.size
+
+  for i in 0..values.size { out[i] = values[i].divided_by(by) }
+}
+
+const options = timing.Options { time_per_case: 50ms, rounds: 10 }
+
+fn print_row(title: Str, report: timing.Report, count: Size) {
+  cells = report.cases.map(case => "{case.name} {(case.median() / F64(count)).to_fixed(3)}")
+  Console.print("{title.pad_end(36)}{cells.join("  ")}")
+}
+
+fn time_unsigned<T: Unsigned + Native>(name: Str, count: Size) {
+  values = random_values<T>(count)
+  var out = copy values
+  for n in [16, 10, 7, 25] {
+    by = UnsignedDivisor<T>.new(T.from_bits(u128.wrap(n)))
+    input = timing.inputs([by])
+    report = timing.run(options, (edit bench) => {
+      bench.time("native", input, d => divide_natively(values, edit out, d.value))
+      bench.time("floor", input, d => d.quotients_into(values, edit out))
+      bench.time("ceiling", input, d => d.quotients_into(values, edit out, :ceiling))
+      bench.time("remainder", input, d => d.remainders_into(values, edit out))
+    })
+
+    print_row("{name} / {n}, {by.form}", report, count)
+  }
+}
+
+fn main() {
+  for count in [1_000, 10_000_000] {
+    Console.print("Nanoseconds for each of {count.with_commas()} values")
+    time_unsigned<u8>("u8", count)
+    time_unsigned<u16>("u16", count)
+    time_unsigned<u32>("u32", count)
+    time_unsigned<u64>("u64", count)
+    time_unsigned<U128>("U128", count)
+  }
+}
