@@ -3,12 +3,13 @@
 
 pub module
 
-import ./words { one, zero }
+import ./words { magnitude, one, sign_mask, zero }
 
-part unsigned, slices
+part unsigned, signed, slices
 
-// The types that an UnsignedDivisor takes, for generic code to name.
+// The types that each kind of divisor takes, for generic code to name.
 pub trait Unsigned = words.Unsigned
+pub trait Signed = words.Signed
 
 // Which way an inexact quotient goes: toward minus infinity, toward plus infinity, or as `/` does.
 pub type Rounding = floor | ceiling | toward_zero
@@ -20,4 +21,11 @@ pub data ZeroDivisor {}
 
 ZeroDivisor is Shown {
   fn text(self) -> LogLine { "the divisor is zero" }
+}
+
+// The least value of a signed type was divided by -1.
+pub data Overflow {}
+
+Overflow is Shown {
+  fn text(self) -> LogLine { "the quotient doesn't fit in its type" }
 }

@@ -38,6 +38,25 @@ pub trait Unsigned: Word {
     require self < denominator
 }
 
+pub trait Signed: Word {
+  // The unsigned type of the same width.
+  type Bits: Unsigned
+  to_bits(self) -> Self.Bits
+  from_bits(pattern: Self.Bits) -> Self
+  flipped(self, mask: Self) -> Self
+
+  // The high half of `self * factor`, for a factor whose top bit is set.
+  scale_signed(self, factor: Self.Bits) -> Self
+}
+
+// All ones if x is negative, and otherwise zero.
+pub inline fn sign_mask<T: Signed>(x: T) -> T { x.shift_right(T.bits - 1) }
+
+// The absolute value, which fits even for the least value of T.
+pub inline fn magnitude<T: Signed>(x: T) -> T.Bits {
+  (if x < zero<T>() { zero<T>().minus(x) } else { x }).to_bits()
+}
+
 pub u8 is Word, Unsigned {
   bits = 8
   inline fn from_bool(flag: Bool) -> u8 { u8(flag) }
@@ -115,4 +134,95 @@ pub U128 is Word, Unsigned {
   inline fn scale(self, factor: U128) -> U128 { wide.mul_add_high(self, factor, u128.zero) }
   inline fn scale_next(self, factor: U128) -> U128 { wide.mul_add_high(self, factor, factor) }
   fn fraction(self, denominator: U128) -> U128 { wide.fraction(self, denominator) }
+}
+
+// A signed multiplication reads the factor as 2^bits less than it is, which adding self makes up.
+pub i8 is Word, Signed {
+  bits = 8
+  Bits = u8
+  inline fn from_bool(flag: Bool) -> i8 { i8(flag) }
+  inline fn plus(self, other: i8) -> i8 { self +% other }
+  inline fn minus(self, other: i8) -> i8 { self -% other }
+  inline fn times(self, other: i8) -> i8 { self *% other }
+  inline fn masked(self, mask: i8) -> i8 { self & mask }
+  inline fn shift_left(self, count: Int) -> i8 { self <<% count }
+  inline fn shift_right(self, count: Int) -> i8 { self >> count }
+  inline fn to_bits(self) -> u8 { u8.wrap(self) }
+  inline fn from_bits(pattern: u8) -> i8 { i8.wrap(pattern) }
+  inline fn flipped(self, mask: i8) -> i8 { self ^ mask }
+  inline fn scale_signed(self, factor: u8) -> i8 { i8((i16(self) * i8.wrap(factor)) >> 8) +% self }
+}
+
+pub i16 is Word, Signed {
+  bits = 16
+  Bits = u16
+  inline fn from_bool(flag: Bool) -> i16 { i16(flag) }
+  inline fn plus(self, other: i16) -> i16 { self +% other }
+  inline fn minus(self, other: i16) -> i16 { self -% other }
+  inline fn times(self, other: i16) -> i16 { self *% other }
+  inline fn masked(self, mask: i16) -> i16 { self & mask }
+  inline fn shift_left(self, count: Int) -> i16 { self <<% count }
+  inline fn shift_right(self, count: Int) -> i16 { self >> count }
+  inline fn to_bits(self) -> u16 { u16.wrap(self) }
+  inline fn from_bits(pattern: u16) -> i16 { i16.wrap(pattern) }
+  inline fn flipped(self, mask: i16) -> i16 { self ^ mask }
+  inline fn scale_signed(self, factor: u16) -> i16 {
+    i16((i32(self) * i16.wrap(factor)) >> 16) +% self
+  }
+}
+
+pub i32 is Word, Signed {
+  bits = 32
+  Bits = u32
+  inline fn from_bool(flag: Bool) -> i32 { i32(flag) }
+  inline fn plus(self, other: i32) -> i32 { self +% other }
+  inline fn minus(self, other: i32) -> i32 { self -% other }
+  inline fn times(self, other: i32) -> i32 { self *% other }
+  inline fn masked(self, mask: i32) -> i32 { self & mask }
+  inline fn shift_left(self, count: Int) -> i32 { self <<% count }
+  inline fn shift_right(self, count: Int) -> i32 { self >> count }
+  inline fn to_bits(self) -> u32 { u32.wrap(self) }
+  inline fn from_bits(pattern: u32) -> i32 { i32.wrap(pattern) }
+  inline fn flipped(self, mask: i32) -> i32 { self ^ mask }
+  inline fn scale_signed(self, factor: u32) -> i32 {
+    i32((Int(self) * i32.wrap(factor)) >> 32) +% self
+  }
+}
+
+pub Int is Word, Signed {
+  bits = 64
+  Bits = u64
+  inline fn from_bool(flag: Bool) -> Int { Int(flag) }
+  inline fn plus(self, other: Int) -> Int { self +% other }
+  inline fn minus(self, other: Int) -> Int { self -% other }
+  inline fn times(self, other: Int) -> Int { self *% other }
+  inline fn masked(self, mask: Int) -> Int { self & mask }
+  inline fn shift_left(self, count: Int) -> Int { self <<% count }
+  inline fn shift_right(self, count: Int) -> Int { self >> count }
+  inline fn to_bits(self) -> u64 { u64.wrap(self) }
+  inline fn from_bits(pattern: u64) -> Int { Int.wrap(pattern) }
+  inline fn flipped(self, mask: Int) -> Int { self ^ mask }
+  inline fn scale_signed(self, factor: u64) -> Int {
+    Int((i128(self) * Int.wrap(factor)) >> 64) +% self
+  }
+}
+
+pub i128 is Word, Signed {
+  bits = 128
+  Bits = U128
+  inline fn from_bool(flag: Bool) -> i128 { i128(flag) }
+  inline fn plus(self, other: i128) -> i128 { self +% other }
+  inline fn minus(self, other: i128) -> i128 { self -% other }
+  inline fn times(self, other: i128) -> i128 { self *% other }
+  inline fn masked(self, mask: i128) -> i128 { self & mask }
+  inline fn shift_left(self, count: Int) -> i128 { self <<% count }
+  inline fn shift_right(self, count: Int) -> i128 { self >> count }
+  inline fn to_bits(self) -> U128 { u128.wrap(self) }
+  inline fn from_bits(pattern: U128) -> i128 { pattern.wrap_to_i128() }
+  inline fn flipped(self, mask: i128) -> i128 { self ^ mask }
+  inline fn scale_signed(self, factor: U128) -> i128 {
+    // This product is unsigned, so it's a negative self that is misread, as 2^128 more than it is.
+    high = wide.mul_add_high(u128.wrap(self), factor, u128.zero)
+    high.wrap_to_i128() -% ((self >> 127) & factor.wrap_to_i128())
+  }
 }

@@ -45,6 +45,36 @@ pub U128 is Sample {
   }
 }
 
+pub i8 is Sample {
+  width = 8
+  fn exact(self) -> Integer { Integer.from_i128(self) }
+  fn from_exact(n: Integer) -> i8? { i8.of(try n.to_i128()) }
+}
+
+pub i16 is Sample {
+  width = 16
+  fn exact(self) -> Integer { Integer.from_i128(self) }
+  fn from_exact(n: Integer) -> i16? { i16.of(try n.to_i128()) }
+}
+
+pub i32 is Sample {
+  width = 32
+  fn exact(self) -> Integer { Integer.from_i128(self) }
+  fn from_exact(n: Integer) -> i32? { i32.of(try n.to_i128()) }
+}
+
+pub Int is Sample {
+  width = 64
+  fn exact(self) -> Integer { Integer.from_i128(self) }
+  fn from_exact(n: Integer) -> Int? { Int.of(try n.to_i128()) }
+}
+
+pub i128 is Sample {
+  width = 128
+  fn exact(self) -> Integer { Integer.from_i128(self) }
+  fn from_exact(n: Integer) -> i128? { n.to_i128() }
+}
+
 // Returns none if the quotient doesn't fit in T.
 pub fn plain_quotient<T: Sample>(x: T, by: T, rounding: Round) -> T? {
   T.from_exact(exact_quotient(x.exact(), by.exact(), rounding))

@@ -1,0 +1,98 @@
+import divisor { Overflow, Rounding, Signed, SignedDivisor, ZeroDivisor }
+import ./plain { Draw, Sample, edge_divisors, hard_values, plain_quotient, plain_remainder }
+
+table plain_rounding(rounding: Rounding) -> Round {
+  :floor       => :floor
+  :ceiling     => :ceiling
+  :toward_zero => :down
+}
+
+fn compare<T: Signed + Sample>(value: T, xs: [T]) {
+  by = SignedDivisor<T>.new(value)
+  expect by.value == value
+  for rounding in Rounding.all {
+    for x in xs {
+      match plain_quotient(x, value, plain_rounding(rounding)) {
+        some(quotient) => expect by.quotient(x, rounding) == quotient
+        none => expect by.quotient(x, rounding) fails Overflow {}
+      }
+
+      expect by.remainder(x, rounding).exact()
+        == plain_remainder(x, value, plain_rounding(rounding))
+    }
+  }
+}
+
+fn compare_edges<T: Signed + Sample>() {
+  for value in edge_divisors<T>() { compare(value, hard_values(value)) }
+}
+
+fn compare_drawn<T: Signed + Sample>(by: Draw, xs: [Draw]) {
+  value = by.value<T>()
+  if value.exact().is_zero() {
+    expect SignedDivisor<T>.new(value) fails ZeroDivisor {}
+  } else {
+    compare(value, hard_values(value) + xs.map(x => x.value<T>()))
+  }
+}
+
+test "every i8 by every i8" {
+  for value in -128..128 {
+    if value != 0 { compare(i8(value), List.filled_by(256, x => i8(x - 128))) }
+  }
+}
+
+test "i16 at its edges" { compare_edges<i16>() }
+test "i32 at its edges" { compare_edges<i32>() }
+test "Int at its edges" { compare_edges<Int>() }
+test "i128 at its edges" { compare_edges<i128>() }
+
+test "random signed values" (by: Draw, xs: [Draw; 4]) {
+  compare_drawn<i16>(by, xs)
+  compare_drawn<i32>(by, xs)
+  compare_drawn<Int>(by, xs)
+  compare_drawn<i128>(by, xs)
+}
+
+fn divide(x: Int, value: Int, rounding: Rounding) -> (Int, Int) {
+  by = SignedDivisor<Int>.new(value)
+  (by.quotient(x, rounding), by.remainder(x, rounding))
+}
+
+test divide {
+  7, 3, :floor        => (2, 1)
+  -7, 3, :floor       => (-3, 2)
+  7, -3, :floor       => (-3, -2)
+  -7, -3, :floor      => (2, -1)
+  7, 3, :ceiling      => (3, -2)
+  -7, 3, :ceiling     => (-2, -1)
+  7, -3, :ceiling     => (-2, 1)
+  -7, -3, :ceiling    => (3, 2)
+  -7, 3, :toward_zero => (-2, -1)
+  7, -3, :toward_zero => (-2, 1)
+}
+
+test "with no rounding given, the answers are those of / and %" (x: i32, value: i32) {
+  if value == 0 { return }
+  by = SignedDivisor<Int>.new(value)
+  expect by.quotient(x) == Int(x) / value and by.remainder(x) == Int(x) % value
+}
+
+test "a signed divisor of zero is reported" {
+  expect SignedDivisor<i8>.new(0) fails ZeroDivisor {}
+  expect SignedDivisor<i128>.new(0) fails ZeroDivisor {}
+}
+
+test "the least value divided by -1 has no quotient, but has a remainder" {
+  by = SignedDivisor<Int>.new(-1)
+  rounding = each(Rounding.all)
+  expect by.quotient(Int.min_value(), rounding) fails Overflow {}
+  expect by.remainder(Int.min_value(), rounding) == 0
+  expect by.quotient(Int.min_value() + 1, rounding) == Int.max_value()
+  expect "{Overflow {}}" == "the quotient doesn't fit in its type"
+}
+
+test "a signed divisor shifts if it can, and otherwise multiplies" {
+  expect [1, -1, 8, -8, -(1 << 31)].all(n => SignedDivisor<i32>.new(i32(n)).form is :shift)
+  expect [3, 7, -7, (1 << 31) - 1].all(n => SignedDivisor<i32>.new(i32(n)).form is :multiply)
+}
