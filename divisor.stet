@@ -29,3 +29,10 @@ pub data Overflow {}
 Overflow is Shown {
   fn text(self) -> LogLine { "the quotient doesn't fit in its type" }
 }
+
+// The same for a slice, with the position of the first such value.
+pub data OverflowAt { index: Size }
+
+OverflowAt is Shown {
+  fn text(self) -> LogLine { "the quotient at index {@index} doesn't fit in its type" }
+}

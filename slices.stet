@@ -66,3 +66,73 @@ pub fn UnsignedDivisor.shortfalls(self, values: [T]) -> List<T> {
   @shortfalls_into(values, edit out)
   out
 }
+
+// Has a loop for each form and rounding. `f` gets the rounding to use with the divisor's magnitude.
+inline fn SignedDivisor.map_by_case(
+  self,
+  values: [T],
+  edit out: [T],
+  rounding: Rounding,
+  f: fn(Form, Rounding, T) -> T,
+) {
+  require out.size == values.size
+
+  match (@form is :shift, @mirrored(rounding)) {
+    (true, :floor) => map_into(values, edit out, x => f(:shift, :floor, x))
+    (true, :ceiling) => map_into(values, edit out, x => f(:shift, :ceiling, x))
+    (true, :toward_zero) => map_into(values, edit out, x => f(:shift, :toward_zero, x))
+    (false, :floor) => map_into(values, edit out, x => f(:multiply, :floor, x))
+    (false, :ceiling) => map_into(values, edit out, x => f(:multiply, :ceiling, x))
+    (false, :toward_zero) => map_into(values, edit out, x => f(:multiply, :toward_zero, x))
+  }
+}
+
+// Writes each value's quotient to the same position in `out`. If one doesn't fit, it writes
+// nothing.
+pub simd fn SignedDivisor.quotients_into(
+  self,
+  values: [T],
+  edit out: [T],
+  rounding: Rounding = :toward_zero,
+) fails OverflowAt {
+  require out.size == values.size
+
+  if @is_minus_one() and values.find(least<T>()) is some(index) { fail OverflowAt { index } }
+  if @value < zero<T>() {
+    @map_by_case(
+      values,
+      edit out,
+      rounding,
+      (form, way, x) => zero<T>().minus(@by_magnitude(form, way, x)),
+    )
+  } else {
+    @map_by_case(values, edit out, rounding, (form, way, x) => @by_magnitude(form, way, x))
+  }
+}
+
+// Writes each value's remainder to the same position in `out`.
+pub simd fn SignedDivisor.remainders_into(
+  self,
+  values: [T],
+  edit out: [T],
+  rounding: Rounding = :toward_zero,
+) {
+  require out.size == values.size
+
+  @map_by_case(values, edit out, rounding, (form, way, x) => @left_over(form, way, x))
+}
+
+// Returns each value's quotient, in a new list.
+pub fn SignedDivisor.quotients(self, values: [T], rounding: Rounding = :toward_zero) -> List<T>
+    fails OverflowAt {
+  var out = List.filled(values.size, zero<T>())
+  @quotients_into(values, edit out, rounding)
+  out
+}
+
+// Returns each value's remainder, in a new list.
+pub fn SignedDivisor.remainders(self, values: [T], rounding: Rounding = :toward_zero) -> List<T> {
+  var out = List.filled(values.size, zero<T>())
+  @remainders_into(values, edit out, rounding)
+  out
+}

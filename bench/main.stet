@@ -1,39 +1,64 @@
 // Times each call beside a loop that uses the language's own division.
 
-import divisor { Unsigned, UnsignedDivisor }
+import divisor { Signed, SignedDivisor, Unsigned, UnsignedDivisor }
 import random
 import u128 { U128 }
 import extra/timing
 
 // A type's own division, and a way to make its values.
 trait Native: Plain + Equal + Shown {
-  from_bits(bits: U128) -> Self
+  from_low_bits(bits: U128) -> Self
   divided_by(self, by: Self) -> Self
 }
 
 u8 is Native {
-  fn from_bits(bits: U128) -> u8 { u8.wrap(bits.low) }
+  fn from_low_bits(bits: U128) -> u8 { u8.wrap(bits.low) }
   inline fn divided_by(self, by: u8) -> u8 { self / by }
 }
 
 u16 is Native {
-  fn from_bits(bits: U128) -> u16 { u16.wrap(bits.low) }
+  fn from_low_bits(bits: U128) -> u16 { u16.wrap(bits.low) }
   inline fn divided_by(self, by: u16) -> u16 { self / by }
 }
 
 u32 is Native {
-  fn from_bits(bits: U128) -> u32 { u32.wrap(bits.low) }
+  fn from_low_bits(bits: U128) -> u32 { u32.wrap(bits.low) }
   inline fn divided_by(self, by: u32) -> u32 { self / by }
 }
 
 u64 is Native {
-  fn from_bits(bits: U128) -> u64 { u64.wrap(bits.low) }
+  fn from_low_bits(bits: U128) -> u64 { u64.wrap(bits.low) }
   inline fn divided_by(self, by: u64) -> u64 { self / by }
 }
 
 U128 is Native {
-  fn from_bits(bits: U128) -> U128 { bits }
+  fn from_low_bits(bits: U128) -> U128 { bits }
   inline fn divided_by(self, by: U128) -> U128 { (@divmod(by) else panic("a zero divisor")).0 }
+}
+
+i8 is Native {
+  fn from_low_bits(bits: U128) -> i8 { i8.wrap(bits.low) }
+  inline fn divided_by(self, by: i8) -> i8 { self / by }
+}
+
+i16 is Native {
+  fn from_low_bits(bits: U128) -> i16 { i16.wrap(bits.low) }
+  inline fn divided_by(self, by: i16) -> i16 { self / by }
+}
+
+i32 is Native {
+  fn from_low_bits(bits: U128) -> i32 { i32.wrap(bits.low) }
+  inline fn divided_by(self, by: i32) -> i32 { self / by }
+}
+
+Int is Native {
+  fn from_low_bits(bits: U128) -> Int { Int.wrap(bits.low) }
+  inline fn divided_by(self, by: Int) -> Int { self / by }
+}
+
+i128 is Native {
+  fn from_low_bits(bits: U128) -> i128 { bits.wrap_to_i128() }
+  inline fn divided_by(self, by: i128) -> i128 { self / by }
 }
 
 fn random_word(edit rng: random.Rng) -> u64 {
@@ -42,7 +67,7 @@ fn random_word(edit rng: random.Rng) -> u64 {
 
 fn random_values<T: Native>(count: Size) -> List<T> {
   var rng = random.new(1)
-  List.filled_by(count, _ => T.from_bits(U128 {
+  List.filled_by(count, _ => T.from_low_bits(U128 {
     high: random_word(edit rng),
     low: random_word(edit rng),
   }))
@@ -64,14 +89,32 @@ fn print_row(title: Str, report: timing.Report, count: Size) {
 fn time_unsigned<T: Unsigned + Native>(name: Str, count: Size) {
   values = random_values<T>(count)
   var out = copy values
-  for n in [16, 10, 7, 25] {
-    by = UnsignedDivisor<T>.new(T.from_bits(u128.wrap(n)))
+  for n in [16, 10, 7] {
+    by = UnsignedDivisor<T>.new(T.from_low_bits(u128.wrap(n)))
     input = timing.inputs([by])
     report = timing.run(options, (edit bench) => {
       bench.time("native", input, d => divide_natively(values, edit out, d.value))
       bench.time("floor", input, d => d.quotients_into(values, edit out))
       bench.time("ceiling", input, d => d.quotients_into(values, edit out, :ceiling))
       bench.time("remainder", input, d => d.remainders_into(values, edit out))
+    })
+
+    print_row("{name} / {n}, {by.form}", report, count)
+  }
+}
+
+fn time_signed<T: Signed + Native>(name: Str, count: Size) {
+  values = random_values<T>(count)
+  var out = copy values
+  for n in [16, 7, -7] {
+    by = SignedDivisor<T>.new(T.from_low_bits(u128.wrap(n)))
+    input = timing.inputs([by])
+    report = timing.run(options, (edit bench) => {
+      bench.time("native", input, d => divide_natively(values, edit out, d.value))
+      bench.time("floor", input, d => d.quotients_into(values, edit out, :floor))
+      bench.time("ceiling", input, d => d.quotients_into(values, edit out, :ceiling))
+      bench.time("remainder", input, d => d.remainders_into(values, edit out))
+      bench.time("toward zero", input, d => d.quotients_into(values, edit out))
     })
 
     print_row("{name} / {n}, {by.form}", report, count)
@@ -86,5 +129,10 @@ fn main() {
     time_unsigned<u32>("u32", count)
     time_unsigned<u64>("u64", count)
     time_unsigned<U128>("U128", count)
+    time_signed<i8>("i8", count)
+    time_signed<i16>("i16", count)
+    time_signed<i32>("i32", count)
+    time_signed<Int>("Int", count)
+    time_signed<i128>("i128", count)
   }
 }

@@ -1,4 +1,4 @@
-import divisor { Overflow, Rounding, Signed, SignedDivisor, ZeroDivisor }
+import divisor { Overflow, OverflowAt, Rounding, Signed, SignedDivisor, ZeroDivisor }
 import ./plain { Draw, Sample, edge_divisors, hard_values, plain_quotient, plain_remainder }
 
 table plain_rounding(rounding: Rounding) -> Round {
@@ -20,7 +20,25 @@ fn compare<T: Signed + Sample>(value: T, xs: [T]) {
       expect by.remainder(x, rounding).exact()
         == plain_remainder(x, value, plain_rounding(rounding))
     }
+
+    compare_slices(by, xs, rounding)
   }
+}
+
+fn compare_slices<T: Signed + Sample>(by: SignedDivisor<T>, xs: [T], rounding: Rounding) {
+  expect by.remainders(xs, rounding) == xs.map(x => by.remainder(x, rounding))
+
+  singly = xs.map(x => try_quotient(by, x, rounding))
+  if singly.find_where(quotient => quotient is none) is some(first) {
+    expect by.quotients(xs, rounding) fails OverflowAt { index: first }
+  }
+
+  fitting = xs.filter(x => try_quotient(by, x, rounding) is not none)
+  expect by.quotients(fitting, rounding) == singly.filter_map(quotient => quotient)
+}
+
+fn try_quotient<T: Signed>(by: SignedDivisor<T>, x: T, rounding: Rounding) -> T? {
+  by.quotient(x, rounding) catch _ { return none }
 }
 
 fn compare_edges<T: Signed + Sample>() {
@@ -96,3 +114,13 @@ test "a signed divisor shifts if it can, and otherwise multiplies" {
   expect [1, -1, 8, -8, -(1 << 31)].all(n => SignedDivisor<i32>.new(i32(n)).form is :shift)
   expect [3, 7, -7, (1 << 31) - 1].all(n => SignedDivisor<i32>.new(i32(n)).form is :multiply)
 }
+
+test "an overflow in a slice gives its first position, and writes nothing" {
+  var out = [i8(99); 4]
+  by = SignedDivisor<i8>.new(-1)
+  expect by.quotients_into([5, -127, -128, -128], edit out) fails OverflowAt { index: 2 }
+  expect out == [99; 4]
+  expect "{OverflowAt { index: 2 }}" == "the quotient at index 2 doesn't fit in its type"
+}
+
+test "an empty signed slice has no answers" { compare(i32(each(-1, 4, -7)), []) }
