@@ -5,7 +5,7 @@ pub module
 
 import ./words { magnitude, one, sign_mask, zero }
 
-part unsigned, signed, slices
+part unsigned, signed, multiples, slices
 
 // The types that each kind of divisor takes, for generic code to name.
 pub trait Unsigned = words.Unsigned

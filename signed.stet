@@ -6,6 +6,7 @@ pub type SignedDivisor<T: Signed> {
   pub readonly form: Form,
   shift: Int,          // The position of the highest bit of the divisor's magnitude.
   multiplier: T.Bits,  // 2^(bits + shift) / magnitude, rounded up. A plain shift has none.
+  multiples: MultipleTest<T.Bits>,
 } where 0 <= shift < T.bits
 
 // Studies a divisor. No signed value is more than 2^(bits - 1) from zero, which is half as far as
@@ -17,7 +18,7 @@ pub fn SignedDivisor.new(value: T) -> SignedDivisor<T> fails ZeroDivisor {
     :multiply_with_correction => (Form.multiply, unsigned.multiplier.plus(one<T.Bits>()))
   }
 
-  SignedDivisor { value, form, shift: unsigned.shift, multiplier }
+  SignedDivisor { value, form, shift: unsigned.shift, multiplier, multiples: unsigned.multiples }
 }
 
 // Returns x divided by the divisor. It fails only for the least value of T divided by -1.
@@ -34,6 +35,9 @@ pub inline fn SignedDivisor.quotient(self, x: T, rounding: Rounding = :toward_ze
 pub inline fn SignedDivisor.remainder(self, x: T, rounding: Rounding = :toward_zero) -> T {
   @left_over(@form, @mirrored(rounding), x)
 }
+
+// Returns whether x is a multiple of the divisor.
+pub inline fn SignedDivisor.divides(self, x: T) -> Bool { @multiples.passes(magnitude(x)) }
 
 inline fn least<T: Signed>() -> T { one<T>().shift_left(T.bits - 1) }
 

@@ -136,3 +136,49 @@ pub fn SignedDivisor.remainders(self, values: [T], rounding: Rounding = :toward_
   @remainders_into(values, edit out, rounding)
   out
 }
+
+// Leaves out whichever half of the test every value would pass.
+inline fn MultipleTest.test_each<T: Unsigned, V: Plain>(
+  self,
+  values: [V],
+  edit out: [Bool],
+  size_of: fn(V) -> T,
+) {
+  require out.size == values.size
+
+  if @inverse == one<T>() {
+    map_into(values, edit out, x => @has_twos(size_of(x)))
+  } else if @low_bits == zero<T>() {
+    map_into(values, edit out, x => @has_odd_part(size_of(x)))
+  } else {
+    map_into(values, edit out, x => @passes(size_of(x)))
+  }
+}
+
+// Writes whether each value is a multiple of the divisor to the same position in `out`.
+pub simd fn UnsignedDivisor.divisibility_into(self, values: [T], edit out: [Bool]) {
+  require out.size == values.size
+
+  @multiples.test_each(values, edit out, x => x)
+}
+
+// Returns whether each value is a multiple of the divisor, in a new list.
+pub fn UnsignedDivisor.divisibility(self, values: [T]) -> List<Bool> {
+  var out = List.filled(values.size, false)
+  @divisibility_into(values, edit out)
+  out
+}
+
+// Writes whether each value is a multiple of the divisor to the same position in `out`.
+pub simd fn SignedDivisor.divisibility_into(self, values: [T], edit out: [Bool]) {
+  require out.size == values.size
+
+  @multiples.test_each(values, edit out, x => magnitude(x))
+}
+
+// Returns whether each value is a multiple of the divisor, in a new list.
+pub fn SignedDivisor.divisibility(self, values: [T]) -> List<Bool> {
+  var out = List.filled(values.size, false)
+  @divisibility_into(values, edit out)
+  out
+}

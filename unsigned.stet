@@ -6,29 +6,32 @@ pub type UnsignedDivisor<T: Unsigned> {
   pub readonly form: Form,
   shift: Int,     // The position of the divisor's highest bit.
   multiplier: T,  // 2^(bits + shift) / value, rounded as the form needs. A plain shift has none.
+  multiples: MultipleTest<T>,
 } where 0 <= shift < T.bits
 
 // Studies a divisor, and chooses the shortest form whose error bound covers every value of T.
 pub fn UnsignedDivisor.new(value: T) -> UnsignedDivisor<T> fails ZeroDivisor {
   if value == zero<T>() { fail ZeroDivisor {} }
   shift = value.top_bit()
+  (form, multiplier) = choose_form(value, shift)
+  UnsignedDivisor { value, form, shift, multiplier, multiples: MultipleTest<T>.new(value) }
+}
+
+// Returns the form and the multiplier for a divisor whose highest bit is at `shift`.
+fn choose_form<T: Unsigned>(value: T, shift: Int) -> (Form, T) {
   power = one<T>().shift_left(shift)
-  if value == power {
-    return UnsignedDivisor { value, form: :shift, shift, multiplier: zero<T>() }
-  }
+  if value == power { return (:shift, zero<T>()) }
 
   // Rounding the reciprocal up makes `multiplier * value` exceed 2^(bits + shift) by `excess`. No
   // quotient changes while `x * excess` is below that power, and every x is below 2^bits.
   reciprocal = power.fraction(value)
   rounded_up = reciprocal.plus(one<T>())
   excess = rounded_up.times(value)
-  if excess <= power {
-    return UnsignedDivisor { value, form: :multiply, shift, multiplier: rounded_up }
-  }
+  if excess <= power { return (:multiply, rounded_up) }
 
   // The errors of rounding up and down add up to `value`, which is below `2 * power`, so rounding
   // down is within the bound. Its products fall just short, which multiplying x + 1 corrects.
-  UnsignedDivisor { value, form: :multiply_with_correction, shift, multiplier: reciprocal }
+  (:multiply_with_correction, reciprocal)
 }
 
 // Returns x divided by the divisor.
@@ -45,6 +48,9 @@ pub inline fn UnsignedDivisor.remainder(self, x: T) -> T { @above_multiple(@form
 // Returns how far x is below the next multiple of the divisor, or 0 if it's a multiple. Rounding up
 // leaves a remainder of minus this much, which an unsigned type can't hold.
 pub inline fn UnsignedDivisor.shortfall(self, x: T) -> T { @below_multiple(@form, x) }
+
+// Returns whether x is a multiple of the divisor.
+pub inline fn UnsignedDivisor.divides(self, x: T) -> Bool { @multiples.passes(x) }
 
 // The functions below take the divisor's own form as an argument, so that a caller who passes it as
 // a literal gets the code for that form alone.

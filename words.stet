@@ -27,6 +27,10 @@ pub trait Unsigned: Word {
   top_bit(self) -> Int
     require self != zero<Self>()
 
+  // The position of the lowest bit that's set.
+  lowest_bit(self) -> Int
+    require self != zero<Self>()
+
   // The high half of `self * factor`.
   scale(self, factor: Self) -> Self
 
@@ -67,6 +71,7 @@ pub u8 is Word, Unsigned {
   inline fn shift_left(self, count: Int) -> u8 { self <<% count }
   inline fn shift_right(self, count: Int) -> u8 { self >> count }
   inline fn top_bit(self) -> Int { @bit_width() - 1 }
+  inline fn lowest_bit(self) -> Int { @trailing_zeros() }
   inline fn scale(self, factor: u8) -> u8 { u8((u16(self) * factor) >> 8) }
   inline fn scale_next(self, factor: u8) -> u8 { u8((u16(self) * factor + factor) >> 8) }
   fn fraction(self, denominator: u8) -> u8 { u8((u16(self) << 8) / denominator) }
@@ -82,6 +87,7 @@ pub u16 is Word, Unsigned {
   inline fn shift_left(self, count: Int) -> u16 { self <<% count }
   inline fn shift_right(self, count: Int) -> u16 { self >> count }
   inline fn top_bit(self) -> Int { @bit_width() - 1 }
+  inline fn lowest_bit(self) -> Int { @trailing_zeros() }
   inline fn scale(self, factor: u16) -> u16 { u16((u32(self) * factor) >> 16) }
   inline fn scale_next(self, factor: u16) -> u16 { u16((u32(self) * factor + factor) >> 16) }
   fn fraction(self, denominator: u16) -> u16 { u16((u32(self) << 16) / denominator) }
@@ -97,6 +103,7 @@ pub u32 is Word, Unsigned {
   inline fn shift_left(self, count: Int) -> u32 { self <<% count }
   inline fn shift_right(self, count: Int) -> u32 { self >> count }
   inline fn top_bit(self) -> Int { @bit_width() - 1 }
+  inline fn lowest_bit(self) -> Int { @trailing_zeros() }
   inline fn scale(self, factor: u32) -> u32 { u32((u64(self) * factor) >> 32) }
   inline fn scale_next(self, factor: u32) -> u32 { u32((u64(self) * factor + factor) >> 32) }
   fn fraction(self, denominator: u32) -> u32 { u32((u64(self) << 32) / denominator) }
@@ -112,6 +119,7 @@ pub u64 is Word, Unsigned {
   inline fn shift_left(self, count: Int) -> u64 { self <<% count }
   inline fn shift_right(self, count: Int) -> u64 { self >> count }
   inline fn top_bit(self) -> Int { @bit_width() - 1 }
+  inline fn lowest_bit(self) -> Int { @trailing_zeros() }
   inline fn scale(self, factor: u64) -> u64 { @mul_high(factor) }
 
   inline fn scale_next(self, factor: u64) -> u64 {
@@ -131,6 +139,7 @@ pub U128 is Word, Unsigned {
   inline fn shift_left(self, count: Int) -> U128 { @shl(count) }
   inline fn shift_right(self, count: Int) -> U128 { @shr(count) }
   inline fn top_bit(self) -> Int { @bit_width() - 1 }
+  inline fn lowest_bit(self) -> Int { @trailing_zeros() }
   inline fn scale(self, factor: U128) -> U128 { wide.mul_add_high(self, factor, u128.zero) }
   inline fn scale_next(self, factor: U128) -> U128 { wide.mul_add_high(self, factor, factor) }
   fn fraction(self, denominator: U128) -> U128 { wide.fraction(self, denominator) }

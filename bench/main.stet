@@ -88,7 +88,7 @@ fn print_row(title: Str, report: timing.Report, count: Size) {
 
 fn time_unsigned<T: Unsigned + Native>(name: Str, count: Size) {
   values = random_values<T>(count)
-  var out = copy values
+  var out = copy values, flags = List.filled(count, false)
   for n in [16, 10, 7] {
     by = UnsignedDivisor<T>.new(T.from_low_bits(u128.wrap(n)))
     input = timing.inputs([by])
@@ -97,6 +97,7 @@ fn time_unsigned<T: Unsigned + Native>(name: Str, count: Size) {
       bench.time("floor", input, d => d.quotients_into(values, edit out))
       bench.time("ceiling", input, d => d.quotients_into(values, edit out, :ceiling))
       bench.time("remainder", input, d => d.remainders_into(values, edit out))
+      bench.time("divides", input, d => d.divisibility_into(values, edit flags))
     })
 
     print_row("{name} / {n}, {by.form}", report, count)
@@ -105,7 +106,7 @@ fn time_unsigned<T: Unsigned + Native>(name: Str, count: Size) {
 
 fn time_signed<T: Signed + Native>(name: Str, count: Size) {
   values = random_values<T>(count)
-  var out = copy values
+  var out = copy values, flags = List.filled(count, false)
   for n in [16, 7, -7] {
     by = SignedDivisor<T>.new(T.from_low_bits(u128.wrap(n)))
     input = timing.inputs([by])
@@ -114,6 +115,7 @@ fn time_signed<T: Signed + Native>(name: Str, count: Size) {
       bench.time("floor", input, d => d.quotients_into(values, edit out, :floor))
       bench.time("ceiling", input, d => d.quotients_into(values, edit out, :ceiling))
       bench.time("remainder", input, d => d.remainders_into(values, edit out))
+      bench.time("divides", input, d => d.divisibility_into(values, edit flags))
       bench.time("toward zero", input, d => d.quotients_into(values, edit out))
     })
 

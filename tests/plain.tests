@@ -85,6 +85,8 @@ pub fn plain_remainder<T: Sample>(x: T, by: T, rounding: Round) -> Integer {
   x.exact().sub(exact_quotient(x.exact(), by.exact(), rounding).mul(by.exact()))
 }
 
+pub fn plain_divides<T: Sample>(x: T, by: T) -> Bool { plain_remainder(x, by, :floor).is_zero() }
+
 fn exact_quotient(x: Integer, by: Integer, rounding: Round) -> Integer {
   x.div_rounded(by, rounding) else panic("the plain version was given a zero divisor")
 }

@@ -1,5 +1,7 @@
 import divisor { Overflow, OverflowAt, Rounding, Signed, SignedDivisor, ZeroDivisor }
-import ./plain { Draw, Sample, edge_divisors, hard_values, plain_quotient, plain_remainder }
+import ./plain {
+  Draw, Sample, edge_divisors, hard_values, plain_divides, plain_quotient, plain_remainder,
+}
 
 table plain_rounding(rounding: Rounding) -> Round {
   :floor       => :floor
@@ -10,6 +12,9 @@ table plain_rounding(rounding: Rounding) -> Round {
 fn compare<T: Signed + Sample>(value: T, xs: [T]) {
   by = SignedDivisor<T>.new(value)
   expect by.value == value
+  flags = xs.map(x => plain_divides(x, value))
+  expect xs.map(x => by.divides(x)) == flags and by.divisibility(xs) == flags
+
   for rounding in Rounding.all {
     for x in xs {
       match plain_quotient(x, value, plain_rounding(rounding)) {

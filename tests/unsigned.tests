@@ -1,10 +1,15 @@
 import divisor { Rounding, Unsigned, UnsignedDivisor, ZeroDivisor }
 import u128 { U128 }
-import ./plain { Draw, Sample, edge_divisors, hard_values, plain_quotient, plain_remainder }
+import ./plain {
+  Draw, Sample, edge_divisors, hard_values, plain_divides, plain_quotient, plain_remainder,
+}
 
 fn compare<T: Unsigned + Sample>(value: T, xs: [T]) {
   by = UnsignedDivisor<T>.new(value)
   expect by.value == value
+  flags = xs.map(x => plain_divides(x, value))
+  expect xs.map(x => by.divides(x)) == flags and by.divisibility(xs) == flags
+
   for x in xs {
     floor = plain_quotient(x, value, :floor)
     expect by.quotient(x) == floor and by.quotient(x, :floor) == floor
