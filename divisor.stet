@@ -3,7 +3,8 @@
 
 pub module
 
-import ./words { magnitude, one, sign_mask, zero }
+import cpu/simd512
+import ./words { Word, magnitude, one, sign_mask, zero }
 
 part unsigned, signed, multiples, slices
 

@@ -6,10 +6,17 @@ inline fn map_into<T: Plain, R: Plain>(values: [T], edit out: [R], f: fn(T) -> R
   for i in 0..values.size { out[i] = f(values[i]) }
 }
 
+// AVX-512 saves about a third on narrow types. It has no high multiplication of 64-bit lanes, and
+// piecing one together takes up to 2.6 times as long as the scalar instruction.
+inline fn use_wide_vectors_if_narrow<T: Word>() {
+  if T.bits <= 32 { simd512.enable() }
+}
+
 // Has a loop for each form, so that none of them tests the form as it runs.
 inline fn UnsignedDivisor.map_by_form(self, values: [T], edit out: [T], f: fn(Form, T) -> T) {
   require out.size == values.size
 
+  use_wide_vectors_if_narrow<T>()
   match @form {
     :shift => map_into(values, edit out, x => f(:shift, x))
     :multiply => map_into(values, edit out, x => f(:multiply, x))
@@ -77,6 +84,7 @@ inline fn SignedDivisor.map_by_case(
 ) {
   require out.size == values.size
 
+  use_wide_vectors_if_narrow<T>()
   match (@form is :shift, @mirrored(rounding)) {
     (true, :floor) => map_into(values, edit out, x => f(:shift, :floor, x))
     (true, :ceiling) => map_into(values, edit out, x => f(:shift, :ceiling, x))
@@ -146,6 +154,7 @@ inline fn MultipleTest.test_each<T: Unsigned, V: Plain>(
 ) {
   require out.size == values.size
 
+  simd512.enable()
   if @inverse == one<T>() {
     map_into(values, edit out, x => @has_twos(size_of(x)))
   } else if @low_bits == zero<T>() {

@@ -89,7 +89,12 @@ pub u16 is Word, Unsigned {
   inline fn top_bit(self) -> Int { @bit_width() - 1 }
   inline fn lowest_bit(self) -> Int { @trailing_zeros() }
   inline fn scale(self, factor: u16) -> u16 { u16((u32(self) * factor) >> 16) }
-  inline fn scale_next(self, factor: u16) -> u16 { u16((u32(self) * factor + factor) >> 16) }
+
+  inline fn scale_next(self, factor: u16) -> u16 {
+    // Adding the carry keeps a vector in 16-bit lanes, where a 32-bit sum would halve its speed.
+    u16((u32(self) * factor) >> 16) +% u16(self *% factor > ~factor)
+  }
+
   fn fraction(self, denominator: u16) -> u16 { u16((u32(self) << 16) / denominator) }
 }
 
