@@ -1,0 +1,7 @@
+#!/bin/sh
+# Tries every pair of 16-bit values, and every 32-bit dividend of two divisors, in a few minutes.
+# Run it from the project's top.
+set -e
+mkdir -p tmp
+stet build tests/sweep/main.stet -o tmp/sweep-all
+tmp/sweep-all all

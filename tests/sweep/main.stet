@@ -1,0 +1,154 @@
+// Checks the optimized slice calls, whose vector instructions the tests don't run. With the
+// argument `all`, it also tries every pair of 16-bit values, and every u32 and i32 as a dividend.
+
+import divisor { Rounding, Signed, SignedDivisor, Unsigned, UnsignedDivisor }
+import random
+
+// A type that an i128 can hold, so that an answer can be checked by multiplying.
+trait Narrow: Plain + Equal + Shown {
+  wide(self) -> i128
+  from_low_bits(n: Int) -> Self
+}
+
+u8 is Narrow {
+  fn wide(self) -> i128 { self }
+  fn from_low_bits(n: Int) -> u8 { u8.wrap(n) }
+}
+
+u16 is Narrow {
+  fn wide(self) -> i128 { self }
+  fn from_low_bits(n: Int) -> u16 { u16.wrap(n) }
+}
+
+u32 is Narrow {
+  fn wide(self) -> i128 { self }
+  fn from_low_bits(n: Int) -> u32 { u32.wrap(n) }
+}
+
+u64 is Narrow {
+  fn wide(self) -> i128 { self }
+  fn from_low_bits(n: Int) -> u64 { u64.wrap(n) }
+}
+
+i8 is Narrow {
+  fn wide(self) -> i128 { self }
+  fn from_low_bits(n: Int) -> i8 { i8.wrap(n) }
+}
+
+i16 is Narrow {
+  fn wide(self) -> i128 { self }
+  fn from_low_bits(n: Int) -> i16 { i16.wrap(n) }
+}
+
+i32 is Narrow {
+  fn wide(self) -> i128 { self }
+  fn from_low_bits(n: Int) -> i32 { i32.wrap(n) }
+}
+
+Int is Narrow {
+  fn wide(self) -> i128 { self }
+  fn from_low_bits(n: Int) -> Int { n }
+}
+
+// Only true division leaves a remainder that adds up, is smaller than the divisor, and has the sign
+// that the rounding calls for.
+inline fn check(x: i128, by: i128, rounding: Rounding, quotient: i128, rest: i128, divides: Bool) {
+  should_be_negative = match rounding {
+    :floor => by < 0
+    :ceiling => by > 0
+    :toward_zero => x < 0
+  }
+
+  is_right = quotient * by + rest == x
+    and rest.abs() < by.abs()
+    and divides == (rest == 0)
+    and (rest == 0 or (rest < 0) == should_be_negative)
+  if not is_right {
+    panic("{x} / {by}, {rounding}, gave {quotient}, {rest} and {divides}")
+  }
+}
+
+fn check_unsigned<T: Unsigned + Narrow>(value: T, xs: [T]) {
+  if value.wide() == 0 { return }
+  by = UnsignedDivisor<T>.new(value)
+  (floors, remainders) = (by.quotients(xs), by.remainders(xs))
+  (ceilings, shortfalls) = (by.quotients(xs, :ceiling), by.shortfalls(xs))
+  flags = by.divisibility(xs)
+  for i, x in xs {
+    check(x.wide(), value.wide(), :floor, floors[i].wide(), remainders[i].wide(), flags[i])
+    check(x.wide(), value.wide(), :ceiling, ceilings[i].wide(), -shortfalls[i].wide(), flags[i])
+  }
+}
+
+fn check_signed<T: Signed + Narrow>(value: T, values: [T]) {
+  if value.wide() == 0 { return }
+  by = SignedDivisor<T>.new(value)
+
+  // The least value is the negative one that's its own negation, and -1 is refused for it.
+  xs = if value.wide() != -1 {
+    values
+  } else {
+    values.filter(x => x.wide() >= 0 or T.from_low_bits(Int.wrap(-x.wide())) != x)
+  }
+
+  flags = by.divisibility(xs)
+  for rounding in Rounding.all {
+    (quotients, remainders) = (by.quotients(xs, rounding), by.remainders(xs, rounding))
+    for i, x in xs {
+      check(x.wide(), value.wide(), rounding, quotients[i].wide(), remainders[i].wide(), flags[i])
+    }
+  }
+}
+
+// A number of any length and sign, which is often beside a power of two.
+fn random_number(edit rng: random.Rng) -> Int {
+  count = rng.below(64)
+  if rng.below(4) == 0 { return (1 <<% count) +% rng.below(3) -% 1 }
+  ((rng.below(1 << 32) <<% 32) | rng.below(1 << 32)) >> count
+}
+
+// Slices of each length and alignment, so that every loop's vector body and its tail both run.
+fn try_random_slices<T: Narrow, E>(check_slice: fn(T, [T]) fails E) fails E {
+  var rng = random.new(1)
+  for round in 0..10_000 {
+    value = random_number(edit rng)
+    xs = List.filled_by(round % 601, _ => {
+      n = random_number(edit rng)
+      T.from_low_bits(if rng.below(2) == 0 { n } else { n *% value +% rng.below(3) -% 1 })
+    })
+
+    check_slice(T.from_low_bits(value), xs[min(round % 7, xs.size)..])
+  }
+}
+
+fn try_every_pair<T: Narrow, E>(width: Size, check_slice: fn(T, [T]) fails E) fails E {
+  xs = List.filled_by(1 << width, n => T.from_low_bits(n))
+  for value in xs { check_slice(value, xs) }
+}
+
+fn try_every_32_bit_dividend() {
+  for start in 0..1 << 32 by 1 << 12 {
+    check_unsigned(u32(7), List.filled_by(1 << 12, i => u32(start + i)))
+    check_signed(i32(-7), List.filled_by(1 << 12, i => i32.wrap(start + i)))
+  }
+}
+
+fn main() {
+  try_random_slices<u8>((value, xs) => check_unsigned(value, xs))
+  try_random_slices<u16>((value, xs) => check_unsigned(value, xs))
+  try_random_slices<u32>((value, xs) => check_unsigned(value, xs))
+  try_random_slices<u64>((value, xs) => check_unsigned(value, xs))
+  try_random_slices<i8>((value, xs) => check_signed(value, xs))
+  try_random_slices<i16>((value, xs) => check_signed(value, xs))
+  try_random_slices<i32>((value, xs) => check_signed(value, xs))
+  try_random_slices<Int>((value, xs) => check_signed(value, xs))
+  try_every_pair<u8>(8, (value, xs) => check_unsigned(value, xs))
+  try_every_pair<i8>(8, (value, xs) => check_signed(value, xs))
+  if Env.args() is ["all"] {
+    try_every_pair<u16>(16, (value, xs) => check_unsigned(value, xs))
+    try_every_pair<i16>(16, (value, xs) => check_signed(value, xs))
+    try_every_32_bit_dividend()
+  }
+
+  Console.print("every answer was right")
+}
