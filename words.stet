@@ -6,17 +6,48 @@ import ./wide
 // What signed and unsigned types share. Sums and products wrap.
 pub trait Word: Plain + Ordered + Shown {
   const bits: Int
+
+  // The value as an unbounded integer, for claims.
+  spec number(self) -> Int
+
   from_bool(flag: Bool) -> Self
+    claim result.number() == if flag { 1 } else { 0 }
+
   plus(self, other: Self) -> Self
+    claim wraps_to(@number() + other.number(), result)
+
   minus(self, other: Self) -> Self
+    claim wraps_to(@number() - other.number(), result)
+
   times(self, other: Self) -> Self
+    claim wraps_to(@number() * other.number(), result)
+
   masked(self, mask: Self) -> Self
+    claim every count in 0..Self.bits {
+      if mask.number() == (1 << count) - 1 { result.number() == modulo(@number(), 1 << count) }
+    }
 
   shift_left(self, count: Int) -> Self
     require 0 <= count < Self.bits
+    claim wraps_to(@number() * (1 << count), result)
 
   shift_right(self, count: Int) -> Self
     require 0 <= count < Self.bits
+    claim is_floor(result.number(), @number(), 1 << count)
+}
+
+// Whether n and the word have the same low bits.
+pub inline spec fn wraps_to<T: Word>(n: Int, word: T) -> Bool {
+  (n - word.number()) % (1 << T.bits) == 0
+}
+
+// Whether q is `x / by` rounded down, for a positive `by`.
+pub inline spec fn is_floor(q: Int, x: Int, by: Int) -> Bool { q * by <= x < q * by + by }
+
+pub inline spec fn modulo(x: Int, by: Int) -> Int {
+  require by > 0
+
+  if x % by < 0 { x % by + by } else { x % by }
 }
 
 pub inline fn zero<T: Word>() -> T { T.from_bool(false) }
@@ -26,31 +57,46 @@ pub trait Unsigned: Word {
   // The position of the highest bit that's set.
   top_bit(self) -> Int
     require self != zero<Self>()
+    claim 0 <= result < Self.bits and 1 << result <= @number() < 2 * (1 << result)
 
   // The position of the lowest bit that's set.
   lowest_bit(self) -> Int
     require self != zero<Self>()
+    claim 0 <= result < Self.bits and @number() % (2 * (1 << result)) == 1 << result
 
   // The high half of `self * factor`.
   scale(self, factor: Self) -> Self
+    claim is_floor(result.number(), @number() * factor.number(), 1 << Self.bits)
 
   // The high half of `(self + 1) * factor`, where the sum doesn't wrap.
   scale_next(self, factor: Self) -> Self
+    claim is_floor(result.number(), (@number() + 1) * factor.number(), 1 << Self.bits)
 
   // The first `bits` binary places of the fraction `self / denominator`.
   fraction(self, denominator: Self) -> Self
     require self < denominator
+    claim is_floor(result.number(), @number() * (1 << Self.bits), denominator.number())
 }
 
 pub trait Signed: Word {
   // The unsigned type of the same width.
   type Bits: Unsigned
+
   to_bits(self) -> Self.Bits
+    claim wraps_to(@number(), result)
+
   from_bits(pattern: Self.Bits) -> Self
+    claim wraps_to(pattern.number(), result)
+
   flipped(self, mask: Self) -> Self
+    claim if mask.number() == 0 { result.number() == @number() }
+    claim if mask.number() == -1 { result.number() == -1 - @number() }
 
   // The high half of `self * factor`, for a factor whose top bit is set.
   scale_signed(self, factor: Self.Bits) -> Self
+    claim if 2 * factor.number() >= 1 << Self.bits {
+      is_floor(result.number(), @number() * factor.number(), 1 << Self.bits)
+    }
 }
 
 // All ones if x is negative, and otherwise zero.
@@ -63,6 +109,7 @@ pub inline fn magnitude<T: Signed>(x: T) -> T.Bits {
 
 pub u8 is Word, Unsigned {
   bits = 8
+  spec fn number(self) -> Int { self }
   inline fn from_bool(flag: Bool) -> u8 { u8(flag) }
   inline fn plus(self, other: u8) -> u8 { self +% other }
   inline fn minus(self, other: u8) -> u8 { self -% other }
@@ -79,6 +126,7 @@ pub u8 is Word, Unsigned {
 
 pub u16 is Word, Unsigned {
   bits = 16
+  spec fn number(self) -> Int { self }
   inline fn from_bool(flag: Bool) -> u16 { u16(flag) }
   inline fn plus(self, other: u16) -> u16 { self +% other }
   inline fn minus(self, other: u16) -> u16 { self -% other }
@@ -100,6 +148,7 @@ pub u16 is Word, Unsigned {
 
 pub u32 is Word, Unsigned {
   bits = 32
+  spec fn number(self) -> Int { self }
   inline fn from_bool(flag: Bool) -> u32 { u32(flag) }
   inline fn plus(self, other: u32) -> u32 { self +% other }
   inline fn minus(self, other: u32) -> u32 { self -% other }
@@ -116,6 +165,7 @@ pub u32 is Word, Unsigned {
 
 pub u64 is Word, Unsigned {
   bits = 64
+  spec fn number(self) -> Int { self }
   inline fn from_bool(flag: Bool) -> u64 { u64(flag) }
   inline fn plus(self, other: u64) -> u64 { self +% other }
   inline fn minus(self, other: u64) -> u64 { self -% other }
@@ -136,15 +186,42 @@ pub u64 is Word, Unsigned {
 
 pub U128 is Word, Unsigned {
   bits = 128
+  spec fn number(self) -> Int { @value() }
   inline fn from_bool(flag: Bool) -> U128 { U128 { low: u64(flag) } }
   inline fn plus(self, other: U128) -> U128 { @wrapping_add(other) }
   inline fn minus(self, other: U128) -> U128 { @wrapping_sub(other) }
   inline fn times(self, other: U128) -> U128 { @wrapping_mul(other) }
-  inline fn masked(self, mask: U128) -> U128 { @bit_and(mask) }
-  inline fn shift_left(self, count: Int) -> U128 { @shl(count) }
-  inline fn shift_right(self, count: Int) -> U128 { @shr(count) }
-  inline fn top_bit(self) -> Int { @bit_width() - 1 }
-  inline fn lowest_bit(self) -> Int { @trailing_zeros() }
+
+  inline fn masked(self, mask: U128) -> U128 {
+    prove every count in 0..128 {
+      if mask.value() == (1 << count) - 1 { @bit_and(mask).value() == @value() % (1 << count) }
+    } by {
+      wide.mask_keeps_low_bits(self, mask, count)
+    }
+
+    @bit_and(mask)
+  }
+
+  inline fn shift_left(self, count: Int) -> U128 {
+    proof wide.pow2_is_power(count)
+    @shl(count)
+  }
+
+  inline fn shift_right(self, count: Int) -> U128 {
+    proof wide.pow2_is_power(count)
+    @shr(count)
+  }
+
+  inline fn top_bit(self) -> Int {
+    proof wide.top_bit_bounds(self)
+    @bit_width() - 1
+  }
+
+  inline fn lowest_bit(self) -> Int {
+    proof wide.lowest_bit_is_set(self)
+    @trailing_zeros()
+  }
+
   inline fn scale(self, factor: U128) -> U128 { wide.mul_add_high(self, factor, u128.zero) }
   inline fn scale_next(self, factor: U128) -> U128 { wide.mul_add_high(self, factor, factor) }
   fn fraction(self, denominator: U128) -> U128 { wide.fraction(self, denominator) }
@@ -154,6 +231,7 @@ pub U128 is Word, Unsigned {
 pub i8 is Word, Signed {
   bits = 8
   Bits = u8
+  spec fn number(self) -> Int { self }
   inline fn from_bool(flag: Bool) -> i8 { i8(flag) }
   inline fn plus(self, other: i8) -> i8 { self +% other }
   inline fn minus(self, other: i8) -> i8 { self -% other }
@@ -170,6 +248,7 @@ pub i8 is Word, Signed {
 pub i16 is Word, Signed {
   bits = 16
   Bits = u16
+  spec fn number(self) -> Int { self }
   inline fn from_bool(flag: Bool) -> i16 { i16(flag) }
   inline fn plus(self, other: i16) -> i16 { self +% other }
   inline fn minus(self, other: i16) -> i16 { self -% other }
@@ -188,6 +267,7 @@ pub i16 is Word, Signed {
 pub i32 is Word, Signed {
   bits = 32
   Bits = u32
+  spec fn number(self) -> Int { self }
   inline fn from_bool(flag: Bool) -> i32 { i32(flag) }
   inline fn plus(self, other: i32) -> i32 { self +% other }
   inline fn minus(self, other: i32) -> i32 { self -% other }
@@ -206,6 +286,7 @@ pub i32 is Word, Signed {
 pub Int is Word, Signed {
   bits = 64
   Bits = u64
+  spec fn number(self) -> Int { self }
   inline fn from_bool(flag: Bool) -> Int { Int(flag) }
   inline fn plus(self, other: Int) -> Int { self +% other }
   inline fn minus(self, other: Int) -> Int { self -% other }
@@ -224,19 +305,39 @@ pub Int is Word, Signed {
 pub i128 is Word, Signed {
   bits = 128
   Bits = U128
+  spec fn number(self) -> Int { self }
   inline fn from_bool(flag: Bool) -> i128 { i128(flag) }
   inline fn plus(self, other: i128) -> i128 { self +% other }
   inline fn minus(self, other: i128) -> i128 { self -% other }
   inline fn times(self, other: i128) -> i128 { self *% other }
-  inline fn masked(self, mask: i128) -> i128 { self & mask }
+
+  inline fn masked(self, mask: i128) -> i128 {
+    kept = u128.wrap(self).masked(u128.wrap(mask))
+    prove every count in 0..128 {
+      if mask == (1 << count) - 1 { kept.wrap_to_i128() == modulo(self, 1 << count) }
+    } by {
+      wide.sign_keeps_low_bits(self, count)
+    }
+
+    kept.wrap_to_i128()
+  }
+
   inline fn shift_left(self, count: Int) -> i128 { self <<% count }
   inline fn shift_right(self, count: Int) -> i128 { self >> count }
   inline fn to_bits(self) -> U128 { u128.wrap(self) }
   inline fn from_bits(pattern: U128) -> i128 { pattern.wrap_to_i128() }
-  inline fn flipped(self, mask: i128) -> i128 { self ^ mask }
+
+  inline fn flipped(self, mask: i128) -> i128 {
+    u128.wrap(self).bit_xor(u128.wrap(mask)).wrap_to_i128()
+  }
+
   inline fn scale_signed(self, factor: U128) -> i128 {
     // This product is unsigned, so it's a negative self that is misread, as 2^128 more than it is.
     high = wide.mul_add_high(u128.wrap(self), factor, u128.zero)
-    high.wrap_to_i128() -% ((self >> 127) & factor.wrap_to_i128())
+    excess = if self < 0 { factor } else { u128.zero }
+    spec exact = high.value() - excess.value()
+    prove is_floor(exact, self * factor.value(), 1 << 128)
+    prove -(1 << 127) <= exact < 1 << 127
+    high.wrapping_sub(excess).wrap_to_i128()
   }
 }

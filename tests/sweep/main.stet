@@ -86,7 +86,7 @@ fn check_signed<T: Signed + Narrow>(value: T, values: [T]) {
 
   // The least value is the negative one that's its own negation, and -1 is refused for it.
   xs = if value.wide() != -1 {
-    values
+    copy values
   } else {
     values.filter(x => x.wide() >= 0 or T.from_low_bits(Int.wrap(-x.wide())) != x)
   }
