@@ -4,9 +4,9 @@
 pub module
 
 import cpu/simd512
-import ./words { Word, magnitude, one, sign_mask, zero }
+import ./words { Word, is_floor, magnitude, one, sign_mask, zero }
 
-part unsigned, signed, multiples, slices
+part unsigned, signed, multiples, slices, proofs/reciprocals
 
 // The types that each kind of divisor takes, for generic code to name.
 pub trait Unsigned = words.Unsigned
@@ -36,4 +36,23 @@ pub data OverflowAt { index: Size }
 
 OverflowAt is Shown {
   fn text(self) -> LogLine { "the quotient at index {@index} doesn't fit in its type" }
+}
+
+// True division, on unbounded integers. The claims compare every answer with this.
+pub spec fn true_quotient(x: Int, by: Int, rounding: Rounding) -> Int {
+  require by != 0
+
+  is_exact = x % by == 0
+  is_negative = (x < 0) != (by < 0)
+  match rounding {
+    :floor if is_negative and not is_exact => x / by - 1
+    :ceiling if not is_negative and not is_exact => x / by + 1
+    else => x / by
+  }
+}
+
+pub spec fn true_remainder(x: Int, by: Int, rounding: Rounding) -> Int {
+  require by != 0
+
+  x - true_quotient(x, by, rounding) * by
 }

@@ -12,6 +12,9 @@ pub type SignedDivisor<T: Signed> {
 // Studies a divisor. No signed value is more than 2^(bits - 1) from zero, which is half as far as
 // an unsigned one goes, so the multiply form's error bound always holds.
 pub fn SignedDivisor.new(value: T) -> SignedDivisor<T> fails ZeroDivisor {
+  claim fails == (value.number() == 0)
+  claim if succeeds { result.value == value }
+
   unsigned = UnsignedDivisor<T.Bits>.new(magnitude(value))
   (form, multiplier) = match unsigned.form {
     :shift | :multiply => (unsigned.form, unsigned.multiplier)

@@ -32,6 +32,9 @@ pub simd fn UnsignedDivisor.quotients_into(
   rounding: Rounding = :toward_zero,
 ) {
   require out.size == values.size
+  claim every i, x in values {
+    out[i].number() == true_quotient(x.number(), @value.number(), rounding)
+  }
 
   match rounding {
     :floor | :toward_zero => @map_by_form(values, edit out, (form, x) => @floor(form, x))
@@ -42,6 +45,9 @@ pub simd fn UnsignedDivisor.quotients_into(
 // Writes each value's remainder to the same position in `out`.
 pub simd fn UnsignedDivisor.remainders_into(self, values: [T], edit out: [T]) {
   require out.size == values.size
+  claim every i, x in values {
+    out[i].number() == true_remainder(x.number(), @value.number(), :floor)
+  }
 
   @map_by_form(values, edit out, (form, x) => @above_multiple(form, x))
 }
@@ -49,12 +55,20 @@ pub simd fn UnsignedDivisor.remainders_into(self, values: [T], edit out: [T]) {
 // Writes each value's shortfall to the same position in `out`.
 pub simd fn UnsignedDivisor.shortfalls_into(self, values: [T], edit out: [T]) {
   require out.size == values.size
+  claim every i, x in values {
+    out[i].number() == -true_remainder(x.number(), @value.number(), :ceiling)
+  }
 
   @map_by_form(values, edit out, (form, x) => @below_multiple(form, x))
 }
 
 // Returns each value's quotient, in a new list.
 pub fn UnsignedDivisor.quotients(self, values: [T], rounding: Rounding = :toward_zero) -> List<T> {
+  claim result.size == values.size
+  claim every i, x in values {
+    result[i].number() == true_quotient(x.number(), @value.number(), rounding)
+  }
+
   var out = List.filled(values.size, zero<T>())
   @quotients_into(values, edit out, rounding)
   out
@@ -62,6 +76,11 @@ pub fn UnsignedDivisor.quotients(self, values: [T], rounding: Rounding = :toward
 
 // Returns each value's remainder, in a new list.
 pub fn UnsignedDivisor.remainders(self, values: [T]) -> List<T> {
+  claim result.size == values.size
+  claim every i, x in values {
+    result[i].number() == true_remainder(x.number(), @value.number(), :floor)
+  }
+
   var out = List.filled(values.size, zero<T>())
   @remainders_into(values, edit out)
   out
@@ -69,6 +88,11 @@ pub fn UnsignedDivisor.remainders(self, values: [T]) -> List<T> {
 
 // Returns each value's shortfall, in a new list.
 pub fn UnsignedDivisor.shortfalls(self, values: [T]) -> List<T> {
+  claim result.size == values.size
+  claim every i, x in values {
+    result[i].number() == -true_remainder(x.number(), @value.number(), :ceiling)
+  }
+
   var out = List.filled(values.size, zero<T>())
   @shortfalls_into(values, edit out)
   out

@@ -8,9 +8,23 @@ pub type UnsignedDivisor<T: Unsigned> {
   multiplier: T,  // 2^(bits + shift) / value, rounded as the form needs. A plain shift has none.
   multiples: MultipleTest<T>,
 } where 0 <= shift < T.bits
+  claim 1 << @shift <= @value.number() < 2 * (1 << @shift)
+  claim is_within_bound(@form, @value.number(), @multiplier.number(), 1 << @shift, 1 << T.bits)
+
+// Whether a form's error is small enough for every x below `range`. `power` is 2^shift.
+spec fn is_within_bound(form: Form, value: Int, multiplier: Int, power: Int, range: Int) -> Bool {
+  match form {
+    :shift => value == power
+    :multiply => value > power and 0 < multiplier * value - power * range <= power
+    :multiply_with_correction => value > power and 0 < power * range - multiplier * value <= power
+  }
+}
 
 // Studies a divisor, and chooses the shortest form whose error bound covers every value of T.
 pub fn UnsignedDivisor.new(value: T) -> UnsignedDivisor<T> fails ZeroDivisor {
+  claim fails == (value.number() == 0)
+  claim if succeeds { result.value == value }
+
   if value == zero<T>() { fail ZeroDivisor {} }
   shift = value.top_bit()
   (form, multiplier) = choose_form(value, shift)
@@ -19,23 +33,34 @@ pub fn UnsignedDivisor.new(value: T) -> UnsignedDivisor<T> fails ZeroDivisor {
 
 // Returns the form and the multiplier for a divisor whose highest bit is at `shift`.
 fn choose_form<T: Unsigned>(value: T, shift: Int) -> (Form, T) {
+  proved require 0 <= shift < T.bits and 1 << shift <= value.number() < 2 * (1 << shift)
+  claim is_within_bound(result.0, value.number(), result.1.number(), 1 << shift, 1 << T.bits)
+
   power = one<T>().shift_left(shift)
+  prove power.number() == 1 << shift
   if value == power { return (:shift, zero<T>()) }
 
   // Rounding the reciprocal up makes `multiplier * value` exceed 2^(bits + shift) by `excess`. No
   // quotient changes while `x * excess` is below that power, and every x is below 2^bits.
   reciprocal = power.fraction(value)
+  proof reciprocal_fits(value.number(), reciprocal.number(), 1 << shift, 1 << T.bits)
   rounded_up = reciprocal.plus(one<T>())
   excess = rounded_up.times(value)
+  prove rounded_up.number() == reciprocal.number() + 1
+  prove excess.number() == rounded_up.number() * value.number() - (1 << shift) * (1 << T.bits)
   if excess <= power { return (:multiply, rounded_up) }
 
   // The errors of rounding up and down add up to `value`, which is below `2 * power`, so rounding
   // down is within the bound. Its products fall just short, which multiplying x + 1 corrects.
+  proof shift_of_sum(shift, T.bits)
+  proof never_divides_evenly(reciprocal.number(), value.number(), shift, shift + T.bits)
   (:multiply_with_correction, reciprocal)
 }
 
 // Returns x divided by the divisor.
 pub inline fn UnsignedDivisor.quotient(self, x: T, rounding: Rounding = :toward_zero) -> T {
+  claim result.number() == true_quotient(x.number(), @value.number(), rounding)
+
   match rounding {
     :floor | :toward_zero => @floor(@form, x)
     :ceiling => @ceiling(@form, x)
@@ -43,11 +68,19 @@ pub inline fn UnsignedDivisor.quotient(self, x: T, rounding: Rounding = :toward_
 }
 
 // Returns how far x is above the last multiple of the divisor, as `%` does.
-pub inline fn UnsignedDivisor.remainder(self, x: T) -> T { @above_multiple(@form, x) }
+pub inline fn UnsignedDivisor.remainder(self, x: T) -> T {
+  claim result.number() == true_remainder(x.number(), @value.number(), :floor)
+
+  @above_multiple(@form, x)
+}
 
 // Returns how far x is below the next multiple of the divisor, or 0 if it's a multiple. Rounding up
 // leaves a remainder of minus this much, which an unsigned type can't hold.
-pub inline fn UnsignedDivisor.shortfall(self, x: T) -> T { @below_multiple(@form, x) }
+pub inline fn UnsignedDivisor.shortfall(self, x: T) -> T {
+  claim result.number() == -true_remainder(x.number(), @value.number(), :ceiling)
+
+  @below_multiple(@form, x)
+}
 
 // Returns whether x is a multiple of the divisor.
 pub inline fn UnsignedDivisor.divides(self, x: T) -> Bool { @multiples.passes(x) }
@@ -56,27 +89,63 @@ pub inline fn UnsignedDivisor.divides(self, x: T) -> Bool { @multiples.passes(x)
 // a literal gets the code for that form alone.
 
 inline fn UnsignedDivisor.floor(self, form: Form, x: T) -> T {
+  claim if form == @form {
+    result.number() == true_quotient(x.number(), @value.number(), :floor)
+  }
+
   scaled = match form {
     :shift => x
     :multiply => x.scale(@multiplier)
     :multiply_with_correction => x.scale_next(@multiplier)
   }
 
-  scaled.shift_right(@shift)
+  quotient = scaled.shift_right(@shift)
+  proof form_is_exact(
+    form,
+    x.number(),
+    @value.number(),
+    @multiplier.number(),
+    1 << @shift,
+    1 << T.bits,
+    scaled.number(),
+    quotient.number(),
+  )
+  quotient
 }
 
 // The usual `(x + divisor - 1) / divisor` would overflow near the top of the type.
 inline fn UnsignedDivisor.ceiling(self, form: Form, x: T) -> T {
+  claim if form == @form {
+    result.number() == true_quotient(x.number(), @value.number(), :ceiling)
+  }
+
+  proof ceiling_by_floor(x.number(), @value.number())
   step = T.from_bool(x != zero<T>())
   @floor(form, x.minus(step)).plus(step)
 }
 
 inline fn UnsignedDivisor.above_multiple(self, form: Form, x: T) -> T {
+  claim if form == @form {
+    result.number() == true_remainder(x.number(), @value.number(), :floor)
+  }
+
+  proof remainders_are_small(x.number(), @value.number())
+  prove @value.minus(one<T>()).number() == @value.number() - 1
+  proof mask_gives_modulo(x, @value.minus(one<T>()), @shift)
   if form is :shift { return x.masked(@value.minus(one<T>())) }
   x.minus(@floor(form, x).times(@value))
 }
 
 inline fn UnsignedDivisor.below_multiple(self, form: Form, x: T) -> T {
+  claim if form == @form {
+    result.number() == -true_remainder(x.number(), @value.number(), :ceiling)
+  }
+
+  proof remainders_are_small(x.number(), @value.number())
+  proof shortfall_by_negating(x.number(), @value.number(), @shift, T.bits)
+  prove @value.minus(one<T>()).number() == @value.number() - 1
+  prove zero<T>().minus(x).number() == if x.number() == 0 { 0 } else { (1 << T.bits) - x.number() }
+  proof mask_gives_modulo(zero<T>().minus(x), @value.minus(one<T>()), @shift)
   if form is :shift { return zero<T>().minus(x).masked(@value.minus(one<T>())) }
 
   // The next multiple may be past the top of the type, but the difference wraps back.
