@@ -6,7 +6,7 @@ pub module
 import cpu/simd512
 import ./words { Word, is_floor, magnitude, one, sign_mask, zero }
 
-part unsigned, signed, multiples, slices, proofs/reciprocals
+part unsigned, signed, multiples, slices, proofs/reciprocals, proofs/signs, proofs/inverses
 
 // The types that each kind of divisor takes, for generic code to name.
 pub trait Unsigned = words.Unsigned
@@ -55,4 +55,8 @@ pub spec fn true_remainder(x: Int, by: Int, rounding: Rounding) -> Int {
   require by != 0
 
   x - true_quotient(x, by, rounding) * by
+}
+
+inline spec fn size(n: Int) -> Int {
+  if n < 0 { -n } else { n }
 }

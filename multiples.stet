@@ -6,37 +6,93 @@ type MultipleTest<T: Unsigned> {
   low_bits: T,  // The power of two, less 1.
   inverse: T,   // The odd part times this is 1, once the product has wrapped.
   limit: T,     // The largest quotient that the odd part can give.
+  twos: ProofOnly<Int>,
+  odd: ProofOnly<T>,
 }
+  claim 0 <= @twos < T.bits and @low_bits.number() == (1 << @twos) - 1
+  claim @odd.number() > 0 and @odd.number() * @inverse.number() % (1 << T.bits) == 1
+  claim is_floor(@limit.number(), (1 << T.bits) - 1, @odd.number())
+
+spec fn MultipleTest.divisor(self) -> Int { @odd.number() * (1 << @twos) }
 
 fn MultipleTest.new(value: T) -> MultipleTest<T> {
   require value != zero<T>()
+  claim result.divisor() == value.number()
 
   twos = value.lowest_bit()
   odd = value.shift_right(twos)
+  proof odd_part_is_left(value.number(), 1 << twos, odd.number())
+  prove one<T>().shift_left(twos).number() == 1 << twos
   low_bits = one<T>().shift_left(twos).minus(one<T>())
 
   // An odd number above 1 doesn't divide 2^bits, so it goes into that as often as into the maximum.
   limit = if odd == one<T>() { zero<T>().minus(odd) } else { one<T>().fraction(odd) }
-  MultipleTest { low_bits, inverse: inverse_of(odd), limit }
+  proof odd_never_divides(limit.number(), odd.number(), T.bits)
+  MultipleTest {
+    low_bits,
+    inverse: inverse_of(odd),
+    limit,
+    twos: proof_only(twos),
+    odd: proof_only(odd),
+  }
 }
 
 // Newton's method. An odd number is its own inverse in the low three bits, and each step doubles
 // the number of bits that are right.
 fn inverse_of<T: Unsigned>(odd: T) -> T {
+  proved require odd.number() % 2 == 1
+  claim odd.number() * result.number() % (1 << T.bits) == 1
+
+  proof odd_squares(odd.number())
   var inverse = odd, right_bits = 3
   while right_bits < T.bits {
+    invariant right_bits >= 3
+    invariant (1 - odd.number() * inverse.number()) % (1 << min(right_bits, T.bits)) == 0
+    decreases 2 * T.bits - right_bits
+
     error = one<T>().minus(odd.times(inverse))
-    inverse = inverse.plus(inverse.times(error))
+    better = inverse.plus(inverse.times(error))
+    proof newton_step(
+      odd.number(),
+      inverse.number(),
+      error.number(),
+      better.number(),
+      right_bits,
+      T.bits,
+    )
+    inverse = better
     right_bits *= 2
   }
 
   inverse
 }
 
-inline fn MultipleTest.has_twos(self, x: T) -> Bool { x.masked(@low_bits) == zero<T>() }
+inline fn MultipleTest.has_twos(self, x: T) -> Bool {
+  claim result == (x.number() % (1 << @twos) == 0)
+
+  proof mask_gives_modulo(x, @low_bits, @twos)
+  x.masked(@low_bits) == zero<T>()
+}
 
 // Multiplying by the inverse permutes the values of T, and takes each multiple to its quotient.
 // That uses up every result from 0 to the limit, so the other values all land above it.
-inline fn MultipleTest.has_odd_part(self, x: T) -> Bool { x.times(@inverse) <= @limit }
+inline fn MultipleTest.has_odd_part(self, x: T) -> Bool {
+  claim result == (x.number() % @odd.number() == 0)
 
-inline fn MultipleTest.passes(self, x: T) -> Bool { @has_twos(x) & @has_odd_part(x) }
+  proof inverse_finds_multiples(
+    x.number(),
+    @odd.number(),
+    @inverse.number(),
+    @limit.number(),
+    x.times(@inverse).number(),
+    1 << T.bits,
+  )
+  x.times(@inverse) <= @limit
+}
+
+inline fn MultipleTest.passes(self, x: T) -> Bool {
+  claim result == (x.number() % @divisor() == 0)
+
+  proof both_factors_divide(x.number(), @odd.number(), @inverse.number(), @twos, T.bits)
+  @has_twos(x) & @has_odd_part(x)
+}

@@ -8,6 +8,7 @@ fn use_unsigned<T: Unsigned>(value: T, xs: [T], rounding: Rounding) {
   by = UnsignedDivisor<T>.new(value)
   _ = (by.quotient(value, rounding), by.remainder(value), by.shortfall(value))
   _ = (by.quotients(xs, rounding), by.remainders(xs), by.shortfalls(xs))
+  _ = (by.divides(value), by.divisibility(xs))
 }
 
 pub fn use_u8(value: u8, xs: [u8], rounding: Rounding) { use_unsigned(value, xs, rounding) }
@@ -20,6 +21,7 @@ fn use_signed<T: Signed>(value: T, xs: [T], rounding: Rounding) {
   by = SignedDivisor<T>.new(value)
   _ = (by.quotient(value, rounding), by.remainder(value, rounding))
   _ = (by.quotients(xs, rounding), by.remainders(xs, rounding))
+  _ = (by.divides(value), by.divisibility(xs))
 }
 
 pub fn use_i8(value: i8, xs: [i8], rounding: Rounding) { use_signed(value, xs, rounding) }

@@ -8,6 +8,30 @@ pub type SignedDivisor<T: Signed> {
   multiplier: T.Bits,  // 2^(bits + shift) / magnitude, rounded up. A plain shift has none.
   multiples: MultipleTest<T.Bits>,
 } where 0 <= shift < T.bits
+  claim 1 << @shift <= size(@value.number()) < 2 * (1 << @shift)
+  claim @multiples.divisor() == size(@value.number())
+  claim is_within_signed_bound(
+    @form,
+    size(@value.number()),
+    @multiplier.number(),
+    1 << @shift,
+    1 << T.bits,
+  )
+
+// Whether a form's error is small enough for every x within `range / 2` of 0. `power` is 2^shift.
+spec fn is_within_signed_bound(
+  form: Form,
+  by: Int,
+  multiplier: Int,
+  power: Int,
+  range: Int,
+) -> Bool {
+  match form {
+    :shift => by == power
+    :multiply => by > power and 0 < multiplier * by - power * range < 2 * power
+    :multiply_with_correction => false
+  }
+}
 
 // Studies a divisor. No signed value is more than 2^(bits - 1) from zero, which is half as far as
 // an unsigned one goes, so the multiply form's error bound always holds.
@@ -16,6 +40,13 @@ pub fn SignedDivisor.new(value: T) -> SignedDivisor<T> fails ZeroDivisor {
   claim if succeeds { result.value == value }
 
   unsigned = UnsignedDivisor<T.Bits>.new(magnitude(value))
+  proof rounding_up_is_enough(
+    unsigned.form,
+    size(value.number()),
+    unsigned.multiplier.number(),
+    1 << unsigned.shift,
+    1 << T.bits,
+  )
   (form, multiplier) = match unsigned.form {
     :shift | :multiply => (unsigned.form, unsigned.multiplier)
     :multiply_with_correction => (Form.multiply, unsigned.multiplier.plus(one<T.Bits>()))
@@ -27,6 +58,13 @@ pub fn SignedDivisor.new(value: T) -> SignedDivisor<T> fails ZeroDivisor {
 // Returns x divided by the divisor. It fails only for the least value of T divided by -1.
 pub inline fn SignedDivisor.quotient(self, x: T, rounding: Rounding = :toward_zero) -> T
     fails Overflow {
+  claim fails == not fits<T>(true_quotient(x.number(), @value.number(), rounding))
+  claim if succeeds {
+    result.number() == true_quotient(x.number(), @value.number(), rounding)
+  }
+
+  proof mirroring_is_exact(x.number(), @value.number(), rounding)
+  proof quotient_is_no_larger(x.number(), size(@value.number()), @mirrored(rounding))
   if @is_minus_one() and x == least<T>() { fail Overflow {} }
   quotient = @by_magnitude(@form, @mirrored(rounding), x)
   if @value < zero<T>() { zero<T>().minus(quotient) } else { quotient }
@@ -36,13 +74,27 @@ pub inline fn SignedDivisor.quotient(self, x: T, rounding: Rounding = :toward_ze
 // has the sign of x for `:toward_zero`, of the divisor for `:floor`, and the other one for
 // `:ceiling`.
 pub inline fn SignedDivisor.remainder(self, x: T, rounding: Rounding = :toward_zero) -> T {
+  claim result.number() == true_remainder(x.number(), @value.number(), rounding)
+
+  proof mirroring_is_exact(x.number(), @value.number(), rounding)
   @left_over(@form, @mirrored(rounding), x)
 }
 
 // Returns whether x is a multiple of the divisor.
-pub inline fn SignedDivisor.divides(self, x: T) -> Bool { @multiples.passes(magnitude(x)) }
+pub inline fn SignedDivisor.divides(self, x: T) -> Bool {
+  claim result == (x.number() % @value.number() == 0)
 
-inline fn least<T: Signed>() -> T { one<T>().shift_left(T.bits - 1) }
+  proof signs_do_not_matter(x.number(), @value.number())
+  @multiples.passes(magnitude(x))
+}
+
+inline spec fn fits<T: Signed>(n: Int) -> Bool { -(1 << (T.bits - 1)) <= n < 1 << (T.bits - 1) }
+
+inline fn least<T: Signed>() -> T {
+  claim result.number() == -(1 << (T.bits - 1))
+
+  one<T>().shift_left(T.bits - 1)
+}
 
 inline fn SignedDivisor.is_minus_one(self) -> Bool { @value == zero<T>().minus(one<T>()) }
 
@@ -59,37 +111,104 @@ inline fn SignedDivisor.mirrored(self, rounding: Rounding) -> Rounding {
 // argument, so that a caller who passes literals gets the code for that form and rounding alone.
 
 inline fn SignedDivisor.by_magnitude(self, form: Form, rounding: Rounding, x: T) -> T {
+  claim if form == @form {
+    result.number() == true_quotient(x.number(), size(@value.number()), rounding)
+  }
+
   if form is :shift { @by_shifting(rounding, x) } else { @by_multiplying(rounding, x) }
 }
 
 inline fn SignedDivisor.by_shifting(self, rounding: Rounding, x: T) -> T {
+  claim result.number() == true_quotient(x.number(), 1 << @shift, rounding)
+
+  proof roundings_by_floor(x.number(), 1 << @shift)
+  proof quotient_is_no_larger(x.number(), 1 << @shift, rounding)
   low_bits = one<T>().shift_left(@shift).minus(one<T>())
+  prove low_bits.number() == (1 << @shift) - 1
+  proof mask_gives_modulo(x, low_bits, @shift)
+  proof mask_gives_modulo(sign_mask(x), low_bits, @shift)
   match rounding {
-    :floor => x.shift_right(@shift)
-    :ceiling => x.shift_right(@shift).plus(T.from_bool(x.masked(low_bits) != zero<T>()))
-    :toward_zero => x.plus(sign_mask(x).masked(low_bits)).shift_right(@shift)
+    :floor => @floor_by_shifting(x)
+    :ceiling => @floor_by_shifting(x).plus(T.from_bool(x.masked(low_bits) != zero<T>()))
+    :toward_zero => @floor_by_shifting(x.plus(sign_mask(x).masked(low_bits)))
   }
 }
 
+inline fn SignedDivisor.floor_by_shifting(self, x: T) -> T {
+  claim result.number() == true_quotient(x.number(), 1 << @shift, :floor)
+
+  proof floor_is_true(x.shift_right(@shift).number(), x.number(), 1 << @shift)
+  x.shift_right(@shift)
+}
+
 inline fn SignedDivisor.by_multiplying(self, rounding: Rounding, x: T) -> T {
+  claim if @form is :multiply {
+    result.number() == true_quotient(x.number(), size(@value.number()), rounding)
+  }
+
+  proof roundings_by_floor(x.number(), size(@value.number()))
+  proof quotient_is_no_larger(x.number(), size(@value.number()), rounding)
   sign = sign_mask(x)
   match rounding {
     // Flipping every bit of a negative x flips every bit of its quotient.
-    :floor => {
-      scaled = x.flipped(sign).to_bits().scale(@multiplier)
-      T.from_bits(scaled).shift_right(@shift).flipped(sign)
-    }
+    :floor => @floor_of_positive(x.flipped(sign)).flipped(sign)
     :ceiling => @estimate(x.minus(sign.plus(one<T>()))).plus(one<T>())
     :toward_zero => @estimate(x).minus(sign)
   }
 }
 
-// The quotient rounded toward zero, less 1 if x is negative.
+// The same as `estimate` for an x that isn't negative, where an unsigned multiplication is shorter.
+inline fn SignedDivisor.floor_of_positive(self, x: T) -> T {
+  proved require x.number() >= 0
+  claim if @form is :multiply {
+    result.number() == true_quotient(x.number(), size(@value.number()), :floor)
+  }
+
+  scaled = T.from_bits(x.to_bits().scale(@multiplier))
+  quotient = scaled.shift_right(@shift)
+  proof product_grows(x.number(), @multiplier.number(), x.number(), 1 << T.bits)
+  proof signed_form_is_exact(
+    @form,
+    x.number(),
+    size(@value.number()),
+    @multiplier.number(),
+    1 << @shift,
+    1 << T.bits,
+    scaled.number(),
+    quotient.number(),
+  )
+  quotient
+}
+
+// The quotient rounded down, except that it's 1 less for a negative multiple.
 inline fn SignedDivisor.estimate(self, x: T) -> T {
-  x.scale_signed(@multiplier).shift_right(@shift)
+  spec lowered = if x.number() < 0 { x.number() - 1 } else { x.number() }
+  claim if @form is :multiply {
+    result.number() == true_quotient(lowered, size(@value.number()), :floor)
+  }
+
+  scaled = x.scale_signed(@multiplier)
+  quotient = scaled.shift_right(@shift)
+  proof top_bit_is_set(@form, size(@value.number()), @multiplier.number(), 1 << @shift, 1 << T.bits)
+  proof signed_form_is_exact(
+    @form,
+    x.number(),
+    size(@value.number()),
+    @multiplier.number(),
+    1 << @shift,
+    1 << T.bits,
+    scaled.number(),
+    quotient.number(),
+  )
+  quotient
 }
 
 inline fn SignedDivisor.left_over(self, form: Form, rounding: Rounding, x: T) -> T {
+  claim if form == @form {
+    result.number() == true_remainder(x.number(), size(@value.number()), rounding)
+  }
+
+  proof remainders_are_small(x.number(), size(@value.number()))
   quotient = @by_magnitude(form, rounding, x)
 
   // The multiple may be past an end of the type, but the difference wraps back.

@@ -128,6 +128,36 @@ pub simd fn SignedDivisor.quotients_into(
   rounding: Rounding = :toward_zero,
 ) fails OverflowAt {
   require out.size == values.size
+  claim fails == any x in values {
+    not fits<T>(true_quotient(x.number(), @value.number(), rounding))
+  }
+
+  claim if fails OverflowAt { index } {
+    index < values.size
+      and not fits<T>(true_quotient(values[index].number(), @value.number(), rounding))
+      and every x in values[..index] {
+        fits<T>(true_quotient(x.number(), @value.number(), rounding))
+      }
+  }
+
+  claim if succeeds {
+    every i, x in values {
+      out[i].number() == true_quotient(x.number(), @value.number(), rounding)
+    }
+  }
+
+  claim if fails { out == old out }
+
+  prove every x in values {
+    fits<T>(true_quotient(x.number(), @value.number(), rounding))
+        == not (@is_minus_one() and x == least<T>())
+      and true_quotient(x.number(), @value.number(), rounding)
+        == (if @value.number() < 0 { -1 } else { 1 })
+          * true_quotient(x.number(), size(@value.number()), @mirrored(rounding))
+  } by {
+    mirroring_is_exact(x.number(), @value.number(), rounding)
+    quotient_is_no_larger(x.number(), size(@value.number()), @mirrored(rounding))
+  }
 
   if @is_minus_one() and values.find(least<T>()) is some(index) { fail OverflowAt { index } }
   if @value < zero<T>() {
@@ -150,6 +180,16 @@ pub simd fn SignedDivisor.remainders_into(
   rounding: Rounding = :toward_zero,
 ) {
   require out.size == values.size
+  claim every i, x in values {
+    out[i].number() == true_remainder(x.number(), @value.number(), rounding)
+  }
+
+  prove every x in values {
+    true_remainder(x.number(), @value.number(), rounding)
+      == true_remainder(x.number(), size(@value.number()), @mirrored(rounding))
+  } by {
+    mirroring_is_exact(x.number(), @value.number(), rounding)
+  }
 
   @map_by_case(values, edit out, rounding, (form, way, x) => @left_over(form, way, x))
 }
@@ -157,6 +197,24 @@ pub simd fn SignedDivisor.remainders_into(
 // Returns each value's quotient, in a new list.
 pub fn SignedDivisor.quotients(self, values: [T], rounding: Rounding = :toward_zero) -> List<T>
     fails OverflowAt {
+  claim fails == any x in values {
+    not fits<T>(true_quotient(x.number(), @value.number(), rounding))
+  }
+
+  claim if fails OverflowAt { index } {
+    index < values.size
+      and not fits<T>(true_quotient(values[index].number(), @value.number(), rounding))
+      and every x in values[..index] {
+        fits<T>(true_quotient(x.number(), @value.number(), rounding))
+      }
+  }
+
+  claim if succeeds {
+    result.size == values.size and every i, x in values {
+      result[i].number() == true_quotient(x.number(), @value.number(), rounding)
+    }
+  }
+
   var out = List.filled(values.size, zero<T>())
   @quotients_into(values, edit out, rounding)
   out
@@ -164,6 +222,11 @@ pub fn SignedDivisor.quotients(self, values: [T], rounding: Rounding = :toward_z
 
 // Returns each value's remainder, in a new list.
 pub fn SignedDivisor.remainders(self, values: [T], rounding: Rounding = :toward_zero) -> List<T> {
+  claim result.size == values.size
+  claim every i, x in values {
+    result[i].number() == true_remainder(x.number(), @value.number(), rounding)
+  }
+
   var out = List.filled(values.size, zero<T>())
   @remainders_into(values, edit out, rounding)
   out
@@ -179,6 +242,8 @@ inline fn MultipleTest.test_each<T: Unsigned, V: Plain>(
   require out.size == values.size
 
   simd512.enable()
+  prove if @inverse == one<T>() { @divisor() == 1 << @twos }
+  prove if @low_bits == zero<T>() { @divisor() == @odd.number() }
   if @inverse == one<T>() {
     map_into(values, edit out, x => @has_twos(size_of(x)))
   } else if @low_bits == zero<T>() {
@@ -191,12 +256,16 @@ inline fn MultipleTest.test_each<T: Unsigned, V: Plain>(
 // Writes whether each value is a multiple of the divisor to the same position in `out`.
 pub simd fn UnsignedDivisor.divisibility_into(self, values: [T], edit out: [Bool]) {
   require out.size == values.size
+  claim every i, x in values { out[i] == (x.number() % @value.number() == 0) }
 
   @multiples.test_each(values, edit out, x => x)
 }
 
 // Returns whether each value is a multiple of the divisor, in a new list.
 pub fn UnsignedDivisor.divisibility(self, values: [T]) -> List<Bool> {
+  claim result.size == values.size
+  claim every i, x in values { result[i] == (x.number() % @value.number() == 0) }
+
   var out = List.filled(values.size, false)
   @divisibility_into(values, edit out)
   out
@@ -205,12 +274,22 @@ pub fn UnsignedDivisor.divisibility(self, values: [T]) -> List<Bool> {
 // Writes whether each value is a multiple of the divisor to the same position in `out`.
 pub simd fn SignedDivisor.divisibility_into(self, values: [T], edit out: [Bool]) {
   require out.size == values.size
+  claim every i, x in values { out[i] == (x.number() % @value.number() == 0) }
+
+  prove every x in values {
+    (x.number() % @value.number() == 0) == (size(x.number()) % size(@value.number()) == 0)
+  } by {
+    signs_do_not_matter(x.number(), @value.number())
+  }
 
   @multiples.test_each(values, edit out, x => magnitude(x))
 }
 
 // Returns whether each value is a multiple of the divisor, in a new list.
 pub fn SignedDivisor.divisibility(self, values: [T]) -> List<Bool> {
+  claim result.size == values.size
+  claim every i, x in values { result[i] == (x.number() % @value.number() == 0) }
+
   var out = List.filled(values.size, false)
   @divisibility_into(values, edit out)
   out

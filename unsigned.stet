@@ -9,6 +9,7 @@ pub type UnsignedDivisor<T: Unsigned> {
   multiples: MultipleTest<T>,
 } where 0 <= shift < T.bits
   claim 1 << @shift <= @value.number() < 2 * (1 << @shift)
+  claim @multiples.divisor() == @value.number()
   claim is_within_bound(@form, @value.number(), @multiplier.number(), 1 << @shift, 1 << T.bits)
 
 // Whether a form's error is small enough for every x below `range`. `power` is 2^shift.
@@ -83,7 +84,11 @@ pub inline fn UnsignedDivisor.shortfall(self, x: T) -> T {
 }
 
 // Returns whether x is a multiple of the divisor.
-pub inline fn UnsignedDivisor.divides(self, x: T) -> Bool { @multiples.passes(x) }
+pub inline fn UnsignedDivisor.divides(self, x: T) -> Bool {
+  claim result == (x.number() % @value.number() == 0)
+
+  @multiples.passes(x)
+}
 
 // The functions below take the divisor's own form as an argument, so that a caller who passes it as
 // a literal gets the code for that form alone.

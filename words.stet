@@ -100,10 +100,16 @@ pub trait Signed: Word {
 }
 
 // All ones if x is negative, and otherwise zero.
-pub inline fn sign_mask<T: Signed>(x: T) -> T { x.shift_right(T.bits - 1) }
+pub inline fn sign_mask<T: Signed>(x: T) -> T {
+  claim result.number() == if x.number() < 0 { -1 } else { 0 }
+
+  x.shift_right(T.bits - 1)
+}
 
 // The absolute value, which fits even for the least value of T.
 pub inline fn magnitude<T: Signed>(x: T) -> T.Bits {
+  claim result.number() == if x.number() < 0 { -x.number() } else { x.number() }
+
   (if x < zero<T>() { zero<T>().minus(x) } else { x }).to_bits()
 }
 
