@@ -57,6 +57,6 @@ pub spec fn true_remainder(x: Int, by: Int, rounding: Rounding) -> Int {
   x - true_quotient(x, by, rounding) * by
 }
 
-inline spec fn size(n: Int) -> Int {
+inline spec fn absolute(n: Int) -> Int {
   if n < 0 { -n } else { n }
 }

@@ -1,14 +1,40 @@
+// Laws that the package's own claims don't state.
+//
 // A generic function is proved for the types that something calls it with, so this file calls every
 // function with every type. It isn't a `pub module`, and the package's users can't import it.
 
 import u128 { U128 }
-import ./divisor { Rounding, Signed, SignedDivisor, Unsigned, UnsignedDivisor }
+import ./divisor {
+  Rounding, Signed, SignedDivisor, Unsigned, UnsignedDivisor, true_quotient, true_remainder,
+}
+
+// Every answer is claimed to equal `true_quotient` or `true_remainder`, so a slip in those would go
+// unseen. This says what a caller counts on, without using `/` or `%`: nothing is lost, less than
+// one divisor is left over, and the quotient errs only on the side that was asked for.
+pub proof fn true_division_is_sound(x: Int, by: Int, rounding: Rounding) {
+  require by != 0
+
+  spec quotient = true_quotient(x, by, rounding)
+  spec rest = true_remainder(x, by, rounding)
+  claim quotient * by + rest == x
+  claim max(rest, -rest) < max(by, -by)
+  claim rest == 0 or match rounding {
+    :floor => (rest > 0) == (by > 0)
+    :ceiling => (rest > 0) != (by > 0)
+    :toward_zero => x != 0 and (rest > 0) == (x > 0)
+  }
+}
 
 fn use_unsigned<T: Unsigned>(value: T, xs: [T], rounding: Rounding) {
+  claim never panics
+  claim terminates
+
   by = UnsignedDivisor<T>.new(value)
-  _ = (by.quotient(value, rounding), by.remainder(value), by.shortfall(value))
-  _ = (by.quotients(xs, rounding), by.remainders(xs), by.shortfalls(xs))
-  _ = (by.divides(value), by.divisibility(xs))
+  for x in xs {
+    _ = (by.quotient(x, rounding), by.remainder(x), by.shortfall(x), by.divides(x))
+  }
+
+  _ = (by.quotients(xs, rounding), by.remainders(xs), by.shortfalls(xs), by.divisibility(xs))
 }
 
 pub fn use_u8(value: u8, xs: [u8], rounding: Rounding) { use_unsigned(value, xs, rounding) }
@@ -18,10 +44,17 @@ pub fn use_u64(value: u64, xs: [u64], rounding: Rounding) { use_unsigned(value, 
 pub fn use_u128(value: U128, xs: [U128], rounding: Rounding) { use_unsigned(value, xs, rounding) }
 
 fn use_signed<T: Signed>(value: T, xs: [T], rounding: Rounding) {
+  claim never panics
+  claim terminates
+
   by = SignedDivisor<T>.new(value)
-  _ = (by.quotient(value, rounding), by.remainder(value, rounding))
-  _ = (by.quotients(xs, rounding), by.remainders(xs, rounding))
-  _ = (by.divides(value), by.divisibility(xs))
+  for x in xs {
+    _ = (by.remainder(x, rounding), by.divides(x))
+    _ = by.quotient(x, rounding) catch _ { continue }
+  }
+
+  _ = (by.remainders(xs, rounding), by.divisibility(xs))
+  _ = by.quotients(xs, rounding)
 }
 
 pub fn use_i8(value: i8, xs: [i8], rounding: Rounding) { use_signed(value, xs, rounding) }

@@ -8,11 +8,11 @@ pub type SignedDivisor<T: Signed> {
   multiplier: T.Bits,  // 2^(bits + shift) / magnitude, rounded up. A plain shift has none.
   multiples: MultipleTest<T.Bits>,
 } where 0 <= shift < T.bits
-  claim 1 << @shift <= size(@value.number()) < 2 * (1 << @shift)
-  claim @multiples.divisor() == size(@value.number())
+  claim 1 << @shift <= absolute(@value.number()) < 2 * (1 << @shift)
+  claim @multiples.divisor() == absolute(@value.number())
   claim is_within_signed_bound(
     @form,
-    size(@value.number()),
+    absolute(@value.number()),
     @multiplier.number(),
     1 << @shift,
     1 << T.bits,
@@ -42,7 +42,7 @@ pub fn SignedDivisor.new(value: T) -> SignedDivisor<T> fails ZeroDivisor {
   unsigned = UnsignedDivisor<T.Bits>.new(magnitude(value))
   proof rounding_up_is_enough(
     unsigned.form,
-    size(value.number()),
+    absolute(value.number()),
     unsigned.multiplier.number(),
     1 << unsigned.shift,
     1 << T.bits,
@@ -64,7 +64,7 @@ pub inline fn SignedDivisor.quotient(self, x: T, rounding: Rounding = :toward_ze
   }
 
   proof mirroring_is_exact(x.number(), @value.number(), rounding)
-  proof quotient_is_no_larger(x.number(), size(@value.number()), @mirrored(rounding))
+  proof quotient_is_no_larger(x.number(), absolute(@value.number()), @mirrored(rounding))
   if @is_minus_one() and x == least<T>() { fail Overflow {} }
   quotient = @by_magnitude(@form, @mirrored(rounding), x)
   if @value < zero<T>() { zero<T>().minus(quotient) } else { quotient }
@@ -112,7 +112,7 @@ inline fn SignedDivisor.mirrored(self, rounding: Rounding) -> Rounding {
 
 inline fn SignedDivisor.by_magnitude(self, form: Form, rounding: Rounding, x: T) -> T {
   claim if form == @form {
-    result.number() == true_quotient(x.number(), size(@value.number()), rounding)
+    result.number() == true_quotient(x.number(), absolute(@value.number()), rounding)
   }
 
   if form is :shift { @by_shifting(rounding, x) } else { @by_multiplying(rounding, x) }
@@ -143,11 +143,11 @@ inline fn SignedDivisor.floor_by_shifting(self, x: T) -> T {
 
 inline fn SignedDivisor.by_multiplying(self, rounding: Rounding, x: T) -> T {
   claim if @form is :multiply {
-    result.number() == true_quotient(x.number(), size(@value.number()), rounding)
+    result.number() == true_quotient(x.number(), absolute(@value.number()), rounding)
   }
 
-  proof roundings_by_floor(x.number(), size(@value.number()))
-  proof quotient_is_no_larger(x.number(), size(@value.number()), rounding)
+  proof roundings_by_floor(x.number(), absolute(@value.number()))
+  proof quotient_is_no_larger(x.number(), absolute(@value.number()), rounding)
   sign = sign_mask(x)
   match rounding {
     // Flipping every bit of a negative x flips every bit of its quotient.
@@ -161,7 +161,7 @@ inline fn SignedDivisor.by_multiplying(self, rounding: Rounding, x: T) -> T {
 inline fn SignedDivisor.floor_of_positive(self, x: T) -> T {
   proved require x.number() >= 0
   claim if @form is :multiply {
-    result.number() == true_quotient(x.number(), size(@value.number()), :floor)
+    result.number() == true_quotient(x.number(), absolute(@value.number()), :floor)
   }
 
   scaled = T.from_bits(x.to_bits().scale(@multiplier))
@@ -170,7 +170,7 @@ inline fn SignedDivisor.floor_of_positive(self, x: T) -> T {
   proof signed_form_is_exact(
     @form,
     x.number(),
-    size(@value.number()),
+    absolute(@value.number()),
     @multiplier.number(),
     1 << @shift,
     1 << T.bits,
@@ -184,16 +184,22 @@ inline fn SignedDivisor.floor_of_positive(self, x: T) -> T {
 inline fn SignedDivisor.estimate(self, x: T) -> T {
   spec lowered = if x.number() < 0 { x.number() - 1 } else { x.number() }
   claim if @form is :multiply {
-    result.number() == true_quotient(lowered, size(@value.number()), :floor)
+    result.number() == true_quotient(lowered, absolute(@value.number()), :floor)
   }
 
   scaled = x.scale_signed(@multiplier)
   quotient = scaled.shift_right(@shift)
-  proof top_bit_is_set(@form, size(@value.number()), @multiplier.number(), 1 << @shift, 1 << T.bits)
+  proof top_bit_is_set(
+    @form,
+    absolute(@value.number()),
+    @multiplier.number(),
+    1 << @shift,
+    1 << T.bits,
+  )
   proof signed_form_is_exact(
     @form,
     x.number(),
-    size(@value.number()),
+    absolute(@value.number()),
     @multiplier.number(),
     1 << @shift,
     1 << T.bits,
@@ -205,10 +211,10 @@ inline fn SignedDivisor.estimate(self, x: T) -> T {
 
 inline fn SignedDivisor.left_over(self, form: Form, rounding: Rounding, x: T) -> T {
   claim if form == @form {
-    result.number() == true_remainder(x.number(), size(@value.number()), rounding)
+    result.number() == true_remainder(x.number(), absolute(@value.number()), rounding)
   }
 
-  proof remainders_are_small(x.number(), size(@value.number()))
+  proof remainders_are_small(x.number(), absolute(@value.number()))
   quotient = @by_magnitude(form, rounding, x)
 
   // The multiple may be past an end of the type, but the difference wraps back.

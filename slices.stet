@@ -153,10 +153,10 @@ pub simd fn SignedDivisor.quotients_into(
         == not (@is_minus_one() and x == least<T>())
       and true_quotient(x.number(), @value.number(), rounding)
         == (if @value.number() < 0 { -1 } else { 1 })
-          * true_quotient(x.number(), size(@value.number()), @mirrored(rounding))
+          * true_quotient(x.number(), absolute(@value.number()), @mirrored(rounding))
   } by {
     mirroring_is_exact(x.number(), @value.number(), rounding)
-    quotient_is_no_larger(x.number(), size(@value.number()), @mirrored(rounding))
+    quotient_is_no_larger(x.number(), absolute(@value.number()), @mirrored(rounding))
   }
 
   if @is_minus_one() and values.find(least<T>()) is some(index) { fail OverflowAt { index } }
@@ -186,7 +186,7 @@ pub simd fn SignedDivisor.remainders_into(
 
   prove every x in values {
     true_remainder(x.number(), @value.number(), rounding)
-      == true_remainder(x.number(), size(@value.number()), @mirrored(rounding))
+      == true_remainder(x.number(), absolute(@value.number()), @mirrored(rounding))
   } by {
     mirroring_is_exact(x.number(), @value.number(), rounding)
   }
@@ -237,7 +237,7 @@ inline fn MultipleTest.test_each<T: Unsigned, V: Plain>(
   self,
   values: [V],
   edit out: [Bool],
-  size_of: fn(V) -> T,
+  magnitude_of: fn(V) -> T,
 ) {
   require out.size == values.size
 
@@ -245,11 +245,11 @@ inline fn MultipleTest.test_each<T: Unsigned, V: Plain>(
   prove if @inverse == one<T>() { @divisor() == 1 << @twos }
   prove if @low_bits == zero<T>() { @divisor() == @odd.number() }
   if @inverse == one<T>() {
-    map_into(values, edit out, x => @has_twos(size_of(x)))
+    map_into(values, edit out, x => @has_twos(magnitude_of(x)))
   } else if @low_bits == zero<T>() {
-    map_into(values, edit out, x => @has_odd_part(size_of(x)))
+    map_into(values, edit out, x => @has_odd_part(magnitude_of(x)))
   } else {
-    map_into(values, edit out, x => @passes(size_of(x)))
+    map_into(values, edit out, x => @passes(magnitude_of(x)))
   }
 }
 
@@ -277,7 +277,7 @@ pub simd fn SignedDivisor.divisibility_into(self, values: [T], edit out: [Bool])
   claim every i, x in values { out[i] == (x.number() % @value.number() == 0) }
 
   prove every x in values {
-    (x.number() % @value.number() == 0) == (size(x.number()) % size(@value.number()) == 0)
+    (x.number() % @value.number() == 0) == (absolute(x.number()) % absolute(@value.number()) == 0)
   } by {
     signs_do_not_matter(x.number(), @value.number())
   }

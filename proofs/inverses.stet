@@ -40,7 +40,7 @@ proof fn product_is_multiple(n: Int, times: Int, by: Int) {
   require by > 0, n == times * by
   claim n % by == 0 and n / by == times
 
-  division_is_unique(size(n), by, size(times), 0)
+  division_is_unique(absolute(n), by, absolute(times), 0)
 }
 
 // The new error is the square of the old one, give or take what has wrapped.
@@ -148,5 +148,5 @@ proof fn both_factors_divide(x: Int, odd: Int, inverse: Int, twos: Int, bits: In
 
 proof fn signs_do_not_matter(x: Int, by: Int) {
   require by != 0
-  claim (x % by == 0) == (size(x) % size(by) == 0)
+  claim (x % by == 0) == (absolute(x) % absolute(by) == 0)
 }

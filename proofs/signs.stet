@@ -43,7 +43,7 @@ proof fn signed_form_is_exact(
   whole = power * range
   excess = multiplier * by - whole
   floors_compose(x * multiplier, range, power, scaled, q)
-  product_grows(2 * size(x), excess, range, 2 * power - 1)
+  product_grows(2 * absolute(x), excess, range, 2 * power - 1)
   if x < 0 { product_grows(1, 1, -x, excess) }
   small_error_is_lost(lowered, by, x * multiplier, whole, q)
   floor_is_true(q, lowered, by)
@@ -96,5 +96,5 @@ proof fn quotient_is_no_larger(x: Int, by: Int, rounding: Rounding) {
 
   spec q = true_quotient(x, by, rounding)
   claim if x < 0 { x <= q <= 0 } else { 0 <= q <= x }
-  claim if by == 1 { q == x } else { 2 * size(q) <= size(x) + 1 }
+  claim if by == 1 { q == x } else { 2 * absolute(q) <= absolute(x) + 1 }
 }
