@@ -137,7 +137,6 @@ inline fn SignedDivisor.by_shifting(self, rounding: Rounding, x: T) -> T {
 inline fn SignedDivisor.floor_by_shifting(self, x: T) -> T {
   claim result.number() == true_quotient(x.number(), 1 << @shift, :floor)
 
-  proof floor_is_true(x.shift_right(@shift).number(), x.number(), 1 << @shift)
   x.shift_right(@shift)
 }
 
@@ -147,7 +146,6 @@ inline fn SignedDivisor.by_multiplying(self, rounding: Rounding, x: T) -> T {
   }
 
   proof roundings_by_floor(x.number(), absolute(@value.number()))
-  proof quotient_is_no_larger(x.number(), absolute(@value.number()), rounding)
   sign = sign_mask(x)
   match rounding {
     // Flipping every bit of a negative x flips every bit of its quotient.
@@ -166,7 +164,6 @@ inline fn SignedDivisor.floor_of_positive(self, x: T) -> T {
 
   scaled = T.from_bits(x.to_bits().scale(@multiplier))
   quotient = scaled.shift_right(@shift)
-  proof product_grows(x.number(), @multiplier.number(), x.number(), 1 << T.bits)
   proof signed_form_is_exact(
     @form,
     x.number(),

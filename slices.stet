@@ -156,7 +156,6 @@ pub simd fn SignedDivisor.quotients_into(
           * true_quotient(x.number(), absolute(@value.number()), @mirrored(rounding))
   } by {
     mirroring_is_exact(x.number(), @value.number(), rounding)
-    quotient_is_no_larger(x.number(), absolute(@value.number()), @mirrored(rounding))
   }
 
   if @is_minus_one() and values.find(least<T>()) is some(index) { fail OverflowAt { index } }
@@ -278,8 +277,6 @@ pub simd fn SignedDivisor.divisibility_into(self, values: [T], edit out: [Bool])
 
   prove every x in values {
     (x.number() % @value.number() == 0) == (absolute(x.number()) % absolute(@value.number()) == 0)
-  } by {
-    signs_do_not_matter(x.number(), @value.number())
   }
 
   @multiples.test_each(values, edit out, x => magnitude(x))

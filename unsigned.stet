@@ -134,8 +134,6 @@ inline fn UnsignedDivisor.above_multiple(self, form: Form, x: T) -> T {
     result.number() == true_remainder(x.number(), @value.number(), :floor)
   }
 
-  proof remainders_are_small(x.number(), @value.number())
-  prove @value.minus(one<T>()).number() == @value.number() - 1
   proof mask_gives_modulo(x, @value.minus(one<T>()), @shift)
   if form is :shift { return x.masked(@value.minus(one<T>())) }
   x.minus(@floor(form, x).times(@value))

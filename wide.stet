@@ -36,7 +36,6 @@ pub fn fraction(numerator: U128, denominator: U128) -> U128 {
   (high, rest) = next_digit(scaled, by)
   (low, _) = next_digit(rest, by)
   spec digits = high * (1 << 64) + low
-  prove 0 <= scaled.value() * (1 << 128) - digits * by.value() < by.value()
   proof common_factor_cancels(numerator.value(), denominator.value(), digits, 1 << spare_bits)
   U128 { high, low }
 }

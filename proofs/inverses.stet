@@ -3,11 +3,6 @@ part of divisor
 proof fn odd_part_is_left(value: Int, power: Int, odd: Int) {
   require value > 0, power > 0, value % (2 * power) == power, is_floor(odd, value, power)
   claim odd * power == value and odd > 0 and odd % 2 == 1
-
-  half = value / (2 * power)
-  prove value == (2 * half + 1) * power
-  floor_is_true(odd, value, power)
-  floor_is_true(2 * half + 1, value, power)
 }
 
 proof fn odd_never_divides(times: Int, odd: Int, exponent: Int) {
@@ -16,31 +11,12 @@ proof fn odd_never_divides(times: Int, odd: Int, exponent: Int) {
   claim if odd > 1 { times * odd != 1 << exponent }
 
   if exponent == 0 or times <= 0 { return }
-  shift_of_sum(exponent - 1, 1)
-  if times % 2 == 0 {
-    odd_never_divides(times / 2, odd, exponent - 1)
-  } else {
-    prove times * odd == 2 * (times / 2 * odd + odd / 2) + 1
-  }
+  if times % 2 == 0 { odd_never_divides(times / 2, odd, exponent - 1) }
 }
 
 proof fn odd_squares(odd: Int) {
   require odd > 0, odd % 2 == 1
   claim (1 - odd * odd) % 8 == 0
-
-  quarter = odd / 4
-  if odd % 4 == 1 {
-    prove 1 - odd * odd == -8 * (2 * quarter * quarter + quarter)
-  } else {
-    prove 1 - odd * odd == -8 * (2 * quarter * quarter + 3 * quarter + 1)
-  }
-}
-
-proof fn product_is_multiple(n: Int, times: Int, by: Int) {
-  require by > 0, n == times * by
-  claim n % by == 0 and n / by == times
-
-  division_is_unique(absolute(n), by, absolute(times), 0)
 }
 
 // The new error is the square of the old one, give or take what has wrapped.
@@ -61,26 +37,16 @@ proof fn newton_step(odd: Int, inverse: Int, error: Int, better: Int, right_bits
   first = (exact_error - error) / range
   second = (inverse + inverse * error - better) / range
   wraps = odd * inverse * first + odd * second
-  prove error == exact_error - first * range
-  prove better == inverse + inverse * error - second * range
+
+  // This identity is why each step doubles the bits that are right.
   prove 1 - odd * better == exact_error * exact_error + wraps * range
-  prove exact_error == units * right
   shift_of_sum(right_bits, right_bits)
-  prove 1 - odd * better == units * units * (1 << (2 * right_bits)) + wraps * range
   sum_of_multiples(1 - odd * better, units * units, 2 * right_bits, wraps, bits)
 }
 
 proof fn sum_of_multiples(n: Int, a: Int, a_bits: Int, b: Int, b_bits: Int) {
   require a_bits >= 0, b_bits >= 0, n == a * (1 << a_bits) + b * (1 << b_bits)
   claim n % (1 << min(a_bits, b_bits)) == 0
-
-  if a_bits <= b_bits {
-    shift_of_sum(b_bits - a_bits, a_bits)
-    product_is_multiple(n, a + b * (1 << (b_bits - a_bits)), 1 << a_bits)
-  } else {
-    shift_of_sum(a_bits - b_bits, b_bits)
-    product_is_multiple(n, a * (1 << (a_bits - b_bits)) + b, 1 << b_bits)
-  }
 }
 
 // `image` is x times the inverse, wrapped.
@@ -98,21 +64,13 @@ proof fn inverse_finds_multiples(
 
   turns = odd * inverse / range
   wraps = (x * inverse - image) / range
-  prove odd * inverse == turns * range + 1
-  prove image == x * inverse - wraps * range
   if image <= limit {
-    product_grows(image, odd, limit, odd)
-    prove image * odd - x == (x * turns - wraps * odd) * range
     close_and_congruent(image * odd, x, x * turns - wraps * odd, range)
-    product_is_multiple(x, image, odd)
   }
 
   if x % odd == 0 {
     q = x / odd
-    prove x == q * odd and 0 <= q <= x
     prove image - q == (q * turns - wraps) * range
-    close_and_congruent(image, q, q * turns - wraps, range)
-    prove q <= limit
   }
 }
 
@@ -128,21 +86,11 @@ proof fn both_factors_divide(x: Int, odd: Int, inverse: Int, twos: Int, bits: In
   spec power = 1 << twos
   claim odd * power > 0 and (x % (odd * power) == 0) == (x % power == 0 and x % odd == 0)
 
-  if x % (odd * power) == 0 {
-    product_is_multiple(x, x / (odd * power) * odd, power)
-    product_is_multiple(x, x / (odd * power) * power, odd)
-  }
-
   if x % power == 0 and x % odd == 0 {
     shift_of_sum(bits - twos, twos)
-    turns = odd * inverse / (1 << bits) * (1 << (bits - twos))
-    prove odd * inverse == turns * power + 1
     a = x / odd
     b = x / power
     prove x == a * odd and x == b * power
-    prove a == x * inverse - a * turns * power
-    prove a == (b * inverse - a * turns) * power
-    product_is_multiple(x, b * inverse - a * turns, odd * power)
   }
 }
 

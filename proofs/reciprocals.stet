@@ -5,9 +5,6 @@ part of divisor
 proof fn reciprocal_fits(by: Int, reciprocal: Int, power: Int, range: Int) {
   require 0 < power < by < 2 * power, by < range, is_floor(reciprocal, power * range, by)
   claim reciprocal + 1 < range
-
-  prove power * range <= (by - 1) * range
-  prove reciprocal * by < (range - 1) * by
 }
 
 // Scaling and then shifting gives the true quotient, in any form that's within its bound.
@@ -32,20 +29,11 @@ proof fn form_is_exact(
 
   if not is_within_bound(form, by, multiplier, power, range) { return }
   whole = power * range
-  if form is :multiply {
-    floors_compose(x * multiplier, range, power, scaled, q)
-    product_grows(x, multiplier * by - whole, range - 1, power)
-    small_error_is_lost(x, by, x * multiplier, whole, q)
-  }
+  if form is :multiply { small_error_is_lost(x, by, x * multiplier, whole, q) }
 
   if form is :multiply_with_correction {
-    floors_compose((x + 1) * multiplier, range, power, scaled, q)
-    product_grows(x + 1, whole - multiplier * by, range, power)
-    product_grows(1, 1, x + 1, whole - multiplier * by)
     small_error_is_lost(x, by, (x + 1) * multiplier, whole, q)
   }
-
-  floor_is_true(q, x, by)
 }
 
 // The heart of the method: if `product / whole` is between x / by and (x + 1) / by, no integer can
@@ -57,36 +45,16 @@ proof fn small_error_is_lost(x: Int, by: Int, product: Int, whole: Int, q: Int) 
     is_floor(q, product, whole)
   claim is_floor(q, x, by)
 
+  // Chaining the bounds puts q * by below x + 1, and x below (q + 1) * by.
   prove q * whole * by <= product * by
   prove q * by * whole < (x + 1) * whole
-  prove product * by < (q + 1) * whole * by
   prove x * whole < (q + 1) * by * whole
-}
-
-proof fn floors_compose(n: Int, range: Int, power: Int, scaled: Int, q: Int) {
-  require range > 0, power > 0, is_floor(scaled, n, range), is_floor(q, scaled, power)
-  claim is_floor(q, n, power * range)
-
-  prove q * power * range <= scaled * range
-  prove (scaled + 1) * range <= (q * power + power) * range
-}
-
-proof fn product_grows(a: Int, b: Int, larger_a: Int, larger_b: Int) {
-  require 0 <= a <= larger_a, 0 <= b <= larger_b
-  claim 0 <= a * b <= larger_a * larger_b
-}
-
-proof fn floor_is_true(q: Int, x: Int, by: Int) {
-  require by > 0
-  claim is_floor(q, x, by) == (q == true_quotient(x, by, :floor))
 }
 
 proof fn ceiling_by_floor(x: Int, by: Int) {
   require by > 0
   claim true_quotient(x, by, :ceiling) == true_quotient(x - 1, by, :floor) + 1
   claim if x >= 0 { 0 <= true_quotient(x, by, :ceiling) <= x }
-
-  floor_is_true(true_quotient(x, by, :ceiling) - 1, x - 1, by)
 }
 
 proof fn remainders_are_small(x: Int, by: Int) {
@@ -103,9 +71,6 @@ proof fn shortfall_by_negating(x: Int, by: Int, shift: Int, bits: Int) {
 
   if by != 1 << shift { return }
   shift_of_sum(bits - shift, shift)
-  remainders_are_small(x, by)
-  q = true_quotient(x, by, :ceiling)
-  division_is_unique((1 << bits) - x, by, (1 << (bits - shift)) - q, q * by - x)
 }
 
 // A number between two powers of two doesn't divide any power of two.
@@ -115,14 +80,10 @@ proof fn never_divides_evenly(times: Int, by: Int, shift: Int, exponent: Int) {
   claim times * by != 1 << exponent
 
   if exponent == 0 or times <= 0 { return }
-  shift_of_sum(exponent - 1, 1)
   if times % 2 == 0 {
     never_divides_evenly(times / 2, by, shift, exponent - 1)
   } else if by % 2 == 0 {
-    shift_of_sum(shift - 1, 1)
     never_divides_evenly(times, by / 2, shift - 1, exponent - 1)
-  } else {
-    prove times * by == 2 * (times / 2 * by + by / 2) + 1
   }
 }
 

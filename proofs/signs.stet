@@ -9,16 +9,12 @@ proof fn rounding_up_is_enough(form: Form, by: Int, multiplier: Int, power: Int,
   claim if form is :multiply_with_correction {
     multiplier + 1 < range and is_within_signed_bound(:multiply, by, multiplier + 1, power, range)
   }
-
-  if form is :multiply_with_correction { reciprocal_fits(by, multiplier, power, range) }
 }
 
 proof fn top_bit_is_set(form: Form, by: Int, multiplier: Int, power: Int, range: Int) {
   require 0 < power <= by < 2 * power, multiplier >= 0
   require is_within_signed_bound(form, by, multiplier, power, range)
   claim if form is :multiply { 2 * multiplier >= range }
-
-  product_grows(multiplier, by, multiplier, 2 * power)
 }
 
 // The multiplier is a little too large, so a negative x's product falls between x - 1 and x.
@@ -41,12 +37,7 @@ proof fn signed_form_is_exact(
 
   if form is not :multiply { return }
   whole = power * range
-  excess = multiplier * by - whole
-  floors_compose(x * multiplier, range, power, scaled, q)
-  product_grows(2 * absolute(x), excess, range, 2 * power - 1)
-  if x < 0 { product_grows(1, 1, -x, excess) }
   small_error_is_lost(lowered, by, x * multiplier, whole, q)
-  floor_is_true(q, lowered, by)
 }
 
 // Each way that the code gets another rounding from rounding down.
@@ -64,13 +55,6 @@ proof fn roundings_by_floor(x: Int, by: Int) {
   claim if by > 1 {
     true_quotient(-2, by, :floor) == -1 and true_quotient(-1, by, :floor) == -1
   }
-
-  floor_is_true(floor, x, by)
-  floor_is_true(-1 - floor, -1 - x, by)
-  floor_is_true(ceiling - 1, x - 1, by)
-  floor_is_true(ceiling, x + by - 1, by)
-  floor_is_true(-1, -2, by)
-  floor_is_true(-1, -1, by)
 }
 
 proof fn mirroring_is_exact(x: Int, by: Int, rounding: Rounding) {

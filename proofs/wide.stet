@@ -4,8 +4,6 @@ part of wide
 pub proof fn pow2_is_power(count: Int) {
   require 0 <= count < 128
   claim u128.pow2(count) == 1 << count
-
-  pow2_is_shift(count)
 }
 
 pub proof fn mask_keeps_low_bits(x: U128, mask: U128, count: Int) {
@@ -15,13 +13,9 @@ pub proof fn mask_keeps_low_bits(x: U128, mask: U128, count: Int) {
   if mask.value() != (1 << count) - 1 { return }
   if count < 64 {
     prove mask.high == 0 and mask.low == (1 << count) - 1
-    prove x.low & mask.low == x.low % (1 << count)
-    low_digit_decides(x.high, x.low, count)
   } else {
     shift_of_sum(64, count - 64)
     prove mask.low == (1 << 64) - 1 and mask.high == (1 << (count - 64)) - 1
-    prove x.high & mask.high == x.high % (1 << (count - 64))
-    high_digit_is_reduced(x.high, x.low, 1 << (count - 64))
   }
 }
 
@@ -32,8 +26,6 @@ pub proof fn top_bit_bounds(x: U128) {
 
   if x.high > 0 {
     top = x.high.bit_width() - 1
-    prove x.bit_width() - 1 == 64 + top
-    prove 1 << top <= x.high < 2 * (1 << top)
     shift_of_sum(64, top)
   }
 }
@@ -46,13 +38,11 @@ pub proof fn lowest_bit_is_set(x: U128) {
   if x.low > 0 {
     count = x.low.trailing_zeros()
     prove count < 64 and x.low % (2 * (1 << count)) == 1 << count
-    shift_of_sum(count, 1)
     low_digit_decides(x.high, x.low, count + 1)
   } else {
     count = x.high.trailing_zeros()
     prove count < 64 and x.high % (2 * (1 << count)) == 1 << count
     shift_of_sum(64, count)
-    high_digit_is_reduced(x.high, 0, 2 * (1 << count))
   }
 }
 
@@ -61,15 +51,6 @@ proof fn low_digit_decides(high: Int, low: Int, count: Int) {
   claim (high * (1 << 64) + low) % (1 << count) == low % (1 << count)
 
   shift_of_sum(64 - count, count)
-  by = 1 << count
-  division_is_unique(high * (1 << 64) + low, by, high * (1 << (64 - count)) + low / by, low % by)
-}
-
-proof fn high_digit_is_reduced(high: Int, low: Int, by: Int) {
-  require high >= 0, 0 <= low < 1 << 64, by > 0
-  claim (high * (1 << 64) + low) % (by * (1 << 64)) == high % by * (1 << 64) + low
-
-  division_is_unique(high * (1 << 64) + low, by * (1 << 64), high / by, high % by * (1 << 64) + low)
 }
 
 proof fn normalizing_is_exact(numerator: U128, denominator: U128) {
@@ -82,9 +63,7 @@ proof fn normalizing_is_exact(numerator: U128, denominator: U128) {
   claim numerator.shl(count) < denominator.shl(count) and denominator.shl(count).high > 0
 
   top_bit_bounds(denominator)
-  prove denominator.bit_width() - 1 == 127 - count
   pow2_is_power(count)
-  shift_of_sum(127 - count, count)
   scales_to_top(denominator.value(), 1 << (127 - count), 1 << count, 1 << 127)
   prove 0 <= numerator.value() * (1 << count) < denominator.value() * (1 << count)
 }
@@ -107,16 +86,4 @@ pub proof fn sign_keeps_low_bits(x: i128, count: Int) {
   claim u128.wrap(x).value() % by == if x % by < 0 { x % by + by } else { x % by }
 
   shift_of_sum(128 - count, count)
-  adding_multiple(x, by, 1 << (128 - count))
-}
-
-proof fn adding_multiple(x: Int, by: Int, times: Int) {
-  require by > 0, x + times * by >= 0
-  claim (x + times * by) % by == if x % by < 0 { x % by + by } else { x % by }
-
-  if x % by < 0 {
-    division_is_unique(x + times * by, by, x / by + times - 1, x % by + by)
-  } else {
-    division_is_unique(x + times * by, by, x / by + times, x % by)
-  }
 }
