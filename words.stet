@@ -110,6 +110,8 @@ pub inline fn sign_mask<T: Signed>(x: T) -> T {
 pub inline fn magnitude<T: Signed>(x: T) -> T.Bits {
   claim result.number() == if x.number() < 0 { -x.number() } else { x.number() }
 
+  // An `if` becomes one vector instruction up to 64 bits, but an unpredictable branch beyond that.
+  if T.bits > 64 { return x.flipped(sign_mask(x)).minus(sign_mask(x)).to_bits() }
   (if x < zero<T>() { zero<T>().minus(x) } else { x }).to_bits()
 }
 
@@ -340,7 +342,9 @@ pub i128 is Word, Signed {
   inline fn scale_signed(self, factor: U128) -> i128 {
     // This product is unsigned, so it's a negative self that is misread, as 2^128 more than it is.
     high = wide.mul_add_high(u128.wrap(self), factor, u128.zero)
-    excess = if self < 0 { factor } else { u128.zero }
+    sign = u64.wrap(self >> 127)
+    excess = factor.bit_and(U128 { high: sign, low: sign })
+    prove excess == if self < 0 { factor } else { u128.zero }
     spec exact = high.value() - excess.value()
     prove is_floor(exact, self * factor.value(), 1 << 128)
     prove -(1 << 127) <= exact < 1 << 127
