@@ -3,6 +3,7 @@
 
 import divisor { Rounding, Signed, SignedDivisor, Unsigned, UnsignedDivisor }
 import random
+import u128 { U128 }
 
 // A type that an i128 can hold, so that an answer can be checked by multiplying.
 trait Narrow: Plain + Equal + Shown {
@@ -121,6 +122,58 @@ fn try_random_slices<T: Narrow, E>(check_slice: fn(T, [T]) fails E) fails E {
   }
 }
 
+// An i128 can't hold these products, so the answers are compared with the language's own division.
+fn try_128_bits() {
+  var rng = random.new(2)
+  for round in 0..2_000 {
+    value = random_wide(edit rng)
+    xs = List.filled_by(round % 101, i => {
+      n = random_wide(edit rng)
+      if i % 2 == 0 { n } else { n *% value }
+    })
+
+    if value == 0 { continue }
+    check_u128(u128.wrap(value), xs.map(x => u128.wrap(x)))
+    check_i128(value, xs.filter(x => value != -1 or x != i128.min_value()))
+  }
+}
+
+fn random_wide(edit rng: random.Rng) -> i128 {
+  (i128(random_number(edit rng)) <<% rng.below(128)) +% random_number(edit rng)
+}
+
+fn check_u128(value: U128, xs: [U128]) {
+  by = UnsignedDivisor<U128>.new(value)
+  pairs = xs.map(x => x.divmod(value) else panic("a zero divisor"))
+  rounded_up = pairs.map(((quotient, rest)) => {
+    if rest == u128.zero { return (quotient, rest) }
+    (quotient.wrapping_add(u128.wrap(1)), value.wrapping_sub(rest))
+  })
+
+  is_right = by.quotients(xs) == pairs.map(pair => pair.0)
+    and by.remainders(xs) == pairs.map(pair => pair.1)
+    and by.quotients(xs, :ceiling) == rounded_up.map(pair => pair.0)
+    and by.shortfalls(xs) == rounded_up.map(pair => pair.1)
+    and by.divisibility(xs) == pairs.map(pair => pair.1 == u128.zero)
+  if not is_right { panic("dividing {xs} by {value} went wrong") }
+}
+
+fn check_i128(value: i128, xs: [i128]) {
+  by = SignedDivisor<i128>.new(value)
+  for (rounding, round) in [
+    (Rounding.floor, Round.floor),
+    (:ceiling, :ceiling),
+    (:toward_zero, :down),
+  ] {
+    quotients = xs.map(x => x.div_round(value, round) else panic("an overflow"))
+    remainders = List.filled_by(xs.size, i => xs[i] -% quotients[i] *% value)
+    is_right = by.quotients(xs, rounding) == quotients
+      and by.remainders(xs, rounding) == remainders
+      and by.divisibility(xs) == remainders.map(rest => rest == 0)
+    if not is_right { panic("dividing {xs} by {value}, {rounding}, went wrong") }
+  }
+}
+
 fn try_every_pair<T: Narrow, E>(width: Size, check_slice: fn(T, [T]) fails E) fails E {
   xs = List.filled_by(1 << width, n => T.from_low_bits(n))
   for value in xs { check_slice(value, xs) }
@@ -142,6 +195,7 @@ fn main() {
   try_random_slices<i16>((value, xs) => check_signed(value, xs))
   try_random_slices<i32>((value, xs) => check_signed(value, xs))
   try_random_slices<Int>((value, xs) => check_signed(value, xs))
+  try_128_bits()
   try_every_pair<u8>(8, (value, xs) => check_unsigned(value, xs))
   try_every_pair<i8>(8, (value, xs) => check_signed(value, xs))
   if Env.args() is ["all"] {
