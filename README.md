@@ -52,3 +52,36 @@ divisor's highest bit.
 | `:multiply_with_correction` | `(x + 1) * m >> (N + s)`, with m rounded down | otherwise |
 
 A signed divisor never needs the last, since its values are only half as far from zero.
+
+## Speed
+Nanoseconds for each quotient by 7, on one core of a Xeon with AVX-512. A slice of 1,000 values stays
+in the cache, and one of 10 million mostly waits for memory.
+
+| Type | `/` in a loop | 1,000 values | 10 million values |
+|-|-:|-:|-:|
+| u8, i8 | 0.21 | 0.05, 0.06 | 0.07, 0.09 |
+| u16, i16 | 0.21 | 0.03, 0.03 | 0.15, 0.21 |
+| u32, i32 | 2.0, 0.67 | 0.10, 0.11 | 0.49, 0.48 |
+| u64, Int | 3.4 | 0.47, 0.75 | 1.3, 1.6 |
+| U128, i128 | 6.7 | 2.6, 3.5 | 3.6, 4.0 |
+
+To time every call on your machine: `stet build bench/main.stet -o tmp/bench && tmp/bench`.
+
+## What's proved
+For all ten types, every divisor and every value:
+- Each quotient, remainder and shortfall equals that of true division on unbounded integers, in each
+  rounding, and a value is called divisible exactly when it's a multiple. That holds for one value
+  and for each position of a slice.
+- A divisor's form is always within the error bound that covers its whole type.
+- `new` fails exactly for zero, and a quotient exactly when it doesn't fit. A slice's failure gives
+  the first such position, and leaves the buffer as it was.
+- No call loops forever, or panics unless a buffer has the wrong length or memory runs out.
+
+## What's only tested
+- That a shorter form is taken when its bound allows, which is tried on a few known divisors. The
+  proofs rule out a form that's too short, and not one that's needlessly long.
+- The optimized machine code. test/sweep.sh checks its answers with and without AVX-512, and
+  slow/sweep-all.sh on every pair of 16-bit values. The tests also compare every type with big
+  integers.
+
+That the loops hold no division was seen by searching their x86-64 code, and no test checks it.
