@@ -1,11 +1,5 @@
 part of divisor
 
-inline fn map_into<T: Plain, R: Plain>(values: [T], edit out: [R], f: fn(T) -> R) {
-  require out.size == values.size
-
-  for i in 0..values.size { out[i] = f(values[i]) }
-}
-
 // AVX-512 saves about a third on narrow types. It has no high multiplication of 64-bit lanes, and
 // piecing one together takes up to 2.6 times as long as the scalar instruction.
 inline fn use_wide_vectors_if_narrow<T: Word>() {
@@ -32,7 +26,7 @@ pub simd fn UnsignedDivisor.quotients_into(
   rounding: Rounding = :toward_zero,
 ) {
   require out.size == values.size
-  claim every i, x in values {
+  tested claim every i, x in values {
     out[i].number() == true_quotient(x.number(), @value.number(), rounding)
   }
 
@@ -45,7 +39,7 @@ pub simd fn UnsignedDivisor.quotients_into(
 // Writes each value's remainder to the same position in `out`.
 pub simd fn UnsignedDivisor.remainders_into(self, values: [T], edit out: [T]) {
   require out.size == values.size
-  claim every i, x in values {
+  tested claim every i, x in values {
     out[i].number() == true_remainder(x.number(), @value.number(), :floor)
   }
 
@@ -55,7 +49,7 @@ pub simd fn UnsignedDivisor.remainders_into(self, values: [T], edit out: [T]) {
 // Writes each value's shortfall to the same position in `out`.
 pub simd fn UnsignedDivisor.shortfalls_into(self, values: [T], edit out: [T]) {
   require out.size == values.size
-  claim every i, x in values {
+  tested claim every i, x in values {
     out[i].number() == -true_remainder(x.number(), @value.number(), :ceiling)
   }
 
@@ -64,8 +58,8 @@ pub simd fn UnsignedDivisor.shortfalls_into(self, values: [T], edit out: [T]) {
 
 // Returns each value's quotient, in a new list.
 pub fn UnsignedDivisor.quotients(self, values: [T], rounding: Rounding = :toward_zero) -> List<T> {
-  claim result.size == values.size
-  claim every i, x in values {
+  tested claim result.size == values.size
+  tested claim every i, x in values {
     result[i].number() == true_quotient(x.number(), @value.number(), rounding)
   }
 
@@ -76,8 +70,8 @@ pub fn UnsignedDivisor.quotients(self, values: [T], rounding: Rounding = :toward
 
 // Returns each value's remainder, in a new list.
 pub fn UnsignedDivisor.remainders(self, values: [T]) -> List<T> {
-  claim result.size == values.size
-  claim every i, x in values {
+  tested claim result.size == values.size
+  tested claim every i, x in values {
     result[i].number() == true_remainder(x.number(), @value.number(), :floor)
   }
 
@@ -88,8 +82,8 @@ pub fn UnsignedDivisor.remainders(self, values: [T]) -> List<T> {
 
 // Returns each value's shortfall, in a new list.
 pub fn UnsignedDivisor.shortfalls(self, values: [T]) -> List<T> {
-  claim result.size == values.size
-  claim every i, x in values {
+  tested claim result.size == values.size
+  tested claim every i, x in values {
     result[i].number() == -true_remainder(x.number(), @value.number(), :ceiling)
   }
 
@@ -128,11 +122,11 @@ pub simd fn SignedDivisor.quotients_into(
   rounding: Rounding = :toward_zero,
 ) fails OverflowAt {
   require out.size == values.size
-  claim fails == any x in values {
+  tested claim fails == any x in values {
     not fits<T>(true_quotient(x.number(), @value.number(), rounding))
   }
 
-  claim if fails OverflowAt { index } {
+  tested claim if fails OverflowAt { index } {
     index < values.size
       and not fits<T>(true_quotient(values[index].number(), @value.number(), rounding))
       and every x in values[..index] {
@@ -140,13 +134,13 @@ pub simd fn SignedDivisor.quotients_into(
       }
   }
 
-  claim if succeeds {
+  tested claim if succeeds {
     every i, x in values {
       out[i].number() == true_quotient(x.number(), @value.number(), rounding)
     }
   }
 
-  claim if fails { out == old out }
+  tested claim if fails { out == old out }
 
   prove every x in values {
     fits<T>(true_quotient(x.number(), @value.number(), rounding))
@@ -179,7 +173,7 @@ pub simd fn SignedDivisor.remainders_into(
   rounding: Rounding = :toward_zero,
 ) {
   require out.size == values.size
-  claim every i, x in values {
+  tested claim every i, x in values {
     out[i].number() == true_remainder(x.number(), @value.number(), rounding)
   }
 
@@ -196,11 +190,11 @@ pub simd fn SignedDivisor.remainders_into(
 // Returns each value's quotient, in a new list.
 pub fn SignedDivisor.quotients(self, values: [T], rounding: Rounding = :toward_zero) -> List<T>
     fails OverflowAt {
-  claim fails == any x in values {
+  tested claim fails == any x in values {
     not fits<T>(true_quotient(x.number(), @value.number(), rounding))
   }
 
-  claim if fails OverflowAt { index } {
+  tested claim if fails OverflowAt { index } {
     index < values.size
       and not fits<T>(true_quotient(values[index].number(), @value.number(), rounding))
       and every x in values[..index] {
@@ -208,7 +202,7 @@ pub fn SignedDivisor.quotients(self, values: [T], rounding: Rounding = :toward_z
       }
   }
 
-  claim if succeeds {
+  tested claim if succeeds {
     result.size == values.size and every i, x in values {
       result[i].number() == true_quotient(x.number(), @value.number(), rounding)
     }
@@ -221,8 +215,8 @@ pub fn SignedDivisor.quotients(self, values: [T], rounding: Rounding = :toward_z
 
 // Returns each value's remainder, in a new list.
 pub fn SignedDivisor.remainders(self, values: [T], rounding: Rounding = :toward_zero) -> List<T> {
-  claim result.size == values.size
-  claim every i, x in values {
+  tested claim result.size == values.size
+  tested claim every i, x in values {
     result[i].number() == true_remainder(x.number(), @value.number(), rounding)
   }
 
@@ -232,7 +226,7 @@ pub fn SignedDivisor.remainders(self, values: [T], rounding: Rounding = :toward_
 }
 
 // Leaves out whichever half of the test every value would pass.
-inline fn MultipleTest.test_each<T: Unsigned, V: Plain>(
+inline fn MultipleTest.test_each<T: Unsigned, V: Word>(
   self,
   values: [V],
   edit out: [Bool],
@@ -255,15 +249,15 @@ inline fn MultipleTest.test_each<T: Unsigned, V: Plain>(
 // Writes whether each value is a multiple of the divisor to the same position in `out`.
 pub simd fn UnsignedDivisor.divisibility_into(self, values: [T], edit out: [Bool]) {
   require out.size == values.size
-  claim every i, x in values { out[i] == (x.number() % @value.number() == 0) }
+  tested claim every i, x in values { out[i] == (x.number() % @value.number() == 0) }
 
   @multiples.test_each(values, edit out, x => x)
 }
 
 // Returns whether each value is a multiple of the divisor, in a new list.
 pub fn UnsignedDivisor.divisibility(self, values: [T]) -> List<Bool> {
-  claim result.size == values.size
-  claim every i, x in values { result[i] == (x.number() % @value.number() == 0) }
+  tested claim result.size == values.size
+  tested claim every i, x in values { result[i] == (x.number() % @value.number() == 0) }
 
   var out = List.filled(values.size, false)
   @divisibility_into(values, edit out)
@@ -273,7 +267,7 @@ pub fn UnsignedDivisor.divisibility(self, values: [T]) -> List<Bool> {
 // Writes whether each value is a multiple of the divisor to the same position in `out`.
 pub simd fn SignedDivisor.divisibility_into(self, values: [T], edit out: [Bool]) {
   require out.size == values.size
-  claim every i, x in values { out[i] == (x.number() % @value.number() == 0) }
+  tested claim every i, x in values { out[i] == (x.number() % @value.number() == 0) }
 
   prove every x in values {
     (x.number() % @value.number() == 0) == (absolute(x.number()) % absolute(@value.number()) == 0)
@@ -284,8 +278,8 @@ pub simd fn SignedDivisor.divisibility_into(self, values: [T], edit out: [Bool])
 
 // Returns whether each value is a multiple of the divisor, in a new list.
 pub fn SignedDivisor.divisibility(self, values: [T]) -> List<Bool> {
-  claim result.size == values.size
-  claim every i, x in values { result[i] == (x.number() % @value.number() == 0) }
+  tested claim result.size == values.size
+  tested claim every i, x in values { result[i] == (x.number() % @value.number() == 0) }
 
   var out = List.filled(values.size, false)
   @divisibility_into(values, edit out)
