@@ -25,6 +25,30 @@ pub proof fn true_division_is_sound(x: Int, by: Int, rounding: Rounding) {
   }
 }
 
+// Code that mustn't touch the heap can fill a buffer of its own. A parallel loop
+// counts as allocating, so this also keeps those calls on the caller's thread.
+pub fn use_without_a_heap(
+  xs: [u32],
+  edit out: [u32],
+  ns: [Int],
+  edit signed_out: [Int],
+  edit flags: [Bool],
+) {
+  require out.size == xs.size, ns.size == xs.size, signed_out.size == xs.size, flags.size == xs.size
+  claim never allocates
+
+  unsigned = UnsignedDivisor<u32>.new(7)
+  unsigned.quotients_into(xs, edit out)
+  unsigned.remainders_into(xs, edit out)
+  unsigned.shortfalls_into(xs, edit out)
+  unsigned.divisibility_into(xs, edit flags)
+
+  signed = SignedDivisor<Int>.new(-7)
+  signed.quotients_into(ns, edit signed_out)
+  signed.remainders_into(ns, edit signed_out)
+  signed.divisibility_into(ns, edit flags)
+}
+
 fn use_unsigned<T: Unsigned>(value: T, xs: [T], rounding: Rounding) {
   claim never panics
   claim terminates

@@ -1,5 +1,4 @@
-// The loop that every slice call runs. It takes a row of 64 bytes at a time, which is one line of
-// the cache and the widest vector.
+// The loops that every slice call runs.
 
 import ./words { Word, zero }
 
@@ -7,7 +6,8 @@ import ./words { Word, zero }
 // itself. Near the end of a batch, this fetches the start of the next one.
 const rows_ahead = 32
 
-// Writes `f` of each value to the same position in `out`. `f` may be called on other values too.
+// Writes `f` of each value to the same position in `out`. It takes a row of 64 bytes at a time,
+// which is one line of the cache and the widest vector, and may call `f` on other values too.
 pub inline fn map_into<T: Word, R: Plain>(values: [T], edit out: [R], f: fn(T) -> R) {
   require out.size == values.size
 
@@ -23,9 +23,12 @@ pub inline fn map_into<T: Word, R: Plain>(values: [T], edit out: [R], f: fn(T) -
 inline fn map_rows<T: Word, R: Plain, lanes>(values: [T], edit out: [R], f: fn(T) -> R) {
   require out.size == values.size
 
+  // A short buffer is likely to be one that's reused, and so in the cache already.
+  out_ahead = if values.size > 1_024 * lanes { rows_ahead * lanes } else { 0 }
   var at: Size = 0
   while at + lanes < values.size {
     values.prefetch(at + rows_ahead * lanes)
+    out.prefetch(at + out_ahead)
     for k in 0..lanes { out[at + k] = f(values[at + k]) }
     at += lanes
   }
@@ -41,4 +44,30 @@ inline fn map_rows<T: Word, R: Plain, lanes>(values: [T], edit out: [R], f: fn(T
   row[..left].copy_from(values[at..])
   for k in 0..lanes { answers[k] = f(row[k]) }
   out[at..].copy_from(answers[..left])
+}
+
+// Threads only pay once the answers would no longer stay in the caller's own cache.
+const least_bytes_for_threads = 1 << 20
+
+// Threads that fill the same huge page of a new list wait for each other while it's mapped.
+const huge_page_bytes = 2 << 20
+
+// Returns a list of the answers that `fill` writes for the values. A long one is cut into pieces,
+// which are shared among the cores.
+pub inline fn new_list<T: Word, R: Plain>(
+  values: [T],
+  blank: R,
+  fill: pure fn([T], edit [R]),
+) -> List<R> {
+  value_bytes = T.bits / 8
+  var out = List.filled(values.size, blank)
+  if values.size < least_bytes_for_threads / value_bytes {
+    fill(values, edit out)
+  } else {
+    out.parallel_chunks(min(values.size / 16, huge_page_bytes / value_bytes), (at, edit piece) => {
+      fill(values[at..at + piece.size], edit piece)
+    })
+  }
+
+  out
 }

@@ -63,9 +63,7 @@ pub fn UnsignedDivisor.quotients(self, values: [T], rounding: Rounding = :toward
     result[i].number() == true_quotient(x.number(), @value.number(), rounding)
   }
 
-  var out = List.filled(values.size, zero<T>())
-  @quotients_into(values, edit out, rounding)
-  out
+  new_list(values, zero<T>(), (piece, edit out) => @quotients_into(piece, edit out, rounding))
 }
 
 // Returns each value's remainder, in a new list.
@@ -75,9 +73,7 @@ pub fn UnsignedDivisor.remainders(self, values: [T]) -> List<T> {
     result[i].number() == true_remainder(x.number(), @value.number(), :floor)
   }
 
-  var out = List.filled(values.size, zero<T>())
-  @remainders_into(values, edit out)
-  out
+  new_list(values, zero<T>(), (piece, edit out) => @remainders_into(piece, edit out))
 }
 
 // Returns each value's shortfall, in a new list.
@@ -87,9 +83,7 @@ pub fn UnsignedDivisor.shortfalls(self, values: [T]) -> List<T> {
     result[i].number() == -true_remainder(x.number(), @value.number(), :ceiling)
   }
 
-  var out = List.filled(values.size, zero<T>())
-  @shortfalls_into(values, edit out)
-  out
+  new_list(values, zero<T>(), (piece, edit out) => @shortfalls_into(piece, edit out))
 }
 
 // Has a loop for each form and rounding. `f` gets the rounding to use with the divisor's magnitude.
@@ -115,7 +109,7 @@ inline fn SignedDivisor.map_by_case(
 
 // Writes each value's quotient to the same position in `out`. If one doesn't fit, it writes
 // nothing.
-pub simd fn SignedDivisor.quotients_into(
+pub fn SignedDivisor.quotients_into(
   self,
   values: [T],
   edit out: [T],
@@ -152,7 +146,23 @@ pub simd fn SignedDivisor.quotients_into(
     mirroring_is_exact(x.number(), @value.number(), rounding)
   }
 
+  @refuse_overflow(values)
+  @wrapping_quotients_into(values, edit out, rounding)
+}
+
+inline fn SignedDivisor.refuse_overflow(self, values: [T]) fails OverflowAt {
   if @is_minus_one() and values.find(least<T>()) is some(index) { fail OverflowAt { index } }
+}
+
+// The one quotient that doesn't fit would wrap here, so callers refuse it first.
+simd fn SignedDivisor.wrapping_quotients_into(
+  self,
+  values: [T],
+  edit out: [T],
+  rounding: Rounding,
+) {
+  require out.size == values.size
+
   if @value < zero<T>() {
     @map_by_case(
       values,
@@ -208,9 +218,12 @@ pub fn SignedDivisor.quotients(self, values: [T], rounding: Rounding = :toward_z
     }
   }
 
-  var out = List.filled(values.size, zero<T>())
-  @quotients_into(values, edit out, rounding)
-  out
+  @refuse_overflow(values)
+  new_list(
+    values,
+    zero<T>(),
+    (piece, edit out) => @wrapping_quotients_into(piece, edit out, rounding),
+  )
 }
 
 // Returns each value's remainder, in a new list.
@@ -220,9 +233,7 @@ pub fn SignedDivisor.remainders(self, values: [T], rounding: Rounding = :toward_
     result[i].number() == true_remainder(x.number(), @value.number(), rounding)
   }
 
-  var out = List.filled(values.size, zero<T>())
-  @remainders_into(values, edit out, rounding)
-  out
+  new_list(values, zero<T>(), (piece, edit out) => @remainders_into(piece, edit out, rounding))
 }
 
 // Leaves out whichever half of the test every value would pass.
@@ -259,9 +270,7 @@ pub fn UnsignedDivisor.divisibility(self, values: [T]) -> List<Bool> {
   tested claim result.size == values.size
   tested claim every i, x in values { result[i] == (x.number() % @value.number() == 0) }
 
-  var out = List.filled(values.size, false)
-  @divisibility_into(values, edit out)
-  out
+  new_list(values, false, (piece, edit out) => @divisibility_into(piece, edit out))
 }
 
 // Writes whether each value is a multiple of the divisor to the same position in `out`.
@@ -281,7 +290,5 @@ pub fn SignedDivisor.divisibility(self, values: [T]) -> List<Bool> {
   tested claim result.size == values.size
   tested claim every i, x in values { result[i] == (x.number() % @value.number() == 0) }
 
-  var out = List.filled(values.size, false)
-  @divisibility_into(values, edit out)
-  out
+  new_list(values, false, (piece, edit out) => @divisibility_into(piece, edit out))
 }

@@ -10,28 +10,28 @@ pub trait Word: Plain + Ordered + Shown {
   // The value as an unbounded integer, for claims.
   spec number(self) -> Int
 
-  from_bool(flag: Bool) -> Self
+  pure from_bool(flag: Bool) -> Self
     claim result.number() == if flag { 1 } else { 0 }
 
-  plus(self, other: Self) -> Self
+  pure plus(self, other: Self) -> Self
     claim wraps_to(@number() + other.number(), result)
 
-  minus(self, other: Self) -> Self
+  pure minus(self, other: Self) -> Self
     claim wraps_to(@number() - other.number(), result)
 
-  times(self, other: Self) -> Self
+  pure times(self, other: Self) -> Self
     claim wraps_to(@number() * other.number(), result)
 
-  masked(self, mask: Self) -> Self
+  pure masked(self, mask: Self) -> Self
     claim every count in 0..Self.bits {
       if mask.number() == (1 << count) - 1 { result.number() == modulo(@number(), 1 << count) }
     }
 
-  shift_left(self, count: Int) -> Self
+  pure shift_left(self, count: Int) -> Self
     require 0 <= count < Self.bits
     claim wraps_to(@number() * (1 << count), result)
 
-  shift_right(self, count: Int) -> Self
+  pure shift_right(self, count: Int) -> Self
     require 0 <= count < Self.bits
     claim is_floor(result.number(), @number(), 1 << count)
 }
@@ -55,25 +55,25 @@ pub inline fn one<T: Word>() -> T { T.from_bool(true) }
 
 pub trait Unsigned: Word {
   // The position of the highest bit that's set.
-  top_bit(self) -> Int
+  pure top_bit(self) -> Int
     require self != zero<Self>()
     claim 0 <= result < Self.bits and 1 << result <= @number() < 2 * (1 << result)
 
   // The position of the lowest bit that's set.
-  lowest_bit(self) -> Int
+  pure lowest_bit(self) -> Int
     require self != zero<Self>()
     claim 0 <= result < Self.bits and @number() % (2 * (1 << result)) == 1 << result
 
   // The high half of `self * factor`.
-  scale(self, factor: Self) -> Self
+  pure scale(self, factor: Self) -> Self
     claim is_floor(result.number(), @number() * factor.number(), 1 << Self.bits)
 
   // The high half of `(self + 1) * factor`, where the sum doesn't wrap.
-  scale_next(self, factor: Self) -> Self
+  pure scale_next(self, factor: Self) -> Self
     claim is_floor(result.number(), (@number() + 1) * factor.number(), 1 << Self.bits)
 
   // The first `bits` binary places of the fraction `self / denominator`.
-  fraction(self, denominator: Self) -> Self
+  pure fraction(self, denominator: Self) -> Self
     require self < denominator
     claim is_floor(result.number(), @number() * (1 << Self.bits), denominator.number())
 }
@@ -82,18 +82,18 @@ pub trait Signed: Word {
   // The unsigned type of the same width.
   type Bits: Unsigned
 
-  to_bits(self) -> Self.Bits
+  pure to_bits(self) -> Self.Bits
     claim wraps_to(@number(), result)
 
-  from_bits(pattern: Self.Bits) -> Self
+  pure from_bits(pattern: Self.Bits) -> Self
     claim wraps_to(pattern.number(), result)
 
-  flipped(self, mask: Self) -> Self
+  pure flipped(self, mask: Self) -> Self
     claim if mask.number() == 0 { result.number() == @number() }
     claim if mask.number() == -1 { result.number() == -1 - @number() }
 
   // The high half of `self * factor`, for a factor whose top bit is set.
-  scale_signed(self, factor: Self.Bits) -> Self
+  pure scale_signed(self, factor: Self.Bits) -> Self
     claim if 2 * factor.number() >= 1 << Self.bits {
       is_floor(result.number(), @number() * factor.number(), 1 << Self.bits)
     }

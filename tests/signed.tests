@@ -129,3 +129,11 @@ test "an overflow in a slice gives its first position, and writes nothing" {
 }
 
 test "an empty signed slice has no answers" { compare(i32(each(-1, 4, -7)), []) }
+
+test "a list that's made in pieces has every answer, or the position of an overflow" {
+  var xs = List.filled_by(140_001, i => i * 1_000_003 - 70_000_000_000)
+  expect SignedDivisor<Int>.new(-7).quotients(xs) == xs.map(x => x / -7)
+
+  xs[139_999] = Int.min_value()
+  expect SignedDivisor<Int>.new(-1).quotients(xs) fails OverflowAt { index: 139_999 }
+}

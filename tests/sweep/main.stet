@@ -120,6 +120,10 @@ fn try_random_slices<T: Narrow, E>(check_slice: fn(T, [T]) fails E) fails E {
 
     check_slice(T.from_low_bits(value), xs[min(round % 7, xs.size)..])
   }
+
+  // This one is shared among the cores, and its last piece is short.
+  long = List.filled_by(1_100_003, _ => T.from_low_bits(random_number(edit rng)))
+  for value in [-1, 7, 16] { check_slice(T.from_low_bits(value), long) }
 }
 
 // An i128 can't hold these products, so the answers are compared with the language's own division.
@@ -127,7 +131,7 @@ fn try_128_bits() {
   var rng = random.new(2)
   for round in 0..2_000 {
     value = random_wide(edit rng)
-    xs = List.filled_by(round % 101, i => {
+    xs = List.filled_by(if round % 500 == 0 { 100_003 } else { round % 101 }, i => {
       n = random_wide(edit rng)
       if i % 2 == 0 { n } else { n *% value }
     })
