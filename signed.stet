@@ -58,14 +58,19 @@ pub fn SignedDivisor.new(value: T) -> SignedDivisor<T> fails ZeroDivisor {
 // Returns x divided by the divisor. It fails only for the least value of T divided by -1.
 pub inline fn SignedDivisor.quotient(self, x: T, rounding: Rounding = :toward_zero) -> T
     fails Overflow {
-  claim fails == not fits<T>(true_quotient(x.number(), @value.number(), rounding))
-  claim if succeeds {
+  tested claim fails == not fits<T>(true_quotient(x.number(), @value.number(), rounding))
+  tested claim if succeeds {
     result.number() == true_quotient(x.number(), @value.number(), rounding)
   }
 
   proof mirroring_is_exact(x.number(), @value.number(), rounding)
   proof quotient_is_no_larger(x.number(), absolute(@value.number()), @mirrored(rounding))
   if @is_minus_one() and x == least<T>() { fail Overflow {} }
+  if T.bits <= 32 {
+    sign = sign_mask(@value)
+    return @without_branching(rounding, x).flipped(sign).minus(sign)
+  }
+
   quotient = @by_magnitude(@form, @mirrored(rounding), x)
   if @value < zero<T>() { zero<T>().minus(quotient) } else { quotient }
 }
@@ -74,15 +79,16 @@ pub inline fn SignedDivisor.quotient(self, x: T, rounding: Rounding = :toward_ze
 // has the sign of x for `:toward_zero`, of the divisor for `:floor`, and the other one for
 // `:ceiling`.
 pub inline fn SignedDivisor.remainder(self, x: T, rounding: Rounding = :toward_zero) -> T {
-  claim result.number() == true_remainder(x.number(), @value.number(), rounding)
+  tested claim result.number() == true_remainder(x.number(), @value.number(), rounding)
 
   proof mirroring_is_exact(x.number(), @value.number(), rounding)
-  @left_over(@form, @mirrored(rounding), x)
+  if T.bits > 32 { return @left_over(@form, @mirrored(rounding), x) }
+  x.minus(@without_branching(rounding, x).times(T.from_bits(magnitude(@value))))
 }
 
 // Returns whether x is a multiple of the divisor.
 pub inline fn SignedDivisor.divides(self, x: T) -> Bool {
-  claim result == (x.number() % @value.number() == 0)
+  tested claim result == (x.number() % @value.number() == 0)
 
   proof signs_do_not_matter(x.number(), @value.number())
   @multiples.passes(magnitude(x))
@@ -107,11 +113,29 @@ inline fn SignedDivisor.mirrored(self, rounding: Rounding) -> Rounding {
   }
 }
 
+// Divides by the divisor's magnitude, in the mirrored rounding, by the same steps whatever that is.
+// A caller's loop over a narrow type can then be vectorized, which more than pays for the extra
+// ones.
+inline fn SignedDivisor.without_branching(self, rounding: Rounding, x: T) -> T {
+  tested claim result.number()
+    == true_quotient(x.number(), absolute(@value.number()), @mirrored(rounding))
+
+  // Rounding x up is rounding x - 1 down, and adding 1.
+  is_toward_zero = rounding is :toward_zero
+  always_up = T.from_bool((not is_toward_zero) & ((rounding is :ceiling) != (@value < zero<T>())))
+  sign = zero<T>().minus(T.from_bool(x < always_up))
+  step = sign.masked(T.from_bool(is_toward_zero)).plus(always_up)
+
+  positive = x.minus(step).flipped(sign).to_bits()
+  scaled = if @form is :shift { positive } else { positive.scale(@multiplier) }
+  T.from_bits(scaled.shift_right(@shift)).flipped(sign).plus(step)
+}
+
 // The functions below divide by the divisor's magnitude. They take the divisor's own form as an
 // argument, so that a caller who passes literals gets the code for that form and rounding alone.
 
 inline fn SignedDivisor.by_magnitude(self, form: Form, rounding: Rounding, x: T) -> T {
-  claim if form == @form {
+  tested claim if form == @form {
     result.number() == true_quotient(x.number(), absolute(@value.number()), rounding)
   }
 
@@ -119,7 +143,7 @@ inline fn SignedDivisor.by_magnitude(self, form: Form, rounding: Rounding, x: T)
 }
 
 inline fn SignedDivisor.by_shifting(self, rounding: Rounding, x: T) -> T {
-  claim result.number() == true_quotient(x.number(), 1 << @shift, rounding)
+  tested claim result.number() == true_quotient(x.number(), 1 << @shift, rounding)
 
   proof roundings_by_floor(x.number(), 1 << @shift)
   proof quotient_is_no_larger(x.number(), 1 << @shift, rounding)
@@ -135,13 +159,13 @@ inline fn SignedDivisor.by_shifting(self, rounding: Rounding, x: T) -> T {
 }
 
 inline fn SignedDivisor.floor_by_shifting(self, x: T) -> T {
-  claim result.number() == true_quotient(x.number(), 1 << @shift, :floor)
+  tested claim result.number() == true_quotient(x.number(), 1 << @shift, :floor)
 
   x.shift_right(@shift)
 }
 
 inline fn SignedDivisor.by_multiplying(self, rounding: Rounding, x: T) -> T {
-  claim if @form is :multiply {
+  tested claim if @form is :multiply {
     result.number() == true_quotient(x.number(), absolute(@value.number()), rounding)
   }
 
@@ -158,7 +182,7 @@ inline fn SignedDivisor.by_multiplying(self, rounding: Rounding, x: T) -> T {
 // The same as `estimate` for an x that isn't negative, where an unsigned multiplication is shorter.
 inline fn SignedDivisor.floor_of_positive(self, x: T) -> T {
   proved require x.number() >= 0
-  claim if @form is :multiply {
+  tested claim if @form is :multiply {
     result.number() == true_quotient(x.number(), absolute(@value.number()), :floor)
   }
 
@@ -180,7 +204,7 @@ inline fn SignedDivisor.floor_of_positive(self, x: T) -> T {
 // The quotient rounded down, except that it's 1 less for a negative multiple.
 inline fn SignedDivisor.estimate(self, x: T) -> T {
   spec lowered = if x.number() < 0 { x.number() - 1 } else { x.number() }
-  claim if @form is :multiply {
+  tested claim if @form is :multiply {
     result.number() == true_quotient(lowered, absolute(@value.number()), :floor)
   }
 
@@ -207,7 +231,7 @@ inline fn SignedDivisor.estimate(self, x: T) -> T {
 }
 
 inline fn SignedDivisor.left_over(self, form: Form, rounding: Rounding, x: T) -> T {
-  claim if form == @form {
+  tested claim if form == @form {
     result.number() == true_remainder(x.number(), absolute(@value.number()), rounding)
   }
 

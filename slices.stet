@@ -32,7 +32,7 @@ pub simd fn UnsignedDivisor.quotients_into(
 
   match rounding {
     :floor | :toward_zero => @map_by_form(values, edit out, (form, x) => @floor(form, x))
-    :ceiling => @map_by_form(values, edit out, (form, x) => @ceiling(form, x))
+    :ceiling => @map_by_form(values, edit out, (form, x) => @rounded(form, :ceiling, x))
   }
 }
 

@@ -62,10 +62,7 @@ fn choose_form<T: Unsigned>(value: T, shift: Int) -> (Form, T) {
 pub inline fn UnsignedDivisor.quotient(self, x: T, rounding: Rounding = :toward_zero) -> T {
   claim result.number() == true_quotient(x.number(), @value.number(), rounding)
 
-  match rounding {
-    :floor | :toward_zero => @floor(@form, x)
-    :ceiling => @ceiling(@form, x)
-  }
+  @rounded(@form, rounding, x)
 }
 
 // Returns how far x is above the last multiple of the divisor, as `%` does.
@@ -119,13 +116,16 @@ inline fn UnsignedDivisor.floor(self, form: Form, x: T) -> T {
 }
 
 // The usual `(x + divisor - 1) / divisor` would overflow near the top of the type.
-inline fn UnsignedDivisor.ceiling(self, form: Form, x: T) -> T {
-  claim if form == @form {
-    result.number() == true_quotient(x.number(), @value.number(), :ceiling)
+inline fn UnsignedDivisor.rounded(self, form: Form, rounding: Rounding, x: T) -> T {
+  tested claim if form == @form {
+    result.number() == true_quotient(x.number(), @value.number(), rounding)
   }
 
+  // A branch saves a few steps, but it spoils a caller's loop that could have been vectorized.
+  if T.bits > 32 and rounding is not :ceiling { return @floor(form, x) }
+
   proof ceiling_by_floor(x.number(), @value.number())
-  step = T.from_bool(x != zero<T>())
+  step = T.from_bool((rounding is :ceiling) & (x != zero<T>()))
   @floor(form, x.minus(step)).plus(step)
 }
 
@@ -152,5 +152,5 @@ inline fn UnsignedDivisor.below_multiple(self, form: Form, x: T) -> T {
   if form is :shift { return zero<T>().minus(x).masked(@value.minus(one<T>())) }
 
   // The next multiple may be past the top of the type, but the difference wraps back.
-  @ceiling(form, x).times(@value).minus(x)
+  @rounded(form, :ceiling, x).times(@value).minus(x)
 }

@@ -1,4 +1,4 @@
-// Checks the optimized slice calls, whose vector instructions the tests don't run. With the
+// Checks the optimized calls, whose vector instructions the tests don't run. With the
 // argument `all`, it also tries every pair of 16-bit values, and every u32 and i32 as a dividend.
 
 import divisor { Rounding, Signed, SignedDivisor, Unsigned, UnsignedDivisor }
@@ -79,6 +79,13 @@ fn check_unsigned<T: Unsigned + Narrow>(value: T, xs: [T]) {
     check(x.wide(), value.wide(), :floor, floors[i].wide(), remainders[i].wide(), flags[i])
     check(x.wide(), value.wide(), :ceiling, ceilings[i].wide(), -shortfalls[i].wide(), flags[i])
   }
+
+  is_the_same_singly = xs.map(x => by.quotient(x)) == floors
+    and xs.map(x => by.quotient(x, :ceiling)) == ceilings
+    and xs.map(x => by.remainder(x)) == remainders
+    and xs.map(x => by.shortfall(x)) == shortfalls
+    and xs.map(x => by.divides(x)) == flags
+  if not is_the_same_singly { panic("single values by {value} went wrong") }
 }
 
 fn check_signed<T: Signed + Narrow>(value: T, values: [T]) {
@@ -98,6 +105,11 @@ fn check_signed<T: Signed + Narrow>(value: T, values: [T]) {
     for i, x in xs {
       check(x.wide(), value.wide(), rounding, quotients[i].wide(), remainders[i].wide(), flags[i])
     }
+
+    is_the_same_singly = xs.map(x => by.quotient(x, rounding)) == quotients
+      and xs.map(x => by.remainder(x, rounding)) == remainders
+      and xs.map(x => by.divides(x)) == flags
+    if not is_the_same_singly { panic("single values by {value}, {rounding}, went wrong") }
   }
 }
 
