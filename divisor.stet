@@ -5,7 +5,7 @@ pub module
 
 import cpu/simd512
 import ./rows { map_into, new_list }
-import ./words { Word, is_floor, magnitude, one, sign_mask, zero }
+import ./words { Place, Word, is_floor, magnitude, one, scale, scale_next, sign_mask, zero }
 
 part unsigned, signed, multiples, slices, proofs/reciprocals, proofs/signs, proofs/inverses
 

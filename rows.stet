@@ -33,7 +33,7 @@ inline fn map_rows<T: Word, R: Plain, lanes>(values: [T], edit out: [R], f: fn(T
     at += lanes
   }
 
-  if T.bits > 32 {
+  if T.bits > 64 {
     for i in at..values.size { out[i] = f(values[i]) }
     return
   }

@@ -71,7 +71,7 @@ pub inline fn SignedDivisor.quotient(self, x: T, rounding: Rounding = :toward_ze
     return @without_branching(rounding, x).flipped(sign).minus(sign)
   }
 
-  quotient = @by_magnitude(@form, @mirrored(rounding), x)
+  quotient = @by_magnitude(@form, :alone, @mirrored(rounding), x)
   if @value < zero<T>() { zero<T>().minus(quotient) } else { quotient }
 }
 
@@ -82,7 +82,7 @@ pub inline fn SignedDivisor.remainder(self, x: T, rounding: Rounding = :toward_z
   tested claim result.number() == true_remainder(x.number(), @value.number(), rounding)
 
   proof mirroring_is_exact(x.number(), @value.number(), rounding)
-  if T.bits > 32 { return @left_over(@form, @mirrored(rounding), x) }
+  if T.bits > 32 { return @left_over(@form, :alone, @mirrored(rounding), x) }
   x.minus(@without_branching(rounding, x).times(T.from_bits(magnitude(@value))))
 }
 
@@ -134,12 +134,18 @@ inline fn SignedDivisor.without_branching(self, rounding: Rounding, x: T) -> T {
 // The functions below divide by the divisor's magnitude. They take the divisor's own form as an
 // argument, so that a caller who passes literals gets the code for that form and rounding alone.
 
-inline fn SignedDivisor.by_magnitude(self, form: Form, rounding: Rounding, x: T) -> T {
+inline fn SignedDivisor.by_magnitude(
+  self,
+  form: Form,
+  place: Place,
+  rounding: Rounding,
+  x: T,
+) -> T {
   tested claim if form == @form {
     result.number() == true_quotient(x.number(), absolute(@value.number()), rounding)
   }
 
-  if form is :shift { @by_shifting(rounding, x) } else { @by_multiplying(rounding, x) }
+  if form is :shift { @by_shifting(rounding, x) } else { @by_multiplying(place, rounding, x) }
 }
 
 inline fn SignedDivisor.by_shifting(self, rounding: Rounding, x: T) -> T {
@@ -164,33 +170,46 @@ inline fn SignedDivisor.floor_by_shifting(self, x: T) -> T {
   x.shift_right(@shift)
 }
 
-inline fn SignedDivisor.by_multiplying(self, rounding: Rounding, x: T) -> T {
+inline fn SignedDivisor.by_multiplying(self, place: Place, rounding: Rounding, x: T) -> T {
   tested claim if @form is :multiply {
     result.number() == true_quotient(x.number(), absolute(@value.number()), rounding)
   }
 
   proof roundings_by_floor(x.number(), absolute(@value.number()))
   sign = sign_mask(x)
+
+  // A vector can't multiply signed 64-bit lanes, so it's quicker there to take the sign off first.
+  is_unsigned_quicker = T.bits == 64 and place is :in_row
   match rounding {
     // Flipping every bit of a negative x flips every bit of its quotient.
-    :floor => @floor_of_positive(x.flipped(sign)).flipped(sign)
+    :floor => @floor_of_size(place, x.flipped(sign).to_bits()).flipped(sign)
+    :ceiling if is_unsigned_quicker => {
+      size = if x > zero<T>() { x.minus(one<T>()) } else { zero<T>().minus(x) }
+      quotient = @floor_of_size(place, size.to_bits())
+      if x > zero<T>() { quotient.plus(one<T>()) } else { zero<T>().minus(quotient) }
+    }
+    :toward_zero if is_unsigned_quicker => {
+      quotient = @floor_of_size(place, magnitude(x))
+      if x < zero<T>() { zero<T>().minus(quotient) } else { quotient }
+    }
     :ceiling => @estimate(x.minus(sign.plus(one<T>()))).plus(one<T>())
     :toward_zero => @estimate(x).minus(sign)
   }
 }
 
-// The same as `estimate` for an x that isn't negative, where an unsigned multiplication is shorter.
-inline fn SignedDivisor.floor_of_positive(self, x: T) -> T {
-  proved require x.number() >= 0
+// The same as `estimate` for a value's distance from zero, where an unsigned multiplication will
+// do.
+inline fn SignedDivisor.floor_of_size(self, place: Place, size: T.Bits) -> T {
+  proved require 2 * size.number() <= 1 << T.bits
   tested claim if @form is :multiply {
-    result.number() == true_quotient(x.number(), absolute(@value.number()), :floor)
+    result.number() == true_quotient(size.number(), absolute(@value.number()), :floor)
   }
 
-  scaled = T.from_bits(x.to_bits().scale(@multiplier))
+  scaled = scale(place, size, @multiplier)
   quotient = scaled.shift_right(@shift)
   proof signed_form_is_exact(
     @form,
-    x.number(),
+    size.number(),
     absolute(@value.number()),
     @multiplier.number(),
     1 << @shift,
@@ -198,7 +217,7 @@ inline fn SignedDivisor.floor_of_positive(self, x: T) -> T {
     scaled.number(),
     quotient.number(),
   )
-  quotient
+  T.from_bits(quotient)
 }
 
 // The quotient rounded down, except that it's 1 less for a negative multiple.
@@ -230,13 +249,13 @@ inline fn SignedDivisor.estimate(self, x: T) -> T {
   quotient
 }
 
-inline fn SignedDivisor.left_over(self, form: Form, rounding: Rounding, x: T) -> T {
+inline fn SignedDivisor.left_over(self, form: Form, place: Place, rounding: Rounding, x: T) -> T {
   tested claim if form == @form {
     result.number() == true_remainder(x.number(), absolute(@value.number()), rounding)
   }
 
   proof remainders_are_small(x.number(), absolute(@value.number()))
-  quotient = @by_magnitude(form, rounding, x)
+  quotient = @by_magnitude(form, place, rounding, x)
 
   // The multiple may be past an end of the type, but the difference wraps back.
   if form is :shift { return x.minus(quotient.shift_left(@shift)) }

@@ -1,16 +1,15 @@
 part of divisor
 
-// AVX-512 saves about a third on narrow types. It has no high multiplication of 64-bit lanes, and
-// piecing one together takes up to 2.6 times as long as the scalar instruction.
-inline fn use_wide_vectors_if_narrow<T: Word>() {
-  if T.bits <= 32 { simd512.enable() }
+// No vector has lanes of 128 bits, and a version for AVX-512 would only be one more copy.
+inline fn use_wide_vectors<T: Word>() {
+  if T.bits <= 64 { simd512.enable() }
 }
 
 // Has a loop for each form, so that none of them tests the form as it runs.
 inline fn UnsignedDivisor.map_by_form(self, values: [T], edit out: [T], f: fn(Form, T) -> T) {
   require out.size == values.size
 
-  use_wide_vectors_if_narrow<T>()
+  use_wide_vectors<T>()
   match @form {
     :shift => map_into(values, edit out, x => f(:shift, x))
     :multiply => map_into(values, edit out, x => f(:multiply, x))
@@ -31,8 +30,8 @@ pub simd fn UnsignedDivisor.quotients_into(
   }
 
   match rounding {
-    :floor | :toward_zero => @map_by_form(values, edit out, (form, x) => @floor(form, x))
-    :ceiling => @map_by_form(values, edit out, (form, x) => @rounded(form, :ceiling, x))
+    :floor | :toward_zero => @map_by_form(values, edit out, (form, x) => @floor(form, :in_row, x))
+    :ceiling => @map_by_form(values, edit out, (form, x) => @rounded(form, :in_row, :ceiling, x))
   }
 }
 
@@ -43,7 +42,7 @@ pub simd fn UnsignedDivisor.remainders_into(self, values: [T], edit out: [T]) {
     out[i].number() == true_remainder(x.number(), @value.number(), :floor)
   }
 
-  @map_by_form(values, edit out, (form, x) => @above_multiple(form, x))
+  @map_by_form(values, edit out, (form, x) => @above_multiple(form, :in_row, x))
 }
 
 // Writes each value's shortfall to the same position in `out`.
@@ -53,7 +52,7 @@ pub simd fn UnsignedDivisor.shortfalls_into(self, values: [T], edit out: [T]) {
     out[i].number() == -true_remainder(x.number(), @value.number(), :ceiling)
   }
 
-  @map_by_form(values, edit out, (form, x) => @below_multiple(form, x))
+  @map_by_form(values, edit out, (form, x) => @below_multiple(form, :in_row, x))
 }
 
 // Returns each value's quotient, in a new list.
@@ -96,7 +95,7 @@ inline fn SignedDivisor.map_by_case(
 ) {
   require out.size == values.size
 
-  use_wide_vectors_if_narrow<T>()
+  use_wide_vectors<T>()
   match (@form is :shift, @mirrored(rounding)) {
     (true, :floor) => map_into(values, edit out, x => f(:shift, :floor, x))
     (true, :ceiling) => map_into(values, edit out, x => f(:shift, :ceiling, x))
@@ -168,10 +167,10 @@ simd fn SignedDivisor.wrapping_quotients_into(
       values,
       edit out,
       rounding,
-      (form, way, x) => zero<T>().minus(@by_magnitude(form, way, x)),
+      (form, way, x) => zero<T>().minus(@by_magnitude(form, :in_row, way, x)),
     )
   } else {
-    @map_by_case(values, edit out, rounding, (form, way, x) => @by_magnitude(form, way, x))
+    @map_by_case(values, edit out, rounding, (form, way, x) => @by_magnitude(form, :in_row, way, x))
   }
 }
 
@@ -194,7 +193,7 @@ pub simd fn SignedDivisor.remainders_into(
     mirroring_is_exact(x.number(), @value.number(), rounding)
   }
 
-  @map_by_case(values, edit out, rounding, (form, way, x) => @left_over(form, way, x))
+  @map_by_case(values, edit out, rounding, (form, way, x) => @left_over(form, :in_row, way, x))
 }
 
 // Returns each value's quotient, in a new list.

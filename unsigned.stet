@@ -62,14 +62,14 @@ fn choose_form<T: Unsigned>(value: T, shift: Int) -> (Form, T) {
 pub inline fn UnsignedDivisor.quotient(self, x: T, rounding: Rounding = :toward_zero) -> T {
   claim result.number() == true_quotient(x.number(), @value.number(), rounding)
 
-  @rounded(@form, rounding, x)
+  @rounded(@form, :alone, rounding, x)
 }
 
 // Returns how far x is above the last multiple of the divisor, as `%` does.
 pub inline fn UnsignedDivisor.remainder(self, x: T) -> T {
   claim result.number() == true_remainder(x.number(), @value.number(), :floor)
 
-  @above_multiple(@form, x)
+  @above_multiple(@form, :alone, x)
 }
 
 // Returns how far x is below the next multiple of the divisor, or 0 if it's a multiple. Rounding up
@@ -77,7 +77,7 @@ pub inline fn UnsignedDivisor.remainder(self, x: T) -> T {
 pub inline fn UnsignedDivisor.shortfall(self, x: T) -> T {
   claim result.number() == -true_remainder(x.number(), @value.number(), :ceiling)
 
-  @below_multiple(@form, x)
+  @below_multiple(@form, :alone, x)
 }
 
 // Returns whether x is a multiple of the divisor.
@@ -90,15 +90,15 @@ pub inline fn UnsignedDivisor.divides(self, x: T) -> Bool {
 // The functions below take the divisor's own form as an argument, so that a caller who passes it as
 // a literal gets the code for that form alone.
 
-inline fn UnsignedDivisor.floor(self, form: Form, x: T) -> T {
-  claim if form == @form {
+inline fn UnsignedDivisor.floor(self, form: Form, place: Place, x: T) -> T {
+  tested claim if form == @form {
     result.number() == true_quotient(x.number(), @value.number(), :floor)
   }
 
   scaled = match form {
     :shift => x
-    :multiply => x.scale(@multiplier)
-    :multiply_with_correction => x.scale_next(@multiplier)
+    :multiply => scale(place, x, @multiplier)
+    :multiply_with_correction => scale_next(place, x, @multiplier)
   }
 
   quotient = scaled.shift_right(@shift)
@@ -116,31 +116,36 @@ inline fn UnsignedDivisor.floor(self, form: Form, x: T) -> T {
 }
 
 // The usual `(x + divisor - 1) / divisor` would overflow near the top of the type.
-inline fn UnsignedDivisor.rounded(self, form: Form, rounding: Rounding, x: T) -> T {
+inline fn UnsignedDivisor.rounded(self, form: Form, place: Place, rounding: Rounding, x: T) -> T {
   tested claim if form == @form {
     result.number() == true_quotient(x.number(), @value.number(), rounding)
   }
 
   // A branch saves a few steps, but it spoils a caller's loop that could have been vectorized.
-  if T.bits > 32 and rounding is not :ceiling { return @floor(form, x) }
+  if T.bits > 32 and rounding is not :ceiling { return @floor(form, place, x) }
 
   proof ceiling_by_floor(x.number(), @value.number())
-  step = T.from_bool((rounding is :ceiling) & (x != zero<T>()))
-  @floor(form, x.minus(step)).plus(step)
+  step = T.from_bool(rounding is :ceiling).unless(x == zero<T>())
+  if T.bits > 32 and form is :multiply_with_correction {
+    // The correction would only add the step back.
+    return scale(place, x, @multiplier).shift_right(@shift).plus(step)
+  }
+
+  @floor(form, place, x.minus(step)).plus(step)
 }
 
-inline fn UnsignedDivisor.above_multiple(self, form: Form, x: T) -> T {
-  claim if form == @form {
+inline fn UnsignedDivisor.above_multiple(self, form: Form, place: Place, x: T) -> T {
+  tested claim if form == @form {
     result.number() == true_remainder(x.number(), @value.number(), :floor)
   }
 
   proof mask_gives_modulo(x, @value.minus(one<T>()), @shift)
   if form is :shift { return x.masked(@value.minus(one<T>())) }
-  x.minus(@floor(form, x).times(@value))
+  x.minus(@floor(form, place, x).times(@value))
 }
 
-inline fn UnsignedDivisor.below_multiple(self, form: Form, x: T) -> T {
-  claim if form == @form {
+inline fn UnsignedDivisor.below_multiple(self, form: Form, place: Place, x: T) -> T {
+  tested claim if form == @form {
     result.number() == -true_remainder(x.number(), @value.number(), :ceiling)
   }
 
@@ -151,6 +156,6 @@ inline fn UnsignedDivisor.below_multiple(self, form: Form, x: T) -> T {
   proof mask_gives_modulo(zero<T>().minus(x), @value.minus(one<T>()), @shift)
   if form is :shift { return zero<T>().minus(x).masked(@value.minus(one<T>())) }
 
-  // The next multiple may be past the top of the type, but the difference wraps back.
-  @rounded(form, :ceiling, x).times(@value).minus(x)
+  rest = @above_multiple(form, place, x)
+  @value.unless(rest == zero<T>()).minus(rest)
 }

@@ -1,6 +1,7 @@
 // The arithmetic that a divisor needs from an integer type, so that each algorithm is written once.
 
 import u128 { U128 }
+import ./halves
 import ./wide
 
 // What signed and unsigned types share. Sums and products wrap.
@@ -54,6 +55,11 @@ pub inline fn zero<T: Word>() -> T { T.from_bool(false) }
 pub inline fn one<T: Word>() -> T { T.from_bool(true) }
 
 pub trait Unsigned: Word {
+  // Zero if the flag is set, and otherwise self. It takes no branch, which data could make costly.
+  pure unless(self, flag: Bool) -> Self {
+    if flag { zero<Self>() } else { self }
+  }
+
   // The position of the highest bit that's set.
   pure top_bit(self) -> Int
     require self != zero<Self>()
@@ -72,10 +78,30 @@ pub trait Unsigned: Word {
   pure scale_next(self, factor: Self) -> Self
     claim is_floor(result.number(), (@number() + 1) * factor.number(), 1 << Self.bits)
 
+  // The same two, for a row of values that should become vector instructions.
+  pure scale_in_row(self, factor: Self) -> Self { @scale(factor) }
+  pure scale_next_in_row(self, factor: Self) -> Self { @scale_next(factor) }
+
   // The first `bits` binary places of the fraction `self / denominator`.
   pure fraction(self, denominator: Self) -> Self
     require self < denominator
     claim is_floor(result.number(), @number() * (1 << Self.bits), denominator.number())
+}
+
+// Whether a value is worked on by itself, or in a row that should become vector instructions. The
+// answer is the same, but the fastest way to find it may not be.
+pub type Place = alone | in_row
+
+pub inline fn scale<T: Unsigned>(place: Place, x: T, factor: T) -> T {
+  tested claim is_floor(result.number(), x.number() * factor.number(), 1 << T.bits)
+
+  if place is :in_row { x.scale_in_row(factor) } else { x.scale(factor) }
+}
+
+pub inline fn scale_next<T: Unsigned>(place: Place, x: T, factor: T) -> T {
+  tested claim is_floor(result.number(), (x.number() + 1) * factor.number(), 1 << T.bits)
+
+  if place is :in_row { x.scale_next_in_row(factor) } else { x.scale_next(factor) }
 }
 
 pub trait Signed: Word {
@@ -189,6 +215,12 @@ pub u64 is Word, Unsigned {
     u128.mul_wide(self, factor).wrapping_add(U128 { low: factor }).high
   }
 
+  inline fn scale_in_row(self, factor: u64) -> u64 { halves.mul_add_high(self, factor, 0) }
+
+  inline fn scale_next_in_row(self, factor: u64) -> u64 {
+    halves.mul_add_high(self, factor, factor)
+  }
+
   fn fraction(self, denominator: u64) -> u64 { @div_wide(0, denominator).0 }
 }
 
@@ -228,6 +260,11 @@ pub U128 is Word, Unsigned {
   inline fn lowest_bit(self) -> Int {
     proof wide.lowest_bit_is_set(self)
     @trailing_zeros()
+  }
+
+  inline fn unless(self, flag: Bool) -> U128 {
+    mask = u64(flag) -% 1
+    U128 { high: @high & mask, low: @low & mask }
   }
 
   inline fn scale(self, factor: U128) -> U128 { wide.mul_add_high(self, factor, u128.zero) }
