@@ -3,11 +3,22 @@
 
 pub module
 
+import hint
 import cpu/simd512
+import ./estimates { Reciprocal }
+import ./lanes
 import ./rows { map_into, new_list }
+import ./wide_rows { Signs, answer_each }
 import ./words { Place, Word, is_floor, magnitude, one, scale, scale_next, sign_mask, zero }
 
-part unsigned, signed, multiples, slices, proofs/reciprocals, proofs/signs, proofs/inverses
+part unsigned
+part signed
+part multiples
+part slices
+part wide_slices
+part proofs/reciprocals
+part proofs/signs
+part proofs/inverses
 
 // The types that each kind of divisor takes, for generic code to name.
 pub trait Unsigned = words.Unsigned

@@ -11,7 +11,7 @@ pub inline fn mul_add_high(a: u64, b: u64, addend: u64) -> u64 {
   if middle < first_middle { highest +% (1 << 32) } else { highest }
 }
 
-inline fn high(n: u64) -> u64 { n >> 32 }
+pub inline fn high(n: u64) -> u64 { n >> 32 }
 
 // A mask would be plainer, but the compiler then gives one of the products a slower instruction.
-inline fn low(n: u64) -> u64 { (n <<% 32) >> 32 }
+pub inline fn low(n: u64) -> u64 { (n <<% 32) >> 32 }

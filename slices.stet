@@ -1,15 +1,10 @@
 part of divisor
 
-// No vector has lanes of 128 bits, and a version for AVX-512 would only be one more copy.
-inline fn use_wide_vectors<T: Word>() {
-  if T.bits <= 64 { simd512.enable() }
-}
-
 // Has a loop for each form, so that none of them tests the form as it runs.
 inline fn UnsignedDivisor.map_by_form(self, values: [T], edit out: [T], f: fn(Form, T) -> T) {
   require out.size == values.size
 
-  use_wide_vectors<T>()
+  simd512.enable()
   match @form {
     :shift => map_into(values, edit out, x => f(:shift, x))
     :multiply => map_into(values, edit out, x => f(:multiply, x))
@@ -30,6 +25,10 @@ pub simd fn UnsignedDivisor.quotients_into(
   }
 
   match rounding {
+    :ceiling if takes_wide_rows<T>(@form) =>
+      answer_each(@reciprocal(), :ceiling, values, edit out, n => T.from_u128(n))
+    _ if takes_wide_rows<T>(@form) =>
+      answer_each(@reciprocal(), :floor, values, edit out, n => T.from_u128(n))
     :floor | :toward_zero => @map_by_form(values, edit out, (form, x) => @floor(form, :in_row, x))
     :ceiling => @map_by_form(values, edit out, (form, x) => @rounded(form, :in_row, :ceiling, x))
   }
@@ -42,6 +41,10 @@ pub simd fn UnsignedDivisor.remainders_into(self, values: [T], edit out: [T]) {
     out[i].number() == true_remainder(x.number(), @value.number(), :floor)
   }
 
+  if takes_wide_rows<T>(@form) {
+    return answer_each(@reciprocal(), :remainder, values, edit out, n => T.from_u128(n))
+  }
+
   @map_by_form(values, edit out, (form, x) => @above_multiple(form, :in_row, x))
 }
 
@@ -50,6 +53,10 @@ pub simd fn UnsignedDivisor.shortfalls_into(self, values: [T], edit out: [T]) {
   require out.size == values.size
   tested claim every i, x in values {
     out[i].number() == -true_remainder(x.number(), @value.number(), :ceiling)
+  }
+
+  if takes_wide_rows<T>(@form) {
+    return answer_each(@reciprocal(), :shortfall, values, edit out, n => T.from_u128(n))
   }
 
   @map_by_form(values, edit out, (form, x) => @below_multiple(form, :in_row, x))
@@ -95,7 +102,7 @@ inline fn SignedDivisor.map_by_case(
 ) {
   require out.size == values.size
 
-  use_wide_vectors<T>()
+  simd512.enable()
   match (@form is :shift, @mirrored(rounding)) {
     (true, :floor) => map_into(values, edit out, x => f(:shift, :floor, x))
     (true, :ceiling) => map_into(values, edit out, x => f(:shift, :ceiling, x))
@@ -162,6 +169,16 @@ simd fn SignedDivisor.wrapping_quotients_into(
 ) {
   require out.size == values.size
 
+  if takes_wide_rows<T>(@form) {
+    return answer_each(
+      @reciprocal(),
+      :signed_quotient(@signs(rounding)),
+      values,
+      edit out,
+      n => T.from_u128(n),
+    )
+  }
+
   if @value < zero<T>() {
     @map_by_case(
       values,
@@ -191,6 +208,16 @@ pub simd fn SignedDivisor.remainders_into(
       == true_remainder(x.number(), absolute(@value.number()), @mirrored(rounding))
   } by {
     mirroring_is_exact(x.number(), @value.number(), rounding)
+  }
+
+  if takes_wide_rows<T>(@form) {
+    return answer_each(
+      @reciprocal(),
+      :signed_remainder(@signs(rounding)),
+      values,
+      edit out,
+      n => T.from_u128(n),
+    )
   }
 
   @map_by_case(values, edit out, rounding, (form, way, x) => @left_over(form, :in_row, way, x))
@@ -261,6 +288,10 @@ pub simd fn UnsignedDivisor.divisibility_into(self, values: [T], edit out: [Bool
   require out.size == values.size
   tested claim every i, x in values { out[i] == (x.number() % @value.number() == 0) }
 
+  if takes_wide_rows<T>(@form) {
+    return answer_each(@reciprocal(), :remainder, values, edit out, n => lanes.is_zero(n))
+  }
+
   @multiples.test_each(values, edit out, x => x)
 }
 
@@ -279,6 +310,16 @@ pub simd fn SignedDivisor.divisibility_into(self, values: [T], edit out: [Bool])
 
   prove every x in values {
     (x.number() % @value.number() == 0) == (absolute(x.number()) % absolute(@value.number()) == 0)
+  }
+
+  if takes_wide_rows<T>(@form) {
+    return answer_each(
+      @reciprocal(),
+      :signed_remainder(@signs(:toward_zero)),
+      values,
+      edit out,
+      n => lanes.is_zero(n),
+    )
   }
 
   @multiples.test_each(values, edit out, x => magnitude(x))

@@ -14,6 +14,10 @@ pub trait Word: Plain + Ordered + Shown {
   pure from_bool(flag: Bool) -> Self
     claim result.number() == if flag { 1 } else { 0 }
 
+  // These two keep as many of the low bits as fit.
+  pure to_u128(self) -> U128
+  pure from_u128(pattern: U128) -> Self
+
   pure plus(self, other: Self) -> Self
     claim wraps_to(@number() + other.number(), result)
 
@@ -145,6 +149,8 @@ pub u8 is Word, Unsigned {
   bits = 8
   spec fn number(self) -> Int { self }
   inline fn from_bool(flag: Bool) -> u8 { u8(flag) }
+  inline fn to_u128(self) -> U128 { u128.wrap(self) }
+  inline fn from_u128(pattern: U128) -> u8 { u8.wrap(pattern.low) }
   inline fn plus(self, other: u8) -> u8 { self +% other }
   inline fn minus(self, other: u8) -> u8 { self -% other }
   inline fn times(self, other: u8) -> u8 { self *% other }
@@ -162,6 +168,8 @@ pub u16 is Word, Unsigned {
   bits = 16
   spec fn number(self) -> Int { self }
   inline fn from_bool(flag: Bool) -> u16 { u16(flag) }
+  inline fn to_u128(self) -> U128 { u128.wrap(self) }
+  inline fn from_u128(pattern: U128) -> u16 { u16.wrap(pattern.low) }
   inline fn plus(self, other: u16) -> u16 { self +% other }
   inline fn minus(self, other: u16) -> u16 { self -% other }
   inline fn times(self, other: u16) -> u16 { self *% other }
@@ -184,6 +192,8 @@ pub u32 is Word, Unsigned {
   bits = 32
   spec fn number(self) -> Int { self }
   inline fn from_bool(flag: Bool) -> u32 { u32(flag) }
+  inline fn to_u128(self) -> U128 { u128.wrap(self) }
+  inline fn from_u128(pattern: U128) -> u32 { u32.wrap(pattern.low) }
   inline fn plus(self, other: u32) -> u32 { self +% other }
   inline fn minus(self, other: u32) -> u32 { self -% other }
   inline fn times(self, other: u32) -> u32 { self *% other }
@@ -201,6 +211,8 @@ pub u64 is Word, Unsigned {
   bits = 64
   spec fn number(self) -> Int { self }
   inline fn from_bool(flag: Bool) -> u64 { u64(flag) }
+  inline fn to_u128(self) -> U128 { u128.wrap(self) }
+  inline fn from_u128(pattern: U128) -> u64 { u64.wrap(pattern.low) }
   inline fn plus(self, other: u64) -> u64 { self +% other }
   inline fn minus(self, other: u64) -> u64 { self -% other }
   inline fn times(self, other: u64) -> u64 { self *% other }
@@ -228,6 +240,8 @@ pub U128 is Word, Unsigned {
   bits = 128
   spec fn number(self) -> Int { @value() }
   inline fn from_bool(flag: Bool) -> U128 { U128 { low: u64(flag) } }
+  inline fn to_u128(self) -> U128 { self }
+  inline fn from_u128(pattern: U128) -> U128 { pattern }
   inline fn plus(self, other: U128) -> U128 { @wrapping_add(other) }
   inline fn minus(self, other: U128) -> U128 { @wrapping_sub(other) }
   inline fn times(self, other: U128) -> U128 { @wrapping_mul(other) }
@@ -278,6 +292,8 @@ pub i8 is Word, Signed {
   Bits = u8
   spec fn number(self) -> Int { self }
   inline fn from_bool(flag: Bool) -> i8 { i8(flag) }
+  inline fn to_u128(self) -> U128 { u128.wrap(self) }
+  inline fn from_u128(pattern: U128) -> i8 { i8.wrap(pattern.low) }
   inline fn plus(self, other: i8) -> i8 { self +% other }
   inline fn minus(self, other: i8) -> i8 { self -% other }
   inline fn times(self, other: i8) -> i8 { self *% other }
@@ -295,6 +311,8 @@ pub i16 is Word, Signed {
   Bits = u16
   spec fn number(self) -> Int { self }
   inline fn from_bool(flag: Bool) -> i16 { i16(flag) }
+  inline fn to_u128(self) -> U128 { u128.wrap(self) }
+  inline fn from_u128(pattern: U128) -> i16 { i16.wrap(pattern.low) }
   inline fn plus(self, other: i16) -> i16 { self +% other }
   inline fn minus(self, other: i16) -> i16 { self -% other }
   inline fn times(self, other: i16) -> i16 { self *% other }
@@ -314,6 +332,8 @@ pub i32 is Word, Signed {
   Bits = u32
   spec fn number(self) -> Int { self }
   inline fn from_bool(flag: Bool) -> i32 { i32(flag) }
+  inline fn to_u128(self) -> U128 { u128.wrap(self) }
+  inline fn from_u128(pattern: U128) -> i32 { i32.wrap(pattern.low) }
   inline fn plus(self, other: i32) -> i32 { self +% other }
   inline fn minus(self, other: i32) -> i32 { self -% other }
   inline fn times(self, other: i32) -> i32 { self *% other }
@@ -333,6 +353,8 @@ pub Int is Word, Signed {
   Bits = u64
   spec fn number(self) -> Int { self }
   inline fn from_bool(flag: Bool) -> Int { Int(flag) }
+  inline fn to_u128(self) -> U128 { u128.wrap(self) }
+  inline fn from_u128(pattern: U128) -> Int { Int.wrap(pattern.low) }
   inline fn plus(self, other: Int) -> Int { self +% other }
   inline fn minus(self, other: Int) -> Int { self -% other }
   inline fn times(self, other: Int) -> Int { self *% other }
@@ -352,6 +374,8 @@ pub i128 is Word, Signed {
   Bits = U128
   spec fn number(self) -> Int { self }
   inline fn from_bool(flag: Bool) -> i128 { i128(flag) }
+  inline fn to_u128(self) -> U128 { u128.wrap(self) }
+  inline fn from_u128(pattern: U128) -> i128 { pattern.wrap_to_i128() }
   inline fn plus(self, other: i128) -> i128 { self +% other }
   inline fn minus(self, other: i128) -> i128 { self -% other }
   inline fn times(self, other: i128) -> i128 { self *% other }

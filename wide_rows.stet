@@ -1,0 +1,147 @@
+// Divides slices of 128-bit values, in rows of eight.
+
+import u128 { U128 }
+import ./estimates { Length, Reciprocal, length_of }
+import ./lanes { add, choose, flip_if, is_zero, subtract }
+import ./words { Word }
+
+// How far ahead memory is fetched. A row takes two lines of the cache.
+const values_ahead = 128
+
+// What's wanted for each value.
+pub type Job =
+  | floor
+  | ceiling
+  | remainder
+  | shortfall
+  | signed_quotient(Signs)
+  | signed_remainder(Signs)
+
+// A signed value is divided by its size. That's the value plus a bias, with its bits flipped first
+// if it's negative. A bias includes the divisor less 1 where the quotient rounds away from zero.
+pub data Signs { bias_if_positive: U128, bias_if_negative: U128, is_divisor_negative: Bool }
+
+inline fn is_negative(x: U128) -> Bool { Int.wrap(x.high) < 0 }
+
+// Tells the compiler that a number which is no larger than the divisor has no high digit to find.
+inline fn fitted(length: Length, n: U128) -> U128 {
+  if length.is_narrow() { U128 { low: n.low } } else { n }
+}
+
+inline fn Signs.bias(self, length: Length, x: U128) -> U128 {
+  fitted(length, choose(is_negative(x), @bias_if_negative, @bias_if_positive))
+}
+
+// Returns the unsigned number to divide for x.
+inline fn Job.size_of(self, length: Length, x: U128) -> U128 {
+  match self {
+    :signed_quotient(signs) | :signed_remainder(signs) => {
+      add(flip_if(is_negative(x), x), signs.bias(length, x))
+    }
+    else => x
+  }
+}
+
+// Returns the answer for x, given what `Reciprocal.scale` made of its size.
+inline fn Job.answer(self, by: Reciprocal, length: Length, x: U128, scaled: U128) -> U128 {
+  (quotient, rest) = by.divide(length, @size_of(length, x), scaled)
+  match self {
+    :floor => quotient
+    :ceiling => add(quotient, U128 { low: u64(not is_zero(rest)) })
+    :remainder => rest
+    :shortfall => fitted(length, choose(is_zero(rest), rest, subtract(by.divisor, rest)))
+    :signed_quotient(signs) => {
+      negates = is_negative(x) != signs.is_divisor_negative
+      add(flip_if(negates, quotient), U128 { low: u64(negates) })
+    }
+    :signed_remainder(signs) => {
+      left = flip_if(is_negative(x), subtract(rest, signs.bias(length, x)))
+      if not length.is_narrow() { return left }
+      U128 { high: u64.wrap(Int.wrap(left.low) >> 63), low: left.low }
+    }
+  }
+}
+
+// Some U128s, with their digits apart so that a vector can load eight of either.
+type Digits<n> { highs: [u64; n], lows: [u64; n] }
+
+inline fn Digits.new<n>() -> Digits<n> { Digits { highs: [0; n], lows: [0; n] } }
+
+inline fn Digits.at<n>(self, i: Int) -> U128 {
+  require 0 <= i < n
+
+  U128 { high: @highs[i], low: @lows[i] }
+}
+
+inline fn Digits.put<n>(edit self, i: Int, value: U128) {
+  require 0 <= i < n
+
+  (@highs[i], @lows[i]) = (value.high, value.low)
+}
+
+// Writes each value's answer, after `convert`, to the same position in `out`.
+pub inline fn answer_each<T: Word, R: Plain>(
+  by: Reciprocal,
+  job: Job,
+  values: [T],
+  edit out: [R],
+  convert: fn(U128) -> R,
+) {
+  require out.size == values.size
+
+  match length_of(by.shift) {
+    :tiny => answer_rows(by, :tiny, job, values, edit out, convert)
+    :short => answer_rows(by, :short, job, values, edit out, convert)
+    :one_digit => answer_rows(by, :one_digit, job, values, edit out, convert)
+    :middle => answer_rows(by, :middle, job, values, edit out, convert)
+    :long => answer_rows(by, :long, job, values, edit out, convert)
+  }
+}
+
+// A vector can't load an i128, so the values pass through a ring of four rows. Each is put there
+// three rows early, since a vector that loads what was just stored in pieces has to wait for it.
+inline fn answer_rows<T: Word, R: Plain>(
+  by: Reciprocal,
+  length: Length,
+  job: Job,
+  values: [T],
+  edit out: [R],
+  convert: fn(U128) -> R,
+) {
+  require out.size == values.size
+
+  var ring = Digits<32>.new()
+  for i in 0..min(24, values.size) { ring.put(i, values[i].to_u128()) }
+  for row in 0..(values.size + 7) / 8 {
+    (at, here, later) = (row * 8, (row & 3) * 8, ((row + 3) & 3) * 8)
+    for ahead in [at + values_ahead, at + values_ahead + 4] {
+      values.prefetch(ahead)
+      out.prefetch(ahead)
+    }
+
+    answer_row(by, length, job, edit ring, here)
+    for_row(at + 24, values.size, k => ring.put(later + k, values[at + 24 + k].to_u128()))
+    for_row(at, values.size, k => { out[at + k] = convert(ring.at(here + k)) })
+  }
+}
+
+// Replaces eight values with their answers. As one loop, this would get slower multiplications.
+inline fn answer_row(by: Reciprocal, length: Length, job: Job, edit ring: Digits<32>, at: Size) {
+  require at + 8 <= 32
+
+  var sizes = Digits<8>.new(), scaled = Digits<8>.new()
+  for k in 0..8 { sizes.put(k, job.size_of(length, ring.at(at + k))) }
+  for k in 0..8 { scaled.put(k, by.scale(length, sizes.at(k))) }
+  for k in 0..8 {
+    ring.put(at + k, job.answer(by, length, ring.at(at + k), scaled.at(k)))
+  }
+}
+
+// Calls `f` for each lane of the row at `at` that's before `end`. A whole row is unrolled.
+inline fn for_row(at: Size, end: Size, f: fn(Int)) {
+  if at + 8 <= end {
+    for k in 0..8 { f(k) }
+  } else {
+    for k in 0..end - at { f(k) }
+  }
+}

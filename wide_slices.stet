@@ -1,0 +1,33 @@
+part of divisor
+
+// Whether a slice's values are 128 bits long and have to be multiplied, which wide_rows.stet does.
+inline fn takes_wide_rows<T: Word>(form: Form) -> Bool { T.bits > 64 and form is not :shift }
+
+// If this were inlined, the compiler would see how the multiplier's low digit is worked out, and
+// then wouldn't use vectors to multiply by it.
+fn UnsignedDivisor.reciprocal(self) -> Reciprocal {
+  hint.no_inline()
+
+  rounded_down = @multiplier.minus(T.from_bool(@form is :multiply))
+  Reciprocal { divisor: @value.to_u128(), shift: @shift, multiplier: rounded_down.to_u128() }
+}
+
+fn SignedDivisor.reciprocal(self) -> Reciprocal {
+  hint.no_inline()
+
+  Reciprocal {
+    divisor: magnitude(@value).to_u128(),
+    shift: @shift,
+    multiplier: @multiplier.minus(one<T.Bits>()).to_u128(),
+  }
+}
+
+inline fn SignedDivisor.signs(self, rounding: Rounding) -> Signs {
+  size = magnitude(@value)
+  way = @mirrored(rounding)
+  Signs {
+    bias_if_positive: size.minus(one<T.Bits>()).unless(way is not :ceiling).to_u128(),
+    bias_if_negative: (if way is :floor { size } else { one<T.Bits>() }).to_u128(),
+    is_divisor_negative: @value < zero<T>(),
+  }
+}
