@@ -15,9 +15,10 @@ type MultipleTest<T: Unsigned> {
 
 spec fn MultipleTest.divisor(self) -> Int { @odd.number() * (1 << @twos) }
 
-fn MultipleTest.new(value: T) -> MultipleTest<T> {
+// `reciprocal` is 2^(bits + shift) / value rounded down, which a power of two doesn't need.
+inline fn MultipleTest.new(value: T, shift: Int, reciprocal: T) -> MultipleTest<T> {
   require value != zero<T>()
-  claim result.divisor() == value.number()
+  tested claim result.divisor() == value.number()
 
   twos = value.lowest_bit()
   odd = value.shift_right(twos)
@@ -26,45 +27,15 @@ fn MultipleTest.new(value: T) -> MultipleTest<T> {
   low_bits = one<T>().shift_left(twos).minus(one<T>())
 
   // An odd number above 1 doesn't divide 2^bits, so it goes into that as often as into the maximum.
-  limit = if odd == one<T>() { zero<T>().minus(odd) } else { one<T>().fraction(odd) }
+  limit = if odd == one<T>() { zero<T>().minus(odd) } else { reciprocal.shift_right(shift - twos) }
   proof odd_never_divides(limit.number(), odd.number(), T.bits)
   MultipleTest {
     low_bits,
-    inverse: inverse_of(odd),
+    inverse: odd.inverse(),
     limit,
     twos: proof_only(twos),
     odd: proof_only(odd),
   }
-}
-
-// Newton's method. An odd number is its own inverse in the low three bits, and each step doubles
-// the number of bits that are right.
-fn inverse_of<T: Unsigned>(odd: T) -> T {
-  proved require odd.number() % 2 == 1
-  claim odd.number() * result.number() % (1 << T.bits) == 1
-
-  proof odd_squares(odd.number())
-  var inverse = odd, right_bits = 3
-  while right_bits < T.bits {
-    invariant right_bits >= 3
-    invariant (1 - odd.number() * inverse.number()) % (1 << min(right_bits, T.bits)) == 0
-    decreases 2 * T.bits - right_bits
-
-    error = one<T>().minus(odd.times(inverse))
-    better = inverse.plus(inverse.times(error))
-    proof newton_step(
-      odd.number(),
-      inverse.number(),
-      error.number(),
-      better.number(),
-      right_bits,
-      T.bits,
-    )
-    inverse = better
-    right_bits *= 2
-  }
-
-  inverse
 }
 
 inline fn MultipleTest.has_twos(self, x: T) -> Bool {

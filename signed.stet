@@ -35,7 +35,7 @@ spec fn is_within_signed_bound(
 
 // Studies a divisor. No signed value is more than 2^(bits - 1) from zero, which is half as far as
 // an unsigned one goes, so the multiply form's error bound always holds.
-pub fn SignedDivisor.new(value: T) -> SignedDivisor<T> fails ZeroDivisor {
+pub inline fn SignedDivisor.new(value: T) -> SignedDivisor<T> fails ZeroDivisor {
   claim fails == (value.number() == 0)
   claim if succeeds { result.value == value }
 

@@ -22,18 +22,19 @@ spec fn is_within_bound(form: Form, value: Int, multiplier: Int, power: Int, ran
 }
 
 // Studies a divisor, and chooses the shortest form whose error bound covers every value of T.
-pub fn UnsignedDivisor.new(value: T) -> UnsignedDivisor<T> fails ZeroDivisor {
+pub inline fn UnsignedDivisor.new(value: T) -> UnsignedDivisor<T> fails ZeroDivisor {
   claim fails == (value.number() == 0)
   claim if succeeds { result.value == value }
 
   if value == zero<T>() { fail ZeroDivisor {} }
   shift = value.top_bit()
   (form, multiplier) = choose_form(value, shift)
-  UnsignedDivisor { value, form, shift, multiplier, multiples: MultipleTest<T>.new(value) }
+  multiples = MultipleTest<T>.new(value, shift, rounded_down(form, multiplier))
+  UnsignedDivisor { value, form, shift, multiplier, multiples }
 }
 
 // Returns the form and the multiplier for a divisor whose highest bit is at `shift`.
-fn choose_form<T: Unsigned>(value: T, shift: Int) -> (Form, T) {
+inline fn choose_form<T: Unsigned>(value: T, shift: Int) -> (Form, T) {
   proved require 0 <= shift < T.bits and 1 << shift <= value.number() < 2 * (1 << shift)
   claim is_within_bound(result.0, value.number(), result.1.number(), 1 << shift, 1 << T.bits)
 
@@ -56,6 +57,10 @@ fn choose_form<T: Unsigned>(value: T, shift: Int) -> (Form, T) {
   proof shift_of_sum(shift, T.bits)
   proof never_divides_evenly(reciprocal.number(), value.number(), shift, shift + T.bits)
   (:multiply_with_correction, reciprocal)
+}
+
+inline fn rounded_down<T: Unsigned>(form: Form, multiplier: T) -> T {
+  multiplier.minus(T.from_bool(form is :multiply))
 }
 
 // Returns x divided by the divisor.

@@ -28,6 +28,11 @@ pub fn fraction(numerator: U128, denominator: U128) -> U128 {
     <= numerator.value() * (1 << 128) - result.value() * denominator.value()
     < denominator.value()
 
+  if denominator.high == 0 {
+    (upper, left) = numerator.low.div_wide(0, denominator.low)
+    return U128 { high: upper, low: left.div_wide(0, denominator.low).0 }
+  }
+
   // Once the denominator's top bit is set, the guess at each digit is at most 2 too large.
   spare_bits = denominator.leading_zeros()
   by = denominator.shl(spare_bits)

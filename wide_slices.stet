@@ -8,8 +8,8 @@ inline fn takes_wide_rows<T: Word>(form: Form) -> Bool { T.bits > 64 and form is
 fn UnsignedDivisor.reciprocal(self) -> Reciprocal {
   hint.no_inline()
 
-  rounded_down = @multiplier.minus(T.from_bool(@form is :multiply))
-  Reciprocal { divisor: @value.to_u128(), shift: @shift, multiplier: rounded_down.to_u128() }
+  multiplier = rounded_down(@form, @multiplier).to_u128()
+  Reciprocal { divisor: @value.to_u128(), shift: @shift, multiplier }
 }
 
 fn SignedDivisor.reciprocal(self) -> Reciprocal {

@@ -2,6 +2,7 @@
 
 import u128 { U128 }
 import ./halves
+import ./inverses
 import ./wide
 
 // What signed and unsigned types share. Sums and products wrap.
@@ -73,6 +74,10 @@ pub trait Unsigned: Word {
   pure lowest_bit(self) -> Int
     require self != zero<Self>()
     claim 0 <= result < Self.bits and @number() % (2 * (1 << result)) == 1 << result
+
+  // What an odd self has to be multiplied by to give 1, once the product has wrapped.
+  pure inverse(self) -> Self
+    claim if @number() % 2 == 1 { @number() * result.number() % (1 << Self.bits) == 1 }
 
   // The high half of `self * factor`.
   pure scale(self, factor: Self) -> Self
@@ -159,6 +164,7 @@ pub u8 is Word, Unsigned {
   inline fn shift_right(self, count: Int) -> u8 { self >> count }
   inline fn top_bit(self) -> Int { @bit_width() - 1 }
   inline fn lowest_bit(self) -> Int { @trailing_zeros() }
+  inline fn inverse(self) -> u8 { inverses.of_u8(self) }
   inline fn scale(self, factor: u8) -> u8 { u8((u16(self) * factor) >> 8) }
   inline fn scale_next(self, factor: u8) -> u8 { u8((u16(self) * factor + factor) >> 8) }
   fn fraction(self, denominator: u8) -> u8 { u8((u16(self) << 8) / denominator) }
@@ -178,6 +184,7 @@ pub u16 is Word, Unsigned {
   inline fn shift_right(self, count: Int) -> u16 { self >> count }
   inline fn top_bit(self) -> Int { @bit_width() - 1 }
   inline fn lowest_bit(self) -> Int { @trailing_zeros() }
+  inline fn inverse(self) -> u16 { inverses.of_u16(self) }
   inline fn scale(self, factor: u16) -> u16 { u16((u32(self) * factor) >> 16) }
 
   inline fn scale_next(self, factor: u16) -> u16 {
@@ -202,6 +209,7 @@ pub u32 is Word, Unsigned {
   inline fn shift_right(self, count: Int) -> u32 { self >> count }
   inline fn top_bit(self) -> Int { @bit_width() - 1 }
   inline fn lowest_bit(self) -> Int { @trailing_zeros() }
+  inline fn inverse(self) -> u32 { inverses.of_u32(self) }
   inline fn scale(self, factor: u32) -> u32 { u32((u64(self) * factor) >> 32) }
   inline fn scale_next(self, factor: u32) -> u32 { u32((u64(self) * factor + factor) >> 32) }
   fn fraction(self, denominator: u32) -> u32 { u32((u64(self) << 32) / denominator) }
@@ -221,6 +229,7 @@ pub u64 is Word, Unsigned {
   inline fn shift_right(self, count: Int) -> u64 { self >> count }
   inline fn top_bit(self) -> Int { @bit_width() - 1 }
   inline fn lowest_bit(self) -> Int { @trailing_zeros() }
+  inline fn inverse(self) -> u64 { inverses.of_u64(self) }
   inline fn scale(self, factor: u64) -> u64 { @mul_high(factor) }
 
   inline fn scale_next(self, factor: u64) -> u64 {
@@ -275,6 +284,8 @@ pub U128 is Word, Unsigned {
     proof wide.lowest_bit_is_set(self)
     @trailing_zeros()
   }
+
+  inline fn inverse(self) -> U128 { inverses.of_u128(self) }
 
   inline fn unless(self, flag: Bool) -> U128 {
     mask = u64(flag) -% 1

@@ -14,41 +14,6 @@ proof fn odd_never_divides(times: Int, odd: Int, exponent: Int) {
   if times % 2 == 0 { odd_never_divides(times / 2, odd, exponent - 1) }
 }
 
-proof fn odd_squares(odd: Int) {
-  require odd > 0, odd % 2 == 1
-  claim (1 - odd * odd) % 8 == 0
-}
-
-// The new error is the square of the old one, give or take what has wrapped.
-proof fn newton_step(odd: Int, inverse: Int, error: Int, better: Int, right_bits: Int, bits: Int) {
-  require 0 < right_bits < bits
-
-  spec exact_error = 1 - odd * inverse
-
-  require exact_error % (1 << right_bits) == 0
-  require (exact_error - error) % (1 << bits) == 0
-  require (inverse + inverse * error - better) % (1 << bits) == 0
-
-  claim (1 - odd * better) % (1 << min(2 * right_bits, bits)) == 0
-
-  range = 1 << bits
-  right = 1 << right_bits
-  units = exact_error / right
-  first = (exact_error - error) / range
-  second = (inverse + inverse * error - better) / range
-  wraps = odd * inverse * first + odd * second
-
-  // This identity is why each step doubles the bits that are right.
-  prove 1 - odd * better == exact_error * exact_error + wraps * range
-  shift_of_sum(right_bits, right_bits)
-  sum_of_multiples(1 - odd * better, units * units, 2 * right_bits, wraps, bits)
-}
-
-proof fn sum_of_multiples(n: Int, a: Int, a_bits: Int, b: Int, b_bits: Int) {
-  require a_bits >= 0, b_bits >= 0, n == a * (1 << a_bits) + b * (1 << b_bits)
-  claim n % (1 << min(a_bits, b_bits)) == 0
-}
-
 // `image` is x times the inverse, wrapped.
 proof fn inverse_finds_multiples(
   x: Int,
