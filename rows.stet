@@ -38,7 +38,14 @@ inline fn map_rows<T: Word, R: Plain, lanes>(values: [T], edit out: [R], f: fn(T
     return
   }
 
-  // AVX-512 copies part of a row with one instruction, so the last few values take no branch.
+  // The last row overlaps the one before, since a caller has to wait to read a partly written one.
+  if values.size > lanes {
+    last = values.size - lanes
+    for k in 0..lanes { out[last + k] = f(values[last + k]) }
+    return
+  }
+
+  // AVX-512 copies part of a row with one instruction, so a short slice takes no loop.
   left = values.size - at
   var row = [zero<T>(); lanes], answers = [f(zero<T>()); lanes]
   row[..left].copy_from(values[at..])
