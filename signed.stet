@@ -66,13 +66,15 @@ pub inline fn SignedDivisor.quotient(self, x: T, rounding: Rounding = :toward_ze
   proof mirroring_is_exact(x.number(), @value.number(), rounding)
   proof quotient_is_no_larger(x.number(), absolute(@value.number()), @mirrored(rounding))
   if @is_minus_one() and x == least<T>() { fail Overflow {} }
-  if T.bits <= 32 {
-    sign = sign_mask(@value)
-    return @without_branching(rounding, x).flipped(sign).minus(sign)
-  }
+  quotient = @singly(rounding, x)
 
-  quotient = @by_magnitude(@form, :alone, @mirrored(rounding), x)
-  if @value < zero<T>() { zero<T>().minus(quotient) } else { quotient }
+  // Each of these negates it for a negative divisor, in the way that's quickest at that width.
+  sign = sign_mask(@value)
+  match T.bits {
+    ..64 => quotient.flipped(sign).minus(sign)
+    64 => quotient.times(sign.plus(sign).plus(one<T>()))
+    else => if @value < zero<T>() { zero<T>().minus(quotient) } else { quotient }
+  }
 }
 
 // Returns `x - quotient * divisor`, which fits even where the quotient doesn't. Unless it's 0, it
@@ -82,8 +84,7 @@ pub inline fn SignedDivisor.remainder(self, x: T, rounding: Rounding = :toward_z
   tested claim result.number() == true_remainder(x.number(), @value.number(), rounding)
 
   proof mirroring_is_exact(x.number(), @value.number(), rounding)
-  if T.bits > 32 { return @left_over(@form, :alone, @mirrored(rounding), x) }
-  x.minus(@without_branching(rounding, x).times(T.from_bits(magnitude(@value))))
+  x.minus(@singly(rounding, x).times(T.from_bits(magnitude(@value))))
 }
 
 // Returns whether x is a multiple of the divisor.
@@ -111,6 +112,22 @@ inline fn SignedDivisor.mirrored(self, rounding: Rounding) -> Rounding {
     :ceiling if @value < zero<T>() => :floor
     else => rounding
   }
+}
+
+// Divides one value by the divisor's magnitude, in the mirrored rounding.
+inline fn SignedDivisor.singly(self, rounding: Rounding, x: T) -> T {
+  tested claim result.number()
+    == true_quotient(x.number(), absolute(@value.number()), @mirrored(rounding))
+
+  if T.bits <= 32 { return @without_branching(rounding, x) }
+  if T.bits > 64 { return @by_magnitude(@form, :alone, @mirrored(rounding), x) }
+
+  // Unlike `mirrored`, this has no branch, so it's worked out once for a caller's whole loop.
+  is_up = (rounding is :ceiling) != (@value < zero<T>())
+  if @form is :shift { return @without_branching(rounding, x) }
+  if rounding is :toward_zero { return @by_magnitude(@form, :alone, :toward_zero, x) }
+  if is_up { return @by_magnitude(@form, :alone, :ceiling, x) }
+  @by_magnitude(@form, :alone, :floor, x)
 }
 
 // Divides by the divisor's magnitude, in the mirrored rounding, by the same steps whatever that is.
