@@ -99,7 +99,8 @@ pub inline fn answer_each<T: Word, R: Plain>(
 }
 
 // A vector can't load an i128, so the values pass through a ring of four rows. Each is put there
-// three rows early, since a vector that loads what was just stored in pieces has to wait for it.
+// three rows early and taken out one row late, since loading what was just stored in pieces of
+// another size means a wait.
 inline fn answer_rows<T: Word, R: Plain>(
   by: Reciprocal,
   length: Length,
@@ -113,16 +114,22 @@ inline fn answer_rows<T: Word, R: Plain>(
   var ring = Digits<32>.new()
   for i in 0..min(24, values.size) { ring.put(i, values[i].to_u128()) }
   for row in 0..(values.size + 7) / 8 {
-    (at, here, later) = (row * 8, (row & 3) * 8, ((row + 3) & 3) * 8)
+    (at, here, spare) = (row * 8, (row & 3) * 8, ((row + 3) & 3) * 8)
     for ahead in [at + values_ahead, at + values_ahead + 4] {
       values.prefetch(ahead)
       out.prefetch(ahead)
     }
 
     answer_row(by, length, job, edit ring, here)
-    for_row(at + 24, values.size, k => ring.put(later + k, values[at + 24 + k].to_u128()))
-    for_row(at, values.size, k => { out[at + k] = convert(ring.at(here + k)) })
+    if row > 0 {
+      for k in 0..8 { out[at - 8 + k] = convert(ring.at(spare + k)) }
+    }
+
+    for_row(at + 24, values.size, k => ring.put(spare + k, values[at + 24 + k].to_u128()))
   }
+
+  last_row = max(values.size - 1, 0) / 8
+  for i in last_row * 8..values.size { out[i] = convert(ring.at(i & 31)) }
 }
 
 // Replaces eight values with their answers. As one loop, this would get slower multiplications.
