@@ -25,9 +25,9 @@ pub simd fn UnsignedDivisor.quotients_into(
   }
 
   match rounding {
-    :ceiling if takes_wide_rows<T>(@form) =>
+    :ceiling if takes_wide_rows(@form, values) =>
       answer_each(@reciprocal(), :ceiling, values, edit out, n => T.from_u128(n))
-    _ if takes_wide_rows<T>(@form) =>
+    _ if takes_wide_rows(@form, values) =>
       answer_each(@reciprocal(), :floor, values, edit out, n => T.from_u128(n))
     :floor | :toward_zero => @map_by_form(values, edit out, (form, x) => @floor(form, :in_row, x))
     :ceiling => @map_by_form(values, edit out, (form, x) => @rounded(form, :in_row, :ceiling, x))
@@ -41,7 +41,7 @@ pub simd fn UnsignedDivisor.remainders_into(self, values: [T], edit out: [T]) {
     out[i].number() == true_remainder(x.number(), @value.number(), :floor)
   }
 
-  if takes_wide_rows<T>(@form) {
+  if takes_wide_rows(@form, values) {
     return answer_each(@reciprocal(), :remainder, values, edit out, n => T.from_u128(n))
   }
 
@@ -55,7 +55,7 @@ pub simd fn UnsignedDivisor.shortfalls_into(self, values: [T], edit out: [T]) {
     out[i].number() == -true_remainder(x.number(), @value.number(), :ceiling)
   }
 
-  if takes_wide_rows<T>(@form) {
+  if takes_wide_rows(@form, values) {
     return answer_each(@reciprocal(), :shortfall, values, edit out, n => T.from_u128(n))
   }
 
@@ -169,7 +169,7 @@ simd fn SignedDivisor.wrapping_quotients_into(
 ) {
   require out.size == values.size
 
-  if takes_wide_rows<T>(@form) {
+  if takes_wide_rows(@form, values) {
     return answer_each(
       @reciprocal(),
       :signed_quotient(@signs(rounding)),
@@ -210,7 +210,7 @@ pub simd fn SignedDivisor.remainders_into(
     mirroring_is_exact(x.number(), @value.number(), rounding)
   }
 
-  if takes_wide_rows<T>(@form) {
+  if takes_wide_rows(@form, values) {
     return answer_each(
       @reciprocal(),
       :signed_remainder(@signs(rounding)),
@@ -288,7 +288,7 @@ pub simd fn UnsignedDivisor.divisibility_into(self, values: [T], edit out: [Bool
   require out.size == values.size
   tested claim every i, x in values { out[i] == (x.number() % @value.number() == 0) }
 
-  if takes_wide_rows<T>(@form) {
+  if takes_wide_rows(@form, values) {
     return answer_each(@reciprocal(), :remainder, values, edit out, n => lanes.is_zero(n))
   }
 
@@ -312,7 +312,7 @@ pub simd fn SignedDivisor.divisibility_into(self, values: [T], edit out: [Bool])
     (x.number() % @value.number() == 0) == (absolute(x.number()) % absolute(@value.number()) == 0)
   }
 
-  if takes_wide_rows<T>(@form) {
+  if takes_wide_rows(@form, values) {
     return answer_each(
       @reciprocal(),
       :signed_remainder(@signs(:toward_zero)),

@@ -1,7 +1,10 @@
 part of divisor
 
 // Whether a slice's values are 128 bits long and have to be multiplied, which wide_rows.stet does.
-inline fn takes_wide_rows<T: Word>(form: Form) -> Bool { T.bits > 64 and form is not :shift }
+// Less than a row is quicker one value at a time.
+inline fn takes_wide_rows<T: Word>(form: Form, values: [T]) -> Bool {
+  T.bits > 64 and form is not :shift and values.size >= 8
+}
 
 // If this were inlined, the compiler would see how the multiplier's low digit is worked out, and
 // then wouldn't use vectors to multiply by it.

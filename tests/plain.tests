@@ -127,3 +127,15 @@ pub fn Draw.value<T: Sample>(self) -> T {
   signed = if @negative { n.neg() } else { n }
   T.from_exact(signed) else T.from_exact(n) else T.from_exact(signed.shr(1)) else panic("too wide")
 }
+
+// Calls `compare` on hard values in slices of every length up to a few rows, since a slice's length
+// decides which loops it takes. The divisors are at and beside a few powers of two.
+pub fn try_each_length<T: Sample, E>(compare: fn(T, [T]) fails E) fails E {
+  exponents = [3, T.width / 2, T.width - 1, T.width]
+  for by in around<T>(exponents.map(exponent => power_of_two(exponent))) {
+    hard = hard_values(by)
+    for size in 0..=max(2 * 512 / T.width + 1, 41) {
+      compare(by, List.filled_by(size, i => hard[(i + size) % hard.size]))
+    }
+  }
+}

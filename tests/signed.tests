@@ -1,6 +1,7 @@
 import divisor { Overflow, OverflowAt, Rounding, Signed, SignedDivisor, ZeroDivisor }
 import ./plain {
   Draw, Sample, edge_divisors, hard_values, plain_divides, plain_quotient, plain_remainder,
+  try_each_length,
 }
 
 table plain_rounding(rounding: Rounding) -> Round {
@@ -136,4 +137,10 @@ test "a list that's made in pieces has every answer, or the position of an overf
 
   xs[139_999] = Int.min_value()
   expect SignedDivisor<Int>.new(-1).quotients(xs) fails OverflowAt { index: 139_999 }
+}
+
+test "signed slices of each length" {
+  try_each_length<i16>((value, xs) => compare(value, xs))
+  try_each_length<Int>((value, xs) => compare(value, xs))
+  try_each_length<i128>((value, xs) => compare(value, xs))
 }

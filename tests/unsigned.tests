@@ -2,6 +2,7 @@ import divisor { Rounding, Unsigned, UnsignedDivisor, ZeroDivisor }
 import u128 { U128 }
 import ./plain {
   Draw, Sample, edge_divisors, hard_values, plain_divides, plain_quotient, plain_remainder,
+  try_each_length,
 }
 
 fn compare<T: Unsigned + Sample>(value: T, xs: [T]) {
@@ -80,4 +81,11 @@ test "only the part of a buffer that's passed is written" {
   var buffer = [u32(99); 4]
   UnsignedDivisor<u32>.new(7).quotients_into([20, 21], edit buffer[1..3])
   expect buffer == [99, 2, 3, 99]
+}
+
+test "unsigned slices of each length" {
+  try_each_length<u8>((value, xs) => compare(value, xs))
+  try_each_length<u32>((value, xs) => compare(value, xs))
+  try_each_length<u64>((value, xs) => compare(value, xs))
+  try_each_length<U128>((value, xs) => compare(value, xs))
 }
