@@ -2,7 +2,7 @@
 
 // The high 64 bits of `a * b + addend`.
 pub inline fn mul_add_high(a: u64, b: u64, addend: u64) -> u64 {
-  tested claim result == (a * b + addend) / (1 << 64)
+  claim result == (a * b + addend) / (1 << 64)
 
   lowest = low(a) * low(b) + low(addend)
   first_middle = high(a) * low(b) + high(lowest) + high(addend)

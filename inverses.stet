@@ -15,35 +15,71 @@ fn power_63(odd: u8) -> u8 {
 const of_odd_bytes: List<u8> = List.filled_by(128, half => power_63(u8(2 * half + 1)))
 
 pub inline fn of_u8(odd: u8) -> u8 {
-  tested claim if odd % 2 == 1 { odd * result % (1 << 8) == 1 }
+  claim if odd % 2 == 1 { odd * result % (1 << 8) == 1 }
 
   of_odd_bytes[odd / 2]
 }
 
 pub inline fn of_u16(odd: u16) -> u16 {
-  tested claim if odd % 2 == 1 { odd * result % (1 << 16) == 1 }
+  claim if odd % 2 == 1 { odd * result % (1 << 16) == 1 }
 
   half = u16(of_u8(u8.wrap(odd)))
-  half *% (2 -% odd *% half)
+  factor = 2 -% odd *% half
+  proof newton_step(odd, half, factor, half *% factor, 1 << 8)
+  half *% factor
 }
 
 pub inline fn of_u32(odd: u32) -> u32 {
-  tested claim if odd % 2 == 1 { odd * result % (1 << 32) == 1 }
+  claim if odd % 2 == 1 { odd * result % (1 << 32) == 1 }
 
   half = u32(of_u16(u16.wrap(odd)))
-  half *% (2 -% odd *% half)
+  factor = 2 -% odd *% half
+  proof newton_step(odd, half, factor, half *% factor, 1 << 16)
+  half *% factor
 }
 
 pub inline fn of_u64(odd: u64) -> u64 {
-  tested claim if odd % 2 == 1 { odd * result % (1 << 64) == 1 }
+  claim if odd % 2 == 1 { odd * result % (1 << 64) == 1 }
 
   half = u64(of_u32(u32.wrap(odd)))
-  half *% (2 -% odd *% half)
+  factor = 2 -% odd *% half
+  proof newton_step(odd, half, factor, half *% factor, 1 << 32)
+  half *% factor
 }
 
 pub inline fn of_u128(odd: U128) -> U128 {
-  tested claim if odd.value() % 2 == 1 { odd.value() * result.value() % (1 << 128) == 1 }
+  claim if odd.value() % 2 == 1 { odd.value() * result.value() % (1 << 128) == 1 }
 
   half = U128 { low: of_u64(odd.low) }
-  half.wrapping_mul(U128 { low: 2 }.wrapping_sub(odd.wrapping_mul(half)))
+  factor = U128 { low: 2 }.wrapping_sub(odd.wrapping_mul(half))
+  inverse = half.wrapping_mul(factor)
+  proof newton_step(odd.value(), half.value(), factor.value(), inverse.value(), 1 << 64)
+  inverse
+}
+
+// `half` is right modulo `base`, and `factor` and `better` have wrapped at its square.
+proof fn newton_step(odd: Int, half: Int, factor: Int, better: Int, base: Int) {
+  require base > 1, odd >= 0, half >= 0, better >= 0
+  require (2 - odd * half - factor) % (base * base) == 0
+  require (half * factor - better) % (base * base) == 0
+  claim if odd % base * half % base == 1 { odd * better % (base * base) == 1 }
+
+  if odd % base * half % base != 1 { return }
+  range = base * base
+  units = odd / base * half + odd % base * half / base
+  prove odd * half == units * base + 1
+  first = (2 - odd * half - factor) / range
+  second = (half * factor - better) / range
+  prove factor == 1 - units * base - first * range
+  prove better == half * factor - second * range
+
+  // The new error is the square of the old one, give or take what has wrapped.
+  wraps = -(units * units + odd * half * first + odd * second)
+  prove odd * better == wraps * range + 1
+  one_is_left(odd * better, wraps, range)
+}
+
+proof fn one_is_left(n: Int, times: Int, by: Int) {
+  require n >= 0, by > 1, n == times * by + 1
+  claim n % by == 1
 }

@@ -17,8 +17,10 @@ spec fn MultipleTest.divisor(self) -> Int { @odd.number() * (1 << @twos) }
 
 // `reciprocal` is 2^(bits + shift) / value rounded down, which a power of two doesn't need.
 inline fn MultipleTest.new(value: T, shift: Int, reciprocal: T) -> MultipleTest<T> {
-  require value != zero<T>()
-  tested claim result.divisor() == value.number()
+  proved require 0 <= shift < T.bits and 1 << shift <= value.number() < 2 * (1 << shift)
+  proved require value.number() == 1 << shift
+    or is_floor(reciprocal.number(), (1 << shift) * (1 << T.bits), value.number())
+  claim result.divisor() == value.number()
 
   twos = value.lowest_bit()
   odd = value.shift_right(twos)
@@ -26,8 +28,18 @@ inline fn MultipleTest.new(value: T, shift: Int, reciprocal: T) -> MultipleTest<
   prove one<T>().shift_left(twos).number() == 1 << twos
   low_bits = one<T>().shift_left(twos).minus(one<T>())
 
+  proof twos_are_below_top(value.number(), odd.number(), twos, shift)
+
   // An odd number above 1 doesn't divide 2^bits, so it goes into that as often as into the maximum.
   limit = if odd == one<T>() { zero<T>().minus(odd) } else { reciprocal.shift_right(shift - twos) }
+  proof shifting_gives_limit(
+    odd.number(),
+    reciprocal.number(),
+    limit.number(),
+    1 << twos,
+    1 << (shift - twos),
+    1 << T.bits,
+  )
   proof odd_never_divides(limit.number(), odd.number(), T.bits)
   MultipleTest {
     low_bits,

@@ -8,8 +8,9 @@ const rows_ahead = 32
 
 // Writes `f` of each value to the same position in `out`. It takes a row of 64 bytes at a time,
 // which is one line of the cache and the widest vector, and may call `f` on other values too.
-pub inline fn map_into<T: Word, R: Plain>(values: [T], edit out: [R], f: fn(T) -> R) {
+pub inline fn map_into<T: Word, R: Plain + Equal>(values: [T], edit out: [R], f: fn(T) -> R) {
   require out.size == values.size
+  claim every i in 0..values.size { out[i] == f(values[i]) }
 
   match T.bits {
     8 => map_rows<T, R, 64>(values, edit out, f)
@@ -20,37 +21,65 @@ pub inline fn map_into<T: Word, R: Plain>(values: [T], edit out: [R], f: fn(T) -
   }
 }
 
-inline fn map_rows<T: Word, R: Plain, lanes>(values: [T], edit out: [R], f: fn(T) -> R) {
+inline fn map_rows<T: Word, R: Plain + Equal, lanes>(values: [T], edit out: [R], f: fn(T) -> R) {
   require out.size == values.size
+  claim every i in 0..values.size { out[i] == f(values[i]) }
 
   // A short buffer is likely to be one that's reused, and so in the cache already.
   out_ahead = if values.size > 1_024 * lanes { rows_ahead * lanes } else { 0 }
   var at: Size = 0
   while at + lanes < values.size {
+    invariant every i in 0..at { out[i] == f(values[i]) }
+
     values.prefetch(at + rows_ahead * lanes)
     out.prefetch(at + out_ahead)
-    for k in 0..lanes { out[at + k] = f(values[at + k]) }
+    map_row<T, R, lanes>(values, edit out, at, f)
     at += lanes
   }
 
   if T.bits > 64 {
-    for i in at..values.size { out[i] = f(values[i]) }
+    for next in at..values.size {
+      invariant every i in 0..next { out[i] == f(values[i]) }
+
+      out[next] = f(values[next])
+    }
+
     return
   }
 
   // The last row overlaps the one before, since a caller has to wait to read a partly written one.
   if values.size > lanes {
-    last = values.size - lanes
-    for k in 0..lanes { out[last + k] = f(values[last + k]) }
-    return
+    return map_row<T, R, lanes>(values, edit out, values.size - lanes, f)
   }
 
   // AVX-512 copies part of a row with one instruction, so a short slice takes no loop.
   left = values.size - at
   var row = [zero<T>(); lanes], answers = [f(zero<T>()); lanes]
   row[..left].copy_from(values[at..])
-  for k in 0..lanes { answers[k] = f(row[k]) }
+  for k in 0..lanes {
+    invariant every i in 0..k { answers[i] == f(row[i]) }
+
+    answers[k] = f(row[k])
+  }
+
   out[at..].copy_from(answers[..left])
+}
+
+inline fn map_row<T: Word, R: Plain + Equal, lanes>(
+  values: [T],
+  edit out: [R],
+  at: Size,
+  f: fn(T) -> R,
+) {
+  require out.size == values.size, at + lanes <= values.size
+  proved require every i in 0..at { out[i] == f(values[i]) }
+  claim every i in 0..at + lanes { out[i] == f(values[i]) }
+
+  for k in 0..lanes {
+    invariant every i in 0..at + k { out[i] == f(values[i]) }
+
+    out[at + k] = f(values[at + k])
+  }
 }
 
 // Threads only pay once the answers would no longer stay in the caller's own cache.

@@ -58,8 +58,8 @@ pub inline fn SignedDivisor.new(value: T) -> SignedDivisor<T> fails ZeroDivisor 
 // Returns x divided by the divisor. It fails only for the least value of T divided by -1.
 pub inline fn SignedDivisor.quotient(self, x: T, rounding: Rounding = :toward_zero) -> T
     fails Overflow {
-  tested claim fails == not fits<T>(true_quotient(x.number(), @value.number(), rounding))
-  tested claim if succeeds {
+  claim fails == not fits<T>(true_quotient(x.number(), @value.number(), rounding))
+  claim if succeeds {
     result.number() == true_quotient(x.number(), @value.number(), rounding)
   }
 
@@ -81,7 +81,7 @@ pub inline fn SignedDivisor.quotient(self, x: T, rounding: Rounding = :toward_ze
 // has the sign of x for `:toward_zero`, of the divisor for `:floor`, and the other one for
 // `:ceiling`.
 pub inline fn SignedDivisor.remainder(self, x: T, rounding: Rounding = :toward_zero) -> T {
-  tested claim result.number() == true_remainder(x.number(), @value.number(), rounding)
+  claim result.number() == true_remainder(x.number(), @value.number(), rounding)
 
   proof mirroring_is_exact(x.number(), @value.number(), rounding)
   x.minus(@singly(rounding, x).times(T.from_bits(magnitude(@value))))
@@ -89,7 +89,7 @@ pub inline fn SignedDivisor.remainder(self, x: T, rounding: Rounding = :toward_z
 
 // Returns whether x is a multiple of the divisor.
 pub inline fn SignedDivisor.divides(self, x: T) -> Bool {
-  tested claim result == (x.number() % @value.number() == 0)
+  claim result == (x.number() % @value.number() == 0)
 
   proof signs_do_not_matter(x.number(), @value.number())
   @multiples.passes(magnitude(x))
@@ -116,8 +116,7 @@ inline fn SignedDivisor.mirrored(self, rounding: Rounding) -> Rounding {
 
 // Divides one value by the divisor's magnitude, in the mirrored rounding.
 inline fn SignedDivisor.singly(self, rounding: Rounding, x: T) -> T {
-  tested claim result.number()
-    == true_quotient(x.number(), absolute(@value.number()), @mirrored(rounding))
+  claim result.number() == true_quotient(x.number(), absolute(@value.number()), @mirrored(rounding))
 
   if T.bits <= 32 { return @without_branching(rounding, x) }
   if T.bits > 64 { return @by_magnitude(@form, :alone, @mirrored(rounding), x) }
@@ -134,8 +133,7 @@ inline fn SignedDivisor.singly(self, rounding: Rounding, x: T) -> T {
 // A caller's loop over a narrow type can then be vectorized, which more than pays for the extra
 // ones.
 inline fn SignedDivisor.without_branching(self, rounding: Rounding, x: T) -> T {
-  tested claim result.number()
-    == true_quotient(x.number(), absolute(@value.number()), @mirrored(rounding))
+  claim result.number() == true_quotient(x.number(), absolute(@value.number()), @mirrored(rounding))
 
   // Rounding x up is rounding x - 1 down, and adding 1.
   is_toward_zero = rounding is :toward_zero
@@ -145,7 +143,29 @@ inline fn SignedDivisor.without_branching(self, rounding: Rounding, x: T) -> T {
 
   positive = x.minus(step).flipped(sign).to_bits()
   scaled = if @form is :shift { positive } else { positive.scale(@multiplier) }
-  T.from_bits(scaled.shift_right(@shift)).flipped(sign).plus(step)
+  quotient = scaled.shift_right(@shift)
+
+  spec by = absolute(@value.number())
+  spec lowered = x.number() - step.number()
+  prove sign.number() == if lowered < 0 { -1 } else { 0 }
+  prove positive.number() == if lowered < 0 { -1 - lowered } else { lowered }
+  proof signed_form_is_exact(
+    @form,
+    positive.number(),
+    by,
+    @multiplier.number(),
+    1 << @shift,
+    1 << T.bits,
+    scaled.number(),
+    quotient.number(),
+  )
+  prove quotient.number() == true_quotient(positive.number(), by, :floor)
+  proof roundings_by_floor(x.number(), by)
+  proof roundings_by_floor(lowered, by)
+  proof quotient_is_no_larger(x.number(), by, @mirrored(rounding))
+  prove true_quotient(x.number(), by, @mirrored(rounding))
+    == step.number() + if lowered < 0 { -1 - quotient.number() } else { quotient.number() }
+  T.from_bits(quotient).flipped(sign).plus(step)
 }
 
 // The functions below divide by the divisor's magnitude. They take the divisor's own form as an
@@ -158,7 +178,7 @@ inline fn SignedDivisor.by_magnitude(
   rounding: Rounding,
   x: T,
 ) -> T {
-  tested claim if form == @form {
+  claim if form == @form {
     result.number() == true_quotient(x.number(), absolute(@value.number()), rounding)
   }
 
@@ -166,7 +186,7 @@ inline fn SignedDivisor.by_magnitude(
 }
 
 inline fn SignedDivisor.by_shifting(self, rounding: Rounding, x: T) -> T {
-  tested claim result.number() == true_quotient(x.number(), 1 << @shift, rounding)
+  claim result.number() == true_quotient(x.number(), 1 << @shift, rounding)
 
   proof roundings_by_floor(x.number(), 1 << @shift)
   proof quotient_is_no_larger(x.number(), 1 << @shift, rounding)
@@ -182,13 +202,13 @@ inline fn SignedDivisor.by_shifting(self, rounding: Rounding, x: T) -> T {
 }
 
 inline fn SignedDivisor.floor_by_shifting(self, x: T) -> T {
-  tested claim result.number() == true_quotient(x.number(), 1 << @shift, :floor)
+  claim result.number() == true_quotient(x.number(), 1 << @shift, :floor)
 
   x.shift_right(@shift)
 }
 
 inline fn SignedDivisor.by_multiplying(self, place: Place, rounding: Rounding, x: T) -> T {
-  tested claim if @form is :multiply {
+  claim if @form is :multiply {
     result.number() == true_quotient(x.number(), absolute(@value.number()), rounding)
   }
 
@@ -218,7 +238,7 @@ inline fn SignedDivisor.by_multiplying(self, place: Place, rounding: Rounding, x
 // do.
 inline fn SignedDivisor.floor_of_size(self, place: Place, size: T.Bits) -> T {
   proved require 2 * size.number() <= 1 << T.bits
-  tested claim if @form is :multiply {
+  claim if @form is :multiply {
     result.number() == true_quotient(size.number(), absolute(@value.number()), :floor)
   }
 
@@ -240,7 +260,7 @@ inline fn SignedDivisor.floor_of_size(self, place: Place, size: T.Bits) -> T {
 // The quotient rounded down, except that it's 1 less for a negative multiple.
 inline fn SignedDivisor.estimate(self, x: T) -> T {
   spec lowered = if x.number() < 0 { x.number() - 1 } else { x.number() }
-  tested claim if @form is :multiply {
+  claim if @form is :multiply {
     result.number() == true_quotient(lowered, absolute(@value.number()), :floor)
   }
 
@@ -267,7 +287,7 @@ inline fn SignedDivisor.estimate(self, x: T) -> T {
 }
 
 inline fn SignedDivisor.left_over(self, form: Form, place: Place, rounding: Rounding, x: T) -> T {
-  tested claim if form == @form {
+  claim if form == @form {
     result.number() == true_remainder(x.number(), absolute(@value.number()), rounding)
   }
 

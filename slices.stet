@@ -1,5 +1,8 @@
 part of divisor
 
+// Each call claims its answers twice. They're proved up to 64 bits, and only tested beyond that,
+// since wide_rows.stet has no proof yet.
+
 // Has a loop for each form, so that none of them tests the form as it runs.
 inline fn UnsignedDivisor.map_by_form(self, values: [T], edit out: [T], f: fn(Form, T) -> T) {
   require out.size == values.size
@@ -20,6 +23,12 @@ pub simd fn UnsignedDivisor.quotients_into(
   rounding: Rounding = :toward_zero,
 ) {
   require out.size == values.size
+  claim if T.bits <= 64 {
+    every i, x in values {
+      out[i].number() == true_quotient(x.number(), @value.number(), rounding)
+    }
+  }
+
   tested claim every i, x in values {
     out[i].number() == true_quotient(x.number(), @value.number(), rounding)
   }
@@ -37,6 +46,12 @@ pub simd fn UnsignedDivisor.quotients_into(
 // Writes each value's remainder to the same position in `out`.
 pub simd fn UnsignedDivisor.remainders_into(self, values: [T], edit out: [T]) {
   require out.size == values.size
+  claim if T.bits <= 64 {
+    every i, x in values {
+      out[i].number() == true_remainder(x.number(), @value.number(), :floor)
+    }
+  }
+
   tested claim every i, x in values {
     out[i].number() == true_remainder(x.number(), @value.number(), :floor)
   }
@@ -51,6 +66,12 @@ pub simd fn UnsignedDivisor.remainders_into(self, values: [T], edit out: [T]) {
 // Writes each value's shortfall to the same position in `out`.
 pub simd fn UnsignedDivisor.shortfalls_into(self, values: [T], edit out: [T]) {
   require out.size == values.size
+  claim if T.bits <= 64 {
+    every i, x in values {
+      out[i].number() == -true_remainder(x.number(), @value.number(), :ceiling)
+    }
+  }
+
   tested claim every i, x in values {
     out[i].number() == -true_remainder(x.number(), @value.number(), :ceiling)
   }
@@ -64,7 +85,13 @@ pub simd fn UnsignedDivisor.shortfalls_into(self, values: [T], edit out: [T]) {
 
 // Returns each value's quotient, in a new list.
 pub fn UnsignedDivisor.quotients(self, values: [T], rounding: Rounding = :toward_zero) -> List<T> {
-  tested claim result.size == values.size
+  claim result.size == values.size
+  claim if T.bits <= 64 {
+    every i, x in values {
+      result[i].number() == true_quotient(x.number(), @value.number(), rounding)
+    }
+  }
+
   tested claim every i, x in values {
     result[i].number() == true_quotient(x.number(), @value.number(), rounding)
   }
@@ -74,7 +101,13 @@ pub fn UnsignedDivisor.quotients(self, values: [T], rounding: Rounding = :toward
 
 // Returns each value's remainder, in a new list.
 pub fn UnsignedDivisor.remainders(self, values: [T]) -> List<T> {
-  tested claim result.size == values.size
+  claim result.size == values.size
+  claim if T.bits <= 64 {
+    every i, x in values {
+      result[i].number() == true_remainder(x.number(), @value.number(), :floor)
+    }
+  }
+
   tested claim every i, x in values {
     result[i].number() == true_remainder(x.number(), @value.number(), :floor)
   }
@@ -84,7 +117,13 @@ pub fn UnsignedDivisor.remainders(self, values: [T]) -> List<T> {
 
 // Returns each value's shortfall, in a new list.
 pub fn UnsignedDivisor.shortfalls(self, values: [T]) -> List<T> {
-  tested claim result.size == values.size
+  claim result.size == values.size
+  claim if T.bits <= 64 {
+    every i, x in values {
+      result[i].number() == -true_remainder(x.number(), @value.number(), :ceiling)
+    }
+  }
+
   tested claim every i, x in values {
     result[i].number() == -true_remainder(x.number(), @value.number(), :ceiling)
   }
@@ -122,16 +161,22 @@ pub fn SignedDivisor.quotients_into(
   rounding: Rounding = :toward_zero,
 ) fails OverflowAt {
   require out.size == values.size
-  tested claim fails == any x in values {
+  claim fails == any x in values {
     not fits<T>(true_quotient(x.number(), @value.number(), rounding))
   }
 
-  tested claim if fails OverflowAt { index } {
+  claim if fails OverflowAt { index } {
     index < values.size
       and not fits<T>(true_quotient(values[index].number(), @value.number(), rounding))
       and every x in values[..index] {
         fits<T>(true_quotient(x.number(), @value.number(), rounding))
       }
+  }
+
+  claim if succeeds and T.bits <= 64 {
+    every i, x in values {
+      out[i].number() == true_quotient(x.number(), @value.number(), rounding)
+    }
   }
 
   tested claim if succeeds {
@@ -140,17 +185,7 @@ pub fn SignedDivisor.quotients_into(
     }
   }
 
-  tested claim if fails { out == old out }
-
-  prove every x in values {
-    fits<T>(true_quotient(x.number(), @value.number(), rounding))
-        == not (@is_minus_one() and x == least<T>())
-      and true_quotient(x.number(), @value.number(), rounding)
-        == (if @value.number() < 0 { -1 } else { 1 })
-          * true_quotient(x.number(), absolute(@value.number()), @mirrored(rounding))
-  } by {
-    mirroring_is_exact(x.number(), @value.number(), rounding)
-  }
+  claim if fails { out == old out }
 
   @refuse_overflow(values)
   @wrapping_quotients_into(values, edit out, rounding)
@@ -168,6 +203,22 @@ simd fn SignedDivisor.wrapping_quotients_into(
   rounding: Rounding,
 ) {
   require out.size == values.size
+  claim if T.bits <= 64 {
+    every i, x in values {
+      (@is_minus_one() and x == least<T>())
+        or out[i].number() == true_quotient(x.number(), @value.number(), rounding)
+    }
+  }
+
+  prove every x in values {
+    fits<T>(true_quotient(x.number(), @value.number(), rounding))
+        == not (@is_minus_one() and x == least<T>())
+      and true_quotient(x.number(), @value.number(), rounding)
+        == (if @value.number() < 0 { -1 } else { 1 })
+          * true_quotient(x.number(), absolute(@value.number()), @mirrored(rounding))
+  } by {
+    mirroring_is_exact(x.number(), @value.number(), rounding)
+  }
 
   if takes_wide_rows(@form, values) {
     return answer_each(
@@ -199,6 +250,12 @@ pub simd fn SignedDivisor.remainders_into(
   rounding: Rounding = :toward_zero,
 ) {
   require out.size == values.size
+  claim if T.bits <= 64 {
+    every i, x in values {
+      out[i].number() == true_remainder(x.number(), @value.number(), rounding)
+    }
+  }
+
   tested claim every i, x in values {
     out[i].number() == true_remainder(x.number(), @value.number(), rounding)
   }
@@ -226,11 +283,11 @@ pub simd fn SignedDivisor.remainders_into(
 // Returns each value's quotient, in a new list.
 pub fn SignedDivisor.quotients(self, values: [T], rounding: Rounding = :toward_zero) -> List<T>
     fails OverflowAt {
-  tested claim fails == any x in values {
+  claim fails == any x in values {
     not fits<T>(true_quotient(x.number(), @value.number(), rounding))
   }
 
-  tested claim if fails OverflowAt { index } {
+  claim if fails OverflowAt { index } {
     index < values.size
       and not fits<T>(true_quotient(values[index].number(), @value.number(), rounding))
       and every x in values[..index] {
@@ -238,8 +295,15 @@ pub fn SignedDivisor.quotients(self, values: [T], rounding: Rounding = :toward_z
       }
   }
 
+  claim if succeeds { result.size == values.size }
+  claim if succeeds and T.bits <= 64 {
+    every i, x in values {
+      result[i].number() == true_quotient(x.number(), @value.number(), rounding)
+    }
+  }
+
   tested claim if succeeds {
-    result.size == values.size and every i, x in values {
+    every i, x in values {
       result[i].number() == true_quotient(x.number(), @value.number(), rounding)
     }
   }
@@ -254,7 +318,13 @@ pub fn SignedDivisor.quotients(self, values: [T], rounding: Rounding = :toward_z
 
 // Returns each value's remainder, in a new list.
 pub fn SignedDivisor.remainders(self, values: [T], rounding: Rounding = :toward_zero) -> List<T> {
-  tested claim result.size == values.size
+  claim result.size == values.size
+  claim if T.bits <= 64 {
+    every i, x in values {
+      result[i].number() == true_remainder(x.number(), @value.number(), rounding)
+    }
+  }
+
   tested claim every i, x in values {
     result[i].number() == true_remainder(x.number(), @value.number(), rounding)
   }
@@ -286,6 +356,10 @@ inline fn MultipleTest.test_each<T: Unsigned, V: Word>(
 // Writes whether each value is a multiple of the divisor to the same position in `out`.
 pub simd fn UnsignedDivisor.divisibility_into(self, values: [T], edit out: [Bool]) {
   require out.size == values.size
+  claim if T.bits <= 64 {
+    every i, x in values { out[i] == (x.number() % @value.number() == 0) }
+  }
+
   tested claim every i, x in values { out[i] == (x.number() % @value.number() == 0) }
 
   if takes_wide_rows(@form, values) {
@@ -297,7 +371,11 @@ pub simd fn UnsignedDivisor.divisibility_into(self, values: [T], edit out: [Bool
 
 // Returns whether each value is a multiple of the divisor, in a new list.
 pub fn UnsignedDivisor.divisibility(self, values: [T]) -> List<Bool> {
-  tested claim result.size == values.size
+  claim result.size == values.size
+  claim if T.bits <= 64 {
+    every i, x in values { result[i] == (x.number() % @value.number() == 0) }
+  }
+
   tested claim every i, x in values { result[i] == (x.number() % @value.number() == 0) }
 
   new_list(values, false, (piece, edit out) => @divisibility_into(piece, edit out))
@@ -306,6 +384,10 @@ pub fn UnsignedDivisor.divisibility(self, values: [T]) -> List<Bool> {
 // Writes whether each value is a multiple of the divisor to the same position in `out`.
 pub simd fn SignedDivisor.divisibility_into(self, values: [T], edit out: [Bool]) {
   require out.size == values.size
+  claim if T.bits <= 64 {
+    every i, x in values { out[i] == (x.number() % @value.number() == 0) }
+  }
+
   tested claim every i, x in values { out[i] == (x.number() % @value.number() == 0) }
 
   prove every x in values {
@@ -327,7 +409,11 @@ pub simd fn SignedDivisor.divisibility_into(self, values: [T], edit out: [Bool])
 
 // Returns whether each value is a multiple of the divisor, in a new list.
 pub fn SignedDivisor.divisibility(self, values: [T]) -> List<Bool> {
-  tested claim result.size == values.size
+  claim result.size == values.size
+  claim if T.bits <= 64 {
+    every i, x in values { result[i] == (x.number() % @value.number() == 0) }
+  }
+
   tested claim every i, x in values { result[i] == (x.number() % @value.number() == 0) }
 
   new_list(values, false, (piece, edit out) => @divisibility_into(piece, edit out))

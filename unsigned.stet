@@ -96,7 +96,7 @@ pub inline fn UnsignedDivisor.divides(self, x: T) -> Bool {
 // a literal gets the code for that form alone.
 
 inline fn UnsignedDivisor.floor(self, form: Form, place: Place, x: T) -> T {
-  tested claim if form == @form {
+  claim if form == @form {
     result.number() == true_quotient(x.number(), @value.number(), :floor)
   }
 
@@ -122,7 +122,7 @@ inline fn UnsignedDivisor.floor(self, form: Form, place: Place, x: T) -> T {
 
 // The usual `(x + divisor - 1) / divisor` would overflow near the top of the type.
 inline fn UnsignedDivisor.rounded(self, form: Form, place: Place, rounding: Rounding, x: T) -> T {
-  tested claim if form == @form {
+  claim if form == @form {
     result.number() == true_quotient(x.number(), @value.number(), rounding)
   }
 
@@ -133,14 +133,32 @@ inline fn UnsignedDivisor.rounded(self, form: Form, place: Place, rounding: Roun
   step = T.from_bool(rounding is :ceiling).unless(x == zero<T>())
   if T.bits > 32 and form is :multiply_with_correction {
     // The correction would only add the step back.
-    return scale(place, x, @multiplier).shift_right(@shift).plus(step)
+    scaled = scale(place, x, @multiplier)
+    below = scaled.shift_right(@shift)
+    prove if form == @form and x.number() > 0 {
+      below.number() == true_quotient(x.number() - 1, @value.number(), :floor)
+    } by {
+      form_is_exact(
+        form,
+        x.number() - 1,
+        @value.number(),
+        @multiplier.number(),
+        1 << @shift,
+        1 << T.bits,
+        scaled.number(),
+        below.number(),
+      )
+    }
+
+    prove if x.number() == 0 { below.number() == 0 }
+    return below.plus(step)
   }
 
   @floor(form, place, x.minus(step)).plus(step)
 }
 
 inline fn UnsignedDivisor.above_multiple(self, form: Form, place: Place, x: T) -> T {
-  tested claim if form == @form {
+  claim if form == @form {
     result.number() == true_remainder(x.number(), @value.number(), :floor)
   }
 
@@ -150,7 +168,7 @@ inline fn UnsignedDivisor.above_multiple(self, form: Form, place: Place, x: T) -
 }
 
 inline fn UnsignedDivisor.below_multiple(self, form: Form, place: Place, x: T) -> T {
-  tested claim if form == @form {
+  claim if form == @form {
     result.number() == -true_remainder(x.number(), @value.number(), :ceiling)
   }
 

@@ -62,6 +62,8 @@ pub inline fn one<T: Word>() -> T { T.from_bool(true) }
 pub trait Unsigned: Word {
   // Zero if the flag is set, and otherwise self. It takes no branch, which data could make costly.
   pure unless(self, flag: Bool) -> Self {
+    claim result.number() == if flag { 0 } else { @number() }
+
     if flag { zero<Self>() } else { self }
   }
 
@@ -102,13 +104,13 @@ pub trait Unsigned: Word {
 pub type Place = alone | in_row
 
 pub inline fn scale<T: Unsigned>(place: Place, x: T, factor: T) -> T {
-  tested claim is_floor(result.number(), x.number() * factor.number(), 1 << T.bits)
+  claim is_floor(result.number(), x.number() * factor.number(), 1 << T.bits)
 
   if place is :in_row { x.scale_in_row(factor) } else { x.scale(factor) }
 }
 
 pub inline fn scale_next<T: Unsigned>(place: Place, x: T, factor: T) -> T {
-  tested claim is_floor(result.number(), (x.number() + 1) * factor.number(), 1 << T.bits)
+  claim is_floor(result.number(), (x.number() + 1) * factor.number(), 1 << T.bits)
 
   if place is :in_row { x.scale_next_in_row(factor) } else { x.scale_next(factor) }
 }

@@ -5,6 +5,37 @@ proof fn odd_part_is_left(value: Int, power: Int, odd: Int) {
   claim odd * power == value and odd > 0 and odd % 2 == 1
 }
 
+proof fn twos_are_below_top(value: Int, odd: Int, twos: Int, shift: Int) {
+  require twos >= 0, shift >= 0, odd > 0, odd % 2 == 1
+  require value == odd * (1 << twos), 1 << shift <= value < 2 * (1 << shift)
+  claim twos <= shift and 1 << shift == (1 << (shift - twos)) * (1 << twos)
+  claim if odd > 1 { value != 1 << shift }
+
+  prove twos <= shift
+
+  shift_of_sum(shift - twos, twos)
+  odd_never_divides(1, odd, shift - twos)
+}
+
+// The divisor is `odd * low`, and its highest bit is `high * low`.
+proof fn shifting_gives_limit(
+  odd: Int,
+  reciprocal: Int,
+  limit: Int,
+  low: Int,
+  high: Int,
+  range: Int,
+) {
+  require odd > 0, low > 0, high > 0
+
+  spec is_shifted =
+    is_floor(reciprocal, high * low * range, odd * low) and is_floor(limit, reciprocal, high)
+  claim if is_shifted { is_floor(limit, range, odd) }
+
+  if not is_shifted { return }
+  prove is_floor(reciprocal, high * range, odd)
+}
+
 proof fn odd_never_divides(times: Int, odd: Int, exponent: Int) {
   require odd > 0, odd % 2 == 1, exponent >= 0
   decreases exponent

@@ -28,7 +28,7 @@ proof fn signed_form_is_exact(
   scaled: Int,
   q: Int,
 ) {
-  require -range <= 2 * x < range, by > 0, power > 0, is_floor(q, scaled, power)
+  require -range <= 2 * x <= range, by > 0, power > 0, is_floor(q, scaled, power)
   require is_within_signed_bound(form, by, multiplier, power, range)
   require if form is :multiply { is_floor(scaled, x * multiplier, range) }
 
