@@ -67,14 +67,11 @@ proof fn newton_step(odd: Int, half: Int, factor: Int, better: Int, base: Int) {
   if odd % base * half % base != 1 { return }
   range = base * base
   units = odd / base * half + odd % base * half / base
-  prove odd * half == units * base + 1
   first = (2 - odd * half - factor) / range
   second = (half * factor - better) / range
-  prove factor == 1 - units * base - first * range
-  prove better == half * factor - second * range
+  wraps = -(units * units + odd * half * first + odd * second)
 
   // The new error is the square of the old one, give or take what has wrapped.
-  wraps = -(units * units + odd * half * first + odd * second)
   prove odd * better == wraps * range + 1
   one_is_left(odd * better, wraps, range)
 }

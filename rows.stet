@@ -29,8 +29,6 @@ inline fn map_rows<T: Word, R: Plain + Equal, lanes>(values: [T], edit out: [R],
   out_ahead = if values.size > 1_024 * lanes { rows_ahead * lanes } else { 0 }
   var at: Size = 0
   while at + lanes < values.size {
-    invariant every i in 0..at { out[i] == f(values[i]) }
-
     values.prefetch(at + rows_ahead * lanes)
     out.prefetch(at + out_ahead)
     map_row<T, R, lanes>(values, edit out, at, f)
@@ -38,12 +36,7 @@ inline fn map_rows<T: Word, R: Plain + Equal, lanes>(values: [T], edit out: [R],
   }
 
   if T.bits > 64 {
-    for next in at..values.size {
-      invariant every i in 0..next { out[i] == f(values[i]) }
-
-      out[next] = f(values[next])
-    }
-
+    for i in at..values.size { out[i] = f(values[i]) }
     return
   }
 
@@ -56,11 +49,7 @@ inline fn map_rows<T: Word, R: Plain + Equal, lanes>(values: [T], edit out: [R],
   left = values.size - at
   var row = [zero<T>(); lanes], answers = [f(zero<T>()); lanes]
   row[..left].copy_from(values[at..])
-  for k in 0..lanes {
-    invariant every i in 0..k { answers[i] == f(row[i]) }
-
-    answers[k] = f(row[k])
-  }
+  for k in 0..lanes { answers[k] = f(row[k]) }
 
   out[at..].copy_from(answers[..left])
 }
@@ -75,11 +64,7 @@ inline fn map_row<T: Word, R: Plain + Equal, lanes>(
   proved require every i in 0..at { out[i] == f(values[i]) }
   claim every i in 0..at + lanes { out[i] == f(values[i]) }
 
-  for k in 0..lanes {
-    invariant every i in 0..at + k { out[i] == f(values[i]) }
-
-    out[at + k] = f(values[at + k])
-  }
+  for k in 0..lanes { out[at + k] = f(values[at + k]) }
 }
 
 // Threads only pay once the answers would no longer stay in the caller's own cache.

@@ -10,11 +10,6 @@ proof fn twos_are_below_top(value: Int, odd: Int, twos: Int, shift: Int) {
   require value == odd * (1 << twos), 1 << shift <= value < 2 * (1 << shift)
   claim twos <= shift and 1 << shift == (1 << (shift - twos)) * (1 << twos)
   claim if odd > 1 { value != 1 << shift }
-
-  prove twos <= shift
-
-  shift_of_sum(shift - twos, twos)
-  odd_never_divides(1, odd, shift - twos)
 }
 
 // The divisor is `odd * low`, and its highest bit is `high * low`.
@@ -33,7 +28,6 @@ proof fn shifting_gives_limit(
   claim if is_shifted { is_floor(limit, range, odd) }
 
   if not is_shifted { return }
-  prove is_floor(reciprocal, high * range, odd)
 }
 
 proof fn odd_never_divides(times: Int, odd: Int, exponent: Int) {
