@@ -154,6 +154,46 @@ fn try_128_bits() {
   }
 }
 
+// A 128-bit row starts from a rough product, which loses most on the largest values, and whose loss
+// shows first beside a multiple. How it's made up for depends on the divisor's length.
+fn try_128_bit_multiples() {
+  var rng = random.new(3)
+  for shift in 0..128 {
+    power = u128.wrap(1).shl(shift)
+    for round in 0..100 {
+      below_power = match round {
+        0 => u128.wrap(1)
+        1 => u128.wrap(-1)
+        else => random_bits(edit rng)
+      }
+
+      value = power.bit_or(below_power.bit_and(power.wrapping_sub(u128.wrap(1))))
+      check_u128(value, List.filled_by(200, _ => beside_multiple(edit rng, value, 128)))
+
+      signed = List.filled_by(200, i => {
+        n = beside_multiple(edit rng, value, 127).wrap_to_i128()
+        if i % 2 == 0 { n } else { 0 -% n }
+      })
+
+      check_i128(value.wrap_to_i128(), signed)
+      if shift > 0 { check_i128(0 -% value.wrap_to_i128(), signed) }
+    }
+  }
+}
+
+fn random_bits(edit rng: random.Rng) -> U128 {
+  var bits: i128 = 0
+  for _ in 0..4 { bits = (bits <<% 32) | rng.below(1 << 32) }
+  u128.wrap(bits)
+}
+
+// A number that's within 1 of a multiple of `value`, which has up to `width` bits.
+fn beside_multiple(edit rng: random.Rng, value: U128, width: Size) -> U128 {
+  n = random_bits(edit rng).shr(128 - width)
+  (_, rest) = n.divmod(value) else panic("a zero divisor")
+  n.wrapping_sub(rest).wrapping_add(u128.wrap(rng.below(3) - 1))
+}
+
 fn random_wide(edit rng: random.Rng) -> i128 {
   (i128(random_number(edit rng)) <<% rng.below(128)) +% random_number(edit rng)
 }
@@ -171,6 +211,8 @@ fn check_u128(value: U128, xs: [U128]) {
     and by.quotients(xs, :ceiling) == rounded_up.map(pair => pair.0)
     and by.shortfalls(xs) == rounded_up.map(pair => pair.1)
     and by.divisibility(xs) == pairs.map(pair => pair.1 == u128.zero)
+    and xs.map(x => (by.quotient(x), by.remainder(x))) == pairs
+    and xs.map(x => (by.quotient(x, :ceiling), by.shortfall(x))) == rounded_up
   if not is_right { panic("dividing {xs} by {value} went wrong") }
 }
 
@@ -186,6 +228,8 @@ fn check_i128(value: i128, xs: [i128]) {
     is_right = by.quotients(xs, rounding) == quotients
       and by.remainders(xs, rounding) == remainders
       and by.divisibility(xs) == remainders.map(rest => rest == 0)
+      and xs.map(x => by.quotient(x, rounding)) == quotients
+      and xs.map(x => by.remainder(x, rounding)) == remainders
     if not is_right { panic("dividing {xs} by {value}, {rounding}, went wrong") }
   }
 }
@@ -212,6 +256,7 @@ fn main() {
   try_random_slices<i32>((value, xs) => check_signed(value, xs))
   try_random_slices<Int>((value, xs) => check_signed(value, xs))
   try_128_bits()
+  try_128_bit_multiples()
   try_every_pair<u8>(8, (value, xs) => check_unsigned(value, xs))
   try_every_pair<i8>(8, (value, xs) => check_signed(value, xs))
   if Env.args() is ["all"] {
