@@ -53,31 +53,43 @@ divisor's highest bit.
 
 A signed divisor never needs the last, since its values are only half as far from zero.
 
+A slice of eight or more 128-bit values treats the last two forms alike. It leaves out the lowest
+parts of each product, and corrects the quotient by its remainder, which suits vectors better.
+
 ## Speed
-Nanoseconds for each quotient by 7, on one core of a Xeon with AVX-512. A slice of 1,000 values stays
-in the cache, and one of 10 million mostly waits for memory.
+Nanoseconds for each quotient by 7, on one core of a shared Xeon with AVX-512, whose times vary by a
+quarter or more. A slice of 1,000 values stays in the cache, and one of 10 million doesn't.
 
 | Type | `/` in a loop | 1,000 values | 10 million values |
 |-|-:|-:|-:|
-| u8, i8 | 0.21 | 0.05, 0.06 | 0.07, 0.09 |
-| u16, i16 | 0.21 | 0.03, 0.03 | 0.15, 0.21 |
-| u32, i32 | 2.0, 0.67 | 0.10, 0.11 | 0.49, 0.48 |
-| u64, Int | 3.4 | 0.47, 0.75 | 1.3, 1.6 |
-| U128, i128 | 6.7 | 2.6, 3.5 | 3.6, 4.0 |
+| u8, i8 | 0.3 | 0.08, 0.11 | 0.11, 0.11 |
+| u16, i16 | 0.3 | 0.06, 0.05 | 0.20, 0.20 |
+| u32, i32 | 2.6, 0.9 | 0.16, 0.16 | 0.7, 0.5 |
+| u64, Int | 4.4 | 0.6, 0.6 | 1.3, 1.2 |
+| U128, i128 | 8.6, 13 | 2.8, 4.2 | 2.7, 4.3 |
+
+- A call that returns a new list shares its work among the cores once its input takes 1 MiB.
+  `STET_CORES=1` stops that. An `_into` call stays on your thread, and doesn't allocate.
+- Even a slice of two values takes 15 to 25 ns, so use the calls for one value on so few.
+- The loops were tuned for AVX-512. With only AVX2, 64-bit and 128-bit slices take about half as
+  long again. No other processor has been timed.
 
 To time every call on your machine: `stet build bench/main.stet -o tmp/bench && tmp/bench`.
+bench/load.stet times a whole program that buckets columns of numbers.
 
 ## What's proved
 For all ten types, every divisor and every value:
-- Each quotient, remainder and shortfall equals that of true division on unbounded integers, in each
-  rounding, and a value is called divisible exactly when it's a multiple. That holds for one value
-  and for each position of a slice.
+- Each quotient, remainder and shortfall of one value equals that of true division on unbounded
+  integers, in each rounding, and a value is called divisible exactly when it's a multiple. For the
+  eight types of up to 64 bits, that also holds for each position of a slice.
 - A divisor's form is always within the error bound that covers its whole type.
 - `new` fails exactly for zero, and a quotient exactly when it doesn't fit. A slice's failure gives
   the first such position, and leaves the buffer as it was.
 - No call loops forever, or panics unless a buffer has the wrong length or memory runs out.
 
 ## What's only tested
+- The answers for slices of U128 and i128. They're compared with big integers and with the
+  language's own division, for divisors of every length, beside multiples and at the types' ends.
 - That a shorter form is taken when its bound allows, which is tried on a few known divisors. The
   proofs rule out a form that's too short, and not one that's needlessly long.
 - The optimized machine code. test/sweep.sh checks its answers with and without AVX-512, and
