@@ -3,7 +3,6 @@
 
 pub module
 
-import hint
 import cpu/simd512
 import ./estimates { Reciprocal }
 import ./lanes

@@ -33,12 +33,12 @@ pub table length_of(shift: Int) -> Length {
 pub inline fn Length.is_narrow(self) -> Bool { self is :tiny | :short }
 
 // Returns roughly the high half of x times the multiplier.
-pub inline fn Reciprocal.scale(self, length: Length, x: U128) -> U128 {
-  if length is :long {
-    return U128 { high: lanes.rough_high_digit(x.high, @multiplier.high) }
+pub inline fn Length.scale(self, x: U128, multiplier: U128) -> U128 {
+  if self is :long {
+    return U128 { high: lanes.rough_high_digit(x.high, multiplier.high) }
   }
 
-  lanes.rough_high_half(x, @multiplier)
+  lanes.rough_high_half(x, multiplier)
 }
 
 // Returns the quotient and the remainder, given what `scale` made of x.

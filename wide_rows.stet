@@ -42,7 +42,7 @@ inline fn Job.size_of(self, length: Length, x: U128) -> U128 {
   }
 }
 
-// Returns the answer for x, given what `Reciprocal.scale` made of its size.
+// Returns the answer for x, given what `Length.scale` made of its size.
 inline fn Job.answer(self, by: Reciprocal, length: Length, x: U128, scaled: U128) -> U128 {
   (quotient, rest) = by.divide(length, @size_of(length, x), scaled)
   match self {
@@ -111,6 +111,10 @@ inline fn answer_rows<T: Word, R: Plain>(
 ) {
   require out.size == values.size
 
+  // Without a copy in each lane, the compiler wouldn't use vectors to multiply by this.
+  var multipliers = Digits<8>.new()
+  for k in 0..8 { multipliers.put(k, by.multiplier) }
+
   var ring = Digits<32>.new()
   for i in 0..min(24, values.size) { ring.put(i, values[i].to_u128()) }
   for row in 0..(values.size + 7) / 8 {
@@ -120,7 +124,7 @@ inline fn answer_rows<T: Word, R: Plain>(
       out.prefetch(ahead)
     }
 
-    answer_row(by, length, job, edit ring, here)
+    answer_row(by, multipliers, length, job, edit ring, here)
     if row > 0 {
       for k in 0..8 { out[at - 8 + k] = convert(ring.at(spare + k)) }
     }
@@ -133,12 +137,19 @@ inline fn answer_rows<T: Word, R: Plain>(
 }
 
 // Replaces eight values with their answers. As one loop, this would get slower multiplications.
-inline fn answer_row(by: Reciprocal, length: Length, job: Job, edit ring: Digits<32>, at: Size) {
+inline fn answer_row(
+  by: Reciprocal,
+  multipliers: Digits<8>,
+  length: Length,
+  job: Job,
+  edit ring: Digits<32>,
+  at: Size,
+) {
   require at + 8 <= 32
 
   var sizes = Digits<8>.new(), scaled = Digits<8>.new()
   for k in 0..8 { sizes.put(k, job.size_of(length, ring.at(at + k))) }
-  for k in 0..8 { scaled.put(k, by.scale(length, sizes.at(k))) }
+  for k in 0..8 { scaled.put(k, length.scale(sizes.at(k), multipliers.at(k))) }
   for k in 0..8 {
     ring.put(at + k, job.answer(by, length, ring.at(at + k), scaled.at(k)))
   }

@@ -6,18 +6,12 @@ inline fn takes_wide_rows<T: Word>(form: Form, values: [T]) -> Bool {
   T.bits > 64 and form is not :shift and values.size >= 8
 }
 
-// If this were inlined, the compiler would see how the multiplier's low digit is worked out, and
-// then wouldn't use vectors to multiply by it.
 fn UnsignedDivisor.reciprocal(self) -> Reciprocal {
-  hint.no_inline()
-
   multiplier = rounded_down(@form, @multiplier).to_u128()
   Reciprocal { divisor: @value.to_u128(), shift: @shift, multiplier }
 }
 
 fn SignedDivisor.reciprocal(self) -> Reciprocal {
-  hint.no_inline()
-
   Reciprocal {
     divisor: magnitude(@value).to_u128(),
     shift: @shift,
