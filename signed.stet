@@ -28,7 +28,7 @@ spec fn is_within_signed_bound(
 ) -> Bool {
   match form {
     :shift => by == power
-    :multiply => by > power and 0 < multiplier * by - power * range < 2 * power
+    :multiply => by > power and 0 < multiplier * by - power * range < by < 2 * power
     :multiply_with_correction => false
   }
 }
