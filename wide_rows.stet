@@ -1,9 +1,12 @@
 // Divides slices of 128-bit values, in rows of eight.
 
 import u128 { U128 }
-import ./estimates { Length, Reciprocal, length_of }
+import ./divisor { Rounding, true_quotient, true_remainder }
+import ./estimates { Length, Reciprocal, is_division, length_of }
 import ./lanes { add, choose, flip_if, is_zero, subtract }
 import ./words { Word }
+
+part proofs/wide_rows
 
 // How far ahead memory is fetched. A row takes two lines of the cache.
 const values_ahead = 128
@@ -19,17 +22,99 @@ pub type Job =
 
 // A signed value is divided by its size. That's the value plus a bias, with its bits flipped first
 // if it's negative. A bias includes the divisor less 1 where the quotient rounds away from zero.
-pub data Signs { bias_if_positive: U128, bias_if_negative: U128, is_divisor_negative: Bool }
+pub data Signs {
+  bias_if_positive: U128,
+  bias_if_negative: U128,
+  is_divisor_negative: Bool,
+  rounding: ProofOnly<Rounding>,  // How the quotient by the divisor's magnitude is rounded.
+}
 
-inline fn is_negative(x: U128) -> Bool { Int.wrap(x.high) < 0 }
+spec fn bias_for(rounding: Rounding, by: Int, is_below_zero: Bool) -> Int {
+  match rounding {
+    :floor if is_below_zero => by
+    :ceiling if not is_below_zero => by - 1
+    else => if is_below_zero { 1 } else { 0 }
+  }
+}
+
+// Whether the job was made for a divisor whose magnitude is `by`.
+pub spec fn Job.suits(self, by: Int) -> Bool {
+  match self {
+    :signed_quotient(signs) | :signed_remainder(signs) => {
+      signs.bias_if_positive.value() == bias_for(signs.rounding, by, false)
+        and signs.bias_if_negative.value() == bias_for(signs.rounding, by, true)
+        and by <= 1 << 127
+    }
+    else => true
+  }
+}
+
+// What true division by `by` gives for x, in two's complement.
+pub spec fn Job.true_answer(self, by: Int, x: U128) -> U128 {
+  opaque
+
+  require by > 0
+
+  low_bits(match self {
+    :floor => true_quotient(x.value(), by, :floor)
+    :ceiling => true_quotient(x.value(), by, :ceiling)
+    :remainder => true_remainder(x.value(), by, :floor)
+    :shortfall => -true_remainder(x.value(), by, :ceiling)
+    :signed_quotient(signs) => {
+      quotient = true_quotient(x.wrap_to_i128(), by, signs.rounding)
+      if signs.is_divisor_negative { -quotient } else { quotient }
+    }
+    :signed_remainder(signs) => true_remainder(x.wrap_to_i128(), by, signs.rounding)
+  })
+}
+
+spec fn low_bits(n: Int) -> U128 {
+  opaque
+
+  claim if 0 <= n < 1 << 128 { result.value() == n }
+  claim if -(1 << 128) <= n < 0 { result.value() == n + (1 << 128) }
+
+  bits = words.modulo(n, 1 << 128)
+  U128 { high: u64(bits / (1 << 64)), low: u64(bits % (1 << 64)) }
+}
+
+inline fn is_negative(x: U128) -> Bool {
+  claim result == (x.value() >= 1 << 127)
+
+  Int.wrap(x.high) < 0
+}
 
 // Tells the compiler that a number which is no larger than the divisor has no high digit to find.
 inline fn fitted(length: Length, n: U128) -> U128 {
+  claim if not length.is_narrow() or n.value() < 1 << 64 { result == n }
+
   if length.is_narrow() { U128 { low: n.low } } else { n }
 }
 
 inline fn Signs.bias(self, length: Length, x: U128) -> U128 {
   fitted(length, choose(is_negative(x), @bias_if_negative, @bias_if_positive))
+}
+
+// Returns the quotient of x, given that of its size.
+inline fn Signs.quotient(self, x: U128, unsigned: U128) -> U128 {
+  claim result == low_bits(
+    if is_negative(x) != @is_divisor_negative { -unsigned.value() } else { unsigned.value() }
+  )
+
+  negates = is_negative(x) != @is_divisor_negative
+  add(flip_if(negates, unsigned), U128 { low: u64(negates) })
+}
+
+// Returns the remainder of x, given that of its size.
+inline fn Signs.remainder(self, length: Length, x: U128, rest: U128) -> U128 {
+  spec unbiased = rest.value() - @bias(length, x).value()
+  claim if not length.is_narrow() or -(1 << 63) <= unbiased < 1 << 63 {
+    result == low_bits(if is_negative(x) { -1 - unbiased } else { unbiased })
+  }
+
+  left = flip_if(is_negative(x), subtract(rest, @bias(length, x)))
+  if not length.is_narrow() { return left }
+  U128 { high: u64.wrap(Int.wrap(left.low) >> 63), low: left.low }
 }
 
 // Returns the unsigned number to divide for x.
@@ -44,21 +129,33 @@ inline fn Job.size_of(self, length: Length, x: U128) -> U128 {
 
 // Returns the answer for x, given what `Length.scale` made of its size.
 inline fn Job.answer(self, by: Reciprocal, length: Length, x: U128, scaled: U128) -> U128 {
+  proved require length == length_of(by.shift) and @suits(by.divisor.value())
+  proved require length.is_close(scaled, @size_of(length, x), by.multiplier)
+  claim result == @true_answer(by.divisor.value(), x)
+
   (quotient, rest) = by.divide(length, @size_of(length, x), scaled)
+  proof unfold @true_answer(by.divisor.value(), x)
+  proof estimates.length_suits_divisor(by, length)
+  proof if self is :signed_quotient(signs) | :signed_remainder(signs) {
+    size_is_biased(self, signs, by.divisor.value(), length, x)
+    signed_answers(
+      x.wrap_to_i128(),
+      by.divisor.value(),
+      signs.rounding,
+      quotient.value(),
+      rest.value(),
+    )
+  } else {
+    unsigned_answers(x.value(), by.divisor.value(), quotient.value(), rest.value())
+  }
+
   match self {
     :floor => quotient
     :ceiling => add(quotient, U128 { low: u64(not is_zero(rest)) })
     :remainder => rest
     :shortfall => fitted(length, choose(is_zero(rest), rest, subtract(by.divisor, rest)))
-    :signed_quotient(signs) => {
-      negates = is_negative(x) != signs.is_divisor_negative
-      add(flip_if(negates, quotient), U128 { low: u64(negates) })
-    }
-    :signed_remainder(signs) => {
-      left = flip_if(is_negative(x), subtract(rest, signs.bias(length, x)))
-      if not length.is_narrow() { return left }
-      U128 { high: u64.wrap(Int.wrap(left.low) >> 63), low: left.low }
-    }
+    :signed_quotient(signs) => signs.quotient(x, quotient)
+    :signed_remainder(signs) => signs.remainder(length, x, rest)
   }
 }
 

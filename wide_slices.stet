@@ -27,5 +27,6 @@ inline fn SignedDivisor.signs(self, rounding: Rounding) -> Signs {
     bias_if_positive: size.minus(one<T.Bits>()).unless(way is not :ceiling).to_u128(),
     bias_if_negative: (if way is :floor { size } else { one<T.Bits>() }).to_u128(),
     is_divisor_negative: @value < zero<T>(),
+    rounding: proof_only(way),
   }
 }
