@@ -172,12 +172,15 @@ inline fn Digits.at<n>(self, i: Int) -> U128 {
 
 inline fn Digits.put<n>(edit self, i: Int, value: U128) {
   require 0 <= i < n
+  claim every j in 0..n {
+    @at(j) == if j == i { value } else { (old self).at(j) }
+  }
 
   (@highs[i], @lows[i]) = (value.high, value.low)
 }
 
 // Writes each value's answer, after `convert`, to the same position in `out`.
-pub inline fn answer_each<T: Word, R: Plain>(
+pub inline fn answer_each<T: Word, R: Plain + Equal>(
   by: Reciprocal,
   job: Job,
   values: [T],
@@ -185,6 +188,10 @@ pub inline fn answer_each<T: Word, R: Plain>(
   convert: fn(U128) -> R,
 ) {
   require out.size == values.size
+  proved require job.suits(by.divisor.value())
+  claim every i, x in values {
+    out[i] == convert(job.true_answer(by.divisor.value(), x.to_u128()))
+  }
 
   match length_of(by.shift) {
     :tiny => answer_rows(by, :tiny, job, values, edit out, convert)
@@ -198,7 +205,7 @@ pub inline fn answer_each<T: Word, R: Plain>(
 // A vector can't load an i128, so the values pass through a ring of four rows. Each is put there
 // three rows early and taken out one row late, since loading what was just stored in pieces of
 // another size means a wait.
-inline fn answer_rows<T: Word, R: Plain>(
+inline fn answer_rows<T: Word, R: Plain + Equal>(
   by: Reciprocal,
   length: Length,
   job: Job,
@@ -207,26 +214,50 @@ inline fn answer_rows<T: Word, R: Plain>(
   convert: fn(U128) -> R,
 ) {
   require out.size == values.size
+  proved require length == length_of(by.shift) and job.suits(by.divisor.value())
+  claim every i, x in values {
+    out[i] == convert(job.true_answer(by.divisor.value(), x.to_u128()))
+  }
 
   // Without a copy in each lane, the compiler wouldn't use vectors to multiply by this.
   var multipliers = Digits<8>.new()
-  for k in 0..8 { multipliers.put(k, by.multiplier) }
+  for k in 0..8 {
+    invariant every j in 0..k { multipliers.at(j) == by.multiplier }
+
+    multipliers.put(k, by.multiplier)
+  }
 
   var ring = Digits<32>.new()
-  for i in 0..min(24, values.size) { ring.put(i, values[i].to_u128()) }
+  for i in 0..min(24, values.size) {
+    invariant every j in 0..i { ring.at(j) == values[j].to_u128() }
+
+    ring.put(i, values[i].to_u128())
+  }
+
   for row in 0..(values.size + 7) / 8 {
+    // The row before this one is answered but still in the ring, which also has the next three.
+    invariant every i in 0..row * 8 - 8 {
+      out[i] == convert(job.true_answer(by.divisor.value(), values[i].to_u128()))
+    }
+
+    invariant every i in max(row * 8 - 8, 0)..min(row * 8, values.size) {
+      ring.at(i % 32) == job.true_answer(by.divisor.value(), values[i].to_u128())
+    }
+
+    invariant every i in row * 8..min(row * 8 + 24, values.size) {
+      ring.at(i % 32) == values[i].to_u128()
+    }
+
     (at, here, spare) = (row * 8, (row & 3) * 8, ((row + 3) & 3) * 8)
     for ahead in [at + values_ahead, at + values_ahead + 4] {
       values.prefetch(ahead)
       out.prefetch(ahead)
     }
 
+    prove here == at % 32 and spare == (at + 24) % 32
     answer_row(by, multipliers, length, job, edit ring, here)
-    if row > 0 {
-      for k in 0..8 { out[at - 8 + k] = convert(ring.at(spare + k)) }
-    }
-
-    for_row(at + 24, values.size, k => ring.put(spare + k, values[at + 24 + k].to_u128()))
+    if row > 0 { store_row(ring, spare, edit out, at - 8, convert) }
+    load_row(values, at + 24, edit ring, spare)
   }
 
   last_row = max(values.size - 1, 0) / 8
@@ -243,20 +274,83 @@ inline fn answer_row(
   at: Size,
 ) {
   require at + 8 <= 32
+  proved require length == length_of(by.shift) and job.suits(by.divisor.value())
+  proved require every k in 0..8 { multipliers.at(k) == by.multiplier }
+  claim every i in 0..32 {
+    ring.at(i)
+      == if at <= i < at + 8 {
+        job.true_answer(by.divisor.value(), (old ring).at(i))
+      } else {
+        (old ring).at(i)
+      }
+  }
 
   var sizes = Digits<8>.new(), scaled = Digits<8>.new()
-  for k in 0..8 { sizes.put(k, job.size_of(length, ring.at(at + k))) }
-  for k in 0..8 { scaled.put(k, length.scale(sizes.at(k), multipliers.at(k))) }
   for k in 0..8 {
+    invariant every j in 0..k { sizes.at(j) == job.size_of(length, ring.at(at + j)) }
+
+    sizes.put(k, job.size_of(length, ring.at(at + k)))
+  }
+
+  for k in 0..8 {
+    invariant every j in 0..k { length.is_close(scaled.at(j), sizes.at(j), by.multiplier) }
+
+    scaled.put(k, length.scale(sizes.at(k), multipliers.at(k)))
+  }
+
+  for k in 0..8 {
+    invariant every i in 0..32 {
+      ring.at(i)
+        == if at <= i < at + k {
+          job.true_answer(by.divisor.value(), (old ring).at(i))
+        } else {
+          (old ring).at(i)
+        }
+    }
+
     ring.put(at + k, job.answer(by, length, ring.at(at + k), scaled.at(k)))
   }
 }
 
-// Calls `f` for each lane of the row at `at` that's before `end`. A whole row is unrolled.
-inline fn for_row(at: Size, end: Size, f: fn(Int)) {
-  if at + 8 <= end {
-    for k in 0..8 { f(k) }
+// Copies what there is of the row at `at` to `slot` in the ring. A whole row is unrolled.
+inline fn load_row<T: Word>(values: [T], at: Size, edit ring: Digits<32>, slot: Size) {
+  require slot + 8 <= 32
+
+  if at + 8 <= values.size {
+    load(values, at, edit ring, slot, 8)
   } else {
-    for k in 0..end - at { f(k) }
+    load(values, at, edit ring, slot, values.size - at)
   }
+}
+
+inline fn load<T: Word>(values: [T], at: Size, edit ring: Digits<32>, slot: Size, count: Int) {
+  require slot + count <= 32, at + count <= values.size
+  claim every i in 0..32 {
+    ring.at(i)
+      == if slot <= i < slot + count { values[at + i - slot].to_u128() } else { (old ring).at(i) }
+  }
+
+  for k in 0..count {
+    invariant every i in 0..32 {
+      ring.at(i)
+        == if slot <= i < slot + k { values[at + i - slot].to_u128() } else { (old ring).at(i) }
+    }
+
+    ring.put(slot + k, values[at + k].to_u128())
+  }
+}
+
+// Copies the eight answers at `slot` in the ring, after `convert`, to the row at `at`.
+inline fn store_row<R: Plain + Equal>(
+  ring: Digits<32>,
+  slot: Size,
+  edit out: [R],
+  at: Size,
+  convert: fn(U128) -> R,
+) {
+  require slot + 8 <= 32, at + 8 <= out.size
+  claim every i in 0..at { out[i] == (old out)[i] }
+  claim every i in at..at + 8 { out[i] == convert(ring.at(slot + i - at)) }
+
+  for k in 0..8 { out[at + k] = convert(ring.at(slot + k)) }
 }
