@@ -80,16 +80,15 @@ bench/load.stet times a whole program that buckets columns of numbers.
 ## What's proved
 For all ten types, every divisor and every value:
 - Each quotient, remainder and shortfall of one value equals that of true division on unbounded
-  integers, in each rounding, and a value is called divisible exactly when it's a multiple. For the
-  eight types of up to 64 bits, that also holds for each position of a slice.
-- A divisor's form is always within the error bound that covers its whole type.
+  integers, in each rounding, and a value is called divisible exactly when it's a multiple. That also
+  holds for each position of a slice.
+- A divisor's form is always within the error bound that covers its whole type. The rough products
+  of a 128-bit slice never lose more than its correction makes up, for a divisor of any length.
 - `new` fails exactly for zero, and a quotient exactly when it doesn't fit. A slice's failure gives
   the first such position, and leaves the buffer as it was.
 - No call loops forever, or panics unless a buffer has the wrong length or memory runs out.
 
 ## What's only tested
-- The answers for slices of U128 and i128. They're compared with big integers and with the
-  language's own division, for divisors of every length, beside multiples and at the types' ends.
 - That a shorter form is taken when its bound allows, which is tried on a few known divisors. The
   proofs rule out a form that's too short, and not one that's needlessly long.
 - The optimized machine code. test/sweep.sh checks its answers with and without AVX-512, and

@@ -1,4 +1,4 @@
-// The rest of the tests are in tests/. This one is here so that the call's tested claim is tried.
+// The rest of the tests are in tests/.
 test "i128 quotients fill a buffer" (value: i128, xs: [i128; 20], rounding: Rounding) {
   if value == 0 { return }
   by = SignedDivisor<i128>.new(value)

@@ -1,8 +1,5 @@
 part of divisor
 
-// Each call claims its answers twice. They're proved up to 64 bits, and only tested beyond that,
-// since wide_rows.stet has no proof yet.
-
 // Has a loop for each form, so that none of them tests the form as it runs.
 inline fn UnsignedDivisor.map_by_form(self, values: [T], edit out: [T], f: fn(Form, T) -> T) {
   require out.size == values.size
@@ -23,13 +20,7 @@ pub simd fn UnsignedDivisor.quotients_into(
   rounding: Rounding = :toward_zero,
 ) {
   require out.size == values.size
-  claim if T.bits <= 64 {
-    every i, x in values {
-      out[i].number() == true_quotient(x.number(), @value.number(), rounding)
-    }
-  }
-
-  tested claim every i, x in values {
+  claim every i, x in values {
     out[i].number() == true_quotient(x.number(), @value.number(), rounding)
   }
 
@@ -46,13 +37,7 @@ pub simd fn UnsignedDivisor.quotients_into(
 // Writes each value's remainder to the same position in `out`.
 pub simd fn UnsignedDivisor.remainders_into(self, values: [T], edit out: [T]) {
   require out.size == values.size
-  claim if T.bits <= 64 {
-    every i, x in values {
-      out[i].number() == true_remainder(x.number(), @value.number(), :floor)
-    }
-  }
-
-  tested claim every i, x in values {
+  claim every i, x in values {
     out[i].number() == true_remainder(x.number(), @value.number(), :floor)
   }
 
@@ -66,13 +51,7 @@ pub simd fn UnsignedDivisor.remainders_into(self, values: [T], edit out: [T]) {
 // Writes each value's shortfall to the same position in `out`.
 pub simd fn UnsignedDivisor.shortfalls_into(self, values: [T], edit out: [T]) {
   require out.size == values.size
-  claim if T.bits <= 64 {
-    every i, x in values {
-      out[i].number() == -true_remainder(x.number(), @value.number(), :ceiling)
-    }
-  }
-
-  tested claim every i, x in values {
+  claim every i, x in values {
     out[i].number() == -true_remainder(x.number(), @value.number(), :ceiling)
   }
 
@@ -86,13 +65,7 @@ pub simd fn UnsignedDivisor.shortfalls_into(self, values: [T], edit out: [T]) {
 // Returns each value's quotient, in a new list.
 pub fn UnsignedDivisor.quotients(self, values: [T], rounding: Rounding = :toward_zero) -> List<T> {
   claim result.size == values.size
-  claim if T.bits <= 64 {
-    every i, x in values {
-      result[i].number() == true_quotient(x.number(), @value.number(), rounding)
-    }
-  }
-
-  tested claim every i, x in values {
+  claim every i, x in values {
     result[i].number() == true_quotient(x.number(), @value.number(), rounding)
   }
 
@@ -102,13 +75,7 @@ pub fn UnsignedDivisor.quotients(self, values: [T], rounding: Rounding = :toward
 // Returns each value's remainder, in a new list.
 pub fn UnsignedDivisor.remainders(self, values: [T]) -> List<T> {
   claim result.size == values.size
-  claim if T.bits <= 64 {
-    every i, x in values {
-      result[i].number() == true_remainder(x.number(), @value.number(), :floor)
-    }
-  }
-
-  tested claim every i, x in values {
+  claim every i, x in values {
     result[i].number() == true_remainder(x.number(), @value.number(), :floor)
   }
 
@@ -118,13 +85,7 @@ pub fn UnsignedDivisor.remainders(self, values: [T]) -> List<T> {
 // Returns each value's shortfall, in a new list.
 pub fn UnsignedDivisor.shortfalls(self, values: [T]) -> List<T> {
   claim result.size == values.size
-  claim if T.bits <= 64 {
-    every i, x in values {
-      result[i].number() == -true_remainder(x.number(), @value.number(), :ceiling)
-    }
-  }
-
-  tested claim every i, x in values {
+  claim every i, x in values {
     result[i].number() == -true_remainder(x.number(), @value.number(), :ceiling)
   }
 
@@ -173,13 +134,7 @@ pub fn SignedDivisor.quotients_into(
       }
   }
 
-  claim if succeeds and T.bits <= 64 {
-    every i, x in values {
-      out[i].number() == true_quotient(x.number(), @value.number(), rounding)
-    }
-  }
-
-  tested claim if succeeds {
+  claim if succeeds {
     every i, x in values {
       out[i].number() == true_quotient(x.number(), @value.number(), rounding)
     }
@@ -203,11 +158,9 @@ simd fn SignedDivisor.wrapping_quotients_into(
   rounding: Rounding,
 ) {
   require out.size == values.size
-  claim if T.bits <= 64 {
-    every i, x in values {
-      (@is_minus_one() and x == least<T>())
-        or out[i].number() == true_quotient(x.number(), @value.number(), rounding)
-    }
+  claim every i, x in values {
+    not fits<T>(true_quotient(x.number(), @value.number(), rounding))
+      or out[i].number() == true_quotient(x.number(), @value.number(), rounding)
   }
 
   prove every x in values {
@@ -250,13 +203,7 @@ pub simd fn SignedDivisor.remainders_into(
   rounding: Rounding = :toward_zero,
 ) {
   require out.size == values.size
-  claim if T.bits <= 64 {
-    every i, x in values {
-      out[i].number() == true_remainder(x.number(), @value.number(), rounding)
-    }
-  }
-
-  tested claim every i, x in values {
+  claim every i, x in values {
     out[i].number() == true_remainder(x.number(), @value.number(), rounding)
   }
 
@@ -296,19 +243,17 @@ pub fn SignedDivisor.quotients(self, values: [T], rounding: Rounding = :toward_z
   }
 
   claim if succeeds { result.size == values.size }
-  claim if succeeds and T.bits <= 64 {
-    every i, x in values {
-      result[i].number() == true_quotient(x.number(), @value.number(), rounding)
-    }
-  }
-
-  tested claim if succeeds {
+  claim if succeeds {
     every i, x in values {
       result[i].number() == true_quotient(x.number(), @value.number(), rounding)
     }
   }
 
   @refuse_overflow(values)
+  prove every x in values {
+    fits<T>(true_quotient(x.number(), @value.number(), rounding))
+  }
+
   new_list(
     values,
     zero<T>(),
@@ -319,13 +264,7 @@ pub fn SignedDivisor.quotients(self, values: [T], rounding: Rounding = :toward_z
 // Returns each value's remainder, in a new list.
 pub fn SignedDivisor.remainders(self, values: [T], rounding: Rounding = :toward_zero) -> List<T> {
   claim result.size == values.size
-  claim if T.bits <= 64 {
-    every i, x in values {
-      result[i].number() == true_remainder(x.number(), @value.number(), rounding)
-    }
-  }
-
-  tested claim every i, x in values {
+  claim every i, x in values {
     result[i].number() == true_remainder(x.number(), @value.number(), rounding)
   }
 
@@ -356,11 +295,7 @@ inline fn MultipleTest.test_each<T: Unsigned, V: Word>(
 // Writes whether each value is a multiple of the divisor to the same position in `out`.
 pub simd fn UnsignedDivisor.divisibility_into(self, values: [T], edit out: [Bool]) {
   require out.size == values.size
-  claim if T.bits <= 64 {
-    every i, x in values { out[i] == (x.number() % @value.number() == 0) }
-  }
-
-  tested claim every i, x in values { out[i] == (x.number() % @value.number() == 0) }
+  claim every i, x in values { out[i] == (x.number() % @value.number() == 0) }
 
   if takes_wide_rows(@form, values) {
     return answer_each(@reciprocal(), :remainder, values, edit out, n => lanes.is_zero(n))
@@ -372,11 +307,7 @@ pub simd fn UnsignedDivisor.divisibility_into(self, values: [T], edit out: [Bool
 // Returns whether each value is a multiple of the divisor, in a new list.
 pub fn UnsignedDivisor.divisibility(self, values: [T]) -> List<Bool> {
   claim result.size == values.size
-  claim if T.bits <= 64 {
-    every i, x in values { result[i] == (x.number() % @value.number() == 0) }
-  }
-
-  tested claim every i, x in values { result[i] == (x.number() % @value.number() == 0) }
+  claim every i, x in values { result[i] == (x.number() % @value.number() == 0) }
 
   new_list(values, false, (piece, edit out) => @divisibility_into(piece, edit out))
 }
@@ -384,17 +315,18 @@ pub fn UnsignedDivisor.divisibility(self, values: [T]) -> List<Bool> {
 // Writes whether each value is a multiple of the divisor to the same position in `out`.
 pub simd fn SignedDivisor.divisibility_into(self, values: [T], edit out: [Bool]) {
   require out.size == values.size
-  claim if T.bits <= 64 {
-    every i, x in values { out[i] == (x.number() % @value.number() == 0) }
-  }
-
-  tested claim every i, x in values { out[i] == (x.number() % @value.number() == 0) }
+  claim every i, x in values { out[i] == (x.number() % @value.number() == 0) }
 
   prove every x in values {
     (x.number() % @value.number() == 0) == (absolute(x.number()) % absolute(@value.number()) == 0)
   }
 
   if takes_wide_rows(@form, values) {
+    prove every x in values {
+      true_remainder(x.number(), absolute(@value.number()), :toward_zero)
+        == x.number() % @value.number()
+    }
+
     return answer_each(
       @reciprocal(),
       :signed_remainder(@signs(:toward_zero)),
@@ -410,11 +342,7 @@ pub simd fn SignedDivisor.divisibility_into(self, values: [T], edit out: [Bool])
 // Returns whether each value is a multiple of the divisor, in a new list.
 pub fn SignedDivisor.divisibility(self, values: [T]) -> List<Bool> {
   claim result.size == values.size
-  claim if T.bits <= 64 {
-    every i, x in values { result[i] == (x.number() % @value.number() == 0) }
-  }
-
-  tested claim every i, x in values { result[i] == (x.number() % @value.number() == 0) }
+  claim every i, x in values { result[i] == (x.number() % @value.number() == 0) }
 
   new_list(values, false, (piece, edit out) => @divisibility_into(piece, edit out))
 }

@@ -8,14 +8,12 @@ inline fn takes_wide_rows<T: Word>(form: Form, values: [T]) -> Bool {
 
 fn UnsignedDivisor.reciprocal(self) -> Reciprocal {
   proved require T.bits == 128 and @form is not :shift
-  claim result.divisor.value() == @value.number()
 
   Reciprocal.new(@value.to_u128(), @shift, rounded_down(@form, @multiplier).to_u128())
 }
 
 fn SignedDivisor.reciprocal(self) -> Reciprocal {
   proved require T.bits == 128 and @form is not :shift
-  claim result.divisor.value() == absolute(@value.number())
 
   Reciprocal.new(magnitude(@value).to_u128(), @shift, @multiplier.minus(one<T.Bits>()).to_u128())
 }
