@@ -84,13 +84,13 @@ For all ten types, every divisor and every value:
   holds for each position of a slice.
 - A divisor's form is always within the error bound that covers its whole type. The rough products
   of a 128-bit slice never lose more than its correction makes up, for a divisor of any length.
+- The form is the first in the table above whose condition holds. No multiplier would bring a
+  shorter one within its bound.
 - `new` fails exactly for zero, and a quotient exactly when it doesn't fit. A slice's failure gives
   the first such position, and leaves the buffer as it was.
 - No call loops forever, or panics unless a buffer has the wrong length or memory runs out.
 
 ## What's only tested
-- That a shorter form is taken when its bound allows, which is tried on a few known divisors. The
-  proofs rule out a form that's too short, and not one that's needlessly long.
 - The optimized machine code. test/sweep.sh checks its answers with and without AVX-512, and
   slow/sweep-all.sh on every pair of 16-bit values. The tests also compare every type with big
   integers.

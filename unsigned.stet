@@ -11,6 +11,7 @@ pub type UnsignedDivisor<T: Unsigned> {
   claim 1 << @shift <= @value.number() < 2 * (1 << @shift)
   claim @multiples.divisor() == @value.number()
   claim is_within_bound(@form, @value.number(), @multiplier.number(), 1 << @shift, 1 << T.bits)
+  claim @form == shortest_form(@value.number(), 1 << @shift, 1 << T.bits)
 
 // Whether a form's error is small enough for every x below `range`. `power` is 2^shift.
 spec fn is_within_bound(form: Form, value: Int, multiplier: Int, power: Int, range: Int) -> Bool {
@@ -19,6 +20,15 @@ spec fn is_within_bound(form: Form, value: Int, multiplier: Int, power: Int, ran
     :multiply => value > power and 0 < multiplier * value - power * range <= power
     :multiply_with_correction => value > power and 0 < power * range - multiplier * value <= power
   }
+}
+
+// The first form in README.md's table that a divisor meets the condition for.
+spec fn shortest_form(value: Int, power: Int, range: Int) -> Form {
+  require value > 0
+
+  if value == power { return :shift }
+  excess = -true_remainder(power * range, value, :ceiling)
+  if excess <= power { :multiply } else { :multiply_with_correction }
 }
 
 // Studies a divisor, and chooses the shortest form whose error bound covers every value of T.
@@ -37,6 +47,7 @@ pub inline fn UnsignedDivisor.new(value: T) -> UnsignedDivisor<T> fails ZeroDivi
 inline fn choose_form<T: Unsigned>(value: T, shift: Int) -> (Form, T) {
   proved require 0 <= shift < T.bits and 1 << shift <= value.number() < 2 * (1 << shift)
   claim is_within_bound(result.0, value.number(), result.1.number(), 1 << shift, 1 << T.bits)
+  claim result.0 == shortest_form(value.number(), 1 << shift, 1 << T.bits)
 
   power = one<T>().shift_left(shift)
   prove power.number() == 1 << shift
@@ -50,12 +61,13 @@ inline fn choose_form<T: Unsigned>(value: T, shift: Int) -> (Form, T) {
   excess = rounded_up.times(value)
   prove rounded_up.number() == reciprocal.number() + 1
   prove excess.number() == rounded_up.number() * value.number() - (1 << shift) * (1 << T.bits)
+  proof shift_of_sum(shift, T.bits)
+  proof never_divides_evenly(reciprocal.number(), value.number(), shift, shift + T.bits)
+  proof ceiling_is_next((1 << shift) * (1 << T.bits), value.number(), reciprocal.number())
   if excess <= power { return (:multiply, rounded_up) }
 
   // The errors of rounding up and down add up to `value`, which is below `2 * power`, so rounding
   // down is within the bound. Its products fall just short, which multiplying x + 1 corrects.
-  proof shift_of_sum(shift, T.bits)
-  proof never_divides_evenly(reciprocal.number(), value.number(), shift, shift + T.bits)
   (:multiply_with_correction, reciprocal)
 }
 

@@ -7,6 +7,24 @@ proof fn reciprocal_fits(by: Int, reciprocal: Int, power: Int, range: Int) {
   claim reciprocal + 1 < range
 }
 
+proof fn ceiling_is_next(x: Int, by: Int, floor: Int) {
+  require by > 0, is_floor(floor, x, by), floor * by != x
+  claim -true_remainder(x, by, :ceiling) == (floor + 1) * by - x
+}
+
+// Nobody pays for a step that they could do without: if any multiplier at all brings a form within
+// its bound, the one that's chosen is no longer.
+pub proof fn no_shorter_form_is_allowed(
+  form: Form,
+  by: Int,
+  multiplier: Int,
+  power: Int,
+  range: Int,
+) {
+  require by > 0, is_within_bound(form, by, multiplier, power, range)
+  claim Int(shortest_form(by, power, range)) <= Int(form)
+}
+
 // Scaling and then shifting gives the true quotient, in any form that's within its bound.
 proof fn form_is_exact(
   form: Form,

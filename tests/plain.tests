@@ -87,11 +87,11 @@ pub fn plain_remainder<T: Sample>(x: T, by: T, rounding: Round) -> Integer {
 
 pub fn plain_divides<T: Sample>(x: T, by: T) -> Bool { plain_remainder(x, by, :floor).is_zero() }
 
-fn exact_quotient(x: Integer, by: Integer, rounding: Round) -> Integer {
+pub fn exact_quotient(x: Integer, by: Integer, rounding: Round) -> Integer {
   x.div_rounded(by, rounding) else panic("the plain version was given a zero divisor")
 }
 
-fn power_of_two(exponent: Size) -> Integer { Integer.from_int(1).shl(exponent) }
+pub fn power_of_two(exponent: Size) -> Integer { Integer.from_int(1).shl(exponent) }
 
 // The values of T that are within 1 of a center, or of its negation.
 fn around<T: Sample>(centers: [Integer]) -> List<T> {

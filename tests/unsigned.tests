@@ -1,13 +1,23 @@
-import divisor { Rounding, Unsigned, UnsignedDivisor, ZeroDivisor }
+import divisor { Form, Rounding, Unsigned, UnsignedDivisor, ZeroDivisor }
 import u128 { U128 }
 import ./plain {
-  Draw, Sample, edge_divisors, hard_values, plain_divides, plain_quotient, plain_remainder,
-  try_each_length,
+  Draw, Sample, edge_divisors, exact_quotient, hard_values, plain_divides, plain_quotient,
+  plain_remainder, power_of_two, try_each_length,
+}
+
+// README.md's table of forms, on big integers.
+fn plain_form<T: Sample>(value: T) -> Form {
+  by = value.exact()
+  power = power_of_two(by.magnitude.bit_length() - 1)
+  if by == power { return :shift }
+  whole = power.shl(T.width)
+  excess = exact_quotient(whole, by, :ceiling).mul(by).sub(whole)
+  if power.sub(excess).negative { :multiply_with_correction } else { :multiply }
 }
 
 fn compare<T: Unsigned + Sample>(value: T, xs: [T]) {
   by = UnsignedDivisor<T>.new(value)
-  expect by.value == value
+  expect by.value == value and by.form == plain_form(value)
   flags = xs.map(x => plain_divides(x, value))
   expect xs.map(x => by.divides(x)) == flags and by.divisibility(xs) == flags
 
@@ -67,6 +77,13 @@ test "each form is chosen for the divisors that are known to need it" {
   expect [1, 2, 1 << 31].all(n => UnsignedDivisor<u32>.new(u32(n)).form is :shift)
   expect [3, 5, 10, 641].all(n => UnsignedDivisor<u32>.new(u32(n)).form is :multiply)
   expect [7, 14, 19].all(n => UnsignedDivisor<u32>.new(u32(n)).form is :multiply_with_correction)
+}
+
+// These divide 2^bits + 1, so rounding up errs by exactly as much as the bound allows.
+test "a divisor that's right at the bound takes no correction" {
+  expect UnsignedDivisor<u32>.new(6_700_417).form is :multiply
+  expect UnsignedDivisor<u64>.new(274_177).form is :multiply
+  expect UnsignedDivisor<U128>.new(u128.wrap(59_649_589_127_497_217)).form is :multiply
 }
 
 test "rounding up works where the next multiple doesn't fit" {
