@@ -89,6 +89,7 @@ For all ten types, every divisor and every value:
 - `new` fails exactly for zero, and a quotient exactly when it doesn't fit. A slice's failure gives
   the first such position, and leaves the buffer as it was.
 - No call loops forever, or panics unless a buffer has the wrong length or memory runs out.
+- Only the calls that return a new list allocate, or use another thread.
 
 ## What's only tested
 - The optimized machine code. test/sweep.sh checks its answers with and without AVX-512, and

@@ -5,7 +5,8 @@
 
 import u128 { U128 }
 import ./divisor {
-  Rounding, Signed, SignedDivisor, Unsigned, UnsignedDivisor, true_quotient, true_remainder,
+  OverflowAt, Rounding, Signed, SignedDivisor, Unsigned, UnsignedDivisor, true_quotient,
+  true_remainder,
 }
 
 // Every answer is claimed to equal `true_quotient` or `true_remainder`, so a slip in those would go
@@ -25,39 +26,39 @@ pub proof fn true_division_is_sound(x: Int, by: Int, rounding: Rounding) {
   }
 }
 
-// Code that mustn't touch the heap can fill a buffer of its own. A parallel loop
-// counts as allocating, so this also keeps those calls on the caller's thread.
-pub fn use_without_a_heap(
-  xs: [u32],
-  edit out: [u32],
-  ns: [Int],
-  edit signed_out: [Int],
+// Makes every call that doesn't return a list. A parallel loop counts as allocating, so this also
+// keeps them on the caller's thread.
+fn use_unsigned_without_a_heap<T: Unsigned>(
+  value: T,
+  xs: [T],
+  rounding: Rounding,
+  edit out: [T],
   edit flags: [Bool],
 ) {
-  require out.size == xs.size, ns.size == xs.size, signed_out.size == xs.size, flags.size == xs.size
-  claim never allocates
-
-  unsigned = UnsignedDivisor<u32>.new(7)
-  unsigned.quotients_into(xs, edit out)
-  unsigned.remainders_into(xs, edit out)
-  unsigned.shortfalls_into(xs, edit out)
-  unsigned.divisibility_into(xs, edit flags)
-
-  signed = SignedDivisor<Int>.new(-7)
-  signed.quotients_into(ns, edit signed_out)
-  signed.remainders_into(ns, edit signed_out)
-  signed.divisibility_into(ns, edit flags)
-}
-
-fn use_unsigned<T: Unsigned>(value: T, xs: [T], rounding: Rounding) {
+  require out.size == xs.size, flags.size == xs.size
   claim never panics
   claim terminates
+  claim never allocates
 
   by = UnsignedDivisor<T>.new(value)
   for x in xs {
     _ = (by.quotient(x, rounding), by.remainder(x), by.shortfall(x), by.divides(x))
   }
 
+  by.quotients_into(xs, edit out, rounding)
+  by.remainders_into(xs, edit out)
+  by.shortfalls_into(xs, edit out)
+  by.divisibility_into(xs, edit flags)
+}
+
+fn use_unsigned<T: Unsigned>(value: T, xs: [T], rounding: Rounding) {
+  claim never panics
+  claim terminates
+
+  var out = copy xs, flags = List.filled(xs.size, false)
+  use_unsigned_without_a_heap(value, xs, rounding, edit out, edit flags)
+
+  by = UnsignedDivisor<T>.new(value)
   _ = (by.quotients(xs, rounding), by.remainders(xs), by.shortfalls(xs), by.divisibility(xs))
 }
 
@@ -67,9 +68,17 @@ pub fn use_u32(value: u32, xs: [u32], rounding: Rounding) { use_unsigned(value, 
 pub fn use_u64(value: u64, xs: [u64], rounding: Rounding) { use_unsigned(value, xs, rounding) }
 pub fn use_u128(value: U128, xs: [U128], rounding: Rounding) { use_unsigned(value, xs, rounding) }
 
-fn use_signed<T: Signed>(value: T, xs: [T], rounding: Rounding) {
+fn use_signed_without_a_heap<T: Signed>(
+  value: T,
+  xs: [T],
+  rounding: Rounding,
+  edit out: [T],
+  edit flags: [Bool],
+) {
+  require out.size == xs.size, flags.size == xs.size
   claim never panics
   claim terminates
+  claim never allocates
 
   by = SignedDivisor<T>.new(value)
   for x in xs {
@@ -77,6 +86,19 @@ fn use_signed<T: Signed>(value: T, xs: [T], rounding: Rounding) {
     _ = by.quotient(x, rounding) catch _ { continue }
   }
 
+  by.remainders_into(xs, edit out, rounding)
+  by.divisibility_into(xs, edit flags)
+  by.quotients_into(xs, edit out, rounding)  // This is last, so that an overflow skips no call.
+}
+
+fn use_signed<T: Signed>(value: T, xs: [T], rounding: Rounding) {
+  claim never panics
+  claim terminates
+
+  var out = copy xs, flags = List.filled(xs.size, false)
+  use_signed_without_a_heap(value, xs, rounding, edit out, edit flags) catch OverflowAt(_) {}
+
+  by = SignedDivisor<T>.new(value)
   _ = (by.remainders(xs, rounding), by.divisibility(xs))
   _ = by.quotients(xs, rounding)
 }
