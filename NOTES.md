@@ -11,11 +11,14 @@
    type.
 2. Every remainder is what's left after that quotient: value = quotient × divisor + remainder.
 3. A value is called divisible exactly when it's a multiple of the divisor.
-4. I only get a shorter form if it's right for every value of the type.
+4. I only get a shorter form if it's right for every value of the type, and I get the shortest one
+   whose error bound says so.
 5. A zero divisor and a quotient that doesn't fit are reported, and nothing else is refused.
 6. A slice gets the same answers as its values would one at a time, and a call that's refused leaves
    my output as it was.
-7. Once a divisor is prepared, nothing divides.
+7. Once a divisor is prepared, no division is done for each value. A call that makes a long new list
+   does a few, to count its pieces and share them out. A call for one value or an `_into` call does
+   none.
 
 ## Other rules
 - The spec's "down" and "up" are toward minus and plus infinity. They're called `:floor` and

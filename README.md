@@ -69,7 +69,8 @@ quarter or more. A slice of 1,000 values stays in the cache, and one of 10 milli
 | U128, i128 | 8.6, 13 | 2.8, 4.2 | 2.7, 4.3 |
 
 - A call that returns a new list shares its work among the cores once its input takes 1 MiB.
-  `STET_CORES=1` stops that. An `_into` call stays on your thread, and doesn't allocate.
+  `STET_CORES=1` stops that. Such a call does a few divisions to count its pieces and share them
+  out, but none for each value. An `_into` call stays on your thread, and doesn't allocate or divide.
 - Even a slice of two values takes 15 to 25 ns, so use the calls for one value on so few.
 - The loops were tuned for AVX-512. With only AVX2, 64-bit and 128-bit slices take about half as
   long again. No other processor has been timed.
@@ -95,5 +96,7 @@ For all ten types, every divisor and every value:
 - The optimized machine code. test/sweep.sh checks its answers with and without AVX-512, and
   slow/sweep-all.sh on every pair of 16-bit values. The tests also compare every type with big
   integers.
-
-That the loops hold no division was seen by searching their x86-64 code, and no test checks it.
+- That no division is done for each value. test/divisions.py follows the optimized x86-64 code of
+  every call, for all ten types and each processor's copy. It allows only the division that counts a
+  long new list's pieces. It doesn't read the runtime's code for memory, threads and panics, which
+  has a few of its own. The size that's chosen for a piece is proved to be at least 4,096 values.
