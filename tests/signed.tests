@@ -102,6 +102,16 @@ test "with no rounding given, the answers are those of / and %" (x: i32, value: 
   expect by.quotient(x) == Int(x) / value and by.remainder(x) == Int(x) % value
 }
 
+// The claims hold for whichever rounding is passed, so they say nothing of the defaults.
+test "with no rounding given, a signed slice rounds toward zero" {
+  by = SignedDivisor<Int>.new(3)
+  var quotients = [0; 2], remainders = [0; 2]
+  by.quotients_into([-7, 7], edit quotients)
+  by.remainders_into([-7, 7], edit remainders)
+  expect quotients == [-2, 2] and by.quotients([-7, 7]) == [-2, 2]
+  expect remainders == [-1, 1] and by.remainders([-7, 7]) == [-1, 1]
+}
+
 test "a signed divisor of zero is reported" {
   expect SignedDivisor<i8>.new(0) fails ZeroDivisor {}
   expect SignedDivisor<i128>.new(0) fails ZeroDivisor {}
