@@ -135,6 +135,8 @@ inline fn Reciprocal.settle_in_digit(self, length: Length, x: U128, guess: U128)
   claim is_division(x.value(), @divisor.value(), guess.value() + result.0, result.1.value())
 
   var missing: u64 = 0, rest = x.low -% guess.low *% @divisor.low
+
+  // What the guess leaves fits in one digit, so nothing was lost by wrapping.
   prove rest == x.value() - guess.value() * @divisor.value()
   if length is :tiny {
     (missing, rest) = take_out(4, @divisor.low, missing, rest)

@@ -186,7 +186,6 @@ inline fn UnsignedDivisor.below_multiple(self, form: Form, place: Place, x: T) -
 
   proof remainders_are_small(x.number(), @value.number())
   proof shortfall_by_negating(x.number(), @value.number(), @shift, T.bits)
-  prove @value.minus(one<T>()).number() == @value.number() - 1
   prove zero<T>().minus(x).number() == if x.number() == 0 { 0 } else { (1 << T.bits) - x.number() }
   proof mask_gives_modulo(zero<T>().minus(x), @value.minus(one<T>()), @shift)
   if form is :shift { return zero<T>().minus(x).masked(@value.minus(one<T>())) }

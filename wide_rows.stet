@@ -134,7 +134,6 @@ inline fn Job.answer(self, by: Reciprocal, length: Length, x: U128, scaled: U128
   claim result == @true_answer(by.divisor.value(), x)
 
   (quotient, rest) = by.divide(length, @size_of(length, x), scaled)
-  proof unfold @true_answer(by.divisor.value(), x)
   proof estimates.length_suits_divisor(by, length)
   proof if self is :signed_quotient(signs) | :signed_remainder(signs) {
     size_is_biased(self, signs, by.divisor.value(), length, x)
@@ -221,11 +220,7 @@ inline fn answer_rows<T: Word, R: Plain + Equal>(
 
   // Without a copy in each lane, the compiler wouldn't use vectors to multiply by this.
   var multipliers = Digits<8>.new()
-  for k in 0..8 {
-    invariant every j in 0..k { multipliers.at(j) == by.multiplier }
-
-    multipliers.put(k, by.multiplier)
-  }
+  for k in 0..8 { multipliers.put(k, by.multiplier) }
 
   var ring = Digits<32>.new()
   for i in 0..min(24, values.size) {
@@ -254,7 +249,6 @@ inline fn answer_rows<T: Word, R: Plain + Equal>(
       out.prefetch(ahead)
     }
 
-    prove here == at % 32 and spare == (at + 24) % 32
     answer_row(by, multipliers, length, job, edit ring, here)
     if row > 0 { store_row(ring, spare, edit out, at - 8, convert) }
     load_row(values, at + 24, edit ring, spare)
@@ -330,14 +324,7 @@ inline fn load<T: Word>(values: [T], at: Size, edit ring: Digits<32>, slot: Size
       == if slot <= i < slot + count { values[at + i - slot].to_u128() } else { (old ring).at(i) }
   }
 
-  for k in 0..count {
-    invariant every i in 0..32 {
-      ring.at(i)
-        == if slot <= i < slot + k { values[at + i - slot].to_u128() } else { (old ring).at(i) }
-    }
-
-    ring.put(slot + k, values[at + k].to_u128())
-  }
+  for k in 0..count { ring.put(slot + k, values[at + k].to_u128()) }
 }
 
 // Copies the eight answers at `slot` in the ring, after `convert`, to the row at `at`.

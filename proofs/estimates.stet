@@ -7,8 +7,6 @@ pub proof fn length_suits_divisor(by: Reciprocal, length: Length) {
   claim length.loss() + 1 <= length.most_missing() * (1 << by.shift)
   claim if length.is_narrow() { (length.most_missing() + 1) * by.divisor.value() < 1 << 64 }
   claim if length is :middle | :long { by.divisor.value() > 1 << 64 }
-
-  if by.shift >= 64 { shift_of_sum(64, by.shift - 64) }
 }
 
 // Rounding the multiplier down costs `scaled` less than 1, on top of what the rough product loses.
@@ -28,6 +26,8 @@ proof fn guess_is_near(
   claim is_near(guess, x, by, missing)
 
   range = 1 << 128
+
+  // Every step rounds down, so the guess is never too large.
   prove x * multiplier * by <= x * power * range
   prove scaled * range * by <= x * multiplier * by
   prove guess * power * by <= scaled * by <= x * power
@@ -35,8 +35,10 @@ proof fn guess_is_near(
 
   prove x * power * range <= x * (multiplier + 1) * by
   prove x * (multiplier + 1) * by < (scaled + loss + 1) * range * by
+
+  // The shift shrinks all that was lost to at most `missing`, and its own rounding costs less
+  // than 1.
   prove x * power < (scaled + loss + 1) * by <= (guess + missing + 1) * power * by
-  prove x < (guess + missing + 1) * by
 }
 
 proof fn high_digits_bound_product(a: Int, b: Int, a_high: Int, b_high: Int) {
@@ -45,7 +47,6 @@ proof fn high_digits_bound_product(a: Int, b: Int, a_high: Int, b_high: Int) {
   claim 0 <= a * b - a_high * b_high * (1 << 128) < 2 << 192
 
   prove a_high * b_high * (1 << 128) <= a_high * (1 << 64) * b <= a * b
-  prove a * b <= (a_high + 1) * (1 << 64) * b < (a_high + 1) * (b_high + 1) * (1 << 128)
 }
 
 proof fn high_digit_is_enough(n: U128, shift: Int) {
