@@ -70,7 +70,8 @@ quarter or more. A slice of 1,000 values stays in the cache, and one of 10 milli
 
 - A call that returns a new list shares its work among the cores once its input takes 1 MiB.
   `STET_CORES=1` stops that. Such a call does a few divisions to count its pieces and share them
-  out, but none for each value. An `_into` call stays on your thread, and doesn't allocate or divide.
+  out, but none for each value.
+- An `_into` call stays on your thread, and doesn't allocate or divide.
 - Even a slice of two values takes 15 to 25 ns, so use the calls for one value on so few.
 - The loops were tuned for AVX-512. With only AVX2, 64-bit and 128-bit slices take about half as
   long again. No other processor has been timed.
@@ -80,23 +81,33 @@ bench/load.stet times a whole program that buckets columns of numbers.
 
 ## What's proved
 For all ten types, every divisor and every value:
-- Each quotient, remainder and shortfall of one value equals that of true division on unbounded
-  integers, in each rounding, and a value is called divisible exactly when it's a multiple. That also
-  holds for each position of a slice.
+- Each quotient, remainder and shortfall equals that of true division on unbounded integers, in each
+  rounding, and a value is called divisible exactly when it's a multiple. That holds for one value,
+  and for each position of a slice of any length.
 - A divisor's form is always within the error bound that covers its whole type. The rough products
   of a 128-bit slice never lose more than its correction makes up, for a divisor of any length.
-- The form is the first in the table above whose condition holds. No multiplier would bring a
-  shorter one within its bound.
+- An unsigned divisor takes the first form in the table whose condition holds, and no multiplier
+  would bring a shorter one within its bound. A signed one shifts if its magnitude is a power of
+  two, and otherwise multiplies with no correction.
 - `new` fails exactly for zero, and a quotient exactly when it doesn't fit. A slice's failure gives
   the first such position, and leaves the buffer as it was.
 - No call loops forever, or panics unless a buffer has the wrong length or memory runs out.
-- Only the calls that return a new list allocate, or use another thread.
+- `new`, the calls for one value and the `_into` calls don't allocate, and stay on your thread.
+
+The proofs are about the source, and trust the compiler and std's own claims. The last two cover the
+calls that proved.stet makes, which today are all of those under Calls. Add a new one there, and to
+tests/divisions/calls.stet.
+
+That a buffer is as long as the input is checked at run time, on every `_into` call.
 
 ## What's only tested
 - The optimized machine code. test/sweep.sh checks its answers with and without AVX-512, and
   slow/sweep-all.sh on every pair of 16-bit values. The tests also compare every type with big
   integers.
 - That no division is done for each value. test/divisions.py follows the optimized x86-64 code of
-  every call, for all ten types and each processor's copy. It allows only the division that counts a
-  long new list's pieces. It doesn't read the runtime's code for memory, threads and panics, which
-  has a few of its own. The size that's chosen for a piece is proved to be at least 4,096 values.
+  every call, for all ten types and in each processor's copy, and allows only the division that
+  counts a long new list's pieces. It doesn't read the runtime's code for memory, threads and
+  panics, which may divide as it hands out a piece. The size that's chosen for the pieces is proved
+  to be at least 4,096 values. The script needs Python, and is skipped without x86-64 Linux and
+  objdump.
+- That the default rounding is toward zero.
