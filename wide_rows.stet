@@ -258,6 +258,21 @@ inline fn answer_rows<T: Word, R: Plain + Equal>(
   for i in last_row * 8..values.size { out[i] = convert(ring.at(i & 31)) }
 }
 
+// Whether the values from `start` to `end` have become their answers, and the rest haven't changed.
+spec fn is_answered(
+  was: Digits<32>,
+  now: Digits<32>,
+  job: Job,
+  by: Reciprocal,
+  start: Int,
+  end: Int,
+) -> Bool {
+  every i in 0..32 {
+    now.at(i)
+      == if start <= i < end { job.true_answer(by.divisor.value(), was.at(i)) } else { was.at(i) }
+  }
+}
+
 // Replaces eight values with their answers. As one loop, this would get slower multiplications.
 inline fn answer_row(
   by: Reciprocal,
@@ -270,14 +285,7 @@ inline fn answer_row(
   require at + 8 <= 32
   proved require length == length_of(by.shift) and job.suits(by.divisor.value())
   proved require every k in 0..8 { multipliers.at(k) == by.multiplier }
-  claim every i in 0..32 {
-    ring.at(i)
-      == if at <= i < at + 8 {
-        job.true_answer(by.divisor.value(), (old ring).at(i))
-      } else {
-        (old ring).at(i)
-      }
-  }
+  claim is_answered(old ring, ring, job, by, at, at + 8)
 
   var sizes = Digits<8>.new(), scaled = Digits<8>.new()
   for k in 0..8 {
@@ -293,14 +301,7 @@ inline fn answer_row(
   }
 
   for k in 0..8 {
-    invariant every i in 0..32 {
-      ring.at(i)
-        == if at <= i < at + k {
-          job.true_answer(by.divisor.value(), (old ring).at(i))
-        } else {
-          (old ring).at(i)
-        }
-    }
+    invariant is_answered(old ring, ring, job, by, at, at + k)
 
     ring.put(at + k, job.answer(by, length, ring.at(at + k), scaled.at(k)))
   }
