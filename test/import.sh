@@ -16,3 +16,20 @@ fn main() { Console.print("{SignedDivisor<i128>.new(7).quotient(-50)}") }
 END
 stet release
 test "$(out/main)" = -7
+
+# An importer proves the package's claims again, for just the types that it uses and without
+# proofs/found/. So a proof that passes here at home can still stop its release.
+prove_with() {
+  echo "proving tests/importers/$1.stet for $2"
+  {
+    if [ "$2" = U128 ]; then echo "import u128 { U128 }"; fi
+    sed -e "s|^import divisor|import you/divisor|" -e "/^type Value = /d" \
+      "$package/tests/importers/$1.stet"
+    echo "type Value = $2"
+  } > src/main.stet
+  rm -rf proofs
+  stet prove --thorough
+}
+
+for type in u8 u16 u32 u64 U128; do prove_with unsigned $type; done
+for type in i8 i16 i32 Int i128; do prove_with signed $type; done
