@@ -404,7 +404,12 @@ pub i128 is Word, Signed {
     kept.wrap_to_i128()
   }
 
-  inline fn shift_left(self, count: Int) -> i128 { self <<% count }
+  inline fn shift_left(self, count: Int) -> i128 {
+    // Without this step the proof takes a long search, which fails in a program that imports it.
+    prove self <<% count == i128.wrap(self * (1 << count))
+    self <<% count
+  }
+
   inline fn shift_right(self, count: Int) -> i128 { self >> count }
   inline fn to_bits(self) -> U128 { u128.wrap(self) }
   inline fn from_bits(pattern: U128) -> i128 { pattern.wrap_to_i128() }
