@@ -84,7 +84,8 @@ pub inline fn SignedDivisor.remainder(self, x: T, rounding: Rounding = :toward_z
   claim result.number() == true_remainder(x.number(), @value.number(), rounding)
 
   proof mirroring_is_exact(x.number(), @value.number(), rounding)
-  x.minus(@singly(rounding, x).times(T.from_bits(magnitude(@value))))
+  proof remainders_are_small(x.number(), absolute(@value.number()))
+  @minus_multiple(x, @singly(rounding, x))
 }
 
 // Returns whether x is a multiple of the divisor.
@@ -160,11 +161,11 @@ inline fn SignedDivisor.without_branching(self, rounding: Rounding, x: T) -> T {
     quotient.number(),
   )
   prove quotient.number() == true_quotient(positive.number(), by, :floor)
-  proof roundings_by_floor(x.number(), by)
   proof roundings_by_floor(lowered, by)
+  proof stepping_rounds(x.number(), by, @mirrored(rounding), step.number())
   proof quotient_is_no_larger(x.number(), by, @mirrored(rounding))
-  prove true_quotient(x.number(), by, @mirrored(rounding))
-    == step.number() + if lowered < 0 { -1 - quotient.number() } else { quotient.number() }
+  prove true_quotient(lowered, by, :floor)
+    == if lowered < 0 { -1 - quotient.number() } else { quotient.number() }
   T.from_bits(quotient).flipped(sign).plus(step)
 }
 
@@ -296,5 +297,21 @@ inline fn SignedDivisor.left_over(self, form: Form, place: Place, rounding: Roun
 
   // The multiple may be past an end of the type, but the difference wraps back.
   if form is :shift { return x.minus(quotient.shift_left(@shift)) }
-  x.minus(quotient.times(T.from_bits(magnitude(@value))))
+  @minus_multiple(x, quotient)
+}
+
+// Takes `quotient` times the divisor's magnitude from x.
+inline fn SignedDivisor.minus_multiple(self, x: T, quotient: T) -> T {
+  spec rest = x.number() - quotient.number() * absolute(@value.number())
+  claim if fits<T>(rest) { result.number() == rest }
+
+  factor = T.from_bits(magnitude(@value))
+  proof product_wraps_alike(
+    quotient.number(),
+    absolute(@value.number()),
+    factor.number(),
+    quotient.times(factor).number(),
+    1 << T.bits,
+  )
+  x.minus(quotient.times(factor))
 }

@@ -57,6 +57,14 @@ proof fn roundings_by_floor(x: Int, by: Int) {
   }
 }
 
+proof fn stepping_rounds(x: Int, by: Int, rounding: Rounding, step: Int) {
+  require by > 0
+  require step == if rounding is :ceiling or (rounding is :toward_zero and x < 0) { 1 } else { 0 }
+  claim true_quotient(x, by, rounding) == true_quotient(x - step, by, :floor) + step
+
+  roundings_by_floor(x, by)
+}
+
 proof fn mirroring_is_exact(x: Int, by: Int, rounding: Rounding) {
   require by != 0
 
@@ -81,4 +89,10 @@ proof fn quotient_is_no_larger(x: Int, by: Int, rounding: Rounding) {
   spec q = true_quotient(x, by, rounding)
   claim if x < 0 { x <= q <= 0 } else { 0 <= q <= x }
   claim if by == 1 { q == x } else { 2 * absolute(q) <= absolute(x) + 1 }
+}
+
+// A factor that has wrapped gives a product with the same low bits.
+proof fn product_wraps_alike(n: Int, by: Int, factor: Int, product: Int, range: Int) {
+  require range > 0, by == factor or by == factor + range, (n * factor - product) % range == 0
+  claim (n * by - product) % range == 0
 }
