@@ -1,5 +1,6 @@
 #!/bin/sh
 # Adds the package to another project, as README.md says to, and checks that it can be shipped there.
+# It tries the 128-bit types, whose proofs are the hardest, and with the argument `all` the rest too.
 set -e
 package=$PWD
 scratch=$(mktemp -d)
@@ -31,5 +32,9 @@ prove_with() {
   stet prove --thorough
 }
 
-for type in u8 u16 u32 u64 U128; do prove_with unsigned $type; done
-for type in i8 i16 i32 Int i128; do prove_with signed $type; done
+prove_with unsigned U128
+prove_with signed i128
+if [ "$1" = all ]; then
+  for type in u8 u16 u32 u64; do prove_with unsigned $type; done
+  for type in i8 i16 i32 Int; do prove_with signed $type; done
+fi
