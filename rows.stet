@@ -73,16 +73,6 @@ const least_bytes_for_threads = 1 << 20
 // Threads that fill the same huge page of a new list wait for each other while it's mapped.
 const huge_page_bytes = 2 << 20
 
-// How many of a long list's values go in each piece.
-inline fn piece_size(count: Size, value_bytes: Int) -> Size {
-  require 1 <= value_bytes <= 16
-
-  // The runtime may divide as it hands out a piece, so that mustn't come to once for each value.
-  claim if count >= least_bytes_for_threads / value_bytes { result >= 4_096 }
-
-  min(count / 16, huge_page_bytes / value_bytes)
-}
-
 // Returns a list of the answers that `fill` writes for the values. A long one is cut into pieces,
 // which are shared among the cores.
 pub inline fn new_list<T: Word, R: Plain>(
@@ -90,15 +80,29 @@ pub inline fn new_list<T: Word, R: Plain>(
   blank: R,
   fill: pure fn([T], edit [R]),
 ) -> List<R> {
+  require 8 <= T.bits <= 128
+
   value_bytes = T.bits / 8
   var out = List.filled(values.size, blank)
   if values.size < least_bytes_for_threads / value_bytes {
     fill(values, edit out)
   } else {
-    out.parallel_chunks(piece_size(values.size, value_bytes), (at, edit piece) => {
-      fill(values[at..at + piece.size], edit piece)
-    })
+    fill_in_pieces(values, edit out, min(values.size / 16, huge_page_bytes / value_bytes), fill)
   }
 
   out
+}
+
+inline fn fill_in_pieces<T: Word, R: Plain>(
+  values: [T],
+  edit out: [R],
+  piece_size: Size,
+  fill: pure fn([T], edit [R]),
+) {
+  require out.size == values.size
+
+  // The runtime may divide as it hands out a piece, so that mustn't come to once for each value.
+  proved require piece_size >= 4_096
+
+  out.parallel_chunks(piece_size, (at, edit piece) => fill(values[at..at + piece.size], edit piece))
 }
