@@ -5,6 +5,10 @@
   type can't hold it. Wrapping it or dropping its sign would give a number that isn't the remainder.
   So an unsigned `remainder` takes no rounding, and `shortfall` gives the size of the other one: 17
   is 3 short of the next multiple of 5.
+- **Should a library be able to wrap this one generically, with no extra lines?** The spec only
+  speaks of programs. Today such a library needs a claim and one concrete call, as README.md says.
+  The alternative is for the traits in words.stet to state each type's width, range and order, and
+  to redo the proofs for an unknown type, which each such library would then repeat.
 
 ## Rules that must always hold
 1. Every quotient is the one that true division gives, rounded as I asked, even at the ends of the

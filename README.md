@@ -26,7 +26,12 @@ demo/main.stet is a longer example: `stet build demo/main.stet -o tmp/demo && tm
 
 ## Calls
 `UnsignedDivisor<T>` takes u8, u16, u32, u64 and `u128.U128`. `SignedDivisor<T>` takes i8, i16, i32,
-Int and i128. Generic code can ask for `T: Unsigned` or `T: Signed`.
+Int and i128.
+
+Generic code can ask for `T: Unsigned` or `T: Signed`. But the proofs only hold for those ten types,
+so a release fails, with unproved claims in this package, if it has to try them on an unknown one.
+To avoid that, call each such function with one of the ten. If it's a library's `pub fn`, also give
+it a claim, such as `claim terminates`, and put the call in the library's proved.stet.
 
 | One value | A slice | The answer |
 |-|-|-|

@@ -38,3 +38,28 @@ if [ "$1" = all ]; then
   for type in u8 u16 u32 u64; do prove_with unsigned $type; done
   for type in i8 i16 i32 Int; do prove_with signed $type; done
 fi
+
+# A library's generic function needs the claim and the call that README.md asks for.
+cd "$scratch"
+stet new slots package empty > /dev/null
+cd slots
+stet add "$package" you/divisor
+
+cat > slots.stet <<'END'
+pub module
+
+import you/divisor { Unsigned, UnsignedDivisor, ZeroDivisor }
+
+pub fn slots_of<T: Unsigned>(keys: [T], count: T) -> List<T> fails ZeroDivisor {
+  claim terminates
+
+  UnsignedDivisor<T>.new(count).remainders(keys)
+}
+END
+
+cat > proved.stet <<'END'
+import ./slots
+
+pub fn use_u32(keys: [u32], count: u32) { _ = slots.slots_of(keys, count) }
+END
+stet release
