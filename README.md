@@ -74,8 +74,8 @@ quarter or more. A slice of 1,000 values stays in the cache, and one of 10 milli
 | U128, i128 | 8.6, 13 | 2.8, 4.2 | 2.7, 4.3 |
 
 - A call that returns a new list shares its work among the cores once its input takes 1 MiB.
-  `STET_CORES=1` stops that. Such a call does a few divisions to count its pieces and share them
-  out, but none for each value.
+  `STET_CORES=1` stops that, and Stet keeps it on one core in a server's request. Such a call does a
+  few divisions to count its pieces and share them out, but none for each value.
 - An `_into` call stays on your thread, and doesn't allocate or divide.
 - Even a slice of two values takes 15 to 25 ns, so use the calls for one value on so few.
 - The loops were tuned for AVX-512. With only AVX2, 64-bit and 128-bit slices take about half as
@@ -108,11 +108,13 @@ That a buffer is as long as the input is checked at run time, on every `_into` c
 ## What's only tested
 - The optimized machine code. test/sweep.sh checks its answers with and without AVX-512, and
   slow/sweep-all.sh on every pair of 16-bit values. The tests also compare every type with big
-  integers.
+  integers. None of them runs the copy for processors without AVX2, or a build for another machine.
 - That no division is done for each value. test/divisions.py follows the optimized x86-64 code of
   every call, for all ten types and in each processor's copy, and allows only the division that
   counts a long new list's pieces. It doesn't read the runtime's code for memory, threads and
   panics, which may divide as it hands out a piece. The size that's chosen for the pieces is proved
   to be at least 4,096 values. The script needs Python, and is skipped without x86-64 Linux and
   objdump.
-- That the default rounding is toward zero.
+- That the default rounding is toward zero, and that a buffer of another length panics.
+- That the proofs also pass in your project, whose release does them again for the types that it
+  uses. test/import.sh tries the 128-bit types, and slow/import-all.sh all ten.
