@@ -84,7 +84,6 @@ pub inline fn SignedDivisor.remainder(self, x: T, rounding: Rounding = :toward_z
   claim result.number() == true_remainder(x.number(), @value.number(), rounding)
 
   proof mirroring_is_exact(x.number(), @value.number(), rounding)
-  proof remainders_are_small(x.number(), absolute(@value.number()))
   @minus_multiple(x, @singly(rounding, x))
 }
 
@@ -149,7 +148,6 @@ inline fn SignedDivisor.without_branching(self, rounding: Rounding, x: T) -> T {
   spec by = absolute(@value.number())
   spec lowered = x.number() - step.number()
   prove sign.number() == if lowered < 0 { -1 } else { 0 }
-  prove positive.number() == if lowered < 0 { -1 - lowered } else { lowered }
   proof signed_form_is_exact(
     @form,
     positive.number(),
@@ -162,10 +160,11 @@ inline fn SignedDivisor.without_branching(self, rounding: Rounding, x: T) -> T {
   )
   prove quotient.number() == true_quotient(positive.number(), by, :floor)
   proof roundings_by_floor(lowered, by)
-  proof stepping_rounds(x.number(), by, @mirrored(rounding), step.number())
-  proof quotient_is_no_larger(x.number(), by, @mirrored(rounding))
+
+  // Flipping every bit of a negative value flips every bit of its quotient.
   prove true_quotient(lowered, by, :floor)
     == if lowered < 0 { -1 - quotient.number() } else { quotient.number() }
+  proof stepping_rounds(x.number(), by, @mirrored(rounding), step.number())
   T.from_bits(quotient).flipped(sign).plus(step)
 }
 
@@ -292,7 +291,6 @@ inline fn SignedDivisor.left_over(self, form: Form, place: Place, rounding: Roun
     result.number() == true_remainder(x.number(), absolute(@value.number()), rounding)
   }
 
-  proof remainders_are_small(x.number(), absolute(@value.number()))
   quotient = @by_magnitude(form, place, rounding, x)
 
   // The multiple may be past an end of the type, but the difference wraps back.

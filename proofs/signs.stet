@@ -61,8 +61,6 @@ proof fn stepping_rounds(x: Int, by: Int, rounding: Rounding, step: Int) {
   require by > 0
   require step == if rounding is :ceiling or (rounding is :toward_zero and x < 0) { 1 } else { 0 }
   claim true_quotient(x, by, rounding) == true_quotient(x - step, by, :floor) + step
-
-  roundings_by_floor(x, by)
 }
 
 proof fn mirroring_is_exact(x: Int, by: Int, rounding: Rounding) {
