@@ -12,6 +12,7 @@ import ./words { Place, Word, is_floor, magnitude, one, scale, scale_next, sign_
 
 part unsigned
 part signed
+part nearest
 part multiples
 part slices
 part wide_slices
@@ -23,8 +24,13 @@ part proofs/inverses
 pub trait Unsigned = words.Unsigned
 pub trait Signed = words.Signed
 
-// Which way an inexact quotient goes: toward minus infinity, toward plus infinity, or as `/` does.
-pub type Rounding = floor | ceiling | toward_zero
+// Which way an inexact quotient goes.
+pub type Rounding =
+  | floor        // Toward minus infinity.
+  | ceiling      // Toward plus infinity.
+  | toward_zero  // As `/` does.
+  | half_even    // To the nearest, and on a tie to the even one.
+  | half_up      // To the nearest, and on a tie away from zero.
 
 // How a divisor finds its quotients, from the shortest form to the longest.
 pub type Form = shift | multiply | multiply_with_correction
@@ -58,8 +64,20 @@ pub spec fn true_quotient(x: Int, by: Int, rounding: Rounding) -> Int {
   match rounding {
     :floor if is_negative and not is_exact => x / by - 1
     :ceiling if not is_negative and not is_exact => x / by + 1
+    :half_even | :half_up => nearest_quotient(x, by, rounding)
     else => x / by
   }
+}
+
+spec fn nearest_quotient(x: Int, by: Int, rounding: Rounding) -> Int {
+  require by != 0
+
+  inner = x / by
+  outer = if (x < 0) != (by < 0) { inner - 1 } else { inner + 1 }
+  twice_left = 2 * absolute(x % by)
+  if twice_left < absolute(by) { return inner }
+  if twice_left > absolute(by) { return outer }
+  if rounding is :half_even and inner % 2 == 0 { inner } else { outer }
 }
 
 pub spec fn true_remainder(x: Int, by: Int, rounding: Rounding) -> Int {

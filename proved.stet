@@ -17,14 +17,35 @@ pub proof fn true_division_is_sound(x: Int, by: Int, rounding: Rounding) {
 
   spec quotient = true_quotient(x, by, rounding)
   spec rest = true_remainder(x, by, rounding)
+  spec is_tie = 2 * max(rest, -rest) == max(by, -by)
   claim quotient * by + rest == x
   claim max(rest, -rest) < max(by, -by)
   claim rest == 0 or match rounding {
     :floor => (rest > 0) == (by > 0)
     :ceiling => (rest > 0) != (by > 0)
     :toward_zero => x != 0 and (rest > 0) == (x > 0)
+    :half_even => 2 * max(rest, -rest) < max(by, -by) or (is_tie and quotient % 2 == 0)
+    :half_up => 2 * max(rest, -rest) < max(by, -by) or (is_tie and x != 0 and (rest > 0) != (x > 0))
   }
 }
+
+// No whole number is closer to x / by than a nearest quotient, and one that's as close has lost the
+// tie fairly. Both distances are multiplied by the divisor, to keep them whole.
+pub proof fn no_quotient_is_closer(x: Int, by: Int, rounding: Rounding, other: Int) {
+  require by != 0, rounding is :half_even | :half_up
+
+  spec quotient = true_quotient(x, by, rounding)
+  claim distance(quotient * by, x) <= distance(other * by, x)
+  claim if other != quotient and distance(quotient * by, x) == distance(other * by, x) {
+    if rounding is :half_even {
+      quotient % 2 == 0
+    } else {
+      distance(quotient, 0) > distance(other, 0)
+    }
+  }
+}
+
+inline spec fn distance(a: Int, b: Int) -> Int { max(a - b, b - a) }
 
 // Makes every call that doesn't return a list. A parallel loop counts as allocating, so this also
 // keeps them on the caller's thread.

@@ -65,25 +65,41 @@ pub inline fn SignedDivisor.quotient(self, x: T, rounding: Rounding = :toward_ze
 
   proof mirroring_is_exact(x.number(), @value.number(), rounding)
   proof quotient_is_no_larger(x.number(), absolute(@value.number()), @mirrored(rounding))
-  if @is_minus_one() and x == least<T>() { fail Overflow {} }
-  quotient = @singly(rounding, x)
+  if T.bits > 64 {
+    if @is_minus_one() and x == least<T>() { fail Overflow {} }
+    quotient = @rounded(@mirrored(rounding), x)
+    return if @value < zero<T>() { zero<T>().minus(quotient) } else { quotient }
+  }
+
+  // The compiler takes only two levels of tests out of a caller's loop. So -1 shares the first with
+  // the nearest roundings, which leaves the second for the form.
+  quotient = if not (@is_minus_one() | rounding.is_nearest()) {
+    @singly(rounding, x)
+  } else if @is_minus_one() {
+    if x == least<T>() { fail Overflow {} }
+    x
+  } else {
+    @nearest(rounding, x, @by_magnitude(@form, :alone, :floor, x)).0
+  }
 
   // Each of these negates it for a negative divisor, in the way that's quickest at that width.
   sign = sign_mask(@value)
-  match T.bits {
-    ..64 => quotient.flipped(sign).minus(sign)
-    64 => quotient.times(sign.plus(sign).plus(one<T>()))
-    else => if @value < zero<T>() { zero<T>().minus(quotient) } else { quotient }
-  }
+  if T.bits < 64 { return quotient.flipped(sign).minus(sign) }
+  quotient.times(sign.plus(sign).plus(one<T>()))
 }
 
 // Returns `x - quotient * divisor`, which fits even where the quotient doesn't. Unless it's 0, it
 // has the sign of x for `:toward_zero`, of the divisor for `:floor`, and the other one for
-// `:ceiling`.
+// `:ceiling`. For a nearest rounding, it's at most half the divisor in size.
 pub inline fn SignedDivisor.remainder(self, x: T, rounding: Rounding = :toward_zero) -> T {
   claim result.number() == true_remainder(x.number(), @value.number(), rounding)
 
   proof mirroring_is_exact(x.number(), @value.number(), rounding)
+  if T.bits > 64 { return @minus_multiple(x, @rounded(@mirrored(rounding), x)) }
+  if rounding.is_nearest() {
+    return @nearest(rounding, x, @by_magnitude(@form, :alone, :floor, x)).1
+  }
+
   @minus_multiple(x, @singly(rounding, x))
 }
 
@@ -114,12 +130,20 @@ inline fn SignedDivisor.mirrored(self, rounding: Rounding) -> Rounding {
   }
 }
 
-// Divides one value by the divisor's magnitude, in the mirrored rounding.
+// Divides one value by the divisor's magnitude, in the fewest steps that serve every rounding.
+inline fn SignedDivisor.rounded(self, rounding: Rounding, x: T) -> T {
+  claim result.number() == true_quotient(x.number(), absolute(@value.number()), rounding)
+
+  start = @by_magnitude(@form, :alone, rounding, x)
+  if rounding.is_nearest() { @nearest(rounding, x, start).0 } else { start }
+}
+
+// The same in the mirrored rounding, in a way that suits a caller's loop over 64 bits or fewer.
 inline fn SignedDivisor.singly(self, rounding: Rounding, x: T) -> T {
+  proved require not rounding.is_nearest()
   claim result.number() == true_quotient(x.number(), absolute(@value.number()), @mirrored(rounding))
 
   if T.bits <= 32 { return @without_branching(rounding, x) }
-  if T.bits > 64 { return @by_magnitude(@form, :alone, @mirrored(rounding), x) }
 
   // Unlike `mirrored`, this has no branch, so it's worked out once for a caller's whole loop.
   is_up = (rounding is :ceiling) != (@value < zero<T>())
@@ -133,6 +157,7 @@ inline fn SignedDivisor.singly(self, rounding: Rounding, x: T) -> T {
 // A caller's loop over a narrow type can then be vectorized, which more than pays for the extra
 // ones.
 inline fn SignedDivisor.without_branching(self, rounding: Rounding, x: T) -> T {
+  proved require not rounding.is_nearest()
   claim result.number() == true_quotient(x.number(), absolute(@value.number()), @mirrored(rounding))
 
   // Rounding x up is rounding x - 1 down, and adding 1.
@@ -179,23 +204,23 @@ inline fn SignedDivisor.by_magnitude(
   x: T,
 ) -> T {
   claim if form == @form {
-    result.number() == true_quotient(x.number(), absolute(@value.number()), rounding)
+    result.number() == true_quotient(x.number(), absolute(@value.number()), rounding.start())
   }
 
   if form is :shift { @by_shifting(rounding, x) } else { @by_multiplying(place, rounding, x) }
 }
 
 inline fn SignedDivisor.by_shifting(self, rounding: Rounding, x: T) -> T {
-  claim result.number() == true_quotient(x.number(), 1 << @shift, rounding)
+  claim result.number() == true_quotient(x.number(), 1 << @shift, rounding.start())
 
   proof roundings_by_floor(x.number(), 1 << @shift)
-  proof quotient_is_no_larger(x.number(), 1 << @shift, rounding)
+  proof quotient_is_no_larger(x.number(), 1 << @shift, rounding.start())
   low_bits = one<T>().shift_left(@shift).minus(one<T>())
   prove low_bits.number() == (1 << @shift) - 1
   proof mask_gives_modulo(x, low_bits, @shift)
   proof mask_gives_modulo(sign_mask(x), low_bits, @shift)
   match rounding {
-    :floor => @floor_by_shifting(x)
+    :floor | :half_even | :half_up => @floor_by_shifting(x)
     :ceiling => @floor_by_shifting(x).plus(T.from_bool(x.masked(low_bits) != zero<T>()))
     :toward_zero => @floor_by_shifting(x.plus(sign_mask(x).masked(low_bits)))
   }
@@ -209,7 +234,7 @@ inline fn SignedDivisor.floor_by_shifting(self, x: T) -> T {
 
 inline fn SignedDivisor.by_multiplying(self, place: Place, rounding: Rounding, x: T) -> T {
   claim if @form is :multiply {
-    result.number() == true_quotient(x.number(), absolute(@value.number()), rounding)
+    result.number() == true_quotient(x.number(), absolute(@value.number()), rounding.start())
   }
 
   proof roundings_by_floor(x.number(), absolute(@value.number()))
@@ -219,7 +244,7 @@ inline fn SignedDivisor.by_multiplying(self, place: Place, rounding: Rounding, x
   is_unsigned_quicker = T.bits == 64 and place is :in_row
   match rounding {
     // Flipping every bit of a negative x flips every bit of its quotient.
-    :floor => @floor_of_size(place, x.flipped(sign).to_bits()).flipped(sign)
+    :floor | :half_even | :half_up => @floor_of_size(place, x.flipped(sign).to_bits()).flipped(sign)
     :ceiling if is_unsigned_quicker => {
       size = if x > zero<T>() { x.minus(one<T>()) } else { zero<T>().minus(x) }
       quotient = @floor_of_size(place, size.to_bits())
@@ -288,7 +313,7 @@ inline fn SignedDivisor.estimate(self, x: T) -> T {
 
 inline fn SignedDivisor.left_over(self, form: Form, place: Place, rounding: Rounding, x: T) -> T {
   claim if form == @form {
-    result.number() == true_remainder(x.number(), absolute(@value.number()), rounding)
+    result.number() == true_remainder(x.number(), absolute(@value.number()), rounding.start())
   }
 
   quotient = @by_magnitude(form, place, rounding, x)

@@ -25,6 +25,7 @@ pub simd fn UnsignedDivisor.quotients_into(
   }
 
   match rounding {
+    :half_even | :half_up => @nearest_quotients_into(values, edit out, rounding)
     :ceiling if takes_wide_rows(@form, values) =>
       answer_each(@reciprocal(), :ceiling, values, edit out, n => T.from_u128(n))
     _ if takes_wide_rows(@form, values) =>
@@ -101,15 +102,16 @@ inline fn SignedDivisor.map_by_case(
   f: fn(Form, Rounding, T) -> T,
 ) {
   require out.size == values.size
+  proved require not rounding.is_nearest()
 
   simd512.enable()
   match (@form is :shift, @mirrored(rounding)) {
     (true, :floor) => map_into(values, edit out, x => f(:shift, :floor, x))
     (true, :ceiling) => map_into(values, edit out, x => f(:shift, :ceiling, x))
-    (true, :toward_zero) => map_into(values, edit out, x => f(:shift, :toward_zero, x))
+    (true, _) => map_into(values, edit out, x => f(:shift, :toward_zero, x))
     (false, :floor) => map_into(values, edit out, x => f(:multiply, :floor, x))
     (false, :ceiling) => map_into(values, edit out, x => f(:multiply, :ceiling, x))
-    (false, :toward_zero) => map_into(values, edit out, x => f(:multiply, :toward_zero, x))
+    (false, _) => map_into(values, edit out, x => f(:multiply, :toward_zero, x))
   }
 }
 
@@ -173,6 +175,7 @@ simd fn SignedDivisor.wrapping_quotients_into(
     mirroring_is_exact(x.number(), @value.number(), rounding)
   }
 
+  if rounding.is_nearest() { return @nearest_quotients_into(values, edit out, rounding) }
   if takes_wide_rows(@form, values) {
     return answer_each(
       @reciprocal(),
@@ -214,6 +217,7 @@ pub simd fn SignedDivisor.remainders_into(
     mirroring_is_exact(x.number(), @value.number(), rounding)
   }
 
+  if rounding.is_nearest() { return @nearest_remainders_into(values, edit out, rounding) }
   if takes_wide_rows(@form, values) {
     return answer_each(
       @reciprocal(),

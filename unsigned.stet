@@ -79,7 +79,23 @@ inline fn rounded_down<T: Unsigned>(form: Form, multiplier: T) -> T {
 pub inline fn UnsignedDivisor.quotient(self, x: T, rounding: Rounding = :toward_zero) -> T {
   claim result.number() == true_quotient(x.number(), @value.number(), rounding)
 
-  @rounded(@form, :alone, rounding, x)
+  // The compiler takes only two levels of tests out of a caller's loop. These are paired so that a
+  // rounding that's chosen at run time doesn't pay for the nearest ones' steps.
+  is_nearest = rounding.is_nearest()
+  if T.bits <= 32 {
+    if not (is_nearest | (@form is :shift)) {
+      if @form is :multiply { return @rounded(:multiply, :alone, rounding, x) }
+      return @rounded(:multiply_with_correction, :alone, rounding, x)
+    }
+
+    if not is_nearest { return @rounded(:shift, :alone, rounding, x) }
+  } else if T.bits == 64 {
+    if not (is_nearest | (rounding is :ceiling)) { return @floor(@form, :alone, x) }
+    if not is_nearest { return @rounded(@form, :alone, :ceiling, x) }
+  }
+
+  start = @rounded(@form, :alone, rounding, x)
+  if is_nearest { @nearest(rounding, x, start) } else { start }
 }
 
 // Returns how far x is above the last multiple of the divisor, as `%` does.
@@ -135,7 +151,7 @@ inline fn UnsignedDivisor.floor(self, form: Form, place: Place, x: T) -> T {
 // The usual `(x + divisor - 1) / divisor` would overflow near the top of the type.
 inline fn UnsignedDivisor.rounded(self, form: Form, place: Place, rounding: Rounding, x: T) -> T {
   claim if form == @form {
-    result.number() == true_quotient(x.number(), @value.number(), rounding)
+    result.number() == true_quotient(x.number(), @value.number(), rounding.start())
   }
 
   // A branch saves a few steps, but it spoils a caller's loop that could have been vectorized.

@@ -69,7 +69,7 @@ proof fn mirroring_is_exact(x: Int, by: Int, rounding: Rounding) {
   spec mirror = match rounding {
     :floor => Rounding.ceiling
     :ceiling => Rounding.floor
-    :toward_zero => Rounding.toward_zero
+    else => rounding
   }
 
   claim if by < 0 {

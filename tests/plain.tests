@@ -2,6 +2,7 @@
 // nothing of the package's.
 
 import big { Integer, Nat }
+import divisor { Rounding }
 import u128 { U128 }
 
 // An integer type that converts to and from a big integer.
@@ -75,6 +76,14 @@ pub i128 is Sample {
   fn from_exact(n: Integer) -> i128? { n.to_i128() }
 }
 
+pub table plain_rounding(rounding: Rounding) -> Round {
+  :floor       => :floor
+  :ceiling     => :ceiling
+  :toward_zero => :down
+  :half_even   => :half_even
+  :half_up     => :half_up
+}
+
 // Returns none if the quotient doesn't fit in T.
 pub fn plain_quotient<T: Sample>(x: T, by: T, rounding: Round) -> T? {
   T.from_exact(exact_quotient(x.exact(), by.exact(), rounding))
@@ -110,11 +119,14 @@ pub fn edge_divisors<T: Sample>() -> List<T> {
 
 // The values where a wrong reciprocal shows first. Its error grows with the value, and tips the
 // quotient beside a multiple, so these are around the first and last multiples and the type's ends.
+// Others are around the ties at each end, where both an even and an odd quotient have one.
 pub fn hard_values<T: Sample>(by: T) -> List<T> {
   step = by.exact().abs()
   ends = [power_of_two(T.width - 1), power_of_two(T.width)].list()
   last_multiples = ends.map(end => exact_quotient(end.sub_int(1), step, :floor).mul(step))
-  around<T>([Integer.from_int(0), step].list() + ends + last_multiples)
+  multiples = [Integer.from_int(0), step].list() + last_multiples
+  ties = (multiples + last_multiples.map(n => n.sub(step))).map(n => n.add(step.shr(1)))
+  around<T>(multiples + ends + ties)
 }
 
 // Random bits for a value of any type. Its length is drawn too, or nearly all would be huge.

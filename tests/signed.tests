@@ -1,13 +1,7 @@
 import divisor { Overflow, OverflowAt, Rounding, Signed, SignedDivisor, ZeroDivisor }
 import ./plain {
   Draw, Sample, edge_divisors, hard_values, plain_divides, plain_quotient, plain_remainder,
-  try_each_length,
-}
-
-table plain_rounding(rounding: Rounding) -> Round {
-  :floor       => :floor
-  :ceiling     => :ceiling
-  :toward_zero => :down
+  plain_rounding, try_each_length,
 }
 
 fn compare<T: Signed + Sample>(value: T, xs: [T]) {

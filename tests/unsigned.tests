@@ -2,7 +2,7 @@ import divisor { Form, Rounding, Unsigned, UnsignedDivisor, ZeroDivisor }
 import u128 { U128 }
 import ./plain {
   Draw, Sample, edge_divisors, exact_quotient, hard_values, plain_divides, plain_quotient,
-  plain_remainder, power_of_two, try_each_length,
+  plain_remainder, plain_rounding, power_of_two, try_each_length,
 }
 
 // README.md's table of forms, on big integers.
@@ -22,15 +22,18 @@ fn compare<T: Unsigned + Sample>(value: T, xs: [T]) {
   expect xs.map(x => by.divides(x)) == flags and by.divisibility(xs) == flags
 
   for x in xs {
-    floor = plain_quotient(x, value, :floor)
-    expect by.quotient(x) == floor and by.quotient(x, :floor) == floor
-    expect by.quotient(x, :ceiling) == plain_quotient(x, value, :ceiling)
+    expect by.quotient(x) == plain_quotient(x, value, :floor)
     expect by.remainder(x).exact() == plain_remainder(x, value, :floor)
     expect by.shortfall(x).exact().neg() == plain_remainder(x, value, :ceiling)
   }
 
   for rounding in Rounding.all {
-    expect by.quotients(xs, rounding) == xs.map(x => by.quotient(x, rounding))
+    singly = xs.map(x => by.quotient(x, rounding))
+    for i, x in xs {
+      expect singly[i] == plain_quotient(x, value, plain_rounding(rounding))
+    }
+
+    expect by.quotients(xs, rounding) == singly
   }
 
   expect by.remainders(xs) == xs.map(x => by.remainder(x))

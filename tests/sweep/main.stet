@@ -52,18 +52,21 @@ Int is Narrow {
 }
 
 // Only true division leaves a remainder that adds up, is smaller than the divisor, and has the sign
-// that the rounding calls for.
+// or the size that the rounding calls for.
 inline fn check(x: i128, by: i128, rounding: Rounding, quotient: i128, rest: i128, divides: Bool) {
-  should_be_negative = match rounding {
-    :floor => by < 0
-    :ceiling => by > 0
-    :toward_zero => x < 0
+  past_half = 2 * rest.abs() - by.abs()
+  suits_rounding = match rounding {
+    :floor => (rest < 0) == (by < 0)
+    :ceiling => (rest < 0) == (by > 0)
+    :toward_zero => (rest < 0) == (x < 0)
+    :half_even => past_half < 0 or (past_half == 0 and quotient % 2 == 0)
+    :half_up => past_half < 0 or (past_half == 0 and (rest < 0) == (x > 0))
   }
 
   is_right = quotient * by + rest == x
     and rest.abs() < by.abs()
     and divides == (rest == 0)
-    and (rest == 0 or (rest < 0) == should_be_negative)
+    and (rest == 0 or suits_rounding)
   if not is_right {
     panic("{x} / {by}, {rounding}, gave {quotient}, {rest} and {divides}")
   }
@@ -86,6 +89,18 @@ fn check_unsigned<T: Unsigned + Narrow>(value: T, xs: [T]) {
     and xs.map(x => by.shortfall(x)) == shortfalls
     and xs.map(x => by.divides(x)) == flags
   if not is_the_same_singly { panic("single values by {value} went wrong") }
+
+  for rounding in Rounding.all {
+    quotients = by.quotients(xs, rounding)
+    for i, x in xs {
+      rest = x.wide() - quotients[i].wide() * value.wide()
+      check(x.wide(), value.wide(), rounding, quotients[i].wide(), rest, flags[i])
+    }
+
+    if xs.map(x => by.quotient(x, rounding)) != quotients {
+      panic("single values by {value}, {rounding}, went wrong")
+    }
+  }
 }
 
 fn check_signed<T: Signed + Narrow>(value: T, values: [T]) {
@@ -127,7 +142,8 @@ fn try_random_slices<T: Narrow, E>(check_slice: fn(T, [T]) fails E) fails E {
     value = random_number(edit rng)
     xs = List.filled_by(round % 601, _ => {
       n = random_number(edit rng)
-      T.from_low_bits(if rng.below(2) == 0 { n } else { n *% value +% rng.below(3) -% 1 })
+      center = n *% value +% rng.below(2) * (value / 2)  // A multiple, or a tie.
+      T.from_low_bits(if rng.below(3) == 0 { n } else { center +% rng.below(3) -% 1 })
     })
 
     check_slice(T.from_low_bits(value), xs[min(round % 7, xs.size)..])
@@ -150,7 +166,7 @@ fn try_128_bits() {
 
     if value == 0 { continue }
     check_u128(u128.wrap(value), xs.map(x => u128.wrap(x)))
-    check_i128(value, xs.filter(x => value != -1 or x != i128.min_value()))
+    check_i128(value, xs)
   }
 }
 
@@ -168,9 +184,9 @@ fn try_128_bit_multiples() {
       }
 
       value = power.bit_or(below_power.bit_and(power.wrapping_sub(u128.wrap(1))))
-      check_u128(value, List.filled_by(200, _ => beside_multiple(edit rng, value, 128)))
+      check_u128(value, List.filled_by(300, _ => beside_multiple(edit rng, value, 128)))
 
-      signed = List.filled_by(200, i => {
+      signed = List.filled_by(300, i => {
         n = beside_multiple(edit rng, value, 127).wrap_to_i128()
         if i % 2 == 0 { n } else { 0 -% n }
       })
@@ -187,11 +203,12 @@ fn random_bits(edit rng: random.Rng) -> U128 {
   u128.wrap(bits)
 }
 
-// A number that's within 1 of a multiple of `value`, which has up to `width` bits.
+// A number that's within 1 of a multiple of `value` or of a tie, and has up to `width` bits.
 fn beside_multiple(edit rng: random.Rng, value: U128, width: Size) -> U128 {
   n = random_bits(edit rng).shr(128 - width)
   (_, rest) = n.divmod(value) else panic("a zero divisor")
-  n.wrapping_sub(rest).wrapping_add(u128.wrap(rng.below(3) - 1))
+  offset = if rng.below(3) == 0 { value.shr(1) } else { u128.zero }
+  n.wrapping_sub(rest).wrapping_add(offset).wrapping_add(u128.wrap(rng.below(3) - 1))
 }
 
 fn random_wide(edit rng: random.Rng) -> i128 {
@@ -214,14 +231,37 @@ fn check_u128(value: U128, xs: [U128]) {
     and xs.map(x => (by.quotient(x), by.remainder(x))) == pairs
     and xs.map(x => (by.quotient(x, :ceiling), by.shortfall(x))) == rounded_up
   if not is_right { panic("dividing {xs} by {value} went wrong") }
+
+  for rounding in Rounding.all {
+    quotients = pairs.map(((floor, rest)) => round_u128(floor, rest, value, rounding))
+    if by.quotients(xs, rounding) != quotients
+        or xs.map(x => by.quotient(x, rounding)) != quotients {
+      panic("dividing {xs} by {value}, {rounding}, went wrong")
+    }
+  }
 }
 
-fn check_i128(value: i128, xs: [i128]) {
+fn round_u128(floor: U128, rest: U128, by: U128, rounding: Rounding) -> U128 {
+  to_next = by.wrapping_sub(rest)
+  goes_up = match rounding {
+    :floor | :toward_zero => false
+    :ceiling => rest != u128.zero
+    :half_even => rest > to_next or (rest == to_next and floor.low % 2 == 1)
+    :half_up => rest >= to_next
+  }
+
+  floor.wrapping_add(U128 { low: u64(goes_up) })
+}
+
+fn check_i128(value: i128, values: [i128]) {
+  xs = values.filter(x => value != -1 or x != i128.min_value())
   by = SignedDivisor<i128>.new(value)
   for (rounding, round) in [
     (Rounding.floor, Round.floor),
     (:ceiling, :ceiling),
     (:toward_zero, :down),
+    (:half_even, :half_even),
+    (:half_up, :half_up),
   ] {
     quotients = xs.map(x => x.div_round(value, round) else panic("an overflow"))
     remainders = List.filled_by(xs.size, i => xs[i] -% quotients[i] *% value)

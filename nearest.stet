@@ -1,0 +1,124 @@
+part of divisor
+
+// A nearest quotient starts as the one that's rounded down, whose remainder says whether to add 1.
+// Adding half the divisor first would overflow near the top of the type.
+
+// As one pattern, this would be two branches in a caller's loop.
+inline fn Rounding.is_nearest(self) -> Bool { (self is :half_even) | (self is :half_up) }
+
+// The rounding of the quotient that this one starts from.
+spec fn Rounding.start(self) -> Rounding {
+  if self is :half_even | :half_up { :floor } else { self }
+}
+
+// Whether to add 1 to a quotient that was rounded down and left `rest`. It takes no branch.
+inline fn is_raised<T: Unsigned>(
+  rounding: Rounding,
+  by: T,
+  floor: T,
+  rest: T,
+  is_negative: Bool,
+) -> Bool {
+  spec is_tie_raised = if rounding is :half_even {
+    floor.number() % 2 == 1
+  } else {
+    not is_negative
+  }
+
+  claim if rest < by {
+    result
+      == (2 * rest.number() > by.number() or (2 * rest.number() == by.number() and is_tie_raised))
+  }
+
+  // Only an even divisor has ties, and adding 1 to the remainder tips one upward.
+  has_ties = one<T>().minus(by.masked(one<T>()))
+  tip_if_odd = has_ties.masked(T.from_bool(rounding is :half_even))
+  tip_if_positive = has_ties.minus(tip_if_odd)
+  tip = floor.masked(tip_if_odd).plus(tip_if_positive.masked(T.from_bool(not is_negative)))
+  rest.plus(tip) > by.shift_right(1)
+}
+
+// Returns the nearest quotient, given the one that's rounded down.
+inline fn UnsignedDivisor.nearest(self, rounding: Rounding, x: T, floor: T) -> T {
+  claim if rounding.is_nearest()
+      and floor.number() == true_quotient(x.number(), @value.number(), :floor) {
+    result.number() == true_quotient(x.number(), @value.number(), rounding)
+  }
+
+  rest = x.minus(floor.times(@value))
+  floor.plus(T.from_bool(is_raised(rounding, @value, floor, rest, is_negative: false)))
+}
+
+// The same by the divisor's magnitude, with its remainder.
+inline fn SignedDivisor.nearest(self, rounding: Rounding, x: T, floor: T) -> (T, T) {
+  spec size = absolute(@value.number())
+  claim if rounding.is_nearest() and floor.number() == true_quotient(x.number(), size, :floor) {
+    result.0.number() == true_quotient(x.number(), size, rounding)
+      and result.1.number() == true_remainder(x.number(), size, rounding)
+  }
+
+  by = magnitude(@value)
+  rest = @minus_multiple(x, floor).to_bits()
+  is_up = is_raised(rounding, by, floor.to_bits(), rest, is_negative: x < zero<T>())
+  (floor.plus(T.from_bool(is_up)), T.from_bits(rest.minus(by.unless(not is_up))))
+}
+
+// Slices have their own functions for these roundings, so that the others take no longer to start.
+
+simd fn UnsignedDivisor.nearest_quotients_into(
+  self,
+  values: [T],
+  edit out: [T],
+  rounding: Rounding,
+) {
+  require out.size == values.size
+  proved require rounding.is_nearest()
+  claim every i, x in values {
+    out[i].number() == true_quotient(x.number(), @value.number(), rounding)
+  }
+
+  @map_by_form(values, edit out, (form, x) => @nearest(rounding, x, @floor(form, :in_row, x)))
+}
+
+// Has a loop for each form. `f` gets a value, and its quotient by the magnitude, rounded down.
+inline fn SignedDivisor.map_floors(self, values: [T], edit out: [T], f: fn(T, T) -> T) {
+  require out.size == values.size
+
+  simd512.enable()
+  if @form is :shift {
+    map_into(values, edit out, x => f(x, @floor_by_shifting(x)))
+  } else {
+    map_into(values, edit out, x => f(x, @by_multiplying(:in_row, :floor, x)))
+  }
+}
+
+simd fn SignedDivisor.nearest_quotients_into(self, values: [T], edit out: [T], rounding: Rounding) {
+  require out.size == values.size
+  proved require rounding.is_nearest()
+  claim every i, x in values {
+    not fits<T>(true_quotient(x.number(), @value.number(), rounding))
+      or out[i].number() == true_quotient(x.number(), @value.number(), rounding)
+  }
+
+  sign = sign_mask(@value)
+  @map_floors(
+    values,
+    edit out,
+    (x, floor) => @nearest(rounding, x, floor).0.flipped(sign).minus(sign),
+  )
+}
+
+simd fn SignedDivisor.nearest_remainders_into(
+  self,
+  values: [T],
+  edit out: [T],
+  rounding: Rounding,
+) {
+  require out.size == values.size
+  proved require rounding.is_nearest()
+  claim every i, x in values {
+    out[i].number() == true_remainder(x.number(), absolute(@value.number()), rounding)
+  }
+
+  @map_floors(values, edit out, (x, floor) => @nearest(rounding, x, floor).1)
+}
