@@ -7,7 +7,7 @@ import cpu/simd512
 import ./estimates { Reciprocal }
 import ./lanes
 import ./rows { map_into, new_list }
-import ./wide_rows { Signs, answer_each }
+import ./wide_rows { Cutoffs, Job, Signs, answer_each }
 import ./words { Place, Word, is_floor, magnitude, one, scale, scale_next, sign_mask, zero }
 
 part unsigned

@@ -77,6 +77,11 @@ simd fn UnsignedDivisor.nearest_quotients_into(
     out[i].number() == true_quotient(x.number(), @value.number(), rounding)
   }
 
+  if takes_wide_rows(@form, values) {
+    job = Job.nearest(@cutoffs(rounding))
+    return answer_each(@reciprocal(), job, values, edit out, n => T.from_u128(n))
+  }
+
   @map_by_form(values, edit out, (form, x) => @nearest(rounding, x, @floor(form, :in_row, x)))
 }
 
@@ -100,6 +105,11 @@ simd fn SignedDivisor.nearest_quotients_into(self, values: [T], edit out: [T], r
       or out[i].number() == true_quotient(x.number(), @value.number(), rounding)
   }
 
+  if takes_wide_rows(@form, values) {
+    job = Job.signed_quotient(@nearest_signs(rounding))
+    return answer_each(@reciprocal(), job, values, edit out, n => T.from_u128(n))
+  }
+
   sign = sign_mask(@value)
   @map_floors(
     values,
@@ -118,6 +128,11 @@ simd fn SignedDivisor.nearest_remainders_into(
   proved require rounding.is_nearest()
   claim every i, x in values {
     out[i].number() == true_remainder(x.number(), absolute(@value.number()), rounding)
+  }
+
+  if takes_wide_rows(@form, values) {
+    job = Job.signed_remainder(@nearest_signs(rounding))
+    return answer_each(@reciprocal(), job, values, edit out, n => T.from_u128(n))
   }
 
   @map_floors(values, edit out, (x, floor) => @nearest(rounding, x, floor).1)

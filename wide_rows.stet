@@ -3,7 +3,7 @@
 import u128 { U128 }
 import ./divisor { Rounding, true_quotient, true_remainder }
 import ./estimates { Length, Reciprocal, is_division, length_of }
-import ./lanes { add, choose, flip_if, is_zero, subtract }
+import ./lanes { add, choose, flip_if, is_less, is_zero, subtract }
 import ./words { Word }
 
 part proofs/wide_rows
@@ -15,17 +15,32 @@ const values_ahead = 128
 pub type Job =
   | floor
   | ceiling
+  | nearest(Cutoffs)
   | remainder
   | shortfall
   | signed_quotient(Signs)
   | signed_remainder(Signs)
 
+// The greatest remainder with which an unsigned quotient is rounded down, by whether it's even.
+pub data Cutoffs { if_even: U128, if_odd: U128, rounding: ProofOnly<Rounding> }
+
+spec fn cutoff_for(rounding: Rounding, by: Int, is_odd: Bool) -> Int {
+  match rounding {
+    :floor | :toward_zero => by - 1
+    :ceiling => 0
+    :half_even if not is_odd => by / 2
+    :half_even | :half_up => (by - 1) / 2
+  }
+}
+
 // A signed value is divided by its size. That's the value plus a bias, with its bits flipped first
-// if it's negative. A bias includes the divisor less 1 where the quotient rounds away from zero.
+// if it's negative. A bias includes the divisor less 1 where the quotient rounds away from zero,
+// and half the divisor where it rounds to the nearest.
 pub data Signs {
   bias_if_positive: U128,
   bias_if_negative: U128,
   is_divisor_negative: Bool,
+  has_ties_to_even: Bool,  // The bias takes every tie away from zero, so half have to come back.
   rounding: ProofOnly<Rounding>,  // How the quotient by the divisor's magnitude is rounded.
 }
 
@@ -33,6 +48,7 @@ spec fn bias_for(rounding: Rounding, by: Int, is_below_zero: Bool) -> Int {
   match rounding {
     :floor if is_below_zero => by
     :ceiling if not is_below_zero => by - 1
+    :half_even | :half_up => by / 2 + if is_below_zero { 1 } else { 0 }
     else => if is_below_zero { 1 } else { 0 }
   }
 }
@@ -43,7 +59,12 @@ pub spec fn Job.suits(self, by: Int) -> Bool {
     :signed_quotient(signs) | :signed_remainder(signs) => {
       signs.bias_if_positive.value() == bias_for(signs.rounding, by, false)
         and signs.bias_if_negative.value() == bias_for(signs.rounding, by, true)
+        and signs.has_ties_to_even == (signs.rounding == :half_even and by % 2 == 0)
         and by <= 1 << 127
+    }
+    :nearest(cutoffs) => {
+      cutoffs.if_even.value() == cutoff_for(cutoffs.rounding, by, false)
+        and cutoffs.if_odd.value() == cutoff_for(cutoffs.rounding, by, true)
     }
     else => true
   }
@@ -58,6 +79,7 @@ pub spec fn Job.true_answer(self, by: Int, x: U128) -> U128 {
   low_bits(match self {
     :floor => true_quotient(x.value(), by, :floor)
     :ceiling => true_quotient(x.value(), by, :ceiling)
+    :nearest(cutoffs) => true_quotient(x.value(), by, cutoffs.rounding)
     :remainder => true_remainder(x.value(), by, :floor)
     :shortfall => -true_remainder(x.value(), by, :ceiling)
     :signed_quotient(signs) => {
@@ -89,6 +111,17 @@ inline fn fitted(length: Length, n: U128) -> U128 {
   claim if not length.is_narrow() or n.value() < 1 << 64 { result == n }
 
   if length.is_narrow() { U128 { low: n.low } } else { n }
+}
+
+// Whether to add 1 to a quotient that was rounded down and left `rest`.
+inline fn Cutoffs.raises(self, length: Length, quotient: U128, rest: U128) -> Bool {
+  is_less(fitted(length, choose((quotient.low & 1) == 1, @if_odd, @if_even)), rest)
+}
+
+// Takes back a step if a tie has made the quotient of a size odd.
+inline fn Signs.untied(self, by: U128, quotient: U128, rest: U128) -> (U128, U128) {
+  goes_back = @has_ties_to_even & is_zero(rest) & ((quotient.low & 1) == 1)
+  (U128 { ..quotient, low: quotient.low -% u64(goes_back) }, choose(goes_back, by, rest))
 }
 
 inline fn Signs.bias(self, length: Length, x: U128) -> U128 {
@@ -151,10 +184,12 @@ inline fn Job.answer(self, by: Reciprocal, length: Length, x: U128, scaled: U128
   match self {
     :floor => quotient
     :ceiling => add(quotient, U128 { low: u64(not is_zero(rest)) })
+    :nearest(cutoffs) => add(quotient, U128 { low: u64(cutoffs.raises(length, quotient, rest)) })
     :remainder => rest
     :shortfall => fitted(length, choose(is_zero(rest), rest, subtract(by.divisor, rest)))
-    :signed_quotient(signs) => signs.quotient(x, quotient)
-    :signed_remainder(signs) => signs.remainder(length, x, rest)
+    :signed_quotient(signs) => signs.quotient(x, signs.untied(by.divisor, quotient, rest).0)
+    :signed_remainder(signs) =>
+      signs.remainder(length, x, signs.untied(fitted(length, by.divisor), quotient, rest).1)
   }
 }
 

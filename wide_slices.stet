@@ -18,13 +18,42 @@ fn SignedDivisor.reciprocal(self) -> Reciprocal {
   Reciprocal.new(magnitude(@value).to_u128(), @shift, @multiplier.minus(one<T.Bits>()).to_u128())
 }
 
+inline fn UnsignedDivisor.cutoffs(self, rounding: Rounding) -> Cutoffs {
+  most = @value.minus(one<T>())
+  (if_even, if_odd) = match rounding {
+    :floor | :toward_zero => (most, most)
+    :ceiling => (zero<T>(), zero<T>())
+    :half_even => (@value.shift_right(1), most.shift_right(1))
+    :half_up => (most.shift_right(1), most.shift_right(1))
+  }
+
+  Cutoffs { if_even: if_even.to_u128(), if_odd: if_odd.to_u128(), rounding: proof_only(rounding) }
+}
+
+// This is apart from `nearest_signs`, so that its loops leave out the steps for ties.
 inline fn SignedDivisor.signs(self, rounding: Rounding) -> Signs {
+  proved require not rounding.is_nearest()
+
   size = magnitude(@value)
   way = @mirrored(rounding)
   Signs {
     bias_if_positive: size.minus(one<T.Bits>()).unless(way is not :ceiling).to_u128(),
     bias_if_negative: (if way is :floor { size } else { one<T.Bits>() }).to_u128(),
     is_divisor_negative: @value < zero<T>(),
+    has_ties_to_even: false,
     rounding: proof_only(way),
+  }
+}
+
+inline fn SignedDivisor.nearest_signs(self, rounding: Rounding) -> Signs {
+  proved require rounding.is_nearest()
+
+  half = magnitude(@value).shift_right(1)
+  Signs {
+    bias_if_positive: half.to_u128(),
+    bias_if_negative: half.plus(one<T.Bits>()).to_u128(),
+    is_divisor_negative: @value < zero<T>(),
+    has_ties_to_even: (rounding is :half_even) & (half.plus(half) == magnitude(@value)),
+    rounding: proof_only(rounding),
   }
 }

@@ -96,6 +96,7 @@ fn time_unsigned<T: Unsigned + Native>(name: Str, count: Size) {
       bench.time("native", input, d => divide_natively(values, edit out, d.value))
       bench.time("floor", input, d => d.quotients_into(values, edit out))
       bench.time("ceiling", input, d => d.quotients_into(values, edit out, :ceiling))
+      bench.time("nearest", input, d => d.quotients_into(values, edit out, :half_even))
       bench.time("remainder", input, d => d.remainders_into(values, edit out))
       bench.time("divides", input, d => d.divisibility_into(values, edit flags))
     })
@@ -114,6 +115,7 @@ fn time_signed<T: Signed + Native>(name: Str, count: Size) {
       bench.time("native", input, d => divide_natively(values, edit out, d.value))
       bench.time("floor", input, d => d.quotients_into(values, edit out, :floor))
       bench.time("ceiling", input, d => d.quotients_into(values, edit out, :ceiling))
+      bench.time("nearest", input, d => d.quotients_into(values, edit out, :half_even))
       bench.time("remainder", input, d => d.remainders_into(values, edit out))
       bench.time("divides", input, d => d.divisibility_into(values, edit flags))
       bench.time("toward zero", input, d => d.quotients_into(values, edit out))
