@@ -38,27 +38,58 @@ inline fn is_raised<T: Unsigned>(
   rest.plus(tip) > by.shift_right(1)
 }
 
+// A power of two's remainder needs no multiplication, but testing for one slows a caller's loop.
+inline fn is_masked(form: Form, place: Place) -> Bool { place is :in_row and form is :shift }
+
 // Returns the nearest quotient, given the one that's rounded down.
-inline fn UnsignedDivisor.nearest(self, rounding: Rounding, x: T, floor: T) -> T {
-  claim if rounding.is_nearest()
+inline fn UnsignedDivisor.nearest(
+  self,
+  form: Form,
+  place: Place,
+  rounding: Rounding,
+  x: T,
+  floor: T,
+) -> T {
+  claim if form == @form
+      and rounding.is_nearest()
       and floor.number() == true_quotient(x.number(), @value.number(), :floor) {
     result.number() == true_quotient(x.number(), @value.number(), rounding)
   }
 
-  rest = x.minus(floor.times(@value))
+  rest = if is_masked(form, place) {
+    @above_multiple(:shift, place, x)
+  } else {
+    x.minus(floor.times(@value))
+  }
+
   floor.plus(T.from_bool(is_raised(rounding, @value, floor, rest, is_negative: false)))
 }
 
 // The same by the divisor's magnitude, with its remainder.
-inline fn SignedDivisor.nearest(self, rounding: Rounding, x: T, floor: T) -> (T, T) {
+inline fn SignedDivisor.nearest(
+  self,
+  form: Form,
+  place: Place,
+  rounding: Rounding,
+  x: T,
+  floor: T,
+) -> (T, T) {
   spec size = absolute(@value.number())
-  claim if rounding.is_nearest() and floor.number() == true_quotient(x.number(), size, :floor) {
+  claim if form == @form
+      and rounding.is_nearest()
+      and floor.number() == true_quotient(x.number(), size, :floor) {
     result.0.number() == true_quotient(x.number(), size, rounding)
       and result.1.number() == true_remainder(x.number(), size, rounding)
   }
 
   by = magnitude(@value)
-  rest = @minus_multiple(x, floor).to_bits()
+  low_bits = by.minus(one<T.Bits>())
+  rest = if is_masked(form, place) {
+    x.to_bits().masked(low_bits)
+  } else {
+    @minus_multiple(x, floor).to_bits()
+  }
+
   is_up = is_raised(rounding, by, floor.to_bits(), rest, is_negative: x < zero<T>())
   (floor.plus(T.from_bool(is_up)), T.from_bits(rest.minus(by.unless(not is_up))))
 }
@@ -82,18 +113,37 @@ simd fn UnsignedDivisor.nearest_quotients_into(
     return answer_each(@reciprocal(), job, values, edit out, n => T.from_u128(n))
   }
 
-  @map_by_form(values, edit out, (form, x) => @nearest(rounding, x, @floor(form, :in_row, x)))
+  @map_by_form(
+    values,
+    edit out,
+    (form, x) => @nearest(form, :in_row, rounding, x, @floor(form, :in_row, x)),
+  )
 }
 
-// Has a loop for each form. `f` gets a value, and its quotient by the magnitude, rounded down.
-inline fn SignedDivisor.map_floors(self, values: [T], edit out: [T], f: fn(T, T) -> T) {
+// Has a loop for each form. `f` gets a value, and its nearest quotient and remainder by the
+// magnitude.
+inline fn SignedDivisor.map_nearest(
+  self,
+  values: [T],
+  edit out: [T],
+  rounding: Rounding,
+  f: fn(T, (T, T)) -> T,
+) {
   require out.size == values.size
 
   simd512.enable()
   if @form is :shift {
-    map_into(values, edit out, x => f(x, @floor_by_shifting(x)))
+    map_into(
+      values,
+      edit out,
+      x => f(x, @nearest(:shift, :in_row, rounding, x, @floor_by_shifting(x))),
+    )
   } else {
-    map_into(values, edit out, x => f(x, @by_multiplying(:in_row, :floor, x)))
+    map_into(
+      values,
+      edit out,
+      x => f(x, @nearest(:multiply, :in_row, rounding, x, @by_multiplying(:in_row, :floor, x))),
+    )
   }
 }
 
@@ -111,11 +161,7 @@ simd fn SignedDivisor.nearest_quotients_into(self, values: [T], edit out: [T], r
   }
 
   sign = sign_mask(@value)
-  @map_floors(
-    values,
-    edit out,
-    (x, floor) => @nearest(rounding, x, floor).0.flipped(sign).minus(sign),
-  )
+  @map_nearest(values, edit out, rounding, (_, (quotient, _)) => quotient.flipped(sign).minus(sign))
 }
 
 simd fn SignedDivisor.nearest_remainders_into(
@@ -135,5 +181,5 @@ simd fn SignedDivisor.nearest_remainders_into(
     return answer_each(@reciprocal(), job, values, edit out, n => T.from_u128(n))
   }
 
-  @map_floors(values, edit out, (x, floor) => @nearest(rounding, x, floor).1)
+  @map_nearest(values, edit out, rounding, (_, (_, rest)) => rest)
 }

@@ -79,7 +79,7 @@ pub inline fn SignedDivisor.quotient(self, x: T, rounding: Rounding = :toward_ze
     if x == least<T>() { fail Overflow {} }
     x
   } else {
-    @nearest(rounding, x, @by_magnitude(@form, :alone, :floor, x)).0
+    @nearest(@form, :alone, rounding, x, @by_magnitude(@form, :alone, :floor, x)).0
   }
 
   // Each of these negates it for a negative divisor, in the way that's quickest at that width.
@@ -97,7 +97,7 @@ pub inline fn SignedDivisor.remainder(self, x: T, rounding: Rounding = :toward_z
   proof mirroring_is_exact(x.number(), @value.number(), rounding)
   if T.bits > 64 { return @minus_multiple(x, @rounded(@mirrored(rounding), x)) }
   if rounding.is_nearest() {
-    return @nearest(rounding, x, @by_magnitude(@form, :alone, :floor, x)).1
+    return @nearest(@form, :alone, rounding, x, @by_magnitude(@form, :alone, :floor, x)).1
   }
 
   @minus_multiple(x, @singly(rounding, x))
@@ -135,7 +135,7 @@ inline fn SignedDivisor.rounded(self, rounding: Rounding, x: T) -> T {
   claim result.number() == true_quotient(x.number(), absolute(@value.number()), rounding)
 
   start = @by_magnitude(@form, :alone, rounding, x)
-  if rounding.is_nearest() { @nearest(rounding, x, start).0 } else { start }
+  if rounding.is_nearest() { @nearest(@form, :alone, rounding, x, start).0 } else { start }
 }
 
 // The same in the mirrored rounding, in a way that suits a caller's loop over 64 bits or fewer.
