@@ -5,6 +5,7 @@ It reads all the x86-64 code that the calls in tests/divisions/calls.stet can re
 the copies for other processors and the paths that no test takes.
 """
 
+import math
 import os
 import platform
 import re
@@ -31,6 +32,8 @@ class Function:
     divisions: list = field(default_factory=list)  # The source line of each.
     targets: set = field(default_factory=set)  # The addresses that it calls, jumps to or passes on.
     calls_a_pointer: bool = False
+    data_start: float = math.inf  # The first of its own addresses that it reads.
+    last_jumped_to: int = 0  # The last of its own addresses that it jumps to.
 
 
 def read_functions(library):
@@ -43,8 +46,19 @@ def read_functions(library):
             source = "an unknown line"
         elif place := re.match(r"\S+:\d+", line):
             source = place[0]
-        elif "\t" in line:
-            instruction = line.split("\t", 1)[1]
+        elif code := re.match(r" *([0-9a-f]+):\t(.*)", line):
+            address, instruction = int(code[1], 16), code[2]
+
+            # Constants and jump tables follow a function's code, and are listed as instructions.
+            if address >= function.data_start:
+                continue
+            if f"<{function.name}+" in instruction:
+                own = int(re.search(r"([0-9a-f]+) <", instruction)[1], 16)
+                if "(%rip)" in instruction:
+                    function.data_start = min(function.data_start, own)
+                else:
+                    function.last_jumped_to = max(function.last_jumped_to, own)
+
             if DIVISION.search(instruction):
                 function.divisions.append(source)
             if target := re.search(r"([0-9a-f]+) <", instruction):
@@ -62,6 +76,8 @@ def reached_from(functions, export):
     for function in reached:
         if function.calls_a_pointer:
             sys.exit(f"{function.name} calls through a pointer, which can't be followed")
+        if function.last_jumped_to >= function.data_start:
+            sys.exit(f"{function.name} has code after its data, which wasn't read")
         for target in map(functions.get, function.targets):
             if target and target not in reached and not NOT_FOLLOWED.match(target.name):
                 reached.append(target)
