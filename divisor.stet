@@ -13,6 +13,7 @@ import ./words { Place, Word, is_floor, magnitude, one, scale, scale_next, sign_
 part unsigned
 part signed
 part nearest
+part snapping
 part multiples
 part slices
 part wide_slices
@@ -24,7 +25,7 @@ part proofs/inverses
 pub trait Unsigned = words.Unsigned
 pub trait Signed = words.Signed
 
-// Which way an inexact quotient goes.
+// Which way an inexact quotient goes, or a value that's snapped to a multiple.
 pub type Rounding =
   | floor        // Toward minus infinity.
   | ceiling      // Toward plus infinity.
@@ -53,6 +54,13 @@ pub data OverflowAt { index: Size }
 
 OverflowAt is Shown {
   fn text(self) -> LogLine { "the quotient at index {@index} doesn't fit in its type" }
+}
+
+// A value was snapped to a multiple that's past an end of its type.
+pub data MultipleOverflow {}
+
+MultipleOverflow is Shown {
+  fn text(self) -> LogLine { "the multiple doesn't fit in its type" }
 }
 
 // True division, on unbounded integers. The claims compare every answer with this.
@@ -84,6 +92,13 @@ pub spec fn true_remainder(x: Int, by: Int, rounding: Rounding) -> Int {
   require by != 0
 
   x - true_quotient(x, by, rounding) * by
+}
+
+// The multiple of `step` that x is rounded to.
+pub spec fn true_multiple(x: Int, step: Int, rounding: Rounding) -> Int {
+  require step != 0
+
+  true_quotient(x, absolute(step), rounding) * absolute(step)
 }
 
 inline spec fn absolute(n: Int) -> Int {

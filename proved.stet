@@ -5,8 +5,8 @@
 
 import u128 { U128 }
 import ./divisor {
-  OverflowAt, Rounding, Signed, SignedDivisor, Unsigned, UnsignedDivisor, true_quotient,
-  true_remainder,
+  OverflowAt, Rounding, Signed, SignedDivisor, Unsigned, UnsignedDivisor, true_multiple,
+  true_quotient, true_remainder,
 }
 
 // Every answer is claimed to equal `true_quotient` or `true_remainder`, so a slip in those would go
@@ -45,6 +45,33 @@ pub proof fn no_quotient_is_closer(x: Int, by: Int, rounding: Rounding, other: I
   }
 }
 
+// The same for `true_multiple`. It's a multiple that's less than one step from x, and no other
+// multiple, `count * step`, suits the rounding better.
+pub proof fn true_multiple_is_sound(x: Int, step: Int, rounding: Rounding, count: Int) {
+  require step != 0
+
+  spec multiple = true_multiple(x, step, rounding)
+  spec other = count * step
+  claim multiple % step == 0 and distance(multiple, x) < distance(step, 0)
+  claim multiple == true_multiple(x, -step, rounding)
+  claim if other == x { multiple == x }
+  claim match rounding {
+    :floor => multiple <= x and not (multiple < other <= x)
+    :ceiling => x <= multiple and not (x <= other < multiple)
+    :toward_zero => distance(multiple, 0) <= distance(x, 0)
+      and (distance(other, 0) > distance(x, 0) or distance(multiple, x) <= distance(other, x))
+    :half_even | :half_up => distance(multiple, x) <= distance(other, x)
+  }
+
+  claim if other != multiple and distance(other, x) == distance(multiple, x) {
+    match rounding {
+      :half_even => multiple / step % 2 == 0
+      :half_up => distance(multiple, 0) > distance(other, 0)
+      else => true
+    }
+  }
+}
+
 inline spec fn distance(a: Int, b: Int) -> Int { max(a - b, b - a) }
 
 // Makes every call that doesn't return a list. A parallel loop counts as allocating, so this also
@@ -64,6 +91,7 @@ fn use_unsigned_without_a_heap<T: Unsigned>(
   by = UnsignedDivisor<T>.new(value)
   for x in xs {
     _ = (by.quotient(x, rounding), by.remainder(x), by.shortfall(x), by.divides(x))
+    _ = by.snap(x, rounding) catch _ { x }
   }
 
   by.quotients_into(xs, edit out, rounding)
@@ -104,7 +132,8 @@ fn use_signed_without_a_heap<T: Signed>(
   by = SignedDivisor<T>.new(value)
   for x in xs {
     _ = (by.remainder(x, rounding), by.divides(x))
-    _ = by.quotient(x, rounding) catch _ { continue }
+    _ = by.quotient(x, rounding) catch _ { x }
+    _ = by.snap(x, rounding) catch _ { x }
   }
 
   by.remainders_into(xs, edit out, rounding)

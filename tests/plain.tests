@@ -94,6 +94,26 @@ pub fn plain_remainder<T: Sample>(x: T, by: T, rounding: Round) -> Integer {
   x.exact().sub(exact_quotient(x.exact(), by.exact(), rounding).mul(by.exact()))
 }
 
+// Picks one of the two multiples around x, or none if the right one doesn't fit in T.
+pub fn plain_snap<T: Sample>(value: T, by: T, rounding: Rounding) -> T? {
+  (x, step) = (value.exact(), by.exact().abs())
+  steps_below = exact_quotient(x, step, :floor)
+  below = steps_below.mul(step)
+  if below == x { return value }
+
+  above = below.add(step)
+  (inner, outer) = if x.negative { (above, below) } else { (below, above) }
+  past_half = x.sub(below).sub(above.sub(x))
+  T.from_exact(match rounding {
+    :floor => below
+    :ceiling => above
+    :toward_zero => inner
+    _ if not past_half.is_zero() => if past_half.negative { below } else { above }
+    :half_even => if steps_below.shr(1).shl(1) == steps_below { below } else { above }
+    :half_up => outer
+  })
+}
+
 pub fn plain_divides<T: Sample>(x: T, by: T) -> Bool { plain_remainder(x, by, :floor).is_zero() }
 
 pub fn exact_quotient(x: Integer, by: Integer, rounding: Round) -> Integer {

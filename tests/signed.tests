@@ -1,7 +1,9 @@
-import divisor { Overflow, OverflowAt, Rounding, Signed, SignedDivisor, ZeroDivisor }
+import divisor {
+  MultipleOverflow, Overflow, OverflowAt, Rounding, Signed, SignedDivisor, ZeroDivisor,
+}
 import ./plain {
   Draw, Sample, edge_divisors, hard_values, plain_divides, plain_quotient, plain_remainder,
-  plain_rounding, try_each_length,
+  plain_rounding, plain_snap, try_each_length,
 }
 
 fn compare<T: Signed + Sample>(value: T, xs: [T]) {
@@ -22,6 +24,7 @@ fn compare<T: Signed + Sample>(value: T, xs: [T]) {
     }
 
     compare_slices(by, xs, rounding)
+    compare_snaps(by, xs, rounding)
   }
 }
 
@@ -39,6 +42,16 @@ fn compare_slices<T: Signed + Sample>(by: SignedDivisor<T>, xs: [T], rounding: R
 
 fn try_quotient<T: Signed>(by: SignedDivisor<T>, x: T, rounding: Rounding) -> T? {
   by.quotient(x, rounding) catch _ { return none }
+}
+
+fn compare_snaps<T: Signed + Sample>(by: SignedDivisor<T>, xs: [T], rounding: Rounding) {
+  multiples = xs.map(x => plain_snap(x, by.value, rounding))
+  for i, x in xs {
+    match multiples[i] {
+      some(multiple) => expect by.snap(x, rounding) == multiple
+      none => expect by.snap(x, rounding) fails MultipleOverflow {}
+    }
+  }
 }
 
 fn compare_edges<T: Signed + Sample>() {

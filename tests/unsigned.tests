@@ -1,8 +1,8 @@
-import divisor { Form, Rounding, Unsigned, UnsignedDivisor, ZeroDivisor }
+import divisor { Form, MultipleOverflow, Rounding, Unsigned, UnsignedDivisor, ZeroDivisor }
 import u128 { U128 }
 import ./plain {
   Draw, Sample, edge_divisors, exact_quotient, hard_values, plain_divides, plain_quotient,
-  plain_remainder, plain_rounding, power_of_two, try_each_length,
+  plain_remainder, plain_rounding, plain_snap, power_of_two, try_each_length,
 }
 
 // README.md's table of forms, on big integers.
@@ -34,10 +34,21 @@ fn compare<T: Unsigned + Sample>(value: T, xs: [T]) {
     }
 
     expect by.quotients(xs, rounding) == singly
+    compare_snaps(by, xs, rounding)
   }
 
   expect by.remainders(xs) == xs.map(x => by.remainder(x))
   expect by.shortfalls(xs) == xs.map(x => by.shortfall(x))
+}
+
+fn compare_snaps<T: Unsigned + Sample>(by: UnsignedDivisor<T>, xs: [T], rounding: Rounding) {
+  multiples = xs.map(x => plain_snap(x, by.value, rounding))
+  for i, x in xs {
+    match multiples[i] {
+      some(multiple) => expect by.snap(x, rounding) == multiple
+      none => expect by.snap(x, rounding) fails MultipleOverflow {}
+    }
+  }
 }
 
 fn compare_edges<T: Unsigned + Sample>() {

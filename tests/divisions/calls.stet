@@ -11,6 +11,7 @@ type UnsignedColumn<T: Unsigned> {
   quotients: List<T>,
   remainders: List<T>,
   shortfalls: List<T>,
+  multiples: List<T>,
   flags: List<Bool>,
 }
 
@@ -26,6 +27,7 @@ fn UnsignedColumn.answer_singly(edit self, rounding: Rounding) {
     @quotients[i] = @by.quotient(x, rounding)
     @remainders[i] = @by.remainder(x)
     @shortfalls[i] = @by.shortfall(x)
+    @multiples[i] = @by.snap(x, rounding)
     @flags[i] = @by.divides(x)
   }
 }
@@ -42,6 +44,7 @@ type SignedColumn<T: Signed> {
   values: List<T>,
   quotients: List<T>,
   remainders: List<T>,
+  multiples: List<T>,
   flags: List<Bool>,
 }
 
@@ -55,6 +58,7 @@ fn SignedColumn.answer_singly(edit self, rounding: Rounding) {
   for i, x in @values {
     @quotients[i] = @by.quotient(x, rounding)
     @remainders[i] = @by.remainder(x, rounding)
+    @multiples[i] = @by.snap(x, rounding)
     @flags[i] = @by.divides(x)
   }
 }
@@ -78,7 +82,8 @@ pub type Columns {
   of_i128: SignedColumn<i128>,
 }
 
-export fn Columns.answer_singly(edit self, rounding: Rounding) fails divisor.Overflow {
+export fn Columns.answer_singly(edit self, rounding: Rounding)
+    fails divisor.Overflow | divisor.MultipleOverflow {
   @of_u8.answer_singly(rounding)
   @of_u16.answer_singly(rounding)
   @of_u32.answer_singly(rounding)
