@@ -6,16 +6,18 @@ pub module
 import cpu/simd512
 import ./estimates { Reciprocal }
 import ./lanes
-import ./rows { map_into, new_list }
-import ./wide_rows { Cutoffs, Job, Signs, answer_each }
+import ./rows { find_outside, map_into, new_list }
+import ./wide_rows { Cutoffs, Job, Signs, answer_each, cutoff_for }
 import ./words { Place, Word, is_floor, magnitude, one, scale, scale_next, sign_mask, zero }
 
 part unsigned
 part signed
 part nearest
 part snapping
+part limits
 part multiples
 part slices
+part snapped_slices
 part wide_slices
 part proofs/reciprocals
 part proofs/signs
@@ -61,6 +63,13 @@ pub data MultipleOverflow {}
 
 MultipleOverflow is Shown {
   fn text(self) -> LogLine { "the multiple doesn't fit in its type" }
+}
+
+// The same for a slice, with the position of the first such value.
+pub data MultipleOverflowAt { index: Size }
+
+MultipleOverflowAt is Shown {
+  fn text(self) -> LogLine { "the multiple at index {@index} doesn't fit in its type" }
 }
 
 // True division, on unbounded integers. The claims compare every answer with this.

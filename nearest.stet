@@ -41,7 +41,8 @@ inline fn is_raised<T: Unsigned>(
 // A power of two's remainder needs no multiplication, but testing for one slows a caller's loop.
 inline fn is_masked(form: Form, place: Place) -> Bool { place is :in_row and form is :shift }
 
-// Returns the nearest quotient, given the one that's rounded down.
+// Returns the nearest quotient and its remainder, given the quotient that's rounded down. A
+// negative remainder wraps.
 inline fn UnsignedDivisor.nearest(
   self,
   form: Form,
@@ -49,11 +50,12 @@ inline fn UnsignedDivisor.nearest(
   rounding: Rounding,
   x: T,
   floor: T,
-) -> T {
+) -> (T, T) {
   claim if form == @form
       and rounding.is_nearest()
       and floor.number() == true_quotient(x.number(), @value.number(), :floor) {
-    result.number() == true_quotient(x.number(), @value.number(), rounding)
+    result.0.number() == true_quotient(x.number(), @value.number(), rounding)
+      and words.wraps_to(true_remainder(x.number(), @value.number(), rounding), result.1)
   }
 
   rest = if is_masked(form, place) {
@@ -62,10 +64,11 @@ inline fn UnsignedDivisor.nearest(
     x.minus(floor.times(@value))
   }
 
-  floor.plus(T.from_bool(is_raised(rounding, @value, floor, rest, is_negative: false)))
+  is_up = is_raised(rounding, @value, floor, rest, is_negative: false)
+  (floor.plus(T.from_bool(is_up)), rest.minus(@value.unless(not is_up)))
 }
 
-// The same by the divisor's magnitude, with its remainder.
+// The same by the divisor's magnitude.
 inline fn SignedDivisor.nearest(
   self,
   form: Form,
@@ -116,7 +119,7 @@ simd fn UnsignedDivisor.nearest_quotients_into(
   @map_by_form(
     values,
     edit out,
-    (form, x) => @nearest(form, :in_row, rounding, x, @floor(form, :in_row, x)),
+    (form, x) => @nearest(form, :in_row, rounding, x, @floor(form, :in_row, x)).0,
   )
 }
 

@@ -5,8 +5,8 @@
 
 import u128 { U128 }
 import ./divisor {
-  OverflowAt, Rounding, Signed, SignedDivisor, Unsigned, UnsignedDivisor, true_multiple,
-  true_quotient, true_remainder,
+  MultipleOverflowAt, OverflowAt, Rounding, Signed, SignedDivisor, Unsigned, UnsignedDivisor,
+  true_multiple, true_quotient, true_remainder,
 }
 
 // Every answer is claimed to equal `true_quotient` or `true_remainder`, so a slip in those would go
@@ -98,6 +98,7 @@ fn use_unsigned_without_a_heap<T: Unsigned>(
   by.remainders_into(xs, edit out)
   by.shortfalls_into(xs, edit out)
   by.divisibility_into(xs, edit flags)
+  by.snap_each_into(xs, edit out, rounding) catch MultipleOverflowAt(_) {}
 }
 
 fn use_unsigned<T: Unsigned>(value: T, xs: [T], rounding: Rounding) {
@@ -109,6 +110,7 @@ fn use_unsigned<T: Unsigned>(value: T, xs: [T], rounding: Rounding) {
 
   by = UnsignedDivisor<T>.new(value)
   _ = (by.quotients(xs, rounding), by.remainders(xs), by.shortfalls(xs), by.divisibility(xs))
+  _ = by.snap_each(xs, rounding)
 }
 
 pub fn use_u8(value: u8, xs: [u8], rounding: Rounding) { use_unsigned(value, xs, rounding) }
@@ -138,6 +140,7 @@ fn use_signed_without_a_heap<T: Signed>(
 
   by.remainders_into(xs, edit out, rounding)
   by.divisibility_into(xs, edit flags)
+  by.snap_each_into(xs, edit out, rounding) catch MultipleOverflowAt(_) {}
   by.quotients_into(xs, edit out, rounding)  // This is last, so that an overflow skips no call.
 }
 
@@ -150,6 +153,7 @@ fn use_signed<T: Signed>(value: T, xs: [T], rounding: Rounding) {
 
   by = SignedDivisor<T>.new(value)
   _ = (by.remainders(xs, rounding), by.divisibility(xs))
+  _ = by.snap_each(xs, rounding) catch _ { [] }
   _ = by.quotients(xs, rounding)
 }
 

@@ -1,6 +1,7 @@
 // The loops that every slice call runs.
 
-import ./words { Word, zero }
+import cpu/simd512
+import ./words { Word, one, zero }
 
 // A column seldom fits in the nearest caches, and the processor doesn't fetch far enough ahead by
 // itself. Near the end of a batch, this fetches the start of the next one.
@@ -67,6 +68,33 @@ inline fn map_row<T: Word, R: Plain + Equal, lanes>(
   for k in 0..lanes { out[at + k] = f(values[at + k]) }
 }
 
+// Returns the position of the first value that's below `low` or above `high`.
+pub simd fn find_outside<T: Word>(values: [T], low: T, high: T) -> Int? {
+  proved require low.number() <= 0 <= high.number()
+  claim match result {
+    none => every x in values { low.number() <= x.number() <= high.number() }
+    some(index) => 0 <= index < values.size
+      and not (low.number() <= values[index].number() <= high.number())
+      and every x in values[..index] { low.number() <= x.number() <= high.number() }
+  }
+
+  simd512.enable()
+  if T.bits <= 64 {
+    // An offset that takes `low` to the least value of T leaves one comparison for each value.
+    top_bit = one<T>().shift_left(T.bits - 1)
+    offset = if top_bit < zero<T>() { low.minus(top_bit) } else { low }
+    most = high.minus(offset)
+    return values.find_where(x => x.minus(offset) > most)
+  }
+
+  for i, x in values {
+    values.prefetch(i + 8 * rows_ahead)
+    if x < low or x > high { return i }
+  }
+
+  none
+}
+
 // Threads only pay once the answers would no longer stay in the caller's own cache.
 const least_bytes_for_threads = 1 << 20
 
@@ -74,18 +102,19 @@ const least_bytes_for_threads = 1 << 20
 const huge_page_bytes = 2 << 20
 
 // Returns a list of the answers that `fill` writes for the values. A long one is cut into pieces,
-// which are shared among the cores.
-pub inline fn new_list<T: Word, R: Plain>(
+// which are shared among the cores. `fill` is told where its piece starts, and if it fails for
+// several, this fails as it did for the first.
+pub inline fn new_list<T: Word, R: Plain, E>(
   values: [T],
   blank: R,
-  fill: pure fn([T], edit [R]),
-) -> List<R> {
+  fill: pure fn(Size, [T], edit [R]) fails E,
+) -> List<R> fails E {
   require 8 <= T.bits <= 128
 
   value_bytes = T.bits / 8
   var out = List.filled(values.size, blank)
   if values.size < least_bytes_for_threads / value_bytes {
-    fill(values, edit out)
+    fill(0, values, edit out)
   } else {
     fill_in_pieces(values, edit out, min(values.size / 16, huge_page_bytes / value_bytes), fill)
   }
@@ -93,16 +122,19 @@ pub inline fn new_list<T: Word, R: Plain>(
   out
 }
 
-inline fn fill_in_pieces<T: Word, R: Plain>(
+inline fn fill_in_pieces<T: Word, R: Plain, E>(
   values: [T],
   edit out: [R],
   piece_size: Size,
-  fill: pure fn([T], edit [R]),
-) {
+  fill: pure fn(Size, [T], edit [R]) fails E,
+) fails E {
   require out.size == values.size
 
   // The runtime may divide as it hands out a piece, so that mustn't come to once for each value.
   proved require piece_size >= 4_096
 
-  out.parallel_chunks(piece_size, (at, edit piece) => fill(values[at..at + piece.size], edit piece))
+  out.parallel_chunks(
+    piece_size,
+    (at, edit piece) => fill(at, values[at..at + piece.size], edit piece),
+  )
 }

@@ -70,7 +70,7 @@ pub fn UnsignedDivisor.quotients(self, values: [T], rounding: Rounding = :toward
     result[i].number() == true_quotient(x.number(), @value.number(), rounding)
   }
 
-  new_list(values, zero<T>(), (piece, edit out) => @quotients_into(piece, edit out, rounding))
+  new_list(values, zero<T>(), (_, piece, edit out) => @quotients_into(piece, edit out, rounding))
 }
 
 // Returns each value's remainder, in a new list.
@@ -80,7 +80,7 @@ pub fn UnsignedDivisor.remainders(self, values: [T]) -> List<T> {
     result[i].number() == true_remainder(x.number(), @value.number(), :floor)
   }
 
-  new_list(values, zero<T>(), (piece, edit out) => @remainders_into(piece, edit out))
+  new_list(values, zero<T>(), (_, piece, edit out) => @remainders_into(piece, edit out))
 }
 
 // Returns each value's shortfall, in a new list.
@@ -90,7 +90,7 @@ pub fn UnsignedDivisor.shortfalls(self, values: [T]) -> List<T> {
     result[i].number() == -true_remainder(x.number(), @value.number(), :ceiling)
   }
 
-  new_list(values, zero<T>(), (piece, edit out) => @shortfalls_into(piece, edit out))
+  new_list(values, zero<T>(), (_, piece, edit out) => @shortfalls_into(piece, edit out))
 }
 
 // Has a loop for each form and rounding. `f` gets the rounding to use with the divisor's magnitude.
@@ -261,7 +261,7 @@ pub fn SignedDivisor.quotients(self, values: [T], rounding: Rounding = :toward_z
   new_list(
     values,
     zero<T>(),
-    (piece, edit out) => @wrapping_quotients_into(piece, edit out, rounding),
+    (_, piece, edit out) => @wrapping_quotients_into(piece, edit out, rounding),
   )
 }
 
@@ -272,7 +272,7 @@ pub fn SignedDivisor.remainders(self, values: [T], rounding: Rounding = :toward_
     result[i].number() == true_remainder(x.number(), @value.number(), rounding)
   }
 
-  new_list(values, zero<T>(), (piece, edit out) => @remainders_into(piece, edit out, rounding))
+  new_list(values, zero<T>(), (_, piece, edit out) => @remainders_into(piece, edit out, rounding))
 }
 
 // Leaves out whichever half of the test every value would pass.
@@ -313,7 +313,7 @@ pub fn UnsignedDivisor.divisibility(self, values: [T]) -> List<Bool> {
   claim result.size == values.size
   claim every i, x in values { result[i] == (x.number() % @value.number() == 0) }
 
-  new_list(values, false, (piece, edit out) => @divisibility_into(piece, edit out))
+  new_list(values, false, (_, piece, edit out) => @divisibility_into(piece, edit out))
 }
 
 // Writes whether each value is a multiple of the divisor to the same position in `out`.
@@ -348,5 +348,5 @@ pub fn SignedDivisor.divisibility(self, values: [T]) -> List<Bool> {
   claim result.size == values.size
   claim every i, x in values { result[i] == (x.number() % @value.number() == 0) }
 
-  new_list(values, false, (piece, edit out) => @divisibility_into(piece, edit out))
+  new_list(values, false, (_, piece, edit out) => @divisibility_into(piece, edit out))
 }

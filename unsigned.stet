@@ -95,7 +95,7 @@ pub inline fn UnsignedDivisor.quotient(self, x: T, rounding: Rounding = :toward_
   }
 
   start = @rounded(@form, :alone, rounding, x)
-  if is_nearest { @nearest(@form, :alone, rounding, x, start) } else { start }
+  if is_nearest { @nearest(@form, :alone, rounding, x, start).0 } else { start }
 }
 
 // Returns how far x is above the last multiple of the divisor, as `%` does.

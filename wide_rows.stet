@@ -18,13 +18,15 @@ pub type Job =
   | nearest(Cutoffs)
   | remainder
   | shortfall
+  | multiple(Cutoffs)
   | signed_quotient(Signs)
   | signed_remainder(Signs)
+  | signed_multiple(Signs)
 
 // The greatest remainder with which an unsigned quotient is rounded down, by whether it's even.
 pub data Cutoffs { if_even: U128, if_odd: U128, rounding: ProofOnly<Rounding> }
 
-spec fn cutoff_for(rounding: Rounding, by: Int, is_odd: Bool) -> Int {
+pub spec fn cutoff_for(rounding: Rounding, by: Int, is_odd: Bool) -> Int {
   match rounding {
     :floor | :toward_zero => by - 1
     :ceiling => 0
@@ -56,13 +58,13 @@ spec fn bias_for(rounding: Rounding, by: Int, is_below_zero: Bool) -> Int {
 // Whether the job was made for a divisor whose magnitude is `by`.
 pub spec fn Job.suits(self, by: Int) -> Bool {
   match self {
-    :signed_quotient(signs) | :signed_remainder(signs) => {
+    :signed_quotient(signs) | :signed_remainder(signs) | :signed_multiple(signs) => {
       signs.bias_if_positive.value() == bias_for(signs.rounding, by, false)
         and signs.bias_if_negative.value() == bias_for(signs.rounding, by, true)
         and signs.has_ties_to_even == (signs.rounding == :half_even and by % 2 == 0)
         and by <= 1 << 127
     }
-    :nearest(cutoffs) => {
+    :nearest(cutoffs) | :multiple(cutoffs) => {
       cutoffs.if_even.value() == cutoff_for(cutoffs.rounding, by, false)
         and cutoffs.if_odd.value() == cutoff_for(cutoffs.rounding, by, true)
     }
@@ -82,11 +84,14 @@ pub spec fn Job.true_answer(self, by: Int, x: U128) -> U128 {
     :nearest(cutoffs) => true_quotient(x.value(), by, cutoffs.rounding)
     :remainder => true_remainder(x.value(), by, :floor)
     :shortfall => -true_remainder(x.value(), by, :ceiling)
+    :multiple(cutoffs) => x.value() - true_remainder(x.value(), by, cutoffs.rounding)
     :signed_quotient(signs) => {
       quotient = true_quotient(x.wrap_to_i128(), by, signs.rounding)
       if signs.is_divisor_negative { -quotient } else { quotient }
     }
     :signed_remainder(signs) => true_remainder(x.wrap_to_i128(), by, signs.rounding)
+    :signed_multiple(signs) =>
+      x.wrap_to_i128() - true_remainder(x.wrap_to_i128(), by, signs.rounding)
   })
 }
 
@@ -153,7 +158,7 @@ inline fn Signs.remainder(self, length: Length, x: U128, rest: U128) -> U128 {
 // Returns the unsigned number to divide for x.
 inline fn Job.size_of(self, length: Length, x: U128) -> U128 {
   match self {
-    :signed_quotient(signs) | :signed_remainder(signs) => {
+    :signed_quotient(signs) | :signed_remainder(signs) | :signed_multiple(signs) => {
       add(flip_if(is_negative(x), x), signs.bias(length, x))
     }
     else => x
@@ -168,7 +173,7 @@ inline fn Job.answer(self, by: Reciprocal, length: Length, x: U128, scaled: U128
 
   (quotient, rest) = by.divide(length, @size_of(length, x), scaled)
   proof estimates.length_suits_divisor(by, length)
-  proof if self is :signed_quotient(signs) | :signed_remainder(signs) {
+  proof if self is :signed_quotient(signs) | :signed_remainder(signs) | :signed_multiple(signs) {
     size_is_biased(self, signs, by.divisor.value(), length, x)
     signed_answers(
       x.wrap_to_i128(),
@@ -187,9 +192,17 @@ inline fn Job.answer(self, by: Reciprocal, length: Length, x: U128, scaled: U128
     :nearest(cutoffs) => add(quotient, U128 { low: u64(cutoffs.raises(length, quotient, rest)) })
     :remainder => rest
     :shortfall => fitted(length, choose(is_zero(rest), rest, subtract(by.divisor, rest)))
+    :multiple(cutoffs) => {
+      step = choose(cutoffs.raises(length, quotient, rest), fitted(length, by.divisor), u128.zero)
+      add(subtract(x, rest), step)
+    }
     :signed_quotient(signs) => signs.quotient(x, signs.untied(by.divisor, quotient, rest).0)
     :signed_remainder(signs) =>
       signs.remainder(length, x, signs.untied(fitted(length, by.divisor), quotient, rest).1)
+    :signed_multiple(signs) => subtract(
+      x,
+      signs.remainder(length, x, signs.untied(fitted(length, by.divisor), quotient, rest).1),
+    )
   }
 }
 

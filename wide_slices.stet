@@ -19,15 +19,11 @@ fn SignedDivisor.reciprocal(self) -> Reciprocal {
 }
 
 inline fn UnsignedDivisor.cutoffs(self, rounding: Rounding) -> Cutoffs {
-  most = @value.minus(one<T>())
-  (if_even, if_odd) = match rounding {
-    :floor | :toward_zero => (most, most)
-    :ceiling => (zero<T>(), zero<T>())
-    :half_even => (@value.shift_right(1), most.shift_right(1))
-    :half_up => (most.shift_right(1), most.shift_right(1))
+  Cutoffs {
+    if_even: cutoff(rounding, @value, is_odd: false).to_u128(),
+    if_odd: cutoff(rounding, @value, is_odd: true).to_u128(),
+    rounding: proof_only(rounding),
   }
-
-  Cutoffs { if_even: if_even.to_u128(), if_odd: if_odd.to_u128(), rounding: proof_only(rounding) }
 }
 
 // This is apart from `nearest_signs`, so that its loops leave out the steps for ties.

@@ -14,8 +14,8 @@ import subprocess
 import sys
 from dataclasses import dataclass, field
 
-# Five unsigned types have four calls that return a list, and five signed types have three.
-LIST_CALLS = 5 * 4 + 5 * 3
+# Five unsigned types have five calls that return a list, and five signed types have four.
+LIST_CALLS = 5 * 5 + 5 * 4
 
 # The runtime's own work, which is never given a value to divide.
 NOT_FOLLOWED = re.compile(

@@ -9,9 +9,11 @@ type Call =
   | unsigned_remainders
   | unsigned_shortfalls
   | unsigned_divisibility
+  | unsigned_multiples
   | signed_quotients
   | signed_remainders
   | signed_divisibility
+  | signed_multiples
 
 fn Call.fill(self, value_count: Size, buffer_size: Size) {
   (unsigned, signed) = (UnsignedDivisor<u32>.new(7), SignedDivisor<i32>.new(-7))
@@ -23,9 +25,11 @@ fn Call.fill(self, value_count: Size, buffer_size: Size) {
     :unsigned_remainders => unsigned.remainders_into(naturals, edit natural_out)
     :unsigned_shortfalls => unsigned.shortfalls_into(naturals, edit natural_out)
     :unsigned_divisibility => unsigned.divisibility_into(naturals, edit flags)
+    :unsigned_multiples => unsigned.snap_each_into(naturals, edit natural_out)
     :signed_quotients => signed.quotients_into(integers, edit integer_out)
     :signed_remainders => signed.remainders_into(integers, edit integer_out)
     :signed_divisibility => signed.divisibility_into(integers, edit flags)
+    :signed_multiples => signed.snap_each_into(integers, edit integer_out)
   }
 }
 

@@ -1,5 +1,6 @@
 import divisor {
-  MultipleOverflow, Overflow, OverflowAt, Rounding, Signed, SignedDivisor, ZeroDivisor,
+  MultipleOverflow, MultipleOverflowAt, Overflow, OverflowAt, Rounding, Signed, SignedDivisor,
+  ZeroDivisor,
 }
 import ./plain {
   Draw, Sample, edge_divisors, hard_values, plain_divides, plain_quotient, plain_remainder,
@@ -52,6 +53,19 @@ fn compare_snaps<T: Signed + Sample>(by: SignedDivisor<T>, xs: [T], rounding: Ro
       none => expect by.snap(x, rounding) fails MultipleOverflow {}
     }
   }
+
+  if multiples.find_where(multiple => multiple is none) is some(first) {
+    var out = xs.reversed()
+    expect by.snap_each(xs, rounding) fails MultipleOverflowAt { index: first }
+    expect by.snap_each_into(xs, edit out, rounding) fails MultipleOverflowAt { index: first }
+    expect out == xs.reversed()
+  }
+
+  fitting = xs.filter(x => plain_snap(x, by.value, rounding) is not none)
+  var snapped = copy fitting
+  by.snap_each_into(fitting, edit snapped, rounding)
+  expect snapped == multiples.filter_map(multiple => multiple)
+  expect by.snap_each(fitting, rounding) == snapped
 }
 
 fn compare_edges<T: Signed + Sample>() {

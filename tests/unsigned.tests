@@ -1,4 +1,6 @@
-import divisor { Form, MultipleOverflow, Rounding, Unsigned, UnsignedDivisor, ZeroDivisor }
+import divisor {
+  Form, MultipleOverflow, MultipleOverflowAt, Rounding, Unsigned, UnsignedDivisor, ZeroDivisor,
+}
 import u128 { U128 }
 import ./plain {
   Draw, Sample, edge_divisors, exact_quotient, hard_values, plain_divides, plain_quotient,
@@ -49,6 +51,19 @@ fn compare_snaps<T: Unsigned + Sample>(by: UnsignedDivisor<T>, xs: [T], rounding
       none => expect by.snap(x, rounding) fails MultipleOverflow {}
     }
   }
+
+  if multiples.find_where(multiple => multiple is none) is some(first) {
+    var out = xs.reversed()
+    expect by.snap_each(xs, rounding) fails MultipleOverflowAt { index: first }
+    expect by.snap_each_into(xs, edit out, rounding) fails MultipleOverflowAt { index: first }
+    expect out == xs.reversed()
+  }
+
+  fitting = xs.filter(x => plain_snap(x, by.value, rounding) is not none)
+  var snapped = copy fitting
+  by.snap_each_into(fitting, edit snapped, rounding)
+  expect snapped == multiples.filter_map(multiple => multiple)
+  expect by.snap_each(fitting, rounding) == snapped
 }
 
 fn compare_edges<T: Unsigned + Sample>() {

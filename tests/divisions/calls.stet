@@ -20,6 +20,7 @@ fn UnsignedColumn.fill_buffers(edit self, rounding: Rounding) {
   @by.remainders_into(@values, edit @remainders)
   @by.shortfalls_into(@values, edit @shortfalls)
   @by.divisibility_into(@values, edit @flags)
+  @by.snap_each_into(@values, edit @multiples, rounding)
 }
 
 fn UnsignedColumn.answer_singly(edit self, rounding: Rounding) {
@@ -37,6 +38,7 @@ fn UnsignedColumn.make_lists(edit self, rounding: Rounding) {
   @remainders = @by.remainders(@values)
   @shortfalls = @by.shortfalls(@values)
   @flags = @by.divisibility(@values)
+  @multiples = @by.snap_each(@values, rounding)
 }
 
 type SignedColumn<T: Signed> {
@@ -52,6 +54,7 @@ fn SignedColumn.fill_buffers(edit self, rounding: Rounding) {
   @by.quotients_into(@values, edit @quotients, rounding)
   @by.remainders_into(@values, edit @remainders, rounding)
   @by.divisibility_into(@values, edit @flags)
+  @by.snap_each_into(@values, edit @multiples, rounding)
 }
 
 fn SignedColumn.answer_singly(edit self, rounding: Rounding) {
@@ -67,6 +70,7 @@ fn SignedColumn.make_lists(edit self, rounding: Rounding) {
   @quotients = @by.quotients(@values, rounding)
   @remainders = @by.remainders(@values, rounding)
   @flags = @by.divisibility(@values)
+  @multiples = @by.snap_each(@values, rounding)
 }
 
 pub type Columns {
@@ -96,7 +100,8 @@ export fn Columns.answer_singly(edit self, rounding: Rounding)
   @of_i128.answer_singly(rounding)
 }
 
-export fn Columns.fill_buffers(edit self, rounding: Rounding) fails divisor.OverflowAt {
+export fn Columns.fill_buffers(edit self, rounding: Rounding)
+    fails divisor.OverflowAt | divisor.MultipleOverflowAt {
   @of_u8.fill_buffers(rounding)
   @of_u16.fill_buffers(rounding)
   @of_u32.fill_buffers(rounding)
@@ -109,7 +114,8 @@ export fn Columns.fill_buffers(edit self, rounding: Rounding) fails divisor.Over
   @of_i128.fill_buffers(rounding)
 }
 
-export fn Columns.make_lists(edit self, rounding: Rounding) fails divisor.OverflowAt {
+export fn Columns.make_lists(edit self, rounding: Rounding)
+    fails divisor.OverflowAt | divisor.MultipleOverflowAt {
   @of_u8.make_lists(rounding)
   @of_u16.make_lists(rounding)
   @of_u32.make_lists(rounding)

@@ -1,0 +1,175 @@
+part of divisor
+
+// Writes each value's multiple to the same position in `out`. If one doesn't fit, it writes
+// nothing.
+pub fn UnsignedDivisor.snap_each_into(
+  self,
+  values: [T],
+  edit out: [T],
+  rounding: Rounding = :toward_zero,
+) fails MultipleOverflowAt {
+  require out.size == values.size
+  claim fails == any x in values { not @can_snap(x, rounding) }
+  claim if fails MultipleOverflowAt { index } {
+    index < values.size
+      and not @can_snap(values[index], rounding)
+      and every x in values[..index] { @can_snap(x, rounding) }
+  }
+
+  claim if succeeds {
+    every i, x in values {
+      out[i].number() == true_multiple(x.number(), @value.number(), rounding)
+    }
+  }
+
+  claim if fails { out == old out }
+
+  @limits(rounding).refuse_outside(values, first_index: 0)
+  @wrapping_snap_into(values, edit out, rounding)
+}
+
+// Returns each value's multiple, in a new list.
+pub fn UnsignedDivisor.snap_each(self, values: [T], rounding: Rounding = :toward_zero) -> List<T>
+    fails MultipleOverflowAt {
+  claim fails == any x in values { not @can_snap(x, rounding) }
+  claim if fails MultipleOverflowAt { index } {
+    index < values.size
+      and not @can_snap(values[index], rounding)
+      and every x in values[..index] { @can_snap(x, rounding) }
+  }
+
+  claim if succeeds { result.size == values.size }
+  claim if succeeds {
+    every i, x in values {
+      result[i].number() == true_multiple(x.number(), @value.number(), rounding)
+    }
+  }
+
+  limits = @limits(rounding)
+  new_list(values, zero<T>(), (at, piece, edit out) => {
+    limits.refuse_outside(piece, first_index: at)
+    @wrapping_snap_into(piece, edit out, rounding)
+  })
+}
+
+// A multiple that doesn't fit would wrap here, so callers refuse it first.
+simd fn UnsignedDivisor.wrapping_snap_into(self, values: [T], edit out: [T], rounding: Rounding) {
+  require out.size == values.size
+  claim every i, x in values {
+    not @can_snap(x, rounding)
+      or out[i].number() == true_multiple(x.number(), @value.number(), rounding)
+  }
+
+  match rounding {
+    _ if takes_wide_rows(@form, values) => answer_each(
+      @reciprocal(),
+      :multiple(@cutoffs(rounding)),
+      values,
+      edit out,
+      n => T.from_u128(n),
+    )
+    :floor | :toward_zero => @map_by_form(values, edit out, (form, x) => @snap_down(form, x))
+    :ceiling => @map_by_form(values, edit out, (form, x) => @snap_up(form, x))
+    :half_even | :half_up => @map_by_form(
+      values,
+      edit out,
+      (form, x) => x.minus(@nearest(form, :in_row, rounding, x, @floor(form, :in_row, x)).1),
+    )
+  }
+}
+
+inline fn UnsignedDivisor.snap_down(self, form: Form, x: T) -> T {
+  if form is :shift { return x.minus(@above_multiple(form, :in_row, x)) }
+  @floor(form, :in_row, x).times(@value)
+}
+
+inline fn UnsignedDivisor.snap_up(self, form: Form, x: T) -> T {
+  if form is :shift { return x.plus(@below_multiple(form, :in_row, x)) }
+  @rounded(form, :in_row, :ceiling, x).times(@value)
+}
+
+// Writes each value's multiple to the same position in `out`. If one doesn't fit, it writes
+// nothing.
+pub fn SignedDivisor.snap_each_into(
+  self,
+  values: [T],
+  edit out: [T],
+  rounding: Rounding = :toward_zero,
+) fails MultipleOverflowAt {
+  require out.size == values.size
+  claim fails == any x in values { not @can_snap(x, rounding) }
+  claim if fails MultipleOverflowAt { index } {
+    index < values.size
+      and not @can_snap(values[index], rounding)
+      and every x in values[..index] { @can_snap(x, rounding) }
+  }
+
+  claim if succeeds {
+    every i, x in values {
+      out[i].number() == true_multiple(x.number(), @value.number(), rounding)
+    }
+  }
+
+  claim if fails { out == old out }
+
+  @limits(rounding).refuse_outside(values, first_index: 0)
+  @wrapping_snap_into(values, edit out, rounding)
+}
+
+// Returns each value's multiple, in a new list.
+pub fn SignedDivisor.snap_each(self, values: [T], rounding: Rounding = :toward_zero) -> List<T>
+    fails MultipleOverflowAt {
+  claim fails == any x in values { not @can_snap(x, rounding) }
+  claim if fails MultipleOverflowAt { index } {
+    index < values.size
+      and not @can_snap(values[index], rounding)
+      and every x in values[..index] { @can_snap(x, rounding) }
+  }
+
+  claim if succeeds { result.size == values.size }
+  claim if succeeds {
+    every i, x in values {
+      result[i].number() == true_multiple(x.number(), @value.number(), rounding)
+    }
+  }
+
+  limits = @limits(rounding)
+  new_list(values, zero<T>(), (at, piece, edit out) => {
+    limits.refuse_outside(piece, first_index: at)
+    @wrapping_snap_into(piece, edit out, rounding)
+  })
+}
+
+// A multiple that doesn't fit would wrap here, so callers refuse it first.
+simd fn SignedDivisor.wrapping_snap_into(self, values: [T], edit out: [T], rounding: Rounding) {
+  require out.size == values.size
+  claim every i, x in values {
+    not @can_snap(x, rounding)
+      or out[i].number() == true_multiple(x.number(), @value.number(), rounding)
+  }
+
+  // `signs` and `map_by_case` mirror the rounding for a negative divisor, which this undoes.
+  mirrored = @mirrored(rounding)
+  if takes_wide_rows(@form, values) {
+    signs = if rounding.is_nearest() { @nearest_signs(rounding) } else { @signs(mirrored) }
+    answer_each(@reciprocal(), :signed_multiple(signs), values, edit out, n => T.from_u128(n))
+  } else if rounding.is_nearest() {
+    @map_nearest(values, edit out, rounding, (x, (_, rest)) => x.minus(rest))
+  } else {
+    @map_by_case(values, edit out, mirrored, (form, way, x) => @snapped(form, way, x))
+  }
+}
+
+inline fn SignedDivisor.snapped(self, form: Form, rounding: Rounding, x: T) -> T {
+  by = T.from_bits(magnitude(@value))
+  if form is not :shift { return @by_multiplying(:in_row, rounding, x).times(by) }
+
+  low_bits = by.minus(one<T>())
+  raised = match rounding {
+    :ceiling => x.plus(low_bits)
+    :toward_zero => x.plus(sign_mask(x).masked(low_bits))
+    else => x
+  }
+
+  raised.minus(raised.masked(low_bits))
+}
