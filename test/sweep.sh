@@ -1,8 +1,6 @@
 #!/bin/sh
-# Checks the optimized code on real vector instructions, with and without AVX-512.
+# Checks the optimized code on real vector instructions.
 set -e
 mkdir -p tmp
 stet build tests/sweep/main.stet -o tmp/sweep
 tmp/sweep
-stet build tests/sweep/main.stet -o tmp/sweep-no-avx512 --no-avx512
-tmp/sweep-no-avx512

@@ -1,7 +1,7 @@
 // Checks the optimized calls, whose vector instructions the tests don't run. With the
 // argument `all`, it also tries every pair of 16-bit values, and every u32 and i32 as a dividend.
 
-import divisor { Rounding, Signed, SignedDivisor, Unsigned, UnsignedDivisor }
+import divisor { MultipleOverflowAt, Rounding, Signed, SignedDivisor, Unsigned, UnsignedDivisor }
 import random
 import u128 { U128 }
 
@@ -72,6 +72,86 @@ inline fn check(x: i128, by: i128, rounding: Rounding, quotient: i128, rest: i12
   }
 }
 
+// Compares the snaps of a divisor with the right multiples, which are none where they don't fit.
+fn check_snaps<T: Plain + Equal + Shown>(
+  title: Str,
+  xs: [T],
+  multiples: [T?],
+  snap: fn(T) -> T?,
+  snap_each: fn([T]) -> List<T> fails MultipleOverflowAt,
+  snap_each_into: fn([T], edit [T]) fails MultipleOverflowAt,
+) {
+  if xs.map(snap) != multiples { panic("snapping single values to {title} went wrong") }
+
+  var fitting = List<T>(), out = copy xs
+  for i, x in xs {
+    if multiples[i] is not none { fitting.push(x) }
+  }
+
+  first = multiples.find_where(multiple => multiple is none)
+  if first is not none {
+    is_refused = overflow_in(() => { _ = snap_each(xs) }) == first
+      and overflow_in(() => snap_each_into(xs, edit out)) == first
+      and out == xs
+    if not is_refused { panic("an overflow in snapping to {title} went wrong") }
+  }
+
+  out.truncate(fitting.size)
+  snap_each_into(fitting, edit out)
+  if out != multiples.filter_map(multiple => multiple) or snap_each(fitting) != out {
+    panic("snapping a slice to {title} went wrong")
+  }
+}
+
+fn overflow_in(call: fn() fails MultipleOverflowAt) -> Int? {
+  call() catch e { return e.index }
+  none
+}
+
+fn check_unsigned_snaps<T: Unsigned>(
+  by: UnsignedDivisor<T>,
+  xs: [T],
+  rounding: Rounding,
+  multiples: [T?],
+) {
+  check_snaps(
+    "{by.value}, {rounding},",
+    xs,
+    multiples,
+    x => some(by.snap(x, rounding)) catch _ { none },
+    values => by.snap_each(values, rounding),
+    (values, edit out) => by.snap_each_into(values, edit out, rounding),
+  )
+}
+
+fn check_signed_snaps<T: Signed>(
+  by: SignedDivisor<T>,
+  xs: [T],
+  rounding: Rounding,
+  multiples: [T?],
+) {
+  check_snaps(
+    "{by.value}, {rounding},",
+    xs,
+    multiples,
+    x => some(by.snap(x, rounding)) catch _ { none },
+    values => by.snap_each(values, rounding),
+    (values, edit out) => by.snap_each_into(values, edit out, rounding),
+  )
+}
+
+inline fn narrowed<T: Narrow>(n: i128) -> T? {
+  low_bits = T.from_low_bits(Int.wrap(n))
+  if low_bits.wide() == n { low_bits } else { none }
+}
+
+// A divisor's sign makes no difference to a snap, but swaps a quotient's floor and ceiling.
+table for_negative_divisor(rounding: Rounding) -> Rounding {
+  :floor   => :ceiling
+  :ceiling => :floor
+  else     => rounding
+}
+
 fn check_unsigned<T: Unsigned + Narrow>(value: T, xs: [T]) {
   if value.wide() == 0 { return }
   by = UnsignedDivisor<T>.new(value)
@@ -100,6 +180,9 @@ fn check_unsigned<T: Unsigned + Narrow>(value: T, xs: [T]) {
     if xs.map(x => by.quotient(x, rounding)) != quotients {
       panic("single values by {value}, {rounding}, went wrong")
     }
+
+    multiples = quotients.map(quotient => narrowed<T>(quotient.wide() * value.wide()))
+    check_unsigned_snaps(by, xs, rounding, multiples)
   }
 }
 
@@ -125,6 +208,10 @@ fn check_signed<T: Signed + Narrow>(value: T, values: [T]) {
       and xs.map(x => by.remainder(x, rounding)) == remainders
       and xs.map(x => by.divides(x)) == flags
     if not is_the_same_singly { panic("single values by {value}, {rounding}, went wrong") }
+
+    multiples = quotients.map(quotient => narrowed<T>(quotient.wide() * value.wide()))
+    way = if value.wide() < 0 { for_negative_divisor(rounding) } else { rounding }
+    check_signed_snaps(by, xs, way, multiples)
   }
 }
 
@@ -238,6 +325,8 @@ fn check_u128(value: U128, xs: [U128]) {
         or xs.map(x => by.quotient(x, rounding)) != quotients {
       panic("dividing {xs} by {value}, {rounding}, went wrong")
     }
+
+    check_unsigned_snaps(by, xs, rounding, quotients.map(quotient => quotient.checked_mul(value)))
   }
 }
 
@@ -271,6 +360,9 @@ fn check_i128(value: i128, values: [i128]) {
       and xs.map(x => by.quotient(x, rounding)) == quotients
       and xs.map(x => by.remainder(x, rounding)) == remainders
     if not is_right { panic("dividing {xs} by {value}, {rounding}, went wrong") }
+
+    way = if value < 0 { for_negative_divisor(rounding) } else { rounding }
+    check_signed_snaps(by, xs, way, quotients.map(quotient => quotient.checked_mul(value)))
   }
 }
 
