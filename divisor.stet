@@ -6,9 +6,11 @@ pub module
 import cpu/simd512
 import ./estimates { Reciprocal }
 import ./lanes
-import ./rows { find_outside, map_into, new_list }
+import ./rows { find_outside, find_outside_in_pieces, map_into, new_list }
 import ./wide_rows { Cutoffs, Job, Signs, answer_each, cutoff_for }
-import ./words { Place, Word, is_floor, magnitude, one, scale, scale_next, sign_mask, zero }
+import ./words {
+  Place, Word, is_floor, magnitude, one, scale, scale_next, sign_mask, wraps_to, zero,
+}
 
 part unsigned
 part signed
@@ -22,6 +24,8 @@ part wide_slices
 part proofs/reciprocals
 part proofs/signs
 part proofs/inverses
+part proofs/nearest
+part proofs/snapping
 
 // The types that each kind of divisor takes, for generic code to name.
 pub trait Unsigned = words.Unsigned
@@ -87,6 +91,8 @@ pub spec fn true_quotient(x: Int, by: Int, rounding: Rounding) -> Int {
 }
 
 spec fn nearest_quotient(x: Int, by: Int, rounding: Rounding) -> Int {
+  opaque
+
   require by != 0
 
   inner = x / by

@@ -13,10 +13,32 @@ spec fn Limits.allow(self, x: T) -> Bool {
   @is_whole_type or @low.number() <= x.number() <= @high.number()
 }
 
-// `first_index` is the position of `values` in the slice that the caller passed.
-inline fn Limits.refuse_outside(self, values: [T], first_index: Size) fails MultipleOverflowAt {
-  if not @is_whole_type and find_outside(values, @low, @high) is some(i) {
-    fail MultipleOverflowAt { index: first_index + i }
+spec fn Limits.refuse_first(self, values: [T], index: Size) -> Bool {
+  index < values.size and not @allow(values[index]) and every x in values[..index] { @allow(x) }
+}
+
+inline fn Limits.refuse_outside(self, values: [T]) fails MultipleOverflowAt {
+  claim if succeeds {
+    every x in values { @allow(x) }
+  }
+
+  claim if fails MultipleOverflowAt { index } { @refuse_first(values, index) }
+
+  if @is_whole_type { return }
+  if find_outside(values, @low, @high) is some(index) { fail MultipleOverflowAt { index } }
+}
+
+// The same for a call that returns a list, which may use every core.
+inline fn Limits.refuse_outside_in_pieces(self, values: [T]) fails MultipleOverflowAt {
+  claim if succeeds {
+    every x in values { @allow(x) }
+  }
+
+  claim if fails MultipleOverflowAt { index } { @refuse_first(values, index) }
+
+  if @is_whole_type { return }
+  if find_outside_in_pieces(values, @low, @high) is some(index) {
+    fail MultipleOverflowAt { index }
   }
 }
 
@@ -25,6 +47,11 @@ inline fn UnsignedDivisor.limits(self, rounding: Rounding) -> Limits<T> {
 
   greatest = zero<T>().minus(one<T>())
   high = furthest(rounding, @value, greatest, @floor(@form, :alone, greatest))
+  prove greatest.number() == (1 << T.bits) - 1
+  prove every x: T { (x.number() <= high.number()) == @can_snap(x, rounding) } by {
+    multiple_is_near(x.number(), @value.number(), rounding)
+  }
+
   Limits { low: zero<T>(), high, is_whole_type: high == greatest }
 }
 
@@ -32,8 +59,21 @@ inline fn SignedDivisor.limits(self, rounding: Rounding) -> Limits<T> {
   claim every x: T { result.allow(x) == @can_snap(x, rounding) }
 
   greatest = least<T>().minus(one<T>())
-  low = zero<T>().minus(T.from_bits(@furthest_size(rounding.opposite(), least<T>().to_bits())))
-  high = T.from_bits(@furthest_size(rounding, greatest.to_bits()))
+  below = @furthest_size(rounding.opposite(), least<T>().to_bits())
+  above = @furthest_size(rounding, greatest.to_bits())
+  (low, high) = (zero<T>().minus(T.from_bits(below)), T.from_bits(above))
+  prove least<T>().to_bits().number() == 1 << (T.bits - 1)
+  prove greatest.to_bits().number() == (1 << (T.bits - 1)) - 1
+  prove low.number() == -below.number() and high.number() == above.number()
+  prove every x: T {
+    (low.number() <= x.number() <= high.number()) == @can_snap(x, rounding)
+  } by {
+    multiple_is_near(x.number(), absolute(@value.number()), rounding)
+    negating_is_opposite(x.number(), absolute(@value.number()), rounding)
+    prove true_multiple(x.number(), @value.number(), rounding)
+      == true_multiple(x.number(), absolute(@value.number()), rounding)
+  }
+
   Limits { low, high, is_whole_type: low == least<T>() and high == greatest }
 }
 
@@ -47,6 +87,9 @@ inline fn Rounding.opposite(self) -> Rounding {
 }
 
 inline fn SignedDivisor.furthest_size(self, rounding: Rounding, end: T.Bits) -> T.Bits {
+  proved require 2 * end.number() <= 1 << T.bits
+  claim is_furthest(result.number(), rounding, absolute(@value.number()), end.number())
+
   steps = if @form is :shift {
     end.shift_right(@shift)
   } else {
@@ -56,9 +99,27 @@ inline fn SignedDivisor.furthest_size(self, rounding: Rounding, end: T.Bits) -> 
   furthest(rounding, magnitude(@value), end, steps)
 }
 
-// The greatest value up to `end` that isn't snapped past it. `steps` is `end / by`, rounded down.
+// Whether `limit` is the greatest value from 0 to `end` that isn't snapped past `end`.
+spec fn is_furthest(limit: Int, rounding: Rounding, by: Int, end: Int) -> Bool {
+  by > 0
+    and 0 <= limit <= end
+    and every x in 0..end + 1 { (true_multiple(x, by, rounding) <= end) == (x <= limit) }
+}
+
+// `steps` is `end / by`, rounded down.
 inline fn furthest<T: Unsigned>(rounding: Rounding, by: T, end: T, steps: T) -> T {
+  proved require by.number() > 0 and is_floor(steps.number(), end.number(), by.number())
+  claim is_furthest(result.number(), rounding, by.number(), end.number())
+
+  spec limit = last_within(rounding, by.number(), steps.number())
+  prove every x in 0..end.number() + 1 {
+    (true_multiple(x, by.number(), rounding) <= end.number()) == (x <= limit)
+  } by {
+    cutoff_gives_limit(x, by.number(), rounding, end.number(), steps.number())
+  }
+
   last_multiple = steps.times(by)
+  prove last_multiple.number() == steps.number() * by.number()
   most = cutoff(rounding, by, is_odd: steps.masked(one<T>()) == one<T>())
   if most < end.minus(last_multiple) { last_multiple.plus(most) } else { end }
 }

@@ -55,7 +55,7 @@ inline fn UnsignedDivisor.nearest(
       and rounding.is_nearest()
       and floor.number() == true_quotient(x.number(), @value.number(), :floor) {
     result.0.number() == true_quotient(x.number(), @value.number(), rounding)
-      and words.wraps_to(true_remainder(x.number(), @value.number(), rounding), result.1)
+      and wraps_to(true_remainder(x.number(), @value.number(), rounding), result.1)
   }
 
   rest = if is_masked(form, place) {
@@ -64,6 +64,8 @@ inline fn UnsignedDivisor.nearest(
     x.minus(floor.times(@value))
   }
 
+  proof nearest_by_floor(x.number(), @value.number(), rounding)
+  proof quotient_is_no_larger(x.number(), @value.number(), rounding)
   is_up = is_raised(rounding, @value, floor, rest, is_negative: false)
   (floor.plus(T.from_bool(is_up)), rest.minus(@value.unless(not is_up)))
 }
@@ -93,7 +95,26 @@ inline fn SignedDivisor.nearest(
     @minus_multiple(x, floor).to_bits()
   }
 
+  proof nearest_by_floor(x.number(), size, rounding)
+  proof quotient_is_no_larger(x.number(), size, rounding)
+  proof mask_gives_modulo(x.to_bits(), low_bits, @shift)
+  proof wrapping_keeps_low_bits(x.number(), x.to_bits().number(), @shift, T.bits)
+  prove if form == @form and floor.number() == true_quotient(x.number(), size, :floor) {
+    rest.number() == words.modulo(x.number(), size)
+  }
+
+  prove (floor.to_bits().number() % 2 == 1) == (floor.number() % 2 != 0)
   is_up = is_raised(rounding, by, floor.to_bits(), rest, is_negative: x < zero<T>())
+  prove if form == @form
+      and rounding.is_nearest()
+      and floor.number() == true_quotient(x.number(), size, :floor) {
+    true_quotient(x.number(), size, rounding)
+        == (if is_up { floor.number() + 1 } else { floor.number() })
+      and true_remainder(x.number(), size, rounding)
+        == (if is_up { rest.number() - size } else { rest.number() })
+      and fits<T>(true_remainder(x.number(), size, rounding))
+  }
+
   (floor.plus(T.from_bool(is_up)), T.from_bits(rest.minus(by.unless(not is_up))))
 }
 
@@ -156,6 +177,14 @@ simd fn SignedDivisor.nearest_quotients_into(self, values: [T], edit out: [T], r
   claim every i, x in values {
     not fits<T>(true_quotient(x.number(), @value.number(), rounding))
       or out[i].number() == true_quotient(x.number(), @value.number(), rounding)
+  }
+
+  prove every x in values {
+    true_quotient(x.number(), @value.number(), rounding)
+      == (if @value.number() < 0 { -1 } else { 1 })
+        * true_quotient(x.number(), absolute(@value.number()), rounding)
+  } by {
+    mirroring_is_exact(x.number(), @value.number(), rounding)
   }
 
   if takes_wide_rows(@form, values) {

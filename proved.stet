@@ -70,6 +70,13 @@ pub proof fn true_multiple_is_sound(x: Int, step: Int, rounding: Rounding, count
       else => true
     }
   }
+
+  size = distance(step, 0)
+  steps = true_quotient(x, size, rounding)
+  prove multiple / step == if step < 0 { -steps } else { steps }
+  if rounding is :half_even | :half_up {
+    no_quotient_is_closer(x, size, rounding, if step < 0 { -count } else { count })
+  }
 }
 
 inline spec fn distance(a: Int, b: Int) -> Int { max(a - b, b - a) }

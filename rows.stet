@@ -1,5 +1,6 @@
 // The loops that every slice call runs.
 
+import parallel
 import cpu/simd512
 import ./words { Word, one, zero }
 
@@ -68,15 +69,23 @@ inline fn map_row<T: Word, R: Plain + Equal, lanes>(
   for k in 0..lanes { out[at + k] = f(values[at + k]) }
 }
 
+pub inline spec fn is_within<T: Word>(x: T, low: T, high: T) -> Bool {
+  low.number() <= x.number() <= high.number()
+}
+
+spec fn is_first_outside<T: Word>(found: Int?, values: [T], low: T, high: T) -> Bool {
+  match found {
+    none => every x in values { is_within(x, low, high) }
+    some(index) => 0 <= index < values.size
+      and not is_within(values[index], low, high)
+      and every x in values[..index] { is_within(x, low, high) }
+  }
+}
+
 // Returns the position of the first value that's below `low` or above `high`.
 pub simd fn find_outside<T: Word>(values: [T], low: T, high: T) -> Int? {
   proved require low.number() <= 0 <= high.number()
-  claim match result {
-    none => every x in values { low.number() <= x.number() <= high.number() }
-    some(index) => 0 <= index < values.size
-      and not (low.number() <= values[index].number() <= high.number())
-      and every x in values[..index] { low.number() <= x.number() <= high.number() }
-  }
+  claim is_first_outside(result, values, low, high)
 
   simd512.enable()
   if T.bits <= 64 {
@@ -102,19 +111,18 @@ const least_bytes_for_threads = 1 << 20
 const huge_page_bytes = 2 << 20
 
 // Returns a list of the answers that `fill` writes for the values. A long one is cut into pieces,
-// which are shared among the cores. `fill` is told where its piece starts, and if it fails for
-// several, this fails as it did for the first.
-pub inline fn new_list<T: Word, R: Plain, E>(
+// which are shared among the cores.
+pub inline fn new_list<T: Word, R: Plain>(
   values: [T],
   blank: R,
-  fill: pure fn(Size, [T], edit [R]) fails E,
-) -> List<R> fails E {
+  fill: pure fn([T], edit [R]),
+) -> List<R> {
   require 8 <= T.bits <= 128
 
   value_bytes = T.bits / 8
   var out = List.filled(values.size, blank)
   if values.size < least_bytes_for_threads / value_bytes {
-    fill(0, values, edit out)
+    fill(values, edit out)
   } else {
     fill_in_pieces(values, edit out, min(values.size / 16, huge_page_bytes / value_bytes), fill)
   }
@@ -122,19 +130,49 @@ pub inline fn new_list<T: Word, R: Plain, E>(
   out
 }
 
-inline fn fill_in_pieces<T: Word, R: Plain, E>(
+inline fn fill_in_pieces<T: Word, R: Plain>(
   values: [T],
   edit out: [R],
   piece_size: Size,
-  fill: pure fn(Size, [T], edit [R]) fails E,
-) fails E {
+  fill: pure fn([T], edit [R]),
+) {
   require out.size == values.size
 
   // The runtime may divide as it hands out a piece, so that mustn't come to once for each value.
   proved require piece_size >= 4_096
 
-  out.parallel_chunks(
-    piece_size,
-    (at, edit piece) => fill(at, values[at..at + piece.size], edit piece),
-  )
+  out.parallel_chunks(piece_size, (at, edit piece) => fill(values[at..at + piece.size], edit piece))
+}
+
+const searched_piece_size = 65_536
+
+// The same as `find_outside`, but a slice that `new_list` would share among the cores is shared.
+pub fn find_outside_in_pieces<T: Word>(values: [T], low: T, high: T) -> Int? {
+  require 8 <= T.bits <= 128
+  proved require low.number() <= 0 <= high.number()
+  claim is_first_outside(result, values, low, high)
+
+  if values.size < least_bytes_for_threads / (T.bits / 8) { return find_outside(values, low, high) }
+  count = (values.size + searched_piece_size - 1) / searched_piece_size
+  are_within = parallel.filled_by(count, piece => is_piece_within(values, piece, low, high))
+  if are_within.has(false) { return find_outside(values, low, high) }
+
+  prove every piece in 0..count { are_within[piece] }
+  prove every i in 0..values.size { is_within(values[i], low, high) } by {
+    prove are_within[i / searched_piece_size]
+    prove is_piece_within(values, i / searched_piece_size, low, high)
+  }
+
+  none
+}
+
+inline fn is_piece_within<T: Word>(values: [T], piece: Int, low: T, high: T) -> Bool {
+  require 0 <= piece * searched_piece_size <= values.size
+  proved require low.number() <= 0 <= high.number()
+  claim if result {
+    every i, x in values { i / searched_piece_size != piece or is_within(x, low, high) }
+  }
+
+  at = piece * searched_piece_size
+  find_outside(values[at..min(at + searched_piece_size, values.size)], low, high) is none
 }

@@ -70,7 +70,7 @@ pub fn UnsignedDivisor.quotients(self, values: [T], rounding: Rounding = :toward
     result[i].number() == true_quotient(x.number(), @value.number(), rounding)
   }
 
-  new_list(values, zero<T>(), (_, piece, edit out) => @quotients_into(piece, edit out, rounding))
+  new_list(values, zero<T>(), (piece, edit out) => @quotients_into(piece, edit out, rounding))
 }
 
 // Returns each value's remainder, in a new list.
@@ -80,7 +80,7 @@ pub fn UnsignedDivisor.remainders(self, values: [T]) -> List<T> {
     result[i].number() == true_remainder(x.number(), @value.number(), :floor)
   }
 
-  new_list(values, zero<T>(), (_, piece, edit out) => @remainders_into(piece, edit out))
+  new_list(values, zero<T>(), (piece, edit out) => @remainders_into(piece, edit out))
 }
 
 // Returns each value's shortfall, in a new list.
@@ -90,7 +90,7 @@ pub fn UnsignedDivisor.shortfalls(self, values: [T]) -> List<T> {
     result[i].number() == -true_remainder(x.number(), @value.number(), :ceiling)
   }
 
-  new_list(values, zero<T>(), (_, piece, edit out) => @shortfalls_into(piece, edit out))
+  new_list(values, zero<T>(), (piece, edit out) => @shortfalls_into(piece, edit out))
 }
 
 // Has a loop for each form and rounding. `f` gets the rounding to use with the divisor's magnitude.
@@ -165,6 +165,8 @@ simd fn SignedDivisor.wrapping_quotients_into(
       or out[i].number() == true_quotient(x.number(), @value.number(), rounding)
   }
 
+  if rounding.is_nearest() { return @nearest_quotients_into(values, edit out, rounding) }
+
   prove every x in values {
     fits<T>(true_quotient(x.number(), @value.number(), rounding))
         == not (@is_minus_one() and x == least<T>())
@@ -173,9 +175,9 @@ simd fn SignedDivisor.wrapping_quotients_into(
           * true_quotient(x.number(), absolute(@value.number()), @mirrored(rounding))
   } by {
     mirroring_is_exact(x.number(), @value.number(), rounding)
+    quotient_is_no_larger(x.number(), absolute(@value.number()), @mirrored(rounding))
   }
 
-  if rounding.is_nearest() { return @nearest_quotients_into(values, edit out, rounding) }
   if takes_wide_rows(@form, values) {
     return answer_each(
       @reciprocal(),
@@ -261,7 +263,7 @@ pub fn SignedDivisor.quotients(self, values: [T], rounding: Rounding = :toward_z
   new_list(
     values,
     zero<T>(),
-    (_, piece, edit out) => @wrapping_quotients_into(piece, edit out, rounding),
+    (piece, edit out) => @wrapping_quotients_into(piece, edit out, rounding),
   )
 }
 
@@ -272,7 +274,7 @@ pub fn SignedDivisor.remainders(self, values: [T], rounding: Rounding = :toward_
     result[i].number() == true_remainder(x.number(), @value.number(), rounding)
   }
 
-  new_list(values, zero<T>(), (_, piece, edit out) => @remainders_into(piece, edit out, rounding))
+  new_list(values, zero<T>(), (piece, edit out) => @remainders_into(piece, edit out, rounding))
 }
 
 // Leaves out whichever half of the test every value would pass.
@@ -313,7 +315,7 @@ pub fn UnsignedDivisor.divisibility(self, values: [T]) -> List<Bool> {
   claim result.size == values.size
   claim every i, x in values { result[i] == (x.number() % @value.number() == 0) }
 
-  new_list(values, false, (_, piece, edit out) => @divisibility_into(piece, edit out))
+  new_list(values, false, (piece, edit out) => @divisibility_into(piece, edit out))
 }
 
 // Writes whether each value is a multiple of the divisor to the same position in `out`.
@@ -348,5 +350,5 @@ pub fn SignedDivisor.divisibility(self, values: [T]) -> List<Bool> {
   claim result.size == values.size
   claim every i, x in values { result[i] == (x.number() % @value.number() == 0) }
 
-  new_list(values, false, (_, piece, edit out) => @divisibility_into(piece, edit out))
+  new_list(values, false, (piece, edit out) => @divisibility_into(piece, edit out))
 }

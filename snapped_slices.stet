@@ -24,7 +24,7 @@ pub fn UnsignedDivisor.snap_each_into(
 
   claim if fails { out == old out }
 
-  @limits(rounding).refuse_outside(values, first_index: 0)
+  @limits(rounding).refuse_outside(values)
   @wrapping_snap_into(values, edit out, rounding)
 }
 
@@ -45,11 +45,9 @@ pub fn UnsignedDivisor.snap_each(self, values: [T], rounding: Rounding = :toward
     }
   }
 
-  limits = @limits(rounding)
-  new_list(values, zero<T>(), (at, piece, edit out) => {
-    limits.refuse_outside(piece, first_index: at)
-    @wrapping_snap_into(piece, edit out, rounding)
-  })
+  @limits(rounding).refuse_outside_in_pieces(values)
+  prove every x in values { @can_snap(x, rounding) }
+  new_list(values, zero<T>(), (piece, edit out) => @wrapping_snap_into(piece, edit out, rounding))
 }
 
 // A multiple that doesn't fit would wrap here, so callers refuse it first.
@@ -58,6 +56,11 @@ simd fn UnsignedDivisor.wrapping_snap_into(self, values: [T], edit out: [T], rou
   claim every i, x in values {
     not @can_snap(x, rounding)
       or out[i].number() == true_multiple(x.number(), @value.number(), rounding)
+  }
+
+  prove every x in values {
+    true_multiple(x.number(), @value.number(), rounding)
+      == x.number() - true_remainder(x.number(), @value.number(), rounding)
   }
 
   match rounding {
@@ -79,11 +82,19 @@ simd fn UnsignedDivisor.wrapping_snap_into(self, values: [T], edit out: [T], rou
 }
 
 inline fn UnsignedDivisor.snap_down(self, form: Form, x: T) -> T {
+  claim if form == @form {
+    result.number() == true_multiple(x.number(), @value.number(), :floor)
+  }
+
   if form is :shift { return x.minus(@above_multiple(form, :in_row, x)) }
   @floor(form, :in_row, x).times(@value)
 }
 
 inline fn UnsignedDivisor.snap_up(self, form: Form, x: T) -> T {
+  claim if form == @form {
+    wraps_to(true_multiple(x.number(), @value.number(), :ceiling), result)
+  }
+
   if form is :shift { return x.plus(@below_multiple(form, :in_row, x)) }
   @rounded(form, :in_row, :ceiling, x).times(@value)
 }
@@ -112,7 +123,7 @@ pub fn SignedDivisor.snap_each_into(
 
   claim if fails { out == old out }
 
-  @limits(rounding).refuse_outside(values, first_index: 0)
+  @limits(rounding).refuse_outside(values)
   @wrapping_snap_into(values, edit out, rounding)
 }
 
@@ -133,11 +144,9 @@ pub fn SignedDivisor.snap_each(self, values: [T], rounding: Rounding = :toward_z
     }
   }
 
-  limits = @limits(rounding)
-  new_list(values, zero<T>(), (at, piece, edit out) => {
-    limits.refuse_outside(piece, first_index: at)
-    @wrapping_snap_into(piece, edit out, rounding)
-  })
+  @limits(rounding).refuse_outside_in_pieces(values)
+  prove every x in values { @can_snap(x, rounding) }
+  new_list(values, zero<T>(), (piece, edit out) => @wrapping_snap_into(piece, edit out, rounding))
 }
 
 // A multiple that doesn't fit would wrap here, so callers refuse it first.
@@ -150,6 +159,14 @@ simd fn SignedDivisor.wrapping_snap_into(self, values: [T], edit out: [T], round
 
   // `signs` and `map_by_case` mirror the rounding for a negative divisor, which this undoes.
   mirrored = @mirrored(rounding)
+  prove @mirrored(mirrored) == rounding and mirrored.is_nearest() == rounding.is_nearest()
+  prove every x in values {
+    true_multiple(x.number(), @value.number(), rounding)
+        == true_multiple(x.number(), absolute(@value.number()), rounding)
+      and true_multiple(x.number(), @value.number(), rounding)
+        == x.number() - true_remainder(x.number(), absolute(@value.number()), rounding)
+  }
+
   if takes_wide_rows(@form, values) {
     signs = if rounding.is_nearest() { @nearest_signs(rounding) } else { @signs(mirrored) }
     answer_each(@reciprocal(), :signed_multiple(signs), values, edit out, n => T.from_u128(n))
@@ -161,15 +178,31 @@ simd fn SignedDivisor.wrapping_snap_into(self, values: [T], edit out: [T], round
 }
 
 inline fn SignedDivisor.snapped(self, form: Form, rounding: Rounding, x: T) -> T {
-  by = T.from_bits(magnitude(@value))
-  if form is not :shift { return @by_multiplying(:in_row, rounding, x).times(by) }
+  claim if form == @form {
+    wraps_to(true_multiple(x.number(), absolute(@value.number()), rounding.start()), result)
+  }
 
-  low_bits = by.minus(one<T>())
+  if form is not :shift {
+    quotient = @by_multiplying(:in_row, rounding, x)
+    factor = T.from_bits(magnitude(@value))
+    prove if @form is :multiply { factor.number() == absolute(@value.number()) }
+    return quotient.times(factor)
+  }
+
+  low_bits = one<T>().shift_left(@shift).minus(one<T>())
   raised = match rounding {
     :ceiling => x.plus(low_bits)
     :toward_zero => x.plus(sign_mask(x).masked(low_bits))
     else => x
   }
 
+  spec size = 1 << @shift
+  prove low_bits.number() == size - 1
+  spec is_up = rounding is :ceiling or (rounding is :toward_zero and x.number() < 0)
+  spec exact = if is_up { x.number() + size - 1 } else { x.number() }
+  proof mask_gives_modulo(sign_mask(x), low_bits, @shift)
+  proof mask_gives_modulo(raised, low_bits, @shift)
+  proof masking_snaps(x.number(), size, rounding.start(), exact)
+  proof wrapping_keeps_low_bits(raised.number(), exact, @shift, T.bits)
   raised.minus(raised.masked(low_bits))
 }

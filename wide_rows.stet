@@ -58,18 +58,22 @@ spec fn bias_for(rounding: Rounding, by: Int, is_below_zero: Bool) -> Int {
 // Whether the job was made for a divisor whose magnitude is `by`.
 pub spec fn Job.suits(self, by: Int) -> Bool {
   match self {
-    :signed_quotient(signs) | :signed_remainder(signs) | :signed_multiple(signs) => {
-      signs.bias_if_positive.value() == bias_for(signs.rounding, by, false)
-        and signs.bias_if_negative.value() == bias_for(signs.rounding, by, true)
-        and signs.has_ties_to_even == (signs.rounding == :half_even and by % 2 == 0)
-        and by <= 1 << 127
-    }
-    :nearest(cutoffs) | :multiple(cutoffs) => {
-      cutoffs.if_even.value() == cutoff_for(cutoffs.rounding, by, false)
-        and cutoffs.if_odd.value() == cutoff_for(cutoffs.rounding, by, true)
-    }
+    :signed_quotient(signs) | :signed_remainder(signs) | :signed_multiple(signs) => signs.suit(by)
+    :nearest(cutoffs) | :multiple(cutoffs) => cutoffs.suit(by)
     else => true
   }
+}
+
+spec fn Signs.suit(self, by: Int) -> Bool {
+  @bias_if_positive.value() == bias_for(@rounding, by, false)
+    and @bias_if_negative.value() == bias_for(@rounding, by, true)
+    and @has_ties_to_even == (@rounding == :half_even and by % 2 == 0)
+    and by <= 1 << 127
+}
+
+spec fn Cutoffs.suit(self, by: Int) -> Bool {
+  @if_even.value() == cutoff_for(@rounding, by, false)
+    and @if_odd.value() == cutoff_for(@rounding, by, true)
 }
 
 // What true division by `by` gives for x, in two's complement.
@@ -100,6 +104,7 @@ spec fn low_bits(n: Int) -> U128 {
 
   claim if 0 <= n < 1 << 128 { result.value() == n }
   claim if -(1 << 128) <= n < 0 { result.value() == n + (1 << 128) }
+  claim if 1 << 128 <= n < 2 << 128 { result.value() == n - (1 << 128) }
 
   bits = words.modulo(n, 1 << 128)
   U128 { high: u64(bits / (1 << 64)), low: u64(bits % (1 << 64)) }
@@ -118,15 +123,26 @@ inline fn fitted(length: Length, n: U128) -> U128 {
   if length.is_narrow() { U128 { low: n.low } } else { n }
 }
 
-// Whether to add 1 to a quotient that was rounded down and left `rest`.
-inline fn Cutoffs.raises(self, length: Length, quotient: U128, rest: U128) -> Bool {
-  is_less(fitted(length, choose((quotient.low & 1) == 1, @if_odd, @if_even)), rest)
-}
+// Returns the rounded quotient of x and its multiple, given the quotient that's rounded down.
+inline fn Cutoffs.round(
+  self,
+  length: Length,
+  by: U128,
+  x: U128,
+  quotient: U128,
+  rest: U128,
+) -> (U128, U128) {
+  proved require is_division(x.value(), by.value(), quotient.value(), rest.value())
+  proved require @suit(by.value()) and (not length.is_narrow() or by.value() < 1 << 63)
+  claim result.0 == low_bits(true_quotient(x.value(), by.value(), @rounding))
+  claim result.1 == low_bits(x.value() - true_remainder(x.value(), by.value(), @rounding))
 
-// Takes back a step if a tie has made the quotient of a size odd.
-inline fn Signs.untied(self, by: U128, quotient: U128, rest: U128) -> (U128, U128) {
-  goes_back = @has_ties_to_even & is_zero(rest) & ((quotient.low & 1) == 1)
-  (U128 { ..quotient, low: quotient.low -% u64(goes_back) }, choose(goes_back, by, rest))
+  proof cutoff_decides(x.value(), by.value(), @rounding, quotient.value(), rest.value())
+  is_odd = (quotient.low & 1) == 1
+  prove is_odd == (quotient.value() % 2 == 1)
+  is_up = is_less(fitted(length, choose(is_odd, @if_odd, @if_even)), rest)
+  prove is_up == (rest.value() > cutoff_for(@rounding, by.value(), is_odd))
+  (add(quotient, U128 { low: u64(is_up) }), add(subtract(x, rest), choose(is_up, by, u128.zero)))
 }
 
 inline fn Signs.bias(self, length: Length, x: U128) -> U128 {
@@ -155,6 +171,38 @@ inline fn Signs.remainder(self, length: Length, x: U128, rest: U128) -> U128 {
   U128 { high: u64.wrap(Int.wrap(left.low) >> 63), low: left.low }
 }
 
+// Returns the quotient and the remainder of x, given those of its size.
+inline fn Signs.round(
+  self,
+  length: Length,
+  by: U128,
+  x: U128,
+  quotient: U128,
+  rest: U128,
+) -> (U128, U128) {
+  spec signed = x.wrap_to_i128()
+  proved require is_division(
+    biased_size(signed, by.value(), @rounding),
+    by.value(),
+    quotient.value(),
+    rest.value(),
+  )
+  proved require @suit(by.value()) and (not length.is_narrow() or by.value() < 1 << 63)
+  claim result.0 == low_bits(
+    (if @is_divisor_negative { -1 } else { 1 }) * true_quotient(signed, by.value(), @rounding)
+  )
+  claim result.1 == low_bits(true_remainder(signed, by.value(), @rounding))
+
+  proof signed_answers(signed, by.value(), @rounding, quotient.value(), rest.value())
+  prove @bias(length, x).value() == bias_for(@rounding, by.value(), signed < 0)
+  is_odd = (quotient.low & 1) == 1
+  prove is_odd == (quotient.value() % 2 == 1)
+  goes_back = @has_ties_to_even & is_zero(rest) & is_odd
+  untied = U128 { ..quotient, low: quotient.low -% u64(goes_back) }
+  prove untied.value() == if goes_back { quotient.value() - 1 } else { quotient.value() }
+  (@quotient(x, untied), @remainder(length, x, choose(goes_back, by, rest)))
+}
+
 // Returns the unsigned number to divide for x.
 inline fn Job.size_of(self, length: Length, x: U128) -> U128 {
   match self {
@@ -173,37 +221,44 @@ inline fn Job.answer(self, by: Reciprocal, length: Length, x: U128, scaled: U128
 
   (quotient, rest) = by.divide(length, @size_of(length, x), scaled)
   proof estimates.length_suits_divisor(by, length)
+  proof unsigned_answers(
+    @size_of(length, x).value(),
+    by.divisor.value(),
+    quotient.value(),
+    rest.value(),
+  )
   proof if self is :signed_quotient(signs) | :signed_remainder(signs) | :signed_multiple(signs) {
     size_is_biased(self, signs, by.divisor.value(), length, x)
-    signed_answers(
-      x.wrap_to_i128(),
-      by.divisor.value(),
-      signs.rounding,
-      quotient.value(),
-      rest.value(),
-    )
-  } else {
-    unsigned_answers(x.value(), by.divisor.value(), quotient.value(), rest.value())
   }
 
-  match self {
+  divisor = fitted(length, by.divisor)
+  prove divisor == by.divisor
+  answer = match self {
     :floor => quotient
     :ceiling => add(quotient, U128 { low: u64(not is_zero(rest)) })
-    :nearest(cutoffs) => add(quotient, U128 { low: u64(cutoffs.raises(length, quotient, rest)) })
+    :nearest(cutoffs) => cutoffs.round(length, divisor, x, quotient, rest).0
     :remainder => rest
     :shortfall => fitted(length, choose(is_zero(rest), rest, subtract(by.divisor, rest)))
-    :multiple(cutoffs) => {
-      step = choose(cutoffs.raises(length, quotient, rest), fitted(length, by.divisor), u128.zero)
-      add(subtract(x, rest), step)
-    }
-    :signed_quotient(signs) => signs.quotient(x, signs.untied(by.divisor, quotient, rest).0)
-    :signed_remainder(signs) =>
-      signs.remainder(length, x, signs.untied(fitted(length, by.divisor), quotient, rest).1)
-    :signed_multiple(signs) => subtract(
-      x,
-      signs.remainder(length, x, signs.untied(fitted(length, by.divisor), quotient, rest).1),
-    )
+    :multiple(cutoffs) => cutoffs.round(length, divisor, x, quotient, rest).1
+    :signed_quotient(signs) => signs.round(length, divisor, x, quotient, rest).0
+    :signed_remainder(signs) => signs.round(length, divisor, x, quotient, rest).1
+    :signed_multiple(signs) => subtract(x, signs.round(length, divisor, x, quotient, rest).1)
   }
+
+  spec truth = @true_answer(by.divisor.value(), x)
+  prove if self is :floor | :remainder { answer == truth }
+  prove if self is :ceiling { answer == truth }
+  prove if self is :shortfall { answer == truth }
+  prove if self is :nearest(_) { answer == truth }
+  prove if self is :multiple(_) { answer == truth }
+  prove if self is :signed_quotient(_) { answer == truth }
+  prove if self is :signed_remainder(_) { answer == truth }
+  proof if self is :signed_multiple(signs) {
+    remainder_leaves_multiple(x, by.divisor.value(), signs.rounding)
+  }
+
+  prove if self is :signed_multiple(_) { answer == truth }
+  answer
 }
 
 // Some U128s, with their digits apart so that a vector can load eight of either.

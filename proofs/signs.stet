@@ -58,7 +58,7 @@ proof fn roundings_by_floor(x: Int, by: Int) {
 }
 
 proof fn stepping_rounds(x: Int, by: Int, rounding: Rounding, step: Int) {
-  require by > 0
+  require by > 0, not rounding.is_nearest()
   require step == if rounding is :ceiling or (rounding is :toward_zero and x < 0) { 1 } else { 0 }
   claim true_quotient(x, by, rounding) == true_quotient(x - step, by, :floor) + step
 }

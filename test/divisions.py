@@ -15,7 +15,8 @@ import sys
 from dataclasses import dataclass, field
 
 # Five unsigned types have five calls that return a list, and five signed types have four.
-LIST_CALLS = 5 * 5 + 5 * 4
+# Each type's `snap_each` has a second loop, which looks for an overflow.
+PARALLEL_LOOPS = 5 * 5 + 5 * 4 + 10
 
 # The runtime's own work, which is never given a value to divide.
 NOT_FOLLOWED = re.compile(
@@ -101,14 +102,14 @@ def check(functions):
     refuse("an _into call divides", divisions_in(reached_from(functions, "fill_buffers")))
 
     for_lists = reached_from(functions, "make_lists")
-    if sum(each.name.startswith("helper.run_pass") for each in for_lists) != LIST_CALLS:
+    if sum(each.name.startswith("helper.run_pass") for each in for_lists) != PARALLEL_LOOPS:
         sys.exit("the code that fills a long list's pieces wasn't found for every call")
 
-    # `parallel_chunks` divides once to count the pieces, by one of two instructions.
+    # Each loop divides once to count the pieces, by one of two instructions.
     divisions = divisions_in(for_lists)
     others = [each for each in divisions if "/parallel_loops.stet:" not in each]
     refuse("a call that returns a list divides", others)
-    if len(divisions) > 2 * LIST_CALLS:
+    if len(divisions) > 2 * PARALLEL_LOOPS:
         refuse("the calls that return a list divide more than counting pieces takes", divisions)
 
 
