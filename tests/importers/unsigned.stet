@@ -1,7 +1,7 @@
 // A program that relies on the answer of every unsigned call. test/import.sh proves it in another
 // project, with each type in turn as `Value`.
 
-import divisor { Rounding, Unsigned, UnsignedDivisor, true_quotient, true_remainder }
+import divisor { Rounding, Unsigned, UnsignedDivisor, true_multiple, true_quotient, true_remainder }
 
 type Value = u8
 
@@ -58,7 +58,31 @@ fn answer_three_ways<T: Unsigned>(
   ]
 }
 
+fn snap_three_ways<T: Unsigned>(
+  by: UnsignedDivisor<T>,
+  xs: [T],
+  i: Size,
+  rounding: Rounding,
+) -> [T; 3] {
+  require i < xs.size
+  claim never panics
+  claim terminates
+  claim fails == any x in xs { not by.can_snap(x, rounding) }
+  claim if succeeds {
+    every multiple in result {
+      multiple.number() == true_multiple(xs[i].number(), by.value.number(), rounding)
+    }
+  }
+
+  var multiples = copy xs
+  by.snap_each_into(xs, edit multiples, rounding)
+  [multiples[i], by.snap_each(xs, rounding)[i], by.snap(xs[i], rounding)]
+}
+
 fn main() {
   xs = List<Value>()
-  for i, x in xs { _ = answer_three_ways(x, xs, i, :floor) }
+  for i, x in xs {
+    _ = answer_three_ways(x, xs, i, :floor)
+    _ = snap_three_ways(UnsignedDivisor<Value>.new(x), xs, i, :half_even)
+  }
 }
