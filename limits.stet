@@ -120,8 +120,16 @@ inline fn furthest<T: Unsigned>(rounding: Rounding, by: T, end: T, steps: T) -> 
 
   last_multiple = steps.times(by)
   prove last_multiple.number() == steps.number() * by.number()
-  most = cutoff(rounding, by, is_odd: steps.masked(one<T>()) == one<T>())
-  if most < end.minus(last_multiple) { last_multiple.plus(most) } else { end }
+  proof mask_gives_modulo(steps, one<T>(), 1)
+  is_odd = steps.masked(one<T>()) == one<T>()
+  prove is_odd == (steps.number() % 2 == 1)
+  most = cutoff(rounding, by, is_odd)
+  prove limit == last_multiple.number() + most.number()
+  room = end.minus(last_multiple)
+  prove room.number() == end.number() - last_multiple.number()
+  last = if most < room { last_multiple.plus(most) } else { end }
+  prove last.number() == min(limit, end.number())
+  last
 }
 
 // The greatest remainder with which an unsigned quotient is rounded down.

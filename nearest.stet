@@ -89,6 +89,7 @@ inline fn SignedDivisor.nearest(
 
   by = magnitude(@value)
   low_bits = by.minus(one<T.Bits>())
+  prove by.number() == size and low_bits.number() == size - 1
   rest = if is_masked(form, place) {
     x.to_bits().masked(low_bits)
   } else {
@@ -99,6 +100,14 @@ inline fn SignedDivisor.nearest(
   proof quotient_is_no_larger(x.number(), size, rounding)
   proof mask_gives_modulo(x.to_bits(), low_bits, @shift)
   proof wrapping_keeps_low_bits(x.number(), x.to_bits().number(), @shift, T.bits)
+  prove if @form is :shift {
+    x.to_bits().masked(low_bits).number() == words.modulo(x.number(), size)
+  }
+
+  prove if floor.number() == true_quotient(x.number(), size, :floor) {
+    @minus_multiple(x, floor).number() == words.modulo(x.number(), size)
+  }
+
   prove if form == @form and floor.number() == true_quotient(x.number(), size, :floor) {
     rest.number() == words.modulo(x.number(), size)
   }

@@ -166,6 +166,7 @@ simd fn SignedDivisor.wrapping_quotients_into(
   }
 
   if rounding.is_nearest() { return @nearest_quotients_into(values, edit out, rounding) }
+  prove @mirrored(rounding).start() == @mirrored(rounding)
 
   prove every x in values {
     fits<T>(true_quotient(x.number(), @value.number(), rounding))

@@ -169,6 +169,7 @@ simd fn SignedDivisor.wrapping_snap_into(self, values: [T], edit out: [T], round
 
   if takes_wide_rows(@form, values) {
     signs = if rounding.is_nearest() { @nearest_signs(rounding) } else { @signs(mirrored) }
+    prove signs.rounding == rounding
     answer_each(@reciprocal(), :signed_multiple(signs), values, edit out, n => T.from_u128(n))
   } else if rounding.is_nearest() {
     @map_nearest(values, edit out, rounding, (x, (_, rest)) => x.minus(rest))
@@ -182,27 +183,35 @@ inline fn SignedDivisor.snapped(self, form: Form, rounding: Rounding, x: T) -> T
     wraps_to(true_multiple(x.number(), absolute(@value.number()), rounding.start()), result)
   }
 
-  if form is not :shift {
-    quotient = @by_multiplying(:in_row, rounding, x)
-    factor = T.from_bits(magnitude(@value))
-    prove if @form is :multiply { factor.number() == absolute(@value.number()) }
-    return quotient.times(factor)
+  if form is :shift { return @snapped_by_masking(rounding, x) }
+  quotient = @by_multiplying(:in_row, rounding, x)
+  factor = T.from_bits(magnitude(@value))
+  prove if @form is :multiply {
+    true_multiple(x.number(), absolute(@value.number()), rounding.start())
+      == quotient.number() * factor.number()
   }
+
+  quotient.times(factor)
+}
+
+inline fn SignedDivisor.snapped_by_masking(self, rounding: Rounding, x: T) -> T {
+  claim wraps_to(true_multiple(x.number(), 1 << @shift, rounding.start()), result)
 
   low_bits = one<T>().shift_left(@shift).minus(one<T>())
-  raised = match rounding {
-    :ceiling => x.plus(low_bits)
-    :toward_zero => x.plus(sign_mask(x).masked(low_bits))
-    else => x
+  prove low_bits.number() == (1 << @shift) - 1
+  proof mask_gives_modulo(sign_mask(x), low_bits, @shift)
+  proof roundings_by_floor(x.number(), 1 << @shift)
+  bias = match rounding {
+    :floor | :half_even | :half_up => zero<T>()
+    :ceiling => low_bits
+    :toward_zero => sign_mask(x).masked(low_bits)
   }
 
-  spec size = 1 << @shift
-  prove low_bits.number() == size - 1
-  spec is_up = rounding is :ceiling or (rounding is :toward_zero and x.number() < 0)
-  spec exact = if is_up { x.number() + size - 1 } else { x.number() }
-  proof mask_gives_modulo(sign_mask(x), low_bits, @shift)
-  proof mask_gives_modulo(raised, low_bits, @shift)
-  proof masking_snaps(x.number(), size, rounding.start(), exact)
+  raised = x.plus(bias)
+  spec exact = x.number() + bias.number()
+  proof masking_snaps(x.number(), 1 << @shift, rounding.start(), exact)
   proof wrapping_keeps_low_bits(raised.number(), exact, @shift, T.bits)
+  proof mask_gives_modulo(raised, low_bits, @shift)
+  prove raised.masked(low_bits).number() == words.modulo(exact, 1 << @shift)
   raised.minus(raised.masked(low_bits))
 }

@@ -29,6 +29,10 @@ pub inline fn SignedDivisor.snap(self, x: T, rounding: Rounding = :toward_zero) 
 
   // `remainder` mirrors the rounding for a negative divisor, which mirroring it here undoes.
   rest = @remainder(x, @mirrored(rounding))
+  proof mirroring_is_exact(x.number(), @value.number(), @mirrored(rounding))
+  proof multiple_is_near(x.number(), absolute(@value.number()), rounding)
+  prove true_multiple(x.number(), @value.number(), rounding) == x.number() - rest.number()
+  prove if rounding is :toward_zero { fits<T>(x.number() - rest.number()) }
   multiple = x.minus(rest)
   has_wrapped = (multiple > x) != (rest < zero<T>())
   if (rounding is not :toward_zero) & has_wrapped { fail MultipleOverflow {} }

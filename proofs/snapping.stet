@@ -44,7 +44,6 @@ proof fn masking_snaps(x: Int, by: Int, rounding: Rounding, raised: Int) {
   require raised
     == if rounding is :ceiling or (rounding is :toward_zero and x < 0) { x + by - 1 } else { x }
   claim true_multiple(x, by, rounding) == raised - words.modulo(raised, by)
-  claim words.modulo(-1, by) == by - 1 and words.modulo(0, by) == 0
 
   roundings_by_floor(x, by)
   remainders_are_small(raised, by)
