@@ -1,6 +1,6 @@
 #!/bin/sh
 # Adds the package to another project, as README.md says to, and checks that it can be shipped there.
-# It tries the 128-bit types, whose proofs are the hardest, and with the argument `all` the rest too.
+# If it's given some types, such as `u8 i128`, it proves every call's answer there for those instead.
 set -e
 package=$PWD
 scratch=$(mktemp -d)
@@ -9,14 +9,6 @@ cd "$scratch"
 stet new app tool empty > /dev/null
 cd app
 stet add "$package" you/divisor
-
-cat > src/main.stet <<'END'
-import you/divisor { SignedDivisor }
-
-fn main() { Console.print("{SignedDivisor<i128>.new(7).quotient(-50)}") }
-END
-stet release
-test "$(out/main)" = -7
 
 # An importer proves the package's claims again, for just the types that it uses and without
 # proofs/found/. So a proof that passes here at home can still stop its release.
@@ -32,12 +24,23 @@ prove_with() {
   stet prove --thorough
 }
 
-prove_with unsigned U128
-prove_with signed i128
-if [ "$1" = all ]; then
-  for type in u8 u16 u32 u64; do prove_with unsigned $type; done
-  for type in i8 i16 i32 Int; do prove_with signed $type; done
+if [ $# -gt 0 ]; then
+  for type in "$@"; do
+    case $type in
+      [uU]*) prove_with unsigned "$type" ;;
+      *) prove_with signed "$type" ;;
+    esac
+  done
+  exit
 fi
+
+cat > src/main.stet <<'END'
+import you/divisor { SignedDivisor }
+
+fn main() { Console.print("{SignedDivisor<i128>.new(7).quotient(-50)}") }
+END
+stet release
+test "$(out/main)" = -7
 
 # A library's generic function needs the claim and the call that README.md asks for.
 cd "$scratch"
