@@ -85,11 +85,14 @@ i128 is Cell {
 
 type Job = quotients(Rounding) | remainders(Rounding) | shortfalls | divisibility
 
-const unsigned_jobs: List<Job> = Rounding.all.map(rounding => Job.quotients(rounding))
+// The load stays the same from one version to the next. steps.stet times the nearest roundings.
+const roundings: List<Rounding> = [:floor, :ceiling, :toward_zero]
+
+const unsigned_jobs: List<Job> = roundings.map(rounding => Job.quotients(rounding))
   + [:remainders(:floor), :shortfalls, :divisibility]
 
-const signed_jobs: List<Job> = Rounding.all.map(rounding => Job.quotients(rounding))
-  + Rounding.all.map(rounding => Job.remainders(rounding))
+const signed_jobs: List<Job> = roundings.map(rounding => Job.quotients(rounding))
+  + roundings.map(rounding => Job.remainders(rounding))
   + [:divisibility]
 
 // The buffers that are reused for answers.
