@@ -1,6 +1,7 @@
 # divisor
 Divides many values by one number that's only known at run time. It studies the divisor once, and
-after that each quotient, remainder and divisibility test takes only multiplications and shifts.
+after that each quotient, remainder and divisibility test takes only multiplications and shifts. So
+does snapping a value to a multiple of that number.
 
 Add it with `stet add DIR you/divisor`, where DIR is this folder.
 
@@ -19,6 +20,16 @@ fn main() {
   var weeks = [0; 3]
   week.quotients_into([-8, 6, 700], edit weeks)
   Console.print("{weeks}")  // [-1, 0, 100]
+
+  minute = SignedDivisor<Int>.new(60)
+  Console.print("{minute.quotients([-100, 90, 150], :half_even)}")  // [-2, 2, 2]
+
+  // Snapping gives the multiple itself. Here, that's where each second's minute starts.
+  Console.print("{minute.snap_each([-61, 0, 59, 150], :floor)}")  // [-120, 0, 0, 120]
+  Console.print("{page.snap(250, :ceiling)}")  // 300
+  _ = page.snap(4_294_967_201, :ceiling) catch e {
+    Console.print("{e}")  // the multiple doesn't fit in its type
+  }
 }
 ```
 
@@ -39,12 +50,22 @@ it a claim, such as `claim terminates`, and put the call in the library's proved
 | `remainder(x, rounding)` | `remainders` | `x - quotient * divisor`. An unsigned one takes no rounding, and is that of `%` |
 | `shortfall(x)` | `shortfalls` | Unsigned only: how far x is below the next multiple, or 0. Rounding up leaves minus this much |
 | `divides(x)` | `divisibility` | Whether x is a multiple of the divisor |
+| `snap(x, rounding)` | `snap_each` | x rounded to a multiple of the divisor |
 
 - A rounding is `:floor` (down), `:ceiling` (up) or `:toward_zero`, which is the default, as for `/`.
+  `:half_even` and `:half_up` go to the nearest. On a tie, the first takes the even quotient, and
+  the second the one that's further from zero. They leave at most half the divisor, either way.
+- A snap rounds in the value's own direction, whatever the divisor's sign, so `:floor` gives the
+  greatest multiple that isn't above x. On a tie, `:half_even` takes the multiple that's an even
+  number of steps from zero.
 - A slice call returns a new list. Add `_into` to its name to fill a buffer of yours. A buffer of
   another length is a bug, and panics.
-- Only the least signed value divided by -1 overflows. `quotient` then fails with `Overflow`, and the
-  slice calls with `OverflowAt { index }`, before they write anything. Its remainder is 0.
+- The only quotient that overflows is the least signed value's by -1. `quotient` then fails with
+  `Overflow`, and the slice calls with `OverflowAt { index }`, before they write anything. Its
+  remainder is 0.
+- A multiple can be past either end of the type, signed or unsigned. `snap` then fails with
+  `MultipleOverflow`, and the slice calls with `MultipleOverflowAt { index }`, before they write
+  anything. Snapping toward zero never fails.
 
 ## Forms
 A divisor's `form` says which of these it chose. T has N bits, and s is the position of the
@@ -73,6 +94,22 @@ quarter or more. A slice of 1,000 values stays in the cache, and one of 10 milli
 | u64, Int | 4.4 | 0.6, 0.6 | 1.3, 1.2 |
 | U128, i128 | 8.6, 13 | 2.8, 4.2 | 2.7, 4.3 |
 
+These are nanoseconds for each of 4 million values, with a divisor of 60, into a buffer unless it
+says otherwise. In brackets is the time to do the same by hand, with the other calls and a `simd`
+loop.
+
+| Type | Nearest quotient | Snap toward zero | Checked snap | Checked snap, new list |
+|-|-:|-:|-:|-:|
+| u8, i8 | 0.08, 0.15 (0.3) | 0.08, 0.09 | 0.12 (0.15) | 0.08 (0.14) |
+| u16, i16 | 0.17 (0.7, 0.9) | 0.16 | 0.23 (0.32) | 0.16 (0.28) |
+| u32, i32 | 0.4 (1.5) | 0.36 | 0.5 (1.5) | 0.36 (1.4) |
+| u64, Int | 1.0, 1.3 (3.5, 4.6) | 0.9, 1.3 | 1.3, 2.0 (2.4, 3.1) | 1.5 (2.7) |
+| U128, i128 | 3.2, 4.0 (10, 12) | 3.1, 4.1 | 5.2, 6.0 (7.8, 8.6) | 2.7 (6.3) |
+
+- A checked snap is one whose rounding could overflow, so it looks through the values before it
+  writes. These are `:ceiling` for the unsigned types and `:floor` for the signed. Multiplying back
+  by hand with no check at all is a little slower at this size, but up to a sixth quicker on 1,000
+  values of 8, 16 or 128 bits.
 - A call that returns a new list shares its work among the cores once its input takes 1 MiB.
   `STET_CORES=1` stops that, and Stet keeps it on one core in a server's request. Such a call does a
   few divisions to count its pieces and share them out, but none for each value.
@@ -81,21 +118,25 @@ quarter or more. A slice of 1,000 values stays in the cache, and one of 10 milli
 - The loops were tuned for AVX-512. With only AVX2, 64-bit and 128-bit slices take about half as
   long again. No other processor has been timed.
 
-To time every call on your machine: `stet build bench/main.stet -o tmp/bench && tmp/bench`.
-bench/load.stet times a whole program that buckets columns of numbers.
+To time the calls on your machine: `stet build bench/main.stet -o tmp/bench && tmp/bench`.
+bench/steps.stet makes the second table, and bench/load.stet times a whole program that buckets
+columns of numbers.
 
 ## What's proved
 For all ten types, every divisor and every value:
 - Each quotient, remainder and shortfall equals that of true division on unbounded integers, in each
   rounding, and a value is called divisible exactly when it's a multiple. That holds for one value,
   and for each position of a slice of any length.
+- No whole number is closer to the true quotient than a nearest one, and a tie goes as you asked.
+- A snapped value is a multiple that's less than one step from the value, and the one that the
+  rounding calls for, whatever the divisor's sign. That also holds for each position of a slice.
 - A divisor's form is always within the error bound that covers its whole type. The rough products
   of a 128-bit slice never lose more than its correction makes up, for a divisor of any length.
 - An unsigned divisor takes the first form in the table whose condition holds, and no multiplier
   would bring a shorter one within its bound. A signed one shifts if its magnitude is a power of
   two, and otherwise multiplies with no correction.
-- `new` fails exactly for zero, and a quotient exactly when it doesn't fit. A slice's failure gives
-  the first such position, and leaves the buffer as it was.
+- `new` fails exactly for zero, and a quotient or a snap exactly when its answer doesn't fit. A
+  slice's failure gives the first such position, and leaves the buffer as it was.
 - No call loops forever, or panics unless a buffer has the wrong length or memory runs out.
 - `new`, the calls for one value and the `_into` calls don't allocate, and stay on your thread.
 
@@ -106,15 +147,16 @@ tests/divisions/calls.stet.
 That a buffer is as long as the input is checked at run time, on every `_into` call.
 
 ## What's only tested
-- The optimized machine code. test/sweep.sh checks its answers with and without AVX-512, and
-  slow/sweep-all.sh on every pair of 16-bit values. The tests also compare every type with big
-  integers. None of them runs the copy for processors without AVX2, or a build for another machine.
+- The optimized machine code. test/sweep.sh and test/sweep-no-avx512.sh check its answers with and
+  without AVX-512, and slow/sweep-all.sh on every pair of 16-bit values. The tests also compare
+  every type with big integers. None of them runs the copy for processors without AVX2, or a build
+  for another machine.
 - That no division is done for each value. test/divisions.py follows the optimized x86-64 code of
-  every call, for all ten types and in each processor's copy, and allows only the division that
-  counts a long new list's pieces. It doesn't read the runtime's code for memory, threads and
+  every call, for all ten types and in each processor's copy, and allows only the divisions that
+  count a long new list's pieces. It doesn't read the runtime's code for memory, threads and
   panics, which may divide as it hands out a piece. The size that's chosen for the pieces is proved
-  to be at least 4,096 values. The script needs Python, and is skipped without x86-64 Linux and
-  objdump.
+  to be at least 4,096 values, and those that are searched for an overflow have 65,536. The script
+  needs Python, and is skipped without x86-64 Linux and objdump.
 - That the default rounding is toward zero, and that a buffer of another length panics.
 - That the proofs also pass in your project, whose release does them again for the types that it
-  uses. test/import.sh tries the 128-bit types, and slow/import-all.sh all ten.
+  uses. The import scripts in test/ try the 128-bit types, and slow/import-all.sh all ten.

@@ -1,6 +1,6 @@
 #!/bin/sh
 # Adds the package to another project, as README.md says to, and checks that it can be shipped there.
-# If it's given some types, such as `u8 i128`, it proves every call's answer there for those instead.
+# Given some types, such as `u8 i128`, it proves every call's answer there for those instead.
 set -e
 package=$PWD
 scratch=$(mktemp -d)
