@@ -186,11 +186,16 @@ inline fn SignedDivisor.snapped(self, form: Form, rounding: Rounding, x: T) -> T
   if form is :shift { return @snapped_by_masking(rounding, x) }
   quotient = @by_multiplying(:in_row, rounding, x)
   factor = T.from_bits(magnitude(@value))
-  prove if @form is :multiply {
-    true_multiple(x.number(), absolute(@value.number()), rounding.start())
-      == quotient.number() * factor.number()
-  }
 
+  // Without these steps, the proof for i128 fails in some programs that import it.
+  prove if @form is :multiply { factor.number() == absolute(@value.number()) }
+  proof product_is_multiple(
+    x.number(),
+    absolute(@value.number()),
+    rounding.start(),
+    quotient.number(),
+    factor.number(),
+  )
   quotient.times(factor)
 }
 

@@ -8,6 +8,13 @@ proof fn multiple_is_near(x: Int, by: Int, rounding: Rounding) {
   claim if x < 0 { multiple <= 0 } else { multiple >= 0 }
 }
 
+proof fn product_is_multiple(x: Int, by: Int, rounding: Rounding, quotient: Int, factor: Int) {
+  require by > 0
+  claim if quotient == true_quotient(x, by, rounding) and factor == by {
+    true_multiple(x, by, rounding) == quotient * factor
+  }
+}
+
 proof fn negating_is_opposite(x: Int, by: Int, rounding: Rounding) {
   require by > 0
   claim true_multiple(x, by, rounding) == -true_multiple(-x, by, rounding.opposite())
