@@ -108,22 +108,8 @@ inline fn SignedDivisor.nearest(
     @minus_multiple(x, floor).number() == words.modulo(x.number(), size)
   }
 
-  prove if form == @form and floor.number() == true_quotient(x.number(), size, :floor) {
-    rest.number() == words.modulo(x.number(), size)
-  }
-
   prove (floor.to_bits().number() % 2 == 1) == (floor.number() % 2 != 0)
   is_up = is_raised(rounding, by, floor.to_bits(), rest, is_negative: x < zero<T>())
-  prove if form == @form
-      and rounding.is_nearest()
-      and floor.number() == true_quotient(x.number(), size, :floor) {
-    true_quotient(x.number(), size, rounding)
-        == (if is_up { floor.number() + 1 } else { floor.number() })
-      and true_remainder(x.number(), size, rounding)
-        == (if is_up { rest.number() - size } else { rest.number() })
-      and fits<T>(true_remainder(x.number(), size, rounding))
-  }
-
   (floor.plus(T.from_bool(is_up)), T.from_bits(rest.minus(by.unless(not is_up))))
 }
 

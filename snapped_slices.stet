@@ -183,7 +183,19 @@ inline fn SignedDivisor.snapped(self, form: Form, rounding: Rounding, x: T) -> T
     wraps_to(true_multiple(x.number(), absolute(@value.number()), rounding.start()), result)
   }
 
-  if form is :shift { return @snapped_by_masking(rounding, x) }
+  prove if @form is :shift { absolute(@value.number()) == 1 << @shift }
+  if form is :shift {
+    @snapped_by_masking(rounding, x)
+  } else {
+    @snapped_by_multiplying(rounding, x)
+  }
+}
+
+inline fn SignedDivisor.snapped_by_multiplying(self, rounding: Rounding, x: T) -> T {
+  claim if @form is :multiply {
+    wraps_to(true_multiple(x.number(), absolute(@value.number()), rounding.start()), result)
+  }
+
   quotient = @by_multiplying(:in_row, rounding, x)
   factor = T.from_bits(magnitude(@value))
 

@@ -141,7 +141,6 @@ inline fn Cutoffs.round(
   is_odd = (quotient.low & 1) == 1
   prove is_odd == (quotient.value() % 2 == 1)
   is_up = is_less(fitted(length, choose(is_odd, @if_odd, @if_even)), rest)
-  prove is_up == (rest.value() > cutoff_for(@rounding, by.value(), is_odd))
   (add(quotient, U128 { low: u64(is_up) }), add(subtract(x, rest), choose(is_up, by, u128.zero)))
 }
 
@@ -245,6 +244,7 @@ inline fn Job.answer(self, by: Reciprocal, length: Length, x: U128, scaled: U128
     :signed_multiple(signs) => subtract(x, signs.round(length, divisor, x, quotient, rest).1)
   }
 
+  // Taken all at once, the jobs are too much for one search.
   spec truth = @true_answer(by.divisor.value(), x)
   prove if self is :floor | :remainder { answer == truth }
   prove if self is :ceiling { answer == truth }

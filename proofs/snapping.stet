@@ -34,6 +34,8 @@ proof fn cutoff_gives_limit(x: Int, by: Int, rounding: Rounding, end: Int, steps
   }
 
   if x < 0 { return }
+
+  // Only the values in the last step can go either way, and their remainder decides.
   (quotient, rest) = (x / by, x % by)
   wide_rows.cutoff_decides(x, by, rounding, quotient, rest)
   prove (true_multiple(x, by, rounding) <= end) == (true_quotient(x, by, rounding) <= steps)
@@ -51,7 +53,4 @@ proof fn masking_snaps(x: Int, by: Int, rounding: Rounding, raised: Int) {
   require raised
     == if rounding is :ceiling or (rounding is :toward_zero and x < 0) { x + by - 1 } else { x }
   claim true_multiple(x, by, rounding) == raised - words.modulo(raised, by)
-
-  roundings_by_floor(x, by)
-  remainders_are_small(raised, by)
 }
