@@ -1,5 +1,6 @@
 #!/bin/sh
-# Tries every pair of 16-bit values, and every 32-bit dividend of two divisors, in a few minutes.
+# Tries every pair of 16-bit values, and every 32-bit dividend of two divisors. That takes about ten
+# minutes on four cores.
 # Run it from the project's top.
 set -e
 mkdir -p tmp

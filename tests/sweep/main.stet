@@ -2,6 +2,7 @@
 // argument `all`, it also tries every pair of 16-bit values, and every u32 and i32 as a dividend.
 
 import divisor { MultipleOverflowAt, Rounding, Signed, SignedDivisor, Unsigned, UnsignedDivisor }
+import parallel
 import random
 import u128 { U128 }
 
@@ -366,16 +367,17 @@ fn check_i128(value: i128, values: [i128]) {
   }
 }
 
-fn try_every_pair<T: Narrow, E>(width: Size, check_slice: fn(T, [T]) fails E) fails E {
+fn try_every_pair<T: Narrow, E>(width: Size, check_slice: pure fn(T, [T]) fails E) fails E {
   xs = List.filled_by(1 << width, n => T.from_low_bits(n))
-  for value in xs { check_slice(value, xs) }
+  parallel.each_index(xs.size, i => check_slice(xs[i], xs))
 }
 
 fn try_every_32_bit_dividend() {
-  for start in 0..1 << 32 by 1 << 12 {
+  parallel.each_index(1 << 20, block => {
+    start = block << 12
     check_unsigned(u32(7), List.filled_by(1 << 12, i => u32(start + i)))
     check_signed(i32(-7), List.filled_by(1 << 12, i => i32.wrap(start + i)))
-  }
+  })
 }
 
 fn main() {
