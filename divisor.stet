@@ -6,7 +6,7 @@ pub module
 import cpu/simd512
 import ./estimates { Reciprocal }
 import ./lanes
-import ./rows { find_outside, find_outside_in_pieces, map_into, new_list }
+import ./rows { find_outside, find_outside_in_pieces, map_into, new_list, replace_each }
 import ./wide_rows { Cutoffs, Job, Signs, answer_each, cutoff_for }
 import ./words {
   Place, Word, is_floor, magnitude, one, scale, scale_next, sign_mask, wraps_to, zero,
@@ -20,6 +20,7 @@ part limits
 part multiples
 part slices
 part snapped_slices
+part in_place
 part wide_slices
 part proofs/reciprocals
 part proofs/signs
