@@ -171,3 +171,25 @@ pub fn try_each_length<T: Sample, E>(compare: fn(T, [T]) fails E) fails E {
     }
   }
 }
+
+// The same for lengths at and beside the end of a first or second batch of a call that works in
+// place. Seven values past one are too few for a 128-bit row.
+pub fn try_batch_lengths<T: Sample, E>(compare: fn(T, [T]) fails E) fails E {
+  batch_size = if T.width == 128 { 512 } else { 2_048 * 8 / T.width }
+  for by in around<T>([Integer.from_int(7)]) {
+    hard = hard_values(by)
+    for size in [batch_size - 1, batch_size, batch_size + 1, 2 * batch_size + 7] {
+      compare(by, List.filled_by(size, i => hard[(i + i / hard.size) % hard.size]))
+    }
+  }
+}
+
+// Returns what `replace` makes of the values, as the middle of a list whose ends mustn't change.
+pub fn replaced<T: Sample, E>(values: [T], replace: fn(edit [T]) fails E) -> List<T> fails E {
+  // Dividing or snapping this would change it, with nearly any divisor.
+  neighbor = T.from_exact(Integer.from_int(101)) else panic("every type holds it")
+  var list = [neighbor].list() + values + [neighbor]
+  replace(edit list[1..values.size + 1])
+  expect list[0] == neighbor and list[values.size + 1] == neighbor
+  copy list[1..values.size + 1]
+}

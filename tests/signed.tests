@@ -4,7 +4,7 @@ import divisor {
 }
 import ./plain {
   Draw, Sample, edge_divisors, hard_values, plain_divides, plain_quotient, plain_remainder,
-  plain_rounding, plain_snap, try_each_length,
+  plain_rounding, plain_snap, replaced, try_each_length, try_batch_lengths,
 }
 
 fn compare<T: Signed + Sample>(value: T, xs: [T]) {
@@ -34,11 +34,16 @@ fn compare_slices<T: Signed + Sample>(by: SignedDivisor<T>, xs: [T], rounding: R
 
   singly = xs.map(x => try_quotient(by, x, rounding))
   if singly.find_where(quotient => quotient is none) is some(first) {
+    var column = copy xs
     expect by.quotients(xs, rounding) fails OverflowAt { index: first }
+    expect by.quotients_in_place(edit column, rounding) fails OverflowAt { index: first }
+    expect column == xs
   }
 
   fitting = xs.filter(x => try_quotient(by, x, rounding) is not none)
-  expect by.quotients(fitting, rounding) == singly.filter_map(quotient => quotient)
+  quotients = singly.filter_map(quotient => quotient)
+  expect by.quotients(fitting, rounding) == quotients
+  expect replaced(fitting, (edit part) => by.quotients_in_place(edit part, rounding)) == quotients
 }
 
 fn try_quotient<T: Signed>(by: SignedDivisor<T>, x: T, rounding: Rounding) -> T? {
@@ -55,10 +60,11 @@ fn compare_snaps<T: Signed + Sample>(by: SignedDivisor<T>, xs: [T], rounding: Ro
   }
 
   if multiples.find_where(multiple => multiple is none) is some(first) {
-    var out = xs.reversed()
+    var out = xs.reversed(), column = copy xs
     expect by.snap_each(xs, rounding) fails MultipleOverflowAt { index: first }
     expect by.snap_each_into(xs, edit out, rounding) fails MultipleOverflowAt { index: first }
-    expect out == xs.reversed()
+    expect by.snap_each_in_place(edit column, rounding) fails MultipleOverflowAt { index: first }
+    expect out == xs.reversed() and column == xs
   }
 
   fitting = xs.filter(x => plain_snap(x, by.value, rounding) is not none)
@@ -66,6 +72,7 @@ fn compare_snaps<T: Signed + Sample>(by: SignedDivisor<T>, xs: [T], rounding: Ro
   by.snap_each_into(fitting, edit snapped, rounding)
   expect snapped == multiples.filter_map(multiple => multiple)
   expect by.snap_each(fitting, rounding) == snapped
+  expect replaced(fitting, (edit part) => by.snap_each_in_place(edit part, rounding)) == snapped
 }
 
 fn compare_edges<T: Signed + Sample>() {
@@ -174,4 +181,12 @@ test "signed slices of each length" {
   try_each_length<i16>((value, xs) => compare(value, xs))
   try_each_length<Int>((value, xs) => compare(value, xs))
   try_each_length<i128>((value, xs) => compare(value, xs))
+}
+
+test "signed slices of more than one batch" {
+  try_batch_lengths<i8>((value, xs) => compare(value, xs))
+  try_batch_lengths<i16>((value, xs) => compare(value, xs))
+  try_batch_lengths<i32>((value, xs) => compare(value, xs))
+  try_batch_lengths<Int>((value, xs) => compare(value, xs))
+  try_batch_lengths<i128>((value, xs) => compare(value, xs))
 }

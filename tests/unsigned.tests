@@ -4,7 +4,8 @@ import divisor {
 import u128 { U128 }
 import ./plain {
   Draw, Sample, edge_divisors, exact_quotient, hard_values, plain_divides, plain_quotient,
-  plain_remainder, plain_rounding, plain_snap, power_of_two, try_each_length,
+  plain_remainder, plain_rounding, plain_snap, power_of_two, replaced, try_each_length,
+  try_batch_lengths,
 }
 
 // README.md's table of forms, on big integers.
@@ -36,6 +37,7 @@ fn compare<T: Unsigned + Sample>(value: T, xs: [T]) {
     }
 
     expect by.quotients(xs, rounding) == singly
+    expect replaced(xs, (edit part) => by.quotients_in_place(edit part, rounding)) == singly
     compare_snaps(by, xs, rounding)
   }
 
@@ -53,10 +55,11 @@ fn compare_snaps<T: Unsigned + Sample>(by: UnsignedDivisor<T>, xs: [T], rounding
   }
 
   if multiples.find_where(multiple => multiple is none) is some(first) {
-    var out = xs.reversed()
+    var out = xs.reversed(), column = copy xs
     expect by.snap_each(xs, rounding) fails MultipleOverflowAt { index: first }
     expect by.snap_each_into(xs, edit out, rounding) fails MultipleOverflowAt { index: first }
-    expect out == xs.reversed()
+    expect by.snap_each_in_place(edit column, rounding) fails MultipleOverflowAt { index: first }
+    expect out == xs.reversed() and column == xs
   }
 
   fitting = xs.filter(x => plain_snap(x, by.value, rounding) is not none)
@@ -64,6 +67,7 @@ fn compare_snaps<T: Unsigned + Sample>(by: UnsignedDivisor<T>, xs: [T], rounding
   by.snap_each_into(fitting, edit snapped, rounding)
   expect snapped == multiples.filter_map(multiple => multiple)
   expect by.snap_each(fitting, rounding) == snapped
+  expect replaced(fitting, (edit part) => by.snap_each_in_place(edit part, rounding)) == snapped
 }
 
 fn compare_edges<T: Unsigned + Sample>() {
@@ -134,4 +138,12 @@ test "unsigned slices of each length" {
   try_each_length<u32>((value, xs) => compare(value, xs))
   try_each_length<u64>((value, xs) => compare(value, xs))
   try_each_length<U128>((value, xs) => compare(value, xs))
+}
+
+test "unsigned slices of more than one batch" {
+  try_batch_lengths<u8>((value, xs) => compare(value, xs))
+  try_batch_lengths<u16>((value, xs) => compare(value, xs))
+  try_batch_lengths<u32>((value, xs) => compare(value, xs))
+  try_batch_lengths<u64>((value, xs) => compare(value, xs))
+  try_batch_lengths<U128>((value, xs) => compare(value, xs))
 }
