@@ -100,6 +100,7 @@ def check(functions):
 
     refuse("a call for one value divides", divisions_in(reached_from(functions, "answer_singly")))
     refuse("an _into call divides", divisions_in(reached_from(functions, "fill_buffers")))
+    refuse("an _in_place call divides", divisions_in(reached_from(functions, "work_in_place")))
 
     for_lists = reached_from(functions, "make_lists")
     if sum(each.name.startswith("helper.run_pass") for each in for_lists) != PARALLEL_LOOPS:

@@ -23,6 +23,11 @@ fn UnsignedColumn.fill_buffers(edit self, rounding: Rounding) {
   @by.snap_each_into(@values, edit @multiples, rounding)
 }
 
+fn UnsignedColumn.work_in_place(edit self, rounding: Rounding) {
+  @by.quotients_in_place(edit @quotients, rounding)
+  @by.snap_each_in_place(edit @multiples, rounding)
+}
+
 fn UnsignedColumn.answer_singly(edit self, rounding: Rounding) {
   for i, x in @values {
     @quotients[i] = @by.quotient(x, rounding)
@@ -55,6 +60,11 @@ fn SignedColumn.fill_buffers(edit self, rounding: Rounding) {
   @by.remainders_into(@values, edit @remainders, rounding)
   @by.divisibility_into(@values, edit @flags)
   @by.snap_each_into(@values, edit @multiples, rounding)
+}
+
+fn SignedColumn.work_in_place(edit self, rounding: Rounding) {
+  @by.quotients_in_place(edit @quotients, rounding)
+  @by.snap_each_in_place(edit @multiples, rounding)
 }
 
 fn SignedColumn.answer_singly(edit self, rounding: Rounding) {
@@ -112,6 +122,20 @@ export fn Columns.fill_buffers(edit self, rounding: Rounding)
   @of_i32.fill_buffers(rounding)
   @of_int.fill_buffers(rounding)
   @of_i128.fill_buffers(rounding)
+}
+
+export fn Columns.work_in_place(edit self, rounding: Rounding)
+    fails divisor.OverflowAt | divisor.MultipleOverflowAt {
+  @of_u8.work_in_place(rounding)
+  @of_u16.work_in_place(rounding)
+  @of_u32.work_in_place(rounding)
+  @of_u64.work_in_place(rounding)
+  @of_u128.work_in_place(rounding)
+  @of_i8.work_in_place(rounding)
+  @of_i16.work_in_place(rounding)
+  @of_i32.work_in_place(rounding)
+  @of_int.work_in_place(rounding)
+  @of_i128.work_in_place(rounding)
 }
 
 export fn Columns.make_lists(edit self, rounding: Rounding)

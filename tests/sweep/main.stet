@@ -81,6 +81,7 @@ fn check_snaps<T: Plain + Equal + Shown>(
   snap: fn(T) -> T?,
   snap_each: fn([T]) -> List<T> fails MultipleOverflowAt,
   snap_each_into: fn([T], edit [T]) fails MultipleOverflowAt,
+  snap_each_in_place: fn(edit [T]) fails MultipleOverflowAt,
 ) {
   if xs.map(snap) != multiples { panic("snapping single values to {title} went wrong") }
 
@@ -93,6 +94,7 @@ fn check_snaps<T: Plain + Equal + Shown>(
   if first is not none {
     is_refused = overflow_in(() => { _ = snap_each(xs) }) == first
       and overflow_in(() => snap_each_into(xs, edit out)) == first
+      and overflow_in(() => snap_each_in_place(edit out)) == first
       and out == xs
     if not is_refused { panic("an overflow in snapping to {title} went wrong") }
   }
@@ -102,6 +104,23 @@ fn check_snaps<T: Plain + Equal + Shown>(
   if out != multiples.filter_map(multiple => multiple) or snap_each(fitting) != out {
     panic("snapping a slice to {title} went wrong")
   }
+
+  if not is_replaced(fitting, out, snap_each_in_place) {
+    panic("snapping in place to {title} went wrong")
+  }
+}
+
+// Whether `replace` turns the values into their answers, and leaves their neighbors in a list
+// alone.
+fn is_replaced<T: Plain + Equal, E>(
+  values: [T],
+  answers: [T],
+  replace: fn(edit [T]) fails E,
+) -> Bool fails E {
+  ends = values.first_items(3)
+  var list = ends + values + ends
+  replace(edit list[ends.size..ends.size + values.size])
+  list == ends + answers + ends
 }
 
 fn overflow_in(call: fn() fails MultipleOverflowAt) -> Int? {
@@ -122,6 +141,7 @@ fn check_unsigned_snaps<T: Unsigned>(
     x => some(by.snap(x, rounding)) catch _ { none },
     values => by.snap_each(values, rounding),
     (values, edit out) => by.snap_each_into(values, edit out, rounding),
+    (edit values) => by.snap_each_in_place(edit values, rounding),
   )
 }
 
@@ -138,6 +158,7 @@ fn check_signed_snaps<T: Signed>(
     x => some(by.snap(x, rounding)) catch _ { none },
     values => by.snap_each(values, rounding),
     (values, edit out) => by.snap_each_into(values, edit out, rounding),
+    (edit values) => by.snap_each_in_place(edit values, rounding),
   )
 }
 
@@ -182,6 +203,10 @@ fn check_unsigned<T: Unsigned + Narrow>(value: T, xs: [T]) {
       panic("single values by {value}, {rounding}, went wrong")
     }
 
+    if not is_replaced(xs, quotients, (edit part) => by.quotients_in_place(edit part, rounding)) {
+      panic("dividing in place by {value}, {rounding}, went wrong")
+    }
+
     multiples = quotients.map(quotient => narrowed<T>(quotient.wide() * value.wide()))
     check_unsigned_snaps(by, xs, rounding, multiples)
   }
@@ -209,6 +234,10 @@ fn check_signed<T: Signed + Narrow>(value: T, values: [T]) {
       and xs.map(x => by.remainder(x, rounding)) == remainders
       and xs.map(x => by.divides(x)) == flags
     if not is_the_same_singly { panic("single values by {value}, {rounding}, went wrong") }
+
+    if not is_replaced(xs, quotients, (edit part) => by.quotients_in_place(edit part, rounding)) {
+      panic("dividing in place by {value}, {rounding}, went wrong")
+    }
 
     multiples = quotients.map(quotient => narrowed<T>(quotient.wide() * value.wide()))
     way = if value.wide() < 0 { for_negative_divisor(rounding) } else { rounding }
@@ -323,7 +352,12 @@ fn check_u128(value: U128, xs: [U128]) {
   for rounding in Rounding.all {
     quotients = pairs.map(((floor, rest)) => round_u128(floor, rest, value, rounding))
     if by.quotients(xs, rounding) != quotients
-        or xs.map(x => by.quotient(x, rounding)) != quotients {
+        or xs.map(x => by.quotient(x, rounding)) != quotients
+        or not is_replaced(
+          xs,
+          quotients,
+          (edit part) => by.quotients_in_place(edit part, rounding),
+        ) {
       panic("dividing {xs} by {value}, {rounding}, went wrong")
     }
 
@@ -360,6 +394,7 @@ fn check_i128(value: i128, values: [i128]) {
       and by.divisibility(xs) == remainders.map(rest => rest == 0)
       and xs.map(x => by.quotient(x, rounding)) == quotients
       and xs.map(x => by.remainder(x, rounding)) == remainders
+      and is_replaced(xs, quotients, (edit part) => by.quotients_in_place(edit part, rounding))
     if not is_right { panic("dividing {xs} by {value}, {rounding}, went wrong") }
 
     way = if value < 0 { for_negative_divisor(rounding) } else { rounding }
