@@ -9,13 +9,50 @@ pub fn UnsignedDivisor.quotients_in_place(
   edit values: [T],
   rounding: Rounding = :toward_zero,
 ) {
+  claim every i, x in old values {
+    values[i].number() == true_quotient(x.number(), @value.number(), rounding)
+  }
+
   replace_each(edit values, (batch, edit out) => @quotients_into(batch, edit out, rounding))
 }
 
 // Replaces each value with its quotient. If one doesn't fit, it changes nothing.
 pub fn SignedDivisor.quotients_in_place(self, edit values: [T], rounding: Rounding = :toward_zero)
     fails OverflowAt {
+  claim fails == any x in old values {
+    not fits<T>(true_quotient(x.number(), @value.number(), rounding))
+  }
+
+  claim if fails OverflowAt { index } {
+    index < values.size
+      and not fits<T>(true_quotient(values[index].number(), @value.number(), rounding))
+      and every x in values[..index] {
+        fits<T>(true_quotient(x.number(), @value.number(), rounding))
+      }
+  }
+
+  claim if succeeds {
+    every i, x in old values {
+      values[i].number() == true_quotient(x.number(), @value.number(), rounding)
+    }
+  }
+
+  claim if fails { values == old values }
+
+  // Without this step the proof takes a long search, which every importer would repeat.
+  prove every x in values {
+    fits<T>(true_quotient(x.number(), @value.number(), rounding))
+      == not (@is_minus_one() and x == least<T>())
+  } by {
+    mirroring_is_exact(x.number(), @value.number(), rounding)
+    quotient_is_no_larger(x.number(), absolute(@value.number()), @mirrored(rounding))
+  }
+
   @refuse_overflow(values)
+  prove every x in values {
+    fits<T>(true_quotient(x.number(), @value.number(), rounding))
+  }
+
   replace_each(
     edit values,
     (batch, edit out) => @wrapping_quotients_into(batch, edit out, rounding),
@@ -25,13 +62,45 @@ pub fn SignedDivisor.quotients_in_place(self, edit values: [T], rounding: Roundi
 // Replaces each value with its multiple. If one doesn't fit, it changes nothing.
 pub fn UnsignedDivisor.snap_each_in_place(self, edit values: [T], rounding: Rounding = :toward_zero)
     fails MultipleOverflowAt {
+  claim fails == any x in old values { not @can_snap(x, rounding) }
+  claim if fails MultipleOverflowAt { index } {
+    index < values.size
+      and not @can_snap(values[index], rounding)
+      and every x in values[..index] { @can_snap(x, rounding) }
+  }
+
+  claim if succeeds {
+    every i, x in old values {
+      values[i].number() == true_multiple(x.number(), @value.number(), rounding)
+    }
+  }
+
+  claim if fails { values == old values }
+
   @limits(rounding).refuse_outside(values)
+  prove every x in values { @can_snap(x, rounding) }
   replace_each(edit values, (batch, edit out) => @wrapping_snap_into(batch, edit out, rounding))
 }
 
 // Replaces each value with its multiple. If one doesn't fit, it changes nothing.
 pub fn SignedDivisor.snap_each_in_place(self, edit values: [T], rounding: Rounding = :toward_zero)
     fails MultipleOverflowAt {
+  claim fails == any x in old values { not @can_snap(x, rounding) }
+  claim if fails MultipleOverflowAt { index } {
+    index < values.size
+      and not @can_snap(values[index], rounding)
+      and every x in values[..index] { @can_snap(x, rounding) }
+  }
+
+  claim if succeeds {
+    every i, x in old values {
+      values[i].number() == true_multiple(x.number(), @value.number(), rounding)
+    }
+  }
+
+  claim if fails { values == old values }
+
   @limits(rounding).refuse_outside(values)
+  prove every x in values { @can_snap(x, rounding) }
   replace_each(edit values, (batch, edit out) => @wrapping_snap_into(batch, edit out, rounding))
 }

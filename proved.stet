@@ -81,6 +81,68 @@ pub proof fn true_multiple_is_sound(x: Int, step: Int, rounding: Rounding, count
 
 inline spec fn distance(a: Int, b: Int) -> Int { max(a - b, b - a) }
 
+// In place, each value of the part that's given becomes what the call for one value returns. The
+// rest of the list is left alone, and so is all of it if the call is refused.
+fn divide_unsigned_part<T: Unsigned>(
+  by: UnsignedDivisor<T>,
+  edit list: [T],
+  start: Size,
+  end: Size,
+  rounding: Rounding,
+) {
+  require start <= end <= list.size
+  claim every i, x in old list {
+    list[i] == if start <= i < end { by.quotient(x, rounding) } else { x }
+  }
+
+  by.quotients_in_place(edit list[start..end], rounding)
+}
+
+fn snap_unsigned_part<T: Unsigned>(
+  by: UnsignedDivisor<T>,
+  edit list: [T],
+  start: Size,
+  end: Size,
+  rounding: Rounding,
+) {
+  require start <= end <= list.size
+  claim every i, x in old list {
+    list[i] == if succeeds and start <= i < end { by.snap(x, rounding) } else { x }
+  }
+
+  by.snap_each_in_place(edit list[start..end], rounding)
+}
+
+fn divide_signed_part<T: Signed>(
+  by: SignedDivisor<T>,
+  edit list: [T],
+  start: Size,
+  end: Size,
+  rounding: Rounding,
+) {
+  require start <= end <= list.size
+  claim every i, x in old list {
+    list[i] == if succeeds and start <= i < end { by.quotient(x, rounding) } else { x }
+  }
+
+  by.quotients_in_place(edit list[start..end], rounding)
+}
+
+fn snap_signed_part<T: Signed>(
+  by: SignedDivisor<T>,
+  edit list: [T],
+  start: Size,
+  end: Size,
+  rounding: Rounding,
+) {
+  require start <= end <= list.size
+  claim every i, x in old list {
+    list[i] == if succeeds and start <= i < end { by.snap(x, rounding) } else { x }
+  }
+
+  by.snap_each_in_place(edit list[start..end], rounding)
+}
+
 // Makes every call that doesn't return a list. A parallel loop counts as allocating, so this also
 // keeps them on the caller's thread.
 fn use_unsigned_without_a_heap<T: Unsigned>(
@@ -106,6 +168,8 @@ fn use_unsigned_without_a_heap<T: Unsigned>(
   by.shortfalls_into(xs, edit out)
   by.divisibility_into(xs, edit flags)
   by.snap_each_into(xs, edit out, rounding) catch MultipleOverflowAt(_) {}
+  divide_unsigned_part(by, edit out, 0, xs.size, rounding)
+  snap_unsigned_part(by, edit out, 0, xs.size, rounding) catch MultipleOverflowAt(_) {}
 }
 
 fn use_unsigned<T: Unsigned>(value: T, xs: [T], rounding: Rounding) {
@@ -148,6 +212,8 @@ fn use_signed_without_a_heap<T: Signed>(
   by.remainders_into(xs, edit out, rounding)
   by.divisibility_into(xs, edit flags)
   by.snap_each_into(xs, edit out, rounding) catch MultipleOverflowAt(_) {}
+  divide_signed_part(by, edit out, 0, xs.size, rounding) catch OverflowAt(_) {}
+  snap_signed_part(by, edit out, 0, xs.size, rounding) catch MultipleOverflowAt(_) {}
   by.quotients_into(xs, edit out, rounding)  // This is last, so that an overflow skips no call.
 }
 

@@ -43,12 +43,21 @@ fn answer_three_ways<T: Signed>(value: T, xs: [T], i: Size, rounding: Rounding) 
   ]
 }
 
-fn snap_three_ways<T: Signed>(
-  by: SignedDivisor<T>,
-  xs: [T],
-  i: Size,
-  rounding: Rounding,
-) -> [T; 3] {
+fn divide_in_place<T: Signed>(by: SignedDivisor<T>, xs: [T], i: Size, rounding: Rounding) -> T {
+  require i < xs.size
+  claim never panics
+  claim terminates
+  claim if fails { by.value.number() == -1 }
+  claim if succeeds {
+    result.number() == true_quotient(xs[i].number(), by.value.number(), rounding)
+  }
+
+  var column = copy xs
+  by.quotients_in_place(edit column, rounding)
+  column[i]
+}
+
+fn snap_four_ways<T: Signed>(by: SignedDivisor<T>, xs: [T], i: Size, rounding: Rounding) -> [T; 4] {
   require i < xs.size
   claim never panics
   claim terminates
@@ -59,15 +68,17 @@ fn snap_three_ways<T: Signed>(
     }
   }
 
-  var multiples = copy xs
+  var multiples = copy xs, column = copy xs
   by.snap_each_into(xs, edit multiples, rounding)
-  [multiples[i], by.snap_each(xs, rounding)[i], by.snap(xs[i], rounding)]
+  by.snap_each_in_place(edit column, rounding)
+  [multiples[i], column[i], by.snap_each(xs, rounding)[i], by.snap(xs[i], rounding)]
 }
 
 fn main() {
   xs = List<Value>()
   for i, x in xs {
     _ = answer_three_ways(x, xs, i, :floor)
-    _ = snap_three_ways(SignedDivisor<Value>.new(x), xs, i, :half_even)
+    _ = divide_in_place(SignedDivisor<Value>.new(x), xs, i, :ceiling)
+    _ = snap_four_ways(SignedDivisor<Value>.new(x), xs, i, :half_even)
   }
 }
