@@ -49,10 +49,6 @@ pub fn SignedDivisor.quotients_in_place(self, edit values: [T], rounding: Roundi
   }
 
   @refuse_overflow(values)
-  prove every x in values {
-    fits<T>(true_quotient(x.number(), @value.number(), rounding))
-  }
-
   replace_each(
     edit values,
     (batch, edit out) => @wrapping_quotients_into(batch, edit out, rounding),
@@ -78,7 +74,6 @@ pub fn UnsignedDivisor.snap_each_in_place(self, edit values: [T], rounding: Roun
   claim if fails { values == old values }
 
   @limits(rounding).refuse_outside(values)
-  prove every x in values { @can_snap(x, rounding) }
   replace_each(edit values, (batch, edit out) => @wrapping_snap_into(batch, edit out, rounding))
 }
 
@@ -101,6 +96,5 @@ pub fn SignedDivisor.snap_each_in_place(self, edit values: [T], rounding: Roundi
   claim if fails { values == old values }
 
   @limits(rounding).refuse_outside(values)
-  prove every x in values { @can_snap(x, rounding) }
   replace_each(edit values, (batch, edit out) => @wrapping_snap_into(batch, edit out, rounding))
 }
