@@ -30,6 +30,13 @@ fn main() {
   _ = page.snap(4_294_967_201, :ceiling) catch e {
     Console.print("{e}")  // the multiple doesn't fit in its type
   }
+
+  // If the old values aren't wanted, replace them in place, in a whole list or a part of one.
+  var times: List<Int> = [-61, 59, 90, 150]
+  minute.snap_each_in_place(edit times[..2], :floor)
+  Console.print("{times}")  // [-120, 0, 90, 150]
+  minute.quotients_in_place(edit times)
+  Console.print("{times}")  // [-2, 0, 1, 2]
 }
 ```
 
@@ -60,6 +67,9 @@ it a claim, such as `claim terminates`, and put the call in the library's proved
   number of steps from zero.
 - A slice call returns a new list. Add `_into` to its name to fill a buffer of yours. A buffer of
   another length is a bug, and panics.
+- `quotients_in_place(edit values, rounding)` and `snap_each_in_place` replace each value with its
+  answer, and need no second column. They fail as the other slice calls do, and then every value is
+  as it was. Use them instead of passing one list twice to an `_into` call, which copies it first.
 - The only quotient that overflows is the least signed value's by -1. `quotient` then fails with
   `Overflow`, and the slice calls with `OverflowAt { index }`, before they write anything. Its
   remainder is 0.
@@ -106,6 +116,17 @@ loop.
 | u64, Int | 1.0, 1.3 (3.5, 4.6) | 0.9, 1.3 | 1.3, 2.0 (2.4, 3.1) | 1.5 (2.7) |
 | U128, i128 | 3.2, 4.0 (10, 12) | 3.1, 4.1 | 5.2, 6.0 (7.8, 8.6) | 2.7 (6.3) |
 
+These are nanoseconds for each of 10 million values in place, with a divisor of 60. In brackets is
+the time to fill a buffer.
+
+| Type | Quotient | Snap toward zero | Checked snap |
+|-|-:|-:|-:|
+| u8, i8 | 0.05, 0.08 (0.09) | 0.07, 0.10 (0.09) | 0.13 (0.13) |
+| u16, i16 | 0.09 (0.18) | 0.10 (0.18) | 0.18 (0.26) |
+| u32, i32 | 0.20 (0.42) | 0.19 (0.43) | 0.36 (0.63) |
+| u64, Int | 0.7 (1.2) | 0.7 (1.2) | 1.4 (1.8) |
+| U128, i128 | 1.8, 2.4 (2.4, 2.5) | 2.1, 2.8 (2.4, 2.6) | 3.4, 4.6 (3.7, 4.4) |
+
 - A checked snap is one whose rounding could overflow, so it looks through the values before it
   writes. These are `:ceiling` for the unsigned types and `:floor` for the signed. Multiplying back
   by hand with no check at all is a little slower at this size, but up to a sixth quicker on 1,000
@@ -114,13 +135,16 @@ loop.
   `STET_CORES=1` stops that, and Stet keeps it on one core in a server's request. Such a call does a
   few divisions to count its pieces and share them out, but none for each value.
 - An `_into` call stays on your thread, and doesn't allocate or divide.
+- The same goes for an `_in_place` call. Its answers pass through 2 KiB of the stack, or 8 KiB for
+  128 bits, so dividing 50 million 64-bit values takes just their own 381 MiB. On a slice that stays
+  in the cache, it takes up to a quarter longer than filling a buffer, plus 10 to 70 ns a call.
 - Even a slice of two values takes 15 to 25 ns, so use the calls for one value on so few.
 - The loops were tuned for AVX-512. With only AVX2, 64-bit and 128-bit slices take about half as
   long again. No other processor has been timed.
 
 To time the calls on your machine: `stet build bench/main.stet -o tmp/bench && tmp/bench`.
-bench/steps.stet makes the second table, and bench/load.stet times a whole program that buckets
-columns of numbers.
+bench/steps.stet makes the second table and bench/in_place.stet the third. bench/load.stet times a
+whole program that buckets columns of numbers.
 
 ## What's proved
 For all ten types, every divisor and every value:
@@ -130,15 +154,18 @@ For all ten types, every divisor and every value:
 - No whole number is closer to the true quotient than a nearest one, and a tie goes as you asked.
 - A snapped value is a multiple that's less than one step from the value, and the one that the
   rounding calls for, whatever the divisor's sign. That also holds for each position of a slice.
+- A value that's replaced in place becomes just what the call for one value gives for it, and
+  nothing outside the slice changes.
 - A divisor's form is always within the error bound that covers its whole type. The rough products
   of a 128-bit slice never lose more than its correction makes up, for a divisor of any length.
 - An unsigned divisor takes the first form in the table whose condition holds, and no multiplier
   would bring a shorter one within its bound. A signed one shifts if its magnitude is a power of
   two, and otherwise multiplies with no correction.
 - `new` fails exactly for zero, and a quotient or a snap exactly when its answer doesn't fit. A
-  slice's failure gives the first such position, and leaves the buffer as it was.
+  slice's failure gives the first such position, and leaves the buffer or the slice as it was.
 - No call loops forever, or panics unless a buffer has the wrong length or memory runs out.
-- `new`, the calls for one value and the `_into` calls don't allocate, and stay on your thread.
+- `new`, the calls for one value and the `_into` and `_in_place` calls don't allocate, and stay on
+  your thread.
 
 The proofs are about the source, and trust the compiler and std's own claims. The last two cover the
 calls that proved.stet makes, which today are all of those under Calls. Add a new one there, and to
