@@ -156,22 +156,27 @@ For all ten types, every divisor and every value:
   rounding calls for, whatever the divisor's sign. That also holds for each position of a slice.
 - A value that's replaced in place becomes just what the call for one value gives for it, and
   nothing outside the slice changes.
-- A divisor's form is always within the error bound that covers its whole type. The rough products
-  of a 128-bit slice never lose more than its correction makes up, for a divisor of any length.
-- An unsigned divisor takes the first form in the table whose condition holds, and no multiplier
-  would bring a shorter one within its bound. A signed one shifts if its magnitude is a power of
-  two, and otherwise multiplies with no correction.
+- A form is only chosen if its error is too small to change the quotient of any value of the type.
+  A 128-bit slice's rougher first guess is always corrected to the exact quotient.
+- An unsigned divisor takes the first form under Forms whose condition holds, and no other
+  multiplier would let a shorter form meet its error bound. A signed one shifts if its magnitude is
+  a power of two, and otherwise multiplies with no correction.
 - `new` fails exactly for zero, and a quotient or a snap exactly when its answer doesn't fit. A
   slice's failure gives the first such position, and leaves the buffer or the slice as it was.
-- No call loops forever, or panics unless a buffer has the wrong length or memory runs out.
+- No call loops forever, or panics unless a buffer has the wrong length or memory runs out. For the
+  `_in_place` calls, that's only proved for some slices. The rest, such as those whose snap is
+  refused, are only tested.
 - `new`, the calls for one value and the `_into` and `_in_place` calls don't allocate, and stay on
   your thread.
 
-The proofs are about the source, and trust the compiler and std's own claims. The last two cover the
-calls that proved.stet makes, which today are all of those under Calls. Add a new one there, and to
-tests/divisions/calls.stet.
+The proofs are about the source, and trust the compiler and std's own claims. The last two rules in
+the list cover just the calls that proved.stet makes, which today are all of those under Calls. If
+you add a call, add it to proved.stet and tests/divisions/calls.stet too.
 
 That a buffer is as long as the input is checked at run time, on every `_into` call.
+
+If your program says `must not panic`, its release refuses the slice calls in spite of these proofs.
+`must only panic explicitly` accepts them, and so does `claim never panics` on your function.
 
 ## What's only tested
 - The optimized machine code. test/sweep.sh and test/sweep-no-avx512.sh check its answers with and
@@ -185,5 +190,6 @@ That a buffer is as long as the input is checked at run time, on every `_into` c
   to be at least 4,096 values, and those that are searched for an overflow have 65,536. The script
   needs Python, and is skipped without x86-64 Linux and objdump.
 - That the default rounding is toward zero, and that a buffer of another length panics.
-- That the proofs also pass in your project, whose release does them again for the types that it
-  uses. The import scripts in test/ try the 128-bit types, and slow/import-all.sh all ten.
+- That the proofs also pass in your project, whose release repeats those that it depends on, for the
+  types that it uses. The import scripts in test/ try the 128-bit types, and slow/import-all.sh all
+  ten.
