@@ -21,6 +21,7 @@
 10. A value that's replaced in place becomes just what the call for one value gives for it.
 11. Working in place takes no memory that grows with the column, and touches nothing outside the
     slice that I gave.
+12. A program that forbids panics can be released with every call, for all ten types.
 
 ## Other rules
 - The spec's "down" and "up" are toward minus and plus infinity. They're called `:floor` and

@@ -76,6 +76,8 @@ it a claim, such as `claim terminates`, and put the call in the library's proved
 - A multiple can be past either end of the type, signed or unsigned. `snap` then fails with
   `MultipleOverflow`, and the slice calls with `MultipleOverflowAt { index }`, before they write
   anything. Snapping toward zero never fails.
+- A program that says `must not panic` can make every call. It only has to show that each buffer is
+  as long as its input.
 
 ## Forms
 A divisor's `form` says which of these it chose. T has N bits, and s is the position of the
@@ -175,9 +177,6 @@ you add a call, add it to proved.stet and tests/divisions/calls.stet too.
 
 That a buffer is as long as the input is checked at run time, on every `_into` call.
 
-If your program says `must not panic`, its release refuses the slice calls in spite of these proofs.
-`must only panic explicitly` accepts them, and so does `claim never panics` on your function.
-
 ## What's only tested
 - The optimized machine code. test/sweep.sh and test/sweep-no-avx512.sh check its answers with and
   without AVX-512, and slow/sweep-all.sh on every pair of 16-bit values. The tests also compare
@@ -193,3 +192,6 @@ If your program says `must not panic`, its release refuses the slice calls in sp
 - That the proofs also pass in your project, whose release repeats those that it depends on, for the
   types that it uses. The import scripts in test/ try the 128-bit types, and slow/import-all.sh all
   ten.
+- That a program which says `must not panic` is released, since that release proves it for itself.
+  The no-panics scripts in test/ make every call with u8 and the 128-bit types, and
+  slow/no-panics-all.sh with all ten.

@@ -14,7 +14,8 @@ pub type Reciprocal {
   pub readonly divisor: U128,
   pub readonly shift: Int,        // The position of the divisor's highest bit.
   pub readonly multiplier: U128,  // 2^(128 + shift) / divisor, rounded down.
-} where 0 < shift < 128
+}
+  claim 0 < @shift < 128
   claim is_reciprocal(@divisor.value(), @multiplier.value(), 1 << @shift)
 
 // `power` is 2^shift.

@@ -107,7 +107,7 @@ spec fn is_first_outside<T: Word>(found: Int?, values: [T], low: T, high: T) -> 
 }
 
 // Returns the position of the first value that's below `low` or above `high`.
-pub simd fn find_outside<T: Word>(values: [T], low: T, high: T) -> Int? {
+pub simd fn find_outside<T: Word>(values: [T], low: T, high: T) -> Size? {
   proved require low.number() <= 0 <= high.number()
   claim is_first_outside(result, values, low, high)
 
@@ -171,7 +171,7 @@ inline fn fill_in_pieces<T: Word, R: Plain>(
 const searched_piece_size = 65_536
 
 // The same as `find_outside`, but a slice that `new_list` would share among the cores is shared.
-pub fn find_outside_in_pieces<T: Word>(values: [T], low: T, high: T) -> Int? {
+pub fn find_outside_in_pieces<T: Word>(values: [T], low: T, high: T) -> Size? {
   require 8 <= T.bits <= 128
   proved require low.number() <= 0 <= high.number()
   claim is_first_outside(result, values, low, high)
