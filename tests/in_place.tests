@@ -102,6 +102,14 @@ test "an overflow in a late batch changes nothing, and its position counts from 
   expect bytes == List.filled(5_000, u8(1)) + [u8(251)]
 }
 
+test "an overflow at the first value changes nothing" {
+  var bytes = [u8(255)].list() + List.filled(776, u8(0))
+  before = copy bytes
+  expect UnsignedDivisor<u8>.new(2)
+    .snap_each_in_place(edit bytes, :ceiling) fails MultipleOverflowAt { index: 0 }
+  expect bytes == before
+}
+
 test "a value outside the part can't overflow" {
   var values: List<i8> = [-128, 5, -128]
   SignedDivisor<i8>.new(-1).quotients_in_place(edit values[1..2])
