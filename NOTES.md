@@ -22,6 +22,8 @@
 11. Working in place takes no memory that grows with the column, and touches nothing outside the
     slice that I gave.
 12. A program that forbids panics can be released with every call, for all ten types.
+13. No call panics or loops forever, on any slice, unless a buffer has the wrong length or memory
+    runs out.
 
 ## Other rules
 - The spec's "down" and "up" are toward minus and plus infinity. They're called `:floor` and

@@ -165,9 +165,8 @@ For all ten types, every divisor and every value:
   a power of two, and otherwise multiplies with no correction.
 - `new` fails exactly for zero, and a quotient or a snap exactly when its answer doesn't fit. A
   slice's failure gives the first such position, and leaves the buffer or the slice as it was.
-- No call loops forever, or panics unless a buffer has the wrong length or memory runs out. For the
-  `_in_place` calls, that's only proved for some slices. The rest, such as those whose snap is
-  refused, are only tested.
+- No call loops forever, or panics unless a buffer has the wrong length or memory runs out. That
+  holds for any slice, whether it's accepted or refused, and in place too.
 - `new`, the calls for one value and the `_into` and `_in_place` calls don't allocate, and stay on
   your thread.
 

@@ -5,8 +5,8 @@
 
 import u128 { U128 }
 import ./divisor {
-  MultipleOverflowAt, OverflowAt, Rounding, Signed, SignedDivisor, Unsigned, UnsignedDivisor,
-  true_multiple, true_quotient, true_remainder,
+  Rounding, Signed, SignedDivisor, Unsigned, UnsignedDivisor, true_multiple, true_quotient,
+  true_remainder,
 }
 
 // Every answer is claimed to equal `true_quotient` or `true_remainder`, so a slip in those would go
@@ -143,12 +143,24 @@ fn snap_signed_part<T: Signed>(
   by.snap_each_in_place(edit list[start..end], rounding)
 }
 
+// The calls that write to a slice. The functions below make just one of them, on any slice, since
+// a second would only be proved for what the first had left there.
+type Writer =
+  | quotients_into
+  | remainders_into
+  | shortfalls_into
+  | divisibility_into
+  | snap_each_into
+  | quotients_in_place
+  | snap_each_in_place
+
 // Makes every call that doesn't return a list. A parallel loop counts as allocating, so this also
 // keeps them on the caller's thread.
 fn use_unsigned_without_a_heap<T: Unsigned>(
   value: T,
   xs: [T],
   rounding: Rounding,
+  writer: Writer,
   edit out: [T],
   edit flags: [Bool],
 ) {
@@ -163,13 +175,15 @@ fn use_unsigned_without_a_heap<T: Unsigned>(
     _ = by.snap(x, rounding) catch _ { x }
   }
 
-  by.quotients_into(xs, edit out, rounding)
-  by.remainders_into(xs, edit out)
-  by.shortfalls_into(xs, edit out)
-  by.divisibility_into(xs, edit flags)
-  by.snap_each_into(xs, edit out, rounding) catch MultipleOverflowAt(_) {}
-  divide_unsigned_part(by, edit out, 0, xs.size, rounding)
-  snap_unsigned_part(by, edit out, 0, xs.size, rounding) catch MultipleOverflowAt(_) {}
+  match writer {
+    :quotients_into => by.quotients_into(xs, edit out, rounding)
+    :remainders_into => by.remainders_into(xs, edit out)
+    :shortfalls_into => by.shortfalls_into(xs, edit out)
+    :divisibility_into => by.divisibility_into(xs, edit flags)
+    :snap_each_into => by.snap_each_into(xs, edit out, rounding)
+    :quotients_in_place => divide_unsigned_part(by, edit out, 0, out.size, rounding)
+    :snap_each_in_place => snap_unsigned_part(by, edit out, 0, out.size, rounding)
+  }
 }
 
 fn use_unsigned<T: Unsigned>(value: T, xs: [T], rounding: Rounding) {
@@ -177,7 +191,9 @@ fn use_unsigned<T: Unsigned>(value: T, xs: [T], rounding: Rounding) {
   claim terminates
 
   var out = copy xs, flags = List.filled(xs.size, false)
-  use_unsigned_without_a_heap(value, xs, rounding, edit out, edit flags)
+  for writer in Writer.all {
+    use_unsigned_without_a_heap(value, xs, rounding, writer, edit out, edit flags) catch _ {}
+  }
 
   by = UnsignedDivisor<T>.new(value)
   _ = (by.quotients(xs, rounding), by.remainders(xs), by.shortfalls(xs), by.divisibility(xs))
@@ -194,6 +210,7 @@ fn use_signed_without_a_heap<T: Signed>(
   value: T,
   xs: [T],
   rounding: Rounding,
+  writer: Writer,
   edit out: [T],
   edit flags: [Bool],
 ) {
@@ -209,12 +226,15 @@ fn use_signed_without_a_heap<T: Signed>(
     _ = by.snap(x, rounding) catch _ { x }
   }
 
-  by.remainders_into(xs, edit out, rounding)
-  by.divisibility_into(xs, edit flags)
-  by.snap_each_into(xs, edit out, rounding) catch MultipleOverflowAt(_) {}
-  divide_signed_part(by, edit out, 0, xs.size, rounding) catch OverflowAt(_) {}
-  snap_signed_part(by, edit out, 0, xs.size, rounding) catch MultipleOverflowAt(_) {}
-  by.quotients_into(xs, edit out, rounding)  // This is last, so that an overflow skips no call.
+  match writer {
+    :quotients_into => by.quotients_into(xs, edit out, rounding)
+    :remainders_into => by.remainders_into(xs, edit out, rounding)
+    :shortfalls_into => {}  // A signed divisor has none.
+    :divisibility_into => by.divisibility_into(xs, edit flags)
+    :snap_each_into => by.snap_each_into(xs, edit out, rounding)
+    :quotients_in_place => divide_signed_part(by, edit out, 0, out.size, rounding)
+    :snap_each_in_place => snap_signed_part(by, edit out, 0, out.size, rounding)
+  }
 }
 
 fn use_signed<T: Signed>(value: T, xs: [T], rounding: Rounding) {
@@ -222,7 +242,9 @@ fn use_signed<T: Signed>(value: T, xs: [T], rounding: Rounding) {
   claim terminates
 
   var out = copy xs, flags = List.filled(xs.size, false)
-  use_signed_without_a_heap(value, xs, rounding, edit out, edit flags) catch OverflowAt(_) {}
+  for writer in Writer.all {
+    use_signed_without_a_heap(value, xs, rounding, writer, edit out, edit flags) catch _ {}
+  }
 
   by = SignedDivisor<T>.new(value)
   _ = (by.remainders(xs, rounding), by.divisibility(xs))
