@@ -1,6 +1,7 @@
 #!/bin/sh
 # Releases programs that say `must not panic` in another project, and runs them. Given some types,
-# such as `u8 i128`, it releases one for each that makes every call.
+# such as `u8 i128`, it releases one for each that makes every call. Given `generic`, it releases
+# one that makes them from generic functions.
 set -e
 package=$PWD
 scratch=$(mktemp -d)
@@ -57,9 +58,15 @@ try_signed() {
 END
 }
 
+try_generic() {
+  release_with generic "an unknown type"
+  test "$(out/main)" = "$(printf '[0, 2, 2]\n[-2, 0, 1, 2]')"
+}
+
 if [ $# -gt 0 ]; then
   for type in "$@"; do
     case $type in
+      generic) try_generic ;;
       U128) try_unsigned u128.U128 ;;
       u*) try_unsigned "$type" ;;
       *) try_signed "$type" ;;

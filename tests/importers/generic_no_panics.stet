@@ -1,0 +1,49 @@
+// Makes every call from generic functions, whose guards a release proves for an unknown type.
+// test/no-panics.sh releases it in another project, under `must not panic`.
+
+import divisor { Rounding, Signed, SignedDivisor, Unsigned, UnsignedDivisor }
+
+fn use_unsigned<T: Unsigned>(value: T, xs: [T], rounding: Rounding) -> List<T> {
+  by = UnsignedDivisor<T>.new(value)
+  for x in xs {
+    _ = (by.quotient(x, rounding), by.remainder(x), by.shortfall(x), by.divides(x))
+    _ = by.snap(x, rounding)
+  }
+
+  _ = (by.quotients(xs, rounding), by.remainders(xs), by.shortfalls(xs), by.divisibility(xs))
+  _ = by.snap_each(xs, rounding)
+
+  var out = copy xs, flags = List.filled(xs.size, false)
+  by.quotients_into(xs, edit out, rounding)
+  by.remainders_into(xs, edit out)
+  by.shortfalls_into(xs, edit out)
+  by.divisibility_into(xs, edit flags)
+  by.snap_each_into(xs, edit out, rounding)
+  by.snap_each_in_place(edit out, rounding)
+  by.quotients_in_place(edit out, rounding)
+  out
+}
+
+fn use_signed<T: Signed>(value: T, xs: [T], rounding: Rounding) -> List<T> {
+  by = SignedDivisor<T>.new(value)
+  for x in xs {
+    _ = (by.quotient(x, rounding), by.remainder(x, rounding), by.divides(x), by.snap(x, rounding))
+  }
+
+  _ = (by.quotients(xs, rounding), by.remainders(xs, rounding), by.divisibility(xs))
+  _ = by.snap_each(xs, rounding)
+
+  var out = copy xs, flags = List.filled(xs.size, false)
+  by.quotients_into(xs, edit out, rounding)
+  by.remainders_into(xs, edit out, rounding)
+  by.divisibility_into(xs, edit flags)
+  by.snap_each_into(xs, edit out, rounding)
+  by.snap_each_in_place(edit out, rounding)
+  by.quotients_in_place(edit out, rounding)
+  out
+}
+
+fn main() {
+  Console.print("{use_unsigned<u16>(100, [0, 150, 200], :ceiling)}")
+  Console.print("{use_signed<i16>(60, [-61, 59, 90, 120], :floor)}")
+}
