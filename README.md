@@ -77,7 +77,7 @@ it a claim, such as `claim terminates`, and put the call in the library's proved
   `MultipleOverflow`, and the slice calls with `MultipleOverflowAt { index }`, before they write
   anything. Snapping toward zero never fails.
 - A program that says `must not panic` can make every call. It only has to show that each buffer is
-  as long as its input.
+  as long as its input, and mark a generic function `inline` if it calls `new`.
 
 ## Forms
 A divisor's `form` says which of these it chose. T has N bits, and s is the position of the
@@ -193,4 +193,4 @@ That a buffer is as long as the input is checked at run time, on every `_into` c
   ten.
 - That a program which says `must not panic` is released, since that release proves it for itself.
   The no-panics scripts in test/ make every call with u8 and the 128-bit types, and
-  slow/no-panics-all.sh with all ten.
+  slow/no-panics-all.sh with all ten and from generic functions.

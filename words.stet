@@ -5,9 +5,11 @@ import ./halves
 import ./inverses
 import ./wide
 
+pub type Width = Int where 8 <= it <= 128
+
 // What signed and unsigned types share. Sums and products wrap.
 pub trait Word: Plain + Ordered + Shown {
-  const bits: Int
+  const bits: Width
 
   // The value as an unbounded integer, for claims.
   spec number(self) -> Int

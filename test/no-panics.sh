@@ -60,7 +60,7 @@ END
 
 try_generic() {
   release_with generic "an unknown type"
-  test "$(out/main)" = "$(printf '[0, 2, 2]\n[-2, 0, 1, 2]')"
+  test "$(out/main)" = "$(printf '[0, 3, 4]\n[-2, 0, 1, 2]')"
 }
 
 if [ $# -gt 0 ]; then

@@ -3,8 +3,12 @@
 
 import divisor { Rounding, Signed, SignedDivisor, Unsigned, UnsignedDivisor }
 
-fn use_unsigned<T: Unsigned>(value: T, xs: [T], rounding: Rounding) -> List<T> {
-  by = UnsignedDivisor<T>.new(value)
+// As README.md says, a generic function that calls `new` has to be `inline`.
+inline fn prepare<T: Signed>(value: T) -> (UnsignedDivisor<T.Bits>, SignedDivisor<T>) {
+  (UnsignedDivisor<T.Bits>.new(value.to_bits()), SignedDivisor<T>.new(value))
+}
+
+fn use_unsigned<T: Unsigned>(by: UnsignedDivisor<T>, xs: [T], rounding: Rounding) -> List<T> {
   for x in xs {
     _ = (by.quotient(x, rounding), by.remainder(x), by.shortfall(x), by.divides(x))
     _ = by.snap(x, rounding)
@@ -24,8 +28,7 @@ fn use_unsigned<T: Unsigned>(value: T, xs: [T], rounding: Rounding) -> List<T> {
   out
 }
 
-fn use_signed<T: Signed>(value: T, xs: [T], rounding: Rounding) -> List<T> {
-  by = SignedDivisor<T>.new(value)
+fn use_signed<T: Signed>(by: SignedDivisor<T>, xs: [T], rounding: Rounding) -> List<T> {
   for x in xs {
     _ = (by.quotient(x, rounding), by.remainder(x, rounding), by.divides(x), by.snap(x, rounding))
   }
@@ -44,6 +47,7 @@ fn use_signed<T: Signed>(value: T, xs: [T], rounding: Rounding) -> List<T> {
 }
 
 fn main() {
-  Console.print("{use_unsigned<u16>(100, [0, 150, 200], :ceiling)}")
-  Console.print("{use_signed<i16>(60, [-61, 59, 90, 120], :floor)}")
+  (unsigned, signed) = prepare(i16(60))
+  Console.print("{use_unsigned(unsigned, [0, 150, 200], :ceiling)}")
+  Console.print("{use_signed(signed, [-61, 59, 90, 120], :floor)}")
 }
