@@ -46,11 +46,6 @@ demo/main.stet is a longer example: `stet build demo/main.stet -o tmp/demo && tm
 `UnsignedDivisor<T>` takes u8, u16, u32, u64 and `u128.U128`. `SignedDivisor<T>` takes i8, i16, i32,
 Int and i128.
 
-Generic code can ask for `T: Unsigned` or `T: Signed`. But the proofs only hold for those ten types,
-so a release fails, with unproved claims in this package, if it has to try them on an unknown one.
-To avoid that, call each such function with one of the ten. If it's a library's `pub fn`, also give
-it a claim, such as `claim terminates`, and put the call in the library's proved.stet.
-
 | One value | A slice | The answer |
 |-|-|-|
 | `quotient(x, rounding)` | `quotients` | x divided by the divisor |
@@ -77,7 +72,34 @@ it a claim, such as `claim terminates`, and put the call in the library's proved
   `MultipleOverflow`, and the slice calls with `MultipleOverflowAt { index }`, before they write
   anything. Snapping toward zero never fails.
 - A program that says `must not panic` can make every call. It only has to show that each buffer is
-  as long as its input, and mark a generic function `inline` if it calls `new`.
+  as long as its input, and follow the next section if it's generic.
+
+## Generic code
+Generic code can ask for `T: Unsigned` or `T: Signed`. But the proofs only hold for those ten types,
+so a release fails, with unproved claims in this package, if it has to try them on an unknown one.
+To avoid that, call each such function with one of the ten, from code that isn't a test.
+- A call from `main` counts, and so does one from any function in the same file, even if that never
+  runs. A generic caller needs such a call too.
+- A call in a `test`, an `expect` or a .tests file doesn't count. If those are the only ones, move
+  the generic function to the .tests file, or add a caller beside it, as `use_u32` is here.
+- If it's a library's `pub fn`, also give it a claim, such as `claim terminates`, and put the call
+  in the library's proved.stet.
+- Under `must not panic`, also mark it `inline` if it calls `new`.
+
+```stet
+import you/divisor { Unsigned, UnsignedDivisor }
+
+fn slots<T: Unsigned>(keys: [T], count: T) -> List<T> {
+  UnsignedDivisor<T>.new(count).remainders(keys)
+}
+
+expect slots<u32>([9], 4) == [1]
+
+// Nothing has to call this. It gives the release a type to prove `slots` for.
+pub fn use_u32(keys: [u32], count: u32) { _ = slots(keys, count) }
+
+fn main() { Console.print("released") }
+```
 
 ## Forms
 A divisor's `form` says which of these it chose. T has N bits, and s is the position of the

@@ -42,6 +42,21 @@ END
 stet release
 test "$(out/main)" = -7
 
+# README.md's example has a generic function that only a test calls. It's tried as it stands, then
+# under `must not panic`, and then with that function in the tests' file.
+awk '/^## Generic code/ { is_inside = 1 } is_inside && /^```$/ { exit } is_code { print }
+  is_inside && /^```stet$/ { is_code = 1 }' "$package/README.md" > "$scratch/example"
+cp "$scratch/example" src/main.stet
+stet release
+test "$(out/main)" = released
+
+{ echo "must not panic"; sed 's/^fn slots/inline &/' "$scratch/example"; } > src/main.stet
+stet release
+
+grep '^fn main' "$scratch/example" > src/main.stet
+grep -v -e '^fn main' -e '^pub fn' -e '^//' "$scratch/example" > src/main.tests
+stet release
+
 # A library's generic function needs the claim and the call that README.md asks for.
 cd "$scratch"
 stet new slots package empty > /dev/null
