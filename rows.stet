@@ -108,6 +108,7 @@ spec fn is_first_outside<T: Word>(found: Int?, values: [T], low: T, high: T) -> 
 
 // Returns the position of the first value that's below `low` or above `high`.
 pub simd fn find_outside<T: Word>(values: [T], low: T, high: T) -> Size? {
+  require 8 <= T.bits <= 128
   proved require low.number() <= 0 <= high.number()
   claim is_first_outside(result, values, low, high)
 
@@ -141,6 +142,8 @@ pub inline fn new_list<T: Word, R: Plain>(
   blank: R,
   fill: pure fn([T], edit [R]),
 ) -> List<R> {
+  require 8 <= T.bits <= 128
+
   value_bytes = T.bits / 8
   var out = List.filled(values.size, blank)
   if values.size < least_bytes_for_threads / value_bytes {
@@ -170,6 +173,7 @@ const searched_piece_size = 65_536
 
 // The same as `find_outside`, but a slice that `new_list` would share among the cores is shared.
 pub fn find_outside_in_pieces<T: Word>(values: [T], low: T, high: T) -> Size? {
+  require 8 <= T.bits <= 128
   proved require low.number() <= 0 <= high.number()
   claim is_first_outside(result, values, low, high)
 

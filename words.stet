@@ -5,11 +5,9 @@ import ./halves
 import ./inverses
 import ./wide
 
-pub type Width = Int where 8 <= it <= 128
-
 // What signed and unsigned types share. Sums and products wrap.
 pub trait Word: Plain + Ordered + Shown {
-  const bits: Width
+  const bits: Int
 
   // The value as an unbounded integer, for claims.
   spec number(self) -> Int
