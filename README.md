@@ -115,6 +115,7 @@ A signed divisor never needs the last, since its values are only half as far fro
 
 A slice of eight or more 128-bit values treats the last two forms alike. It leaves out the lowest
 parts of each product, and corrects the quotient by its remainder, which suits vectors better.
+From 32 values, the nearest roundings by a power of two use those vectors too, with no product.
 
 ## Speed
 Nanoseconds for each quotient by 7, on one core of a shared Xeon with AVX-512, whose times vary by a

@@ -7,7 +7,7 @@ import cpu/simd512
 import ./estimates { Reciprocal }
 import ./lanes
 import ./rows { find_outside, find_outside_in_pieces, map_into, new_list, replace_each }
-import ./wide_rows { Cutoffs, Job, Signs, answer_each, cutoff_for }
+import ./wide_rows { Cutoffs, Job, Signs, answer_each, answer_each_by_power, cutoff_for }
 import ./words {
   Place, Word, is_floor, magnitude, one, scale, scale_next, sign_mask, wraps_to, zero,
 }

@@ -5,18 +5,25 @@
 
 import u128 { U128 }
 import ./lanes { add, choose, is_less, subtract }
-import ./words { is_floor }
+import ./wide
+import ./words { Word, is_floor }
 
 part proofs/estimates
 
-// A divisor that isn't a power of two.
+// A divisor, as a row needs it.
 pub type Reciprocal {
   pub readonly divisor: U128,
   pub readonly shift: Int,        // The position of the divisor's highest bit.
-  pub readonly multiplier: U128,  // 2^(128 + shift) / divisor, rounded down.
-}
-  claim 0 < @shift < 128
-  claim is_reciprocal(@divisor.value(), @multiplier.value(), 1 << @shift)
+  pub readonly multiplier: U128,  // 2^(128 + shift) / divisor, rounded down. A `:power` has none.
+  pub readonly length: Length,
+} where 0 <= shift < 128
+  claim if @length is :power {
+    @divisor.value() == 1 << @shift
+  } else {
+    @shift > 0
+      and @length == length_of(@shift)
+      and is_reciprocal(@divisor.value(), @multiplier.value(), 1 << @shift)
+  }
 
 // `power` is 2^shift.
 pub inline spec fn is_reciprocal(by: Int, multiplier: Int, power: Int) -> Bool {
@@ -26,18 +33,25 @@ pub inline spec fn is_reciprocal(by: Int, multiplier: Int, power: Int) -> Bool {
 pub inline fn Reciprocal.new(divisor: U128, shift: Int, multiplier: U128) -> Reciprocal {
   proved require 0 < shift < 128 and is_reciprocal(divisor.value(), multiplier.value(), 1 << shift)
 
-  Reciprocal { divisor, shift, multiplier }
+  Reciprocal { divisor, shift, multiplier, length: length_of(shift) }
+}
+
+pub inline fn Reciprocal.of_power(divisor: U128, shift: Int) -> Reciprocal {
+  proved require 0 <= shift < 128 and divisor.value() == 1 << shift
+
+  Reciprocal { divisor, shift, multiplier: u128.zero, length: :power }
 }
 
 // What a divisor's length lets a loop leave out, or makes it add.
 pub type Length =
+  | power  // A power of two, however long, takes just a shift and a mask.
   | tiny   // The shift is too small to hide the product's error, so a guess can be 4 short.
   | short  // Twice the divisor fits in one digit.
   | one_digit
   | middle  // A quotient fits in one digit.
   | long    // The high digits alone give a close guess.
 
-pub table length_of(shift: Int) -> Length {
+table length_of(shift: Int) -> Length {
   ..3    => :tiny
   3..63  => :short
   63     => :one_digit
@@ -55,7 +69,8 @@ spec fn Length.loss(self) -> Int {
 
 // Whether `scaled` is as close to the high half of x times the multiplier as this length needs.
 pub spec fn Length.is_close(self, scaled: U128, x: U128, multiplier: U128) -> Bool {
-  0 <= x.value() * multiplier.value() - scaled.value() * (1 << 128) < @loss() * (1 << 128)
+  self is :power
+    or 0 <= x.value() * multiplier.value() - scaled.value() * (1 << 128) < @loss() * (1 << 128)
 }
 
 // The most that a guess can fall short of the quotient.
@@ -76,6 +91,7 @@ pub inline spec fn is_division(x: Int, by: Int, quotient: Int, rest: Int) -> Boo
 pub inline fn Length.scale(self, x: U128, multiplier: U128) -> U128 {
   claim @is_close(result, x, multiplier)
 
+  if self is :power { return x }
   if self is :long {
     proof high_digits_bound_product(x.value(), multiplier.value(), x.high, multiplier.high)
     return U128 { high: lanes.rough_high_digit(x.high, multiplier.high) }
@@ -86,10 +102,11 @@ pub inline fn Length.scale(self, x: U128, multiplier: U128) -> U128 {
 
 // Returns the quotient and the remainder, given what `scale` made of x.
 pub inline fn Reciprocal.divide(self, length: Length, x: U128, scaled: U128) -> (U128, U128) {
-  proved require length == length_of(@shift) and length.is_close(scaled, x, @multiplier)
+  proved require length == @length and length.is_close(scaled, x, @multiplier)
   claim is_division(x.value(), @divisor.value(), result.0.value(), result.1.value())
 
   guess = match length {
+    :power => return @divide_by_power(x)
     :tiny | :short | :one_digit => lanes.shift_right(scaled, @shift & 63)
     :middle | :long => U128 { low: scaled.high >> (@shift & 63) }
   }
@@ -118,6 +135,17 @@ pub inline fn Reciprocal.divide(self, length: Length, x: U128, scaled: U128) -> 
   proof quotient_fits(x.value(), @divisor.value(), guess.value() + missing, rest.value())
   quotient = add(guess, U128 { low: missing })
   (if length is :middle | :long { U128 { low: quotient.low } } else { quotient }, rest)
+}
+
+inline fn Reciprocal.divide_by_power(self, x: U128) -> (U128, U128) {
+  proved require @length is :power
+  claim is_division(x.value(), @divisor.value(), result.0.value(), result.1.value())
+
+  low_bits = subtract(@divisor, U128 { low: 1 })
+  quotient = x.shift_right(@shift)
+  proof wide.mask_keeps_low_bits(x, low_bits, @shift)
+  proof floor_leaves_modulo(x.value(), @divisor.value(), quotient.value())
+  (quotient, x.bit_and(low_bits))
 }
 
 // Returns how far a guess at the quotient fell short, and the remainder.

@@ -1,13 +1,11 @@
 import random
-import ./wide
 
 fn random_digit(edit rng: random.Rng) -> u64 {
   (u64(rng.below(1 << 32)) << 32) | u64(rng.below(1 << 32))
 }
 
 fn divide_roughly(x: U128, by: Reciprocal) -> (U128, U128) {
-  length = length_of(by.shift)
-  by.divide(length, x, length.scale(x, by.multiplier))
+  by.divide(by.length, x, by.length.scale(x, by.multiplier))
 }
 
 // A guess only falls as short as it can at a multiple, and then only for a rare one.

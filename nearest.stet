@@ -132,6 +132,11 @@ simd fn UnsignedDivisor.nearest_quotients_into(
     return answer_each(@reciprocal(), job, values, edit out, n => T.from_u128(n))
   }
 
+  if takes_power_rows(@form, values) {
+    job = Job.nearest(@cutoffs(rounding))
+    return answer_each_by_power(@power(), job, values, edit out)
+  }
+
   @map_by_form(
     values,
     edit out,
@@ -187,6 +192,11 @@ simd fn SignedDivisor.nearest_quotients_into(self, values: [T], edit out: [T], r
     return answer_each(@reciprocal(), job, values, edit out, n => T.from_u128(n))
   }
 
+  if takes_power_rows(@form, values) {
+    job = Job.signed_quotient(@nearest_signs(rounding))
+    return answer_each_by_power(@power(), job, values, edit out)
+  }
+
   sign = sign_mask(@value)
   @map_nearest(values, edit out, rounding, (_, (quotient, _)) => quotient.flipped(sign).minus(sign))
 }
@@ -206,6 +216,11 @@ simd fn SignedDivisor.nearest_remainders_into(
   if takes_wide_rows(@form, values) {
     job = Job.signed_remainder(@nearest_signs(rounding))
     return answer_each(@reciprocal(), job, values, edit out, n => T.from_u128(n))
+  }
+
+  if takes_power_rows(@form, values) {
+    job = Job.signed_remainder(@nearest_signs(rounding))
+    return answer_each_by_power(@power(), job, values, edit out)
   }
 
   @map_nearest(values, edit out, rounding, (_, (_, rest)) => rest)

@@ -73,6 +73,8 @@ simd fn UnsignedDivisor.wrapping_snap_into(self, values: [T], edit out: [T], rou
     )
     :floor | :toward_zero => @map_by_form(values, edit out, (form, x) => @snap_down(form, x))
     :ceiling => @map_by_form(values, edit out, (form, x) => @snap_up(form, x))
+    _ if takes_power_rows(@form, values) =>
+      answer_each_by_power(@power(), :multiple(@cutoffs(rounding)), values, edit out)
     :half_even | :half_up => @map_by_form(
       values,
       edit out,
@@ -171,10 +173,12 @@ simd fn SignedDivisor.wrapping_snap_into(self, values: [T], edit out: [T], round
     signs = if rounding.is_nearest() { @nearest_signs(rounding) } else { @signs(mirrored) }
     prove signs.rounding == rounding
     answer_each(@reciprocal(), :signed_multiple(signs), values, edit out, n => T.from_u128(n))
-  } else if rounding.is_nearest() {
-    @map_nearest(values, edit out, rounding, (x, (_, rest)) => x.minus(rest))
-  } else {
+  } else if not rounding.is_nearest() {
     @map_by_case(values, edit out, mirrored, (form, way, x) => @snapped(form, way, x))
+  } else if takes_power_rows(@form, values) {
+    answer_each_by_power(@power(), :signed_multiple(@nearest_signs(rounding)), values, edit out)
+  } else {
+    @map_nearest(values, edit out, rounding, (x, (_, rest)) => x.minus(rest))
   }
 }
 

@@ -2,7 +2,7 @@
 
 import u128 { U128 }
 import ./divisor { Rounding, true_quotient, true_remainder }
-import ./estimates { Length, Reciprocal, is_division, length_of }
+import ./estimates { Length, Reciprocal, is_division }
 import ./lanes { add, choose, flip_if, is_less, is_zero, subtract }
 import ./words { Word }
 
@@ -214,7 +214,7 @@ inline fn Job.size_of(self, length: Length, x: U128) -> U128 {
 
 // Returns the answer for x, given what `Length.scale` made of its size.
 inline fn Job.answer(self, by: Reciprocal, length: Length, x: U128, scaled: U128) -> U128 {
-  proved require length == length_of(by.shift) and @suits(by.divisor.value())
+  proved require length == by.length and @suits(by.divisor.value())
   proved require length.is_close(scaled, @size_of(length, x), by.multiplier)
   claim result == @true_answer(by.divisor.value(), x)
 
@@ -290,18 +290,29 @@ pub inline fn answer_each<T: Word, R: Plain + Equal>(
   convert: fn(U128) -> R,
 ) {
   require out.size == values.size
-  proved require job.suits(by.divisor.value())
+  proved require by.length is not :power and job.suits(by.divisor.value())
   claim every i, x in values {
     out[i] == convert(job.true_answer(by.divisor.value(), x.to_u128()))
   }
 
-  match length_of(by.shift) {
+  match by.length {
     :tiny => answer_rows(by, :tiny, job, values, edit out, convert)
     :short => answer_rows(by, :short, job, values, edit out, convert)
     :one_digit => answer_rows(by, :one_digit, job, values, edit out, convert)
     :middle => answer_rows(by, :middle, job, values, edit out, convert)
-    :long => answer_rows(by, :long, job, values, edit out, convert)
+    else => answer_rows(by, :long, job, values, edit out, convert)
   }
+}
+
+// The same for a power of two. It's apart, since only the nearest roundings need this loop.
+pub inline fn answer_each_by_power<T: Word>(by: Reciprocal, job: Job, values: [T], edit out: [T]) {
+  require out.size == values.size
+  proved require by.length is :power and job.suits(by.divisor.value())
+  claim every i, x in values {
+    out[i] == T.from_u128(job.true_answer(by.divisor.value(), x.to_u128()))
+  }
+
+  answer_rows(by, :power, job, values, edit out, n => T.from_u128(n))
 }
 
 // A vector can't load an i128, so the values pass through a ring of four rows. Each is put there
@@ -316,7 +327,7 @@ inline fn answer_rows<T: Word, R: Plain + Equal>(
   convert: fn(U128) -> R,
 ) {
   require out.size == values.size
-  proved require length == length_of(by.shift) and job.suits(by.divisor.value())
+  proved require length == by.length and job.suits(by.divisor.value())
   claim every i, x in values {
     out[i] == convert(job.true_answer(by.divisor.value(), x.to_u128()))
   }
@@ -386,7 +397,7 @@ inline fn answer_row(
   at: Size,
 ) {
   require at + 8 <= 32
-  proved require length == length_of(by.shift) and job.suits(by.divisor.value())
+  proved require length == by.length and job.suits(by.divisor.value())
   proved require every k in 0..8 { multipliers.at(k) == by.multiplier }
   claim is_answered(old ring, ring, job, by, at, at + 8)
 

@@ -6,6 +6,12 @@ inline fn takes_wide_rows<T: Word>(form: Form, values: [T]) -> Bool {
   T.bits > 64 and form is not :shift and values.size >= 8
 }
 
+// The same for rounding to the nearest by a power of two. One value is quicker there, so it takes
+// four rows to make up for their slow start.
+inline fn takes_power_rows<T: Word>(form: Form, values: [T]) -> Bool {
+  T.bits > 64 and form is :shift and values.size >= 32
+}
+
 fn UnsignedDivisor.reciprocal(self) -> Reciprocal {
   proved require T.bits == 128 and @form is not :shift
 
@@ -16,6 +22,18 @@ fn SignedDivisor.reciprocal(self) -> Reciprocal {
   proved require T.bits == 128 and @form is not :shift
 
   Reciprocal.new(magnitude(@value).to_u128(), @shift, @multiplier.minus(one<T.Bits>()).to_u128())
+}
+
+inline fn UnsignedDivisor.power(self) -> Reciprocal {
+  proved require T.bits == 128 and @form is :shift
+
+  Reciprocal.of_power(@value.to_u128(), @shift)
+}
+
+inline fn SignedDivisor.power(self) -> Reciprocal {
+  proved require T.bits == 128 and @form is :shift
+
+  Reciprocal.of_power(magnitude(@value).to_u128(), @shift)
 }
 
 inline fn UnsignedDivisor.cutoffs(self, rounding: Rounding) -> Cutoffs {

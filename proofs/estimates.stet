@@ -3,8 +3,8 @@ part of estimates
 // Why `length_of` switches where it does: the shift hides all but `most_missing` of what the
 // product and the multiplier lose, and whatever is worked out in one digit fits there.
 pub proof fn length_suits_divisor(by: Reciprocal, length: Length) {
-  require length == length_of(by.shift)
-  claim length.loss() + 1 <= length.most_missing() * (1 << by.shift)
+  require length == by.length
+  claim length is :power or length.loss() + 1 <= length.most_missing() * (1 << by.shift)
   claim if length.is_narrow() { (length.most_missing() + 1) * by.divisor.value() < 1 << 64 }
   claim if length is :middle | :long { by.divisor.value() > 1 << 64 }
 }
@@ -60,4 +60,9 @@ proof fn quotient_fits(x: Int, by: Int, quotient: Int, rest: Int) {
   require 0 <= x < 1 << 128, is_division(x, by, quotient, rest)
   claim 0 <= quotient <= x
   claim if by > 1 << 64 { quotient < 1 << 64 }
+}
+
+proof fn floor_leaves_modulo(x: Int, by: Int, quotient: Int) {
+  require x >= 0, by > 0, is_floor(quotient, x, by)
+  claim is_division(x, by, quotient, x % by)
 }

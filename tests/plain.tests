@@ -184,6 +184,17 @@ pub fn try_batch_lengths<T: Sample, E>(compare: fn(T, [T]) fails E) fails E {
   }
 }
 
+// The same for every power of two, with a slice that's long enough for a 128-bit one's rows.
+pub fn try_each_power<T: Sample, E>(compare: fn(T, [T]) fails E) fails E {
+  for exponent in 0..T.width {
+    power = power_of_two(exponent)
+    for by in [power, power.neg()].filter_map(n => T.from_exact(n)) {
+      hard = hard_values(by)
+      compare(by, List.filled_by(max(hard.size, 40), i => hard[i % hard.size]))
+    }
+  }
+}
+
 // Returns what `replace` makes of the values, as the middle of a list whose ends mustn't change.
 pub fn replaced<T: Sample, E>(values: [T], replace: fn(edit [T]) fails E) -> List<T> fails E {
   // Dividing or snapping this would change it, with nearly any divisor.

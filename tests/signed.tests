@@ -4,7 +4,7 @@ import divisor {
 }
 import ./plain {
   Draw, Sample, edge_divisors, hard_values, plain_divides, plain_quotient, plain_remainder,
-  plain_rounding, plain_snap, replaced, try_each_length, try_batch_lengths,
+  plain_rounding, plain_snap, replaced, try_each_length, try_batch_lengths, try_each_power,
 }
 
 fn compare<T: Signed + Sample>(value: T, xs: [T]) {
@@ -190,3 +190,5 @@ test "signed slices of more than one batch" {
   try_batch_lengths<Int>((value, xs) => compare(value, xs))
   try_batch_lengths<i128>((value, xs) => compare(value, xs))
 }
+
+test "i128 rows by every power of two" { try_each_power<i128>((value, xs) => compare(value, xs)) }

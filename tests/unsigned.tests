@@ -5,7 +5,7 @@ import u128 { U128 }
 import ./plain {
   Draw, Sample, edge_divisors, exact_quotient, hard_values, plain_divides, plain_quotient,
   plain_remainder, plain_rounding, plain_snap, power_of_two, replaced, try_each_length,
-  try_batch_lengths,
+  try_batch_lengths, try_each_power,
 }
 
 // README.md's table of forms, on big integers.
@@ -147,3 +147,5 @@ test "unsigned slices of more than one batch" {
   try_batch_lengths<u64>((value, xs) => compare(value, xs))
   try_batch_lengths<U128>((value, xs) => compare(value, xs))
 }
+
+test "U128 rows by every power of two" { try_each_power<U128>((value, xs) => compare(value, xs)) }

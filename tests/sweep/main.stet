@@ -293,10 +293,11 @@ fn try_128_bit_multiples() {
   var rng = random.new(3)
   for shift in 0..128 {
     power = u128.wrap(1).shl(shift)
-    for round in 0..100 {
+    for round in 0..=100 {
       below_power = match round {
         0 => u128.wrap(1)
         1 => u128.wrap(-1)
+        2 => u128.zero
         else => random_bits(edit rng)
       }
 
