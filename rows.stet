@@ -113,20 +113,46 @@ pub simd fn find_outside<T: Word>(values: [T], low: T, high: T) -> Size? {
   claim is_first_outside(result, values, low, high)
 
   simd512.enable()
-  if T.bits <= 64 {
-    // An offset that takes `low` to the least value of T leaves one comparison for each value.
-    top_bit = one<T>().shift_left(T.bits - 1)
-    offset = if top_bit < zero<T>() { low.minus(top_bit) } else { low }
-    most = high.minus(offset)
-    return values.find_where(x => x.minus(offset) > most)
+
+  // An offset that takes `low` to the least value of T leaves one comparison for each value.
+  top_bit = one<T>().shift_left(T.bits - 1)
+  offset = if top_bit < zero<T>() { low.minus(top_bit) } else { low }
+  most = high.minus(offset)
+  if T.bits <= 64 { return values.find_where(x => x.minus(offset) > most) }
+
+  var at: Size = 0
+  while at + 8 <= values.size {
+    invariant every i in 0..at { is_within(values[i], low, high) }
+
+    for ahead in [at + 8 * rows_ahead, at + 8 * rows_ahead + 4] { values.prefetch(ahead) }
+    if not is_well_within(values, at, low, high) {
+      if values[at..at + 8].any(x => x.minus(offset) > most) { break }
+    }
+
+    at += 8
   }
 
-  for i, x in values {
-    values.prefetch(i + 8 * rows_ahead)
-    if x < low or x > high { return i }
+  at + try values[at..].find_where(x => x.minus(offset) > most)
+}
+
+// Whether the high digits of eight 128-bit values show that they're all within the limits. They do
+// unless one is outside, or within 2^64 of a limit.
+inline fn is_well_within<T: Word>(values: [T], at: Size, low: T, high: T) -> Bool {
+  require at + 8 <= values.size
+  proved require T.bits == 128 and low.number() <= 0 <= high.number()
+  claim if result {
+    every i in at..at + 8 { is_within(values[i], low, high) }
   }
 
-  none
+  first = low.to_u128().high +% u64(low.to_u128().low != 0)
+  var furthest: u64 = 0
+  for k in 0..8 {
+    invariant every i in at..at + k { values[i].to_u128().high -% first <= furthest }
+
+    furthest = max(furthest, values[at + k].to_u128().high -% first)
+  }
+
+  furthest < high.to_u128().high -% first
 }
 
 // Threads only pay once the answers would no longer stay in the caller's own cache.

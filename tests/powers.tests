@@ -1,5 +1,5 @@
-// Worked examples of rounding 128-bit slices to the nearest by a power of two. Each is tried with
-// 20 values, which are taken one at a time, and with 40, which are taken in rows.
+// Worked examples of rounding 128-bit slices to the nearest, mostly by a power of two. That takes
+// 20 values one at a time and 40 in rows, so the examples try both.
 
 import divisor { MultipleOverflowAt, Rounding, SignedDivisor, UnsignedDivisor }
 import u128 { U128 }
@@ -71,4 +71,24 @@ test "ties by the least i128" {
   quotients = List.filled(times, i128(1)) + List.filled(times, i128(-1))
   expect_signed(by.value, xs, :half_up, quotients, xs.reversed())
   expect by.snap_each(xs, :half_up) fails MultipleOverflowAt { index: times }
+}
+
+// The search for an overflow clears a row by its high digits, so these share a limit's.
+test "an overflow is found at any position, after a value that only just fits" {
+  (at, rounding) = (each(1..27), each(Rounding.half_even, Rounding.half_up))
+  var unsigned = wrapped([5], 27)
+  (unsigned[at / 2], unsigned[at]) = (u128.wrap(-33), u128.wrap(-32))
+  expect UnsignedDivisor<U128>.new(u128.wrap(64))
+    .snap_each(unsigned, rounding) fails MultipleOverflowAt { index: at }
+
+  // By 1,000, the last multiples are 727 below the greatest i128 and 728 above the least.
+  (fits, overflows) = each(
+    (i128.max_value() - 228, i128.max_value() - 226),
+    (i128.min_value() + 229, i128.min_value() + 227),
+  )
+  var signed = repeated<i128>([-5, 0, 5], 9)
+  (signed[at / 2], signed[at]) = (fits, overflows)
+  expect SignedDivisor<i128>.new(1_000).snap_each(signed, rounding) fails MultipleOverflowAt {
+    index: at,
+  }
 }
