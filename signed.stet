@@ -316,6 +316,8 @@ inline fn SignedDivisor.left_over(self, form: Form, place: Place, rounding: Roun
     result.number() == true_remainder(x.number(), absolute(@value.number()), rounding.start())
   }
 
+  // Shifting 128 bits down and up again would be slower than a row's multiplication.
+  if T.bits > 64 and form is :shift { return @by_masking(rounding, x).1 }
   quotient = @by_magnitude(form, place, rounding, x)
 
   // The multiple may be past an end of the type, but the difference wraps back.

@@ -188,11 +188,7 @@ inline fn SignedDivisor.snapped(self, form: Form, rounding: Rounding, x: T) -> T
   }
 
   prove if @form is :shift { absolute(@value.number()) == 1 << @shift }
-  if form is :shift {
-    @snapped_by_masking(rounding, x)
-  } else {
-    @snapped_by_multiplying(rounding, x)
-  }
+  if form is :shift { @by_masking(rounding, x).0 } else { @snapped_by_multiplying(rounding, x) }
 }
 
 inline fn SignedDivisor.snapped_by_multiplying(self, rounding: Rounding, x: T) -> T {
@@ -215,8 +211,10 @@ inline fn SignedDivisor.snapped_by_multiplying(self, rounding: Rounding, x: T) -
   quotient.times(factor)
 }
 
-inline fn SignedDivisor.snapped_by_masking(self, rounding: Rounding, x: T) -> T {
-  claim wraps_to(true_multiple(x.number(), 1 << @shift, rounding.start()), result)
+// Returns a power of two's multiple, and the remainder that it leaves.
+inline fn SignedDivisor.by_masking(self, rounding: Rounding, x: T) -> (T, T) {
+  claim wraps_to(true_multiple(x.number(), 1 << @shift, rounding.start()), result.0)
+  claim result.1.number() == true_remainder(x.number(), 1 << @shift, rounding.start())
 
   low_bits = one<T>().shift_left(@shift).minus(one<T>())
   prove low_bits.number() == (1 << @shift) - 1
@@ -234,5 +232,5 @@ inline fn SignedDivisor.snapped_by_masking(self, rounding: Rounding, x: T) -> T 
   proof wrapping_keeps_low_bits(raised.number(), exact, @shift, T.bits)
   proof mask_gives_modulo(raised, low_bits, @shift)
   prove raised.masked(low_bits).number() == words.modulo(exact, 1 << @shift)
-  raised.minus(raised.masked(low_bits))
+  (raised.minus(raised.masked(low_bits)), raised.masked(low_bits).minus(bias))
 }
