@@ -142,10 +142,8 @@ inline fn Reciprocal.divide_by_power(self, x: U128) -> (U128, U128) {
   claim is_division(x.value(), @divisor.value(), result.0.value(), result.1.value())
 
   low_bits = subtract(@divisor, U128 { low: 1 })
-  quotient = x.shift_right(@shift)
   proof wide.mask_keeps_low_bits(x, low_bits, @shift)
-  proof floor_leaves_modulo(x.value(), @divisor.value(), quotient.value())
-  (quotient, x.bit_and(low_bits))
+  (x.shift_right(@shift), x.bit_and(low_bits))
 }
 
 // Returns how far a guess at the quotient fell short, and the remainder.

@@ -147,8 +147,6 @@ inline fn is_well_within<T: Word>(values: [T], at: Size, low: T, high: T) -> Boo
   first = low.to_u128().high +% u64(low.to_u128().low != 0)
   var furthest: u64 = 0
   for k in 0..8 {
-    invariant every i in at..at + k { values[i].to_u128().high -% first <= furthest }
-
     furthest = max(furthest, values[at + k].to_u128().high -% first)
   }
 

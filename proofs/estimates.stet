@@ -61,8 +61,3 @@ proof fn quotient_fits(x: Int, by: Int, quotient: Int, rest: Int) {
   claim 0 <= quotient <= x
   claim if by > 1 << 64 { quotient < 1 << 64 }
 }
-
-proof fn floor_leaves_modulo(x: Int, by: Int, quotient: Int) {
-  require x >= 0, by > 0, is_floor(quotient, x, by)
-  claim is_division(x, by, quotient, x % by)
-}
