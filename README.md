@@ -152,10 +152,20 @@ the time to fill a buffer.
 | u64, Int | 0.7 (1.2) | 0.7 (1.2) | 1.4 (1.8) |
 | U128, i128 | 1.8, 2.4 (2.4, 2.5) | 2.1, 2.8 (2.4, 2.6) | 3.4, 4.6 (3.7, 4.4) |
 
+These are nanoseconds for each of 100,000 values of 128 bits, in `:half_even`, into a buffer.
+
+| Call | U128 by 60 | U128 by 64 | i128 by 60 | i128 by 64 |
+|-|-:|-:|-:|-:|
+| Snap | 1.9 | 1.6 | 2.7 | 2.3 |
+| Quotients | 1.9 | 1.2 | 2.6 | 1.6 |
+| Remainders | | | 2.5 | 1.6 |
+
 - A checked snap is one whose rounding could overflow, so it looks through the values before it
   writes. These are `:ceiling` for the unsigned types and `:floor` for the signed. Multiplying back
   by hand with no check at all is a little slower at this size, but up to a sixth quicker on 1,000
-  values of 8, 16 or 128 bits.
+  values of 8 or 16 bits.
+- A nearest snap by 2 or a greater power of two is always checked. So at 128 bits, a long new list
+  takes about as long by one of those as by 60, or up to a quarter longer.
 - A call that returns a new list shares its work among the cores once its input takes 1 MiB.
   `STET_CORES=1` stops that, and Stet keeps it on one core in a server's request. Such a call does a
   few divisions to count its pieces and share them out, but none for each value.
@@ -168,8 +178,8 @@ the time to fill a buffer.
   long again. No other processor has been timed.
 
 To time the calls on your machine: `stet build bench/main.stet -o tmp/bench && tmp/bench`.
-bench/steps.stet makes the second table and bench/in_place.stet the third. bench/load.stet times a
-whole program that buckets columns of numbers.
+bench/steps.stet makes the second table, bench/in_place.stet the third and bench/powers.stet the
+fourth. bench/load.stet times a whole program that buckets columns of numbers.
 
 ## What's proved
 For all ten types, every divisor and every value:
@@ -195,7 +205,8 @@ For all ten types, every divisor and every value:
 
 The proofs are about the source, and trust the compiler and std's own claims. The last two rules in
 the list cover just the calls that proved.stet makes, which today are all of those under Calls. If
-you add a call, add it to proved.stet and tests/divisions/calls.stet too.
+you add a call, add it to proved.stet, tests/divisions/calls.stet and tests/importers/ too.
+test/crashes.sh plants crashes in a copy of the package, to check that the proofs notice them.
 
 That a buffer is as long as the input is checked at run time, on every `_into` call.
 
@@ -217,3 +228,6 @@ That a buffer is as long as the input is checked at run time, on every `_into` c
 - That a program which says `must not panic` is released, since that release proves it for itself.
   The no-panics scripts in test/ make every call with u8 and the 128-bit types, and
   slow/no-panics-all.sh with all ten and from generic functions.
+- That no 128-bit slice call which takes a rounding is much slower by a power of two than by 60.
+  slow/powers.sh times them, and test/inlined.sh checks that no slice call has grown too large to
+  inline its loops.
