@@ -194,13 +194,3 @@ pub fn try_each_power<T: Sample, E>(compare: fn(T, [T]) fails E) fails E {
     }
   }
 }
-
-// Returns what `replace` makes of the values, as the middle of a list whose ends mustn't change.
-pub fn replaced<T: Sample, E>(values: [T], replace: fn(edit [T]) fails E) -> List<T> fails E {
-  // Dividing or snapping this would change it, with nearly any divisor.
-  neighbor = T.from_exact(Integer.from_int(101)) else panic("every type holds it")
-  var list = [neighbor].list() + values + [neighbor]
-  replace(edit list[1..values.size + 1])
-  expect list[0] == neighbor and list[values.size + 1] == neighbor
-  copy list[1..values.size + 1]
-}

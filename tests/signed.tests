@@ -1,11 +1,9 @@
-import divisor {
-  MultipleOverflow, MultipleOverflowAt, Overflow, OverflowAt, Rounding, Signed, SignedDivisor,
-  ZeroDivisor,
-}
+import divisor { Overflow, OverflowAt, Rounding, Signed, SignedDivisor, ZeroDivisor }
 import ./plain {
   Draw, Sample, edge_divisors, hard_values, plain_divides, plain_quotient, plain_remainder,
-  plain_rounding, plain_snap, replaced, try_each_length, try_batch_lengths, try_each_power,
+  plain_rounding, try_each_length, try_batch_lengths, try_each_power,
 }
+import ./ways { compare_snaps, expect_overflow, expect_quotients, expect_remainders }
 
 fn compare<T: Signed + Sample>(value: T, xs: [T]) {
   by = SignedDivisor<T>.new(value)
@@ -14,65 +12,28 @@ fn compare<T: Signed + Sample>(value: T, xs: [T]) {
   expect xs.map(x => by.divides(x)) == flags and by.divisibility(xs) == flags
 
   for rounding in Rounding.all {
-    for x in xs {
-      match plain_quotient(x, value, plain_rounding(rounding)) {
-        some(quotient) => expect by.quotient(x, rounding) == quotient
-        none => expect by.quotient(x, rounding) fails Overflow {}
-      }
-
-      expect by.remainder(x, rounding).exact()
-        == plain_remainder(x, value, plain_rounding(rounding))
-    }
-
-    compare_slices(by, xs, rounding)
+    compare_quotients(by, xs, rounding)
     compare_snaps(by, xs, rounding)
+
+    rests = xs.map(x => plain_remainder(x, value, plain_rounding(rounding)))
+    expect_remainders(by, xs, rounding, rests.map(n => T.from_exact(n) else panic("too wide")))
   }
 }
 
-fn compare_slices<T: Signed + Sample>(by: SignedDivisor<T>, xs: [T], rounding: Rounding) {
-  expect by.remainders(xs, rounding) == xs.map(x => by.remainder(x, rounding))
-
-  singly = xs.map(x => try_quotient(by, x, rounding))
-  if singly.find_where(quotient => quotient is none) is some(first) {
-    var column = copy xs
-    expect by.quotients(xs, rounding) fails OverflowAt { index: first }
-    expect by.quotients_in_place(edit column, rounding) fails OverflowAt { index: first }
-    expect column == xs
-  }
-
-  fitting = xs.filter(x => try_quotient(by, x, rounding) is not none)
-  quotients = singly.filter_map(quotient => quotient)
-  expect by.quotients(fitting, rounding) == quotients
-  expect replaced(fitting, (edit part) => by.quotients_in_place(edit part, rounding)) == quotients
-}
-
-fn try_quotient<T: Signed>(by: SignedDivisor<T>, x: T, rounding: Rounding) -> T? {
-  by.quotient(x, rounding) catch _ { return none }
-}
-
-fn compare_snaps<T: Signed + Sample>(by: SignedDivisor<T>, xs: [T], rounding: Rounding) {
-  multiples = xs.map(x => plain_snap(x, by.value, rounding))
+fn compare_quotients<T: Signed + Sample>(by: SignedDivisor<T>, xs: [T], rounding: Rounding) {
+  quotients = xs.map(x => plain_quotient(x, by.value, plain_rounding(rounding)))
+  var fitting = List<T>()
   for i, x in xs {
-    match multiples[i] {
-      some(multiple) => expect by.snap(x, rounding) == multiple
-      none => expect by.snap(x, rounding) fails MultipleOverflow {}
+    match quotients[i] {
+      some(_) => fitting.push(x)
+      none => expect by.quotient(x, rounding) fails Overflow {}
     }
   }
 
-  if multiples.find_where(multiple => multiple is none) is some(first) {
-    var out = xs.reversed(), column = copy xs
-    expect by.snap_each(xs, rounding) fails MultipleOverflowAt { index: first }
-    expect by.snap_each_into(xs, edit out, rounding) fails MultipleOverflowAt { index: first }
-    expect by.snap_each_in_place(edit column, rounding) fails MultipleOverflowAt { index: first }
-    expect out == xs.reversed() and column == xs
+  expect_quotients(by, fitting, rounding, quotients.filter_map(quotient => quotient))
+  if quotients.find_where(quotient => quotient is none) is some(first) {
+    expect_overflow(by, xs, rounding, first)
   }
-
-  fitting = xs.filter(x => plain_snap(x, by.value, rounding) is not none)
-  var snapped = copy fitting
-  by.snap_each_into(fitting, edit snapped, rounding)
-  expect snapped == multiples.filter_map(multiple => multiple)
-  expect by.snap_each(fitting, rounding) == snapped
-  expect replaced(fitting, (edit part) => by.snap_each_in_place(edit part, rounding)) == snapped
 }
 
 fn compare_edges<T: Signed + Sample>() {
@@ -192,3 +153,15 @@ test "signed slices of more than one batch" {
 }
 
 test "i128 rows by every power of two" { try_each_power<i128>((value, xs) => compare(value, xs)) }
+
+test "i128 quotients fill a buffer" (value: i128, xs: [i128; 20], rounding: Rounding) {
+  if value == 0 { return }
+  by = SignedDivisor<i128>.new(value)
+  var out = [i128(0); 20]
+  if value == -1 and xs.find(i128.min_value()) is some(first) {
+    expect by.quotients_into(xs, edit out, rounding) fails OverflowAt { index: first }
+  } else {
+    by.quotients_into(xs, edit out, rounding)
+    expect out.list() == xs.map(x => by.quotient(x, rounding))
+  }
+}

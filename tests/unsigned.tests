@@ -1,12 +1,10 @@
-import divisor {
-  Form, MultipleOverflow, MultipleOverflowAt, Rounding, Unsigned, UnsignedDivisor, ZeroDivisor,
-}
+import divisor { Form, Rounding, Unsigned, UnsignedDivisor, ZeroDivisor }
 import u128 { U128 }
 import ./plain {
   Draw, Sample, edge_divisors, exact_quotient, hard_values, plain_divides, plain_quotient,
-  plain_remainder, plain_rounding, plain_snap, power_of_two, replaced, try_each_length,
-  try_batch_lengths, try_each_power,
+  plain_remainder, plain_rounding, power_of_two, try_each_length, try_batch_lengths, try_each_power,
 }
+import ./ways { compare_snaps, expect_quotients }
 
 // README.md's table of forms, on big integers.
 fn plain_form<T: Sample>(value: T) -> Form {
@@ -31,43 +29,14 @@ fn compare<T: Unsigned + Sample>(value: T, xs: [T]) {
   }
 
   for rounding in Rounding.all {
-    singly = xs.map(x => by.quotient(x, rounding))
-    for i, x in xs {
-      expect singly[i] == plain_quotient(x, value, plain_rounding(rounding))
-    }
-
-    expect by.quotients(xs, rounding) == singly
-    expect replaced(xs, (edit part) => by.quotients_in_place(edit part, rounding)) == singly
+    quotients =
+      xs.map(x => plain_quotient(x, value, plain_rounding(rounding)) else panic("too wide"))
+    expect_quotients(by, xs, rounding, quotients)
     compare_snaps(by, xs, rounding)
   }
 
   expect by.remainders(xs) == xs.map(x => by.remainder(x))
   expect by.shortfalls(xs) == xs.map(x => by.shortfall(x))
-}
-
-fn compare_snaps<T: Unsigned + Sample>(by: UnsignedDivisor<T>, xs: [T], rounding: Rounding) {
-  multiples = xs.map(x => plain_snap(x, by.value, rounding))
-  for i, x in xs {
-    match multiples[i] {
-      some(multiple) => expect by.snap(x, rounding) == multiple
-      none => expect by.snap(x, rounding) fails MultipleOverflow {}
-    }
-  }
-
-  if multiples.find_where(multiple => multiple is none) is some(first) {
-    var out = xs.reversed(), column = copy xs
-    expect by.snap_each(xs, rounding) fails MultipleOverflowAt { index: first }
-    expect by.snap_each_into(xs, edit out, rounding) fails MultipleOverflowAt { index: first }
-    expect by.snap_each_in_place(edit column, rounding) fails MultipleOverflowAt { index: first }
-    expect out == xs.reversed() and column == xs
-  }
-
-  fitting = xs.filter(x => plain_snap(x, by.value, rounding) is not none)
-  var snapped = copy fitting
-  by.snap_each_into(fitting, edit snapped, rounding)
-  expect snapped == multiples.filter_map(multiple => multiple)
-  expect by.snap_each(fitting, rounding) == snapped
-  expect replaced(fitting, (edit part) => by.snap_each_in_place(edit part, rounding)) == snapped
 }
 
 fn compare_edges<T: Unsigned + Sample>() {
