@@ -1,37 +1,21 @@
 // Worked examples of dividing and snapping in place.
 
-import divisor {
-  MultipleOverflowAt, OverflowAt, Rounding, Signed, SignedDivisor, Unsigned, UnsignedDivisor,
-}
+import divisor { MultipleOverflowAt, OverflowAt, Rounding, SignedDivisor, UnsignedDivisor }
 import u128 { U128 }
+import ./ways { expect_multiples, expect_quotients }
 
 const seconds: List<Int> = [-61, -30, 0, 59, 90, 150]
 
-fn signed_quotients<T: Signed>(by: T, take values: List<T>, rounding: Rounding) -> List<T> {
-  SignedDivisor<T>.new(by).quotients_in_place(edit values, rounding)
-  values
-}
-
-fn unsigned_quotients<T: Unsigned>(by: T, take values: List<T>, rounding: Rounding) -> List<T> {
-  UnsignedDivisor<T>.new(by).quotients_in_place(edit values, rounding)
-  values
-}
-
-fn signed_multiples<T: Signed>(step: T, take values: List<T>, rounding: Rounding) -> List<T> {
-  SignedDivisor<T>.new(step).snap_each_in_place(edit values, rounding)
-  values
-}
-
 test "seconds become minutes" {
-  expect signed_quotients(60, seconds, :floor) == [-2, -1, 0, 0, 1, 2]
-  expect signed_quotients(60, seconds, :half_even) == [-1, 0, 0, 1, 2, 2]
-  expect signed_quotients(-60, seconds, :floor) == [1, 0, 0, -1, -2, -3]
+  expect_quotients(SignedDivisor<Int>.new(60), seconds, :floor, [-2, -1, 0, 0, 1, 2])
+  expect_quotients(SignedDivisor<Int>.new(60), seconds, :half_even, [-1, 0, 0, 1, 2, 2])
+  expect_quotients(SignedDivisor<Int>.new(-60), seconds, :floor, [1, 0, 0, -1, -2, -3])
 }
 
 test "seconds are put on a minute, whatever the divisor's sign" {
-  step = each(60, -60)
-  expect signed_multiples(step, seconds, :ceiling) == [-60, 0, 0, 60, 120, 180]
-  expect signed_multiples(step, seconds, :half_up) == [-60, -60, 0, 60, 120, 180]
+  minute = SignedDivisor<Int>.new(each(60, -60))
+  expect_multiples(minute, seconds, :ceiling, [-60, 0, 0, 60, 120, 180])
+  expect_multiples(minute, seconds, :half_up, [-60, -60, 0, 60, 120, 180])
 }
 
 // The claims hold for whichever rounding is passed, so they say nothing of the defaults.
@@ -66,23 +50,25 @@ test "an empty part of a list changes nothing" {
 }
 
 test "bytes are divided up to the top of their type" {
-  expect unsigned_quotients<u8>(7, [0, 3, 4, 200, 255], :ceiling) == [0, 1, 1, 29, 37]
-  expect unsigned_quotients<u8>(7, [0, 3, 4, 200, 255], :half_up) == [0, 0, 1, 29, 36]
+  by = UnsignedDivisor<u8>.new(7)
+  expect_quotients<u8>(by, [0, 3, 4, 200, 255], :ceiling, [0, 1, 1, 29, 37])
+  expect_quotients<u8>(by, [0, 3, 4, 200, 255], :half_up, [0, 0, 1, 29, 36])
 }
 
 test "128-bit values are replaced in rows" {
+  ten = UnsignedDivisor<U128>.new(u128.wrap(10))
   tenth = u128.wrap(i128(34_028_236_692_093_846_346_337_460_743_176_821_146))
-  expect unsigned_quotients<U128>(u128.wrap(10), List.filled(20, u128.max_value), :half_even)
-    == List.filled(20, tenth)
+  expect_quotients(ten, List.filled(20, u128.max_value), :half_even, List.filled(20, tenth))
 
+  thousand = SignedDivisor<i128>.new(1_000)
   large: i128 = 1_000_000_000_000_000_000_000_000_000_000
-  expect signed_multiples<i128>(1_000, List.filled(20, -large - 1), :floor)
-    == List.filled(20, -large - 1_000)
+  expect_multiples(thousand, List.filled(20, -large - 1), :floor, List.filled(20, -large - 1_000))
 }
 
 test "a million ties each go to the even quotient" {
   ties = List.filled_by(1_000_000, i => i * 1_000_000 + 500_000)
-  expect signed_quotients(1_000_000, ties, :half_even) == List.filled_by(1_000_000, i => i + i % 2)
+  evens = List.filled_by(1_000_000, i => i + i % 2)
+  expect_quotients(SignedDivisor<Int>.new(1_000_000), ties, :half_even, evens)
 }
 
 test "an overflow in a late batch changes nothing, and its position counts from the part's start" {

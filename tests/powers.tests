@@ -1,8 +1,9 @@
 // Worked examples of rounding 128-bit slices to the nearest, mostly by a power of two. That takes
 // 20 values one at a time and 40 in rows, so the examples try both.
 
-import divisor { MultipleOverflowAt, Rounding, SignedDivisor, UnsignedDivisor }
+import divisor { Rounding, SignedDivisor, UnsignedDivisor }
 import u128 { U128 }
+import ./ways { expect_multiples, expect_quotients, expect_remainders, expect_snap_overflow }
 
 fn repeated<T: Plain>(values: [T], times: Size) -> List<T> {
   List.filled_by(values.size * times, i => values[i % values.size])
@@ -13,51 +14,32 @@ fn wrapped(numbers: [i128], times: Size) -> List<U128> {
   repeated(numbers, times).map(n => u128.wrap(n))
 }
 
-fn expect_unsigned_snaps(step: i128, xs: [U128], rounding: Rounding, multiples: [U128]) {
-  by = UnsignedDivisor<U128>.new(u128.wrap(step))
-  var out = copy xs, column = copy xs
-  by.snap_each_into(xs, edit out, rounding)
-  by.snap_each_in_place(edit column, rounding)
-  expect out == multiples and column == multiples and by.snap_each(xs, rounding) == multiples
-}
-
-fn expect_signed(value: i128, xs: [i128], rounding: Rounding, quotients: [i128], rests: [i128]) {
-  by = SignedDivisor<i128>.new(value)
-  var out = copy xs, column = copy xs
-  by.quotients_into(xs, edit out, rounding)
-  by.quotients_in_place(edit column, rounding)
-  expect out == quotients and column == quotients and by.quotients(xs, rounding) == quotients
-
-  by.remainders_into(xs, edit out, rounding)
-  expect out == rests and by.remainders(xs, rounding) == rests
-}
-
 test "unsigned ties, and the last value that can be snapped" {
-  times = each(5, 10)
+  (by, times) = (UnsignedDivisor<U128>.new(u128.wrap(64)), each(5, 10))
   xs = wrapped([32, 96, 33, -33], times)
-  expect_unsigned_snaps(64, xs, :half_even, wrapped([0, 128, 64, -64], times))
-  expect_unsigned_snaps(64, xs, :half_up, wrapped([64, 128, 64, -64], times))
+  expect_multiples(by, xs, :half_even, wrapped([0, 128, 64, -64], times))
+  expect_multiples(by, xs, :half_up, wrapped([64, 128, 64, -64], times))
 }
 
 test "the next value's multiple overflows, but its quotient doesn't" {
   (times, rounding) = (each(5, 10), each(Rounding.half_even, Rounding.half_up))
   (by, last) = (UnsignedDivisor<U128>.new(u128.wrap(64)), 4 * times)
   xs = wrapped([32, 96, 33, -33], times) + [u128.wrap(-32)]
-  var out = copy xs
-  expect by.snap_each(xs, rounding) fails MultipleOverflowAt { index: last }
-  expect by.snap_each_into(xs, edit out, rounding) fails MultipleOverflowAt { index: last }
-  expect by.snap_each_in_place(edit out, rounding) fails MultipleOverflowAt { index: last }
-  expect out == xs
+  expect_snap_overflow(by, xs, rounding, first: last)
   expect by.quotients(xs, rounding)[last] == u128.wrap(1 << 122)
 }
 
 test "signed ties, where a negative divisor negates just the quotients" {
   (times, sign) = (each(5, 10), each(i128(1), i128(-1)))
+  by = SignedDivisor<i128>.new(sign * 1_024)
   xs = repeated<i128>([-512, -1_536, 512, i128.min_value()], times)
   even = repeated<i128>([0, -2, 0, -(1 << 117)], times).map(n => sign * n)
-  expect_signed(sign * 1_024, xs, :half_even, even, repeated<i128>([-512, 512, 512, 0], times))
+  expect_quotients(by, xs, :half_even, even)
+  expect_remainders(by, xs, :half_even, repeated<i128>([-512, 512, 512, 0], times))
+
   up = repeated<i128>([-1, -2, 1, -(1 << 117)], times).map(n => sign * n)
-  expect_signed(sign * 1_024, xs, :half_up, up, repeated<i128>([512, 512, -512, 0], times))
+  expect_quotients(by, xs, :half_up, up)
+  expect_remainders(by, xs, :half_up, repeated<i128>([512, 512, -512, 0], times))
 }
 
 test "ties by the least i128" {
@@ -65,12 +47,13 @@ test "ties by the least i128" {
   by = SignedDivisor<i128>.new(i128.min_value())
   xs = List.filled(times, -half) + List.filled(times, half)
   zeros = List.filled(xs.size, i128(0))
-  expect_signed(by.value, xs, :half_even, zeros, xs)
-  expect by.snap_each(xs, :half_even) == zeros
+  expect_quotients(by, xs, :half_even, zeros)
+  expect_remainders(by, xs, :half_even, xs)
+  expect_multiples(by, xs, :half_even, zeros)
 
-  quotients = List.filled(times, i128(1)) + List.filled(times, i128(-1))
-  expect_signed(by.value, xs, :half_up, quotients, xs.reversed())
-  expect by.snap_each(xs, :half_up) fails MultipleOverflowAt { index: times }
+  expect_quotients(by, xs, :half_up, List.filled(times, i128(1)) + List.filled(times, i128(-1)))
+  expect_remainders(by, xs, :half_up, xs.reversed())
+  expect_snap_overflow(by, xs, :half_up, first: times)
 }
 
 // The search for an overflow clears a row by its high digits, so these share a limit's.
@@ -78,8 +61,7 @@ test "an overflow is found at any position, after a value that only just fits" {
   (at, rounding) = (each(1..27), each(Rounding.half_even, Rounding.half_up))
   var unsigned = wrapped([5], 27)
   (unsigned[at / 2], unsigned[at]) = (u128.wrap(-33), u128.wrap(-32))
-  expect UnsignedDivisor<U128>.new(u128.wrap(64))
-    .snap_each(unsigned, rounding) fails MultipleOverflowAt { index: at }
+  expect_snap_overflow(UnsignedDivisor<U128>.new(u128.wrap(64)), unsigned, rounding, first: at)
 
   // By 1,000, the last multiples are 727 below the greatest i128 and 728 above the least.
   (fits, overflows) = each(
@@ -88,7 +70,5 @@ test "an overflow is found at any position, after a value that only just fits" {
   )
   var signed = repeated<i128>([-5, 0, 5], 9)
   (signed[at / 2], signed[at]) = (fits, overflows)
-  expect SignedDivisor<i128>.new(1_000).snap_each(signed, rounding) fails MultipleOverflowAt {
-    index: at,
-  }
+  expect_snap_overflow(SignedDivisor<i128>.new(1_000), signed, rounding, first: at)
 }
