@@ -1,7 +1,7 @@
 import divisor { Overflow, OverflowAt, Rounding, Signed, SignedDivisor, ZeroDivisor }
-import ./plain {
-  Draw, Sample, edge_divisors, hard_values, plain_divides, plain_quotient, plain_remainder,
-  plain_rounding, try_each_length, try_batch_lengths, try_each_power,
+import ./plain { Sample, plain_divides, plain_quotient, plain_remainder, plain_rounding }
+import ./samples {
+  Draw, edge_divisors, hard_values, try_batch_lengths, try_each_length, try_each_power,
 }
 import ./ways { compare_snaps, expect_overflow, expect_quotients, expect_remainders }
 

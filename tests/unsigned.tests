@@ -1,8 +1,11 @@
 import divisor { Form, Rounding, Unsigned, UnsignedDivisor, ZeroDivisor }
 import u128 { U128 }
 import ./plain {
-  Draw, Sample, edge_divisors, exact_quotient, hard_values, plain_divides, plain_quotient,
-  plain_remainder, plain_rounding, power_of_two, try_each_length, try_batch_lengths, try_each_power,
+  Sample, exact_quotient, plain_divides, plain_quotient, plain_remainder, plain_rounding,
+  power_of_two,
+}
+import ./samples {
+  Draw, edge_divisors, hard_values, try_batch_lengths, try_each_length, try_each_power,
 }
 import ./ways { compare_snaps, expect_quotients }
 
