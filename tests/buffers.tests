@@ -1,6 +1,6 @@
 // The claims only cover a buffer of the right length, so they don't say what any other one does.
 
-import divisor { SignedDivisor, UnsignedDivisor }
+import divisor { OverflowAt, SignedDivisor, UnsignedDivisor }
 import sim
 import tasks
 
@@ -42,4 +42,21 @@ test "every _into call panics exactly when its buffer has another length" {
   sim.allow_panics(1)
   (value_count, buffer_size) = (each(0, 1, 20), each(0, 1, 19, 20, 21))
   expect each(Call.all).panics_with(value_count, buffer_size) == (buffer_size != value_count)
+}
+
+fn divide_least_by_minus_one(buffer_size: Size) {
+  var out = List.filled(buffer_size, i8(0))
+  SignedDivisor<i8>.new(-1).quotients_into([-128], edit out)
+}
+
+test "a buffer of another length panics before an overflow is reported" {
+  sim.allow_panics(1)
+  expect divide_least_by_minus_one(1) fails OverflowAt { index: 0 }
+  expect tasks.isolated(() => divide_least_by_minus_one(2)) fails tasks.StopReport { .. }
+}
+
+test "one list can be both the values and the buffer" {
+  var times: List<Int> = [-61, 59, 90, 150]
+  SignedDivisor<Int>.new(60).remainders_into(times, edit times, :floor)
+  expect times == [59, 59, 30, 30]
 }

@@ -1,9 +1,11 @@
-// Worked examples of rounding 128-bit slices to the nearest, mostly by a power of two. That takes
-// 20 values one at a time and 40 in rows, so the examples try both.
+// Worked examples of 128-bit slices, mostly by a power of two. To round to the nearest by one, 30
+// values are taken one at a time and 33 in rows, so the examples try lengths on both sides.
 
 import divisor { Rounding, SignedDivisor, UnsignedDivisor }
 import u128 { U128 }
-import ./ways { expect_multiples, expect_quotients, expect_remainders, expect_snap_overflow }
+import ./ways {
+  expect_multiples, expect_overflow, expect_quotients, expect_remainders, expect_snap_overflow,
+}
 
 fn repeated<T: Plain>(values: [T], times: Size) -> List<T> {
   List.filled_by(values.size * times, i => values[i % values.size])
@@ -54,6 +56,37 @@ test "ties by the least i128" {
   expect_quotients(by, xs, :half_up, List.filled(times, i128(1)) + List.filled(times, i128(-1)))
   expect_remainders(by, xs, :half_up, xs.reversed())
   expect_snap_overflow(by, xs, :half_up, first: times)
+}
+
+test "ties by 2^64, whose quotients cross from one digit to the other" {
+  (digit, times) = (i128(1) << 64, each(10, 11))
+  by = UnsignedDivisor<U128>.new(u128.wrap(digit))
+  xs = wrapped([digit / 2, 3 * digit / 2, -1], times)
+  expect_quotients(by, xs, :half_even, wrapped([0, 2, digit], times))
+  expect_quotients(by, xs, :half_up, wrapped([1, 2, digit], times))
+  expect_snap_overflow(by, xs, each(:half_even, :half_up), first: 2)
+}
+
+test "remainders by a negative power of two, in every rounding" {
+  power = i128(1) << 100
+  (by, xs) = (SignedDivisor<i128>.new(-power), repeated<i128>([-1, 1, i128.min_value()], 11))
+  expect_remainders(by, xs, :floor, repeated<i128>([-1, 1 - power, 0], 11))
+  expect_remainders(by, xs, :ceiling, repeated<i128>([power - 1, 1, 0], 11))
+  expect_remainders(
+    by,
+    xs,
+    each(:toward_zero, :half_even, :half_up),
+    repeated<i128>([-1, 1, 0], 11),
+  )
+}
+
+test "every i128 is a multiple of 1 and of -1, but the least has no quotient by -1" {
+  (by, rounding) = (SignedDivisor<i128>.new(each(1, -1)), each(Rounding.all))
+  xs = repeated<i128>([i128.min_value(), i128.max_value(), -1, 0], 10)
+  expect_multiples(by, xs, rounding, xs)
+  expect_remainders(by, xs, rounding, List.filled(xs.size, i128(0)))
+  expect_quotients(SignedDivisor<i128>.new(1), xs, rounding, xs)
+  expect_overflow(SignedDivisor<i128>.new(-1), xs, rounding, first: 0)
 }
 
 // The search for an overflow clears a row by its high digits, so these share a limit's.

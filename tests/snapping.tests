@@ -2,7 +2,7 @@
 
 import divisor { MultipleOverflow, MultipleOverflowAt, Rounding, SignedDivisor, UnsignedDivisor }
 import u128 { U128 }
-import ./ways { expect_multiples, expect_snap_overflow }
+import ./ways { expect_multiples, expect_quotients, expect_snap_overflow }
 
 test "the direction is the value's, whatever the divisor's sign" {
   (by, xs) = (SignedDivisor<Int>.new(each(60, -60)), [-61, -30, 0, 59, 90, 150])
@@ -48,12 +48,28 @@ test "a list that's made in pieces gives the first overflow's position in the wh
   expect_snap_overflow(SignedDivisor<Int>.new(60), times, :ceiling, first: 140_000)
 }
 
+test "an overflow is found when it's the only value in the last piece" {
+  (by, last_multiple) = (UnsignedDivisor<U128>.new(u128.wrap(10)), u128.wrap(-6))
+  xs = List.filled(65_536, last_multiple) + [u128.wrap(-5)]
+  expect_snap_overflow(by, xs, :ceiling, first: 65_536)
+  expect_multiples(by, xs, :floor, List.filled(xs.size, last_multiple))
+}
+
 test "a signed slice can overflow at either end" {
   by = SignedDivisor<i8>.new(10)
   xs: List<i8> = [5, 125, -128, 127]
   expect_multiples(by, xs, :toward_zero, [0, 120, -120, 120])
   expect_snap_overflow(by, xs, each(:floor, :half_even), first: 2)
   expect_snap_overflow(by, xs, each(:ceiling, :half_up), first: 1)
+}
+
+test "by the least i8, a snap rounds the opposite way from a quotient" {
+  by = SignedDivisor<i8>.new(-128)
+  xs: List<i8> = [-101, -100, -1, 100, 127]
+  expect_quotients(by, xs, :floor, [0, 0, 0, -1, -1])
+  expect_multiples(by, xs, :floor, [-128, -128, -128, 0, 0])
+  expect_quotients(by, xs, :ceiling, [1, 1, 1, 0, 0])
+  expect_snap_overflow(by, xs, :ceiling, first: 3)
 }
 
 test "the least i128 is a multiple of -1 and of itself" {
