@@ -1,3 +1,3 @@
 #!/bin/sh
 # Proves every U128 call's answer from another project. The 128-bit proofs are the hardest.
-exec test/import.sh U128
+exec tests/importers/prove.sh U128

@@ -1,38 +1,7 @@
 #!/bin/sh
 # Adds the package to another project, as README.md says to, and checks that it can be shipped there.
-# Given some types, such as `u8 i128`, it proves every call's answer there for those instead.
-set -e
-package=$PWD
-scratch=$(mktemp -d)
-trap 'rm -rf "$scratch"' EXIT
-cd "$scratch"
-stet new app tool empty > /dev/null
-cd app
-stet add "$package" you/divisor
-
-# An importer proves the package's claims again, for just the types that it uses and without
-# proofs/found/. So a proof that passes here at home can still stop its release.
-prove_with() {
-  echo "proving tests/importers/$1.stet for $2"
-  {
-    if [ "$2" = U128 ]; then echo "import u128 { U128 }"; fi
-    sed -e "s|^import divisor|import you/divisor|" -e "/^type Value = /d" \
-      "$package/tests/importers/$1.stet"
-    echo "type Value = $2"
-  } > src/main.stet
-  rm -rf proofs
-  stet prove --thorough
-}
-
-if [ $# -gt 0 ]; then
-  for type in "$@"; do
-    case $type in
-      [uU]*) prove_with unsigned "$type" ;;
-      *) prove_with signed "$type" ;;
-    esac
-  done
-  exit
-fi
+. tests/importers/project.sh
+start_project app tool
 
 cat > src/main.stet <<'END'
 import you/divisor { SignedDivisor }
@@ -58,10 +27,7 @@ grep -v -e '^fn main' -e '^pub fn' -e '^//' "$scratch/example" > src/main.tests
 stet release
 
 # A library's generic function needs the claim and the call that README.md asks for.
-cd "$scratch"
-stet new slots package empty > /dev/null
-cd slots
-stet add "$package" you/divisor
+start_project slots package
 
 cat > slots.stet <<'END'
 pub module

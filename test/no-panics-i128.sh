@@ -1,3 +1,3 @@
 #!/bin/sh
 # Releases every i128 call under `must not panic`. Only the 128-bit types reach wide_rows.stet.
-exec test/no-panics.sh i128
+exec tests/importers/no-panics.sh i128

@@ -1,5 +1,5 @@
-// Makes every call from generic functions, whose guards a release proves for an unknown type.
-// test/no-panics.sh releases it in another project, under `must not panic`.
+// Makes every call from generic functions, whose guards a release proves for an unknown type. The
+// script no-panics.sh releases it in another project, under `must not panic`.
 
 import divisor { Rounding, Signed, SignedDivisor, Unsigned, UnsignedDivisor }
 

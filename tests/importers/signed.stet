@@ -1,5 +1,5 @@
-// A program that relies on the answer of every signed call. test/import.sh proves it in another
-// project, with each type in turn as `Value`.
+// A program that relies on the answer of every signed call. The script prove.sh proves it in
+// another project, with each type in turn as `Value`.
 
 import divisor { Rounding, Signed, SignedDivisor, true_multiple, true_quotient, true_remainder }
 

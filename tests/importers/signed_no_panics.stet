@@ -1,6 +1,6 @@
-// Prints the answers of every signed call. test/no-panics.sh releases it in another project, under
-// `must not panic` and with each type in turn as `Value`. Its arguments are a rounding, a divisor
-// and the values, so the compiler knows none of them.
+// Prints the answers of every signed call. The script no-panics.sh releases it in another project,
+// under `must not panic` and with each type in turn as `Value`. Its arguments are a rounding, a
+// divisor and the values, so the compiler knows none of them.
 
 import divisor { Rounding, Signed, SignedDivisor }
 import u128

@@ -1,5 +1,5 @@
-// A program that relies on the answer of every unsigned call. test/import.sh proves it in another
-// project, with each type in turn as `Value`.
+// A program that relies on the answer of every unsigned call. The script prove.sh proves it in
+// another project, with each type in turn as `Value`.
 
 import divisor { Rounding, Unsigned, UnsignedDivisor, true_multiple, true_quotient, true_remainder }
 
