@@ -3,20 +3,13 @@
 // that could overflow, so it reads the values twice.
 
 import divisor { Signed, SignedDivisor, Unsigned, UnsignedDivisor }
-import u128
 import extra/timing
-
-const options = timing.Options { time_per_case: 50ms, rounds: 10 }
-
-fn print_row(name: Str, report: timing.Report, count: Size) {
-  cells = report.cases.map(case => "{case.name} {(case.median() / F64(count)).to_fixed(2)}")
-  Console.print("{name.pad_end(6)}{cells.join("  ")}")
-}
+import ./tools { options, print_row, wrapped }
 
 fn time_unsigned<T: Unsigned>(name: Str, count: Size) {
-  values = List.filled_by(count, i => T.from_u128(u128.wrap(i % 100)))
+  values = List.filled_by(count, i => wrapped<T>(i % 100))
   var column = copy values, out = copy values
-  input = timing.inputs([UnsignedDivisor<T>.new(T.from_u128(u128.wrap(60)))])
+  input = timing.inputs([UnsignedDivisor<T>.new(wrapped<T>(60))])
   report = timing.run(options, (edit bench) => {
     bench.time("quotient", input, d => d.quotients_in_place(edit column))
     bench.time("into", input, d => d.quotients_into(values, edit out))
@@ -30,9 +23,9 @@ fn time_unsigned<T: Unsigned>(name: Str, count: Size) {
 }
 
 fn time_signed<T: Signed>(name: Str, count: Size) {
-  values = List.filled_by(count, i => T.from_u128(u128.wrap(i % 100 - 50)))
+  values = List.filled_by(count, i => wrapped<T>(i % 100 - 50))
   var column = copy values, out = copy values
-  input = timing.inputs([SignedDivisor<T>.new(T.from_u128(u128.wrap(60)))])
+  input = timing.inputs([SignedDivisor<T>.new(wrapped<T>(60))])
   report = timing.run(options, (edit bench) => {
     bench.time("quotient", input, d => d.quotients_in_place(edit column))
     bench.time("into", input, d => d.quotients_into(values, edit out))

@@ -5,6 +5,7 @@
 import divisor { Rounding, Signed, SignedDivisor, Unsigned, UnsignedDivisor }
 import random
 import u128 { U128 }
+import ./tools { Word, random_value, wrapped }
 
 const column_size = 4_000_000
 const batch_size = 2_048
@@ -17,70 +18,10 @@ table Way | passes: Int {
   groups  | 1
 }
 
-trait Cell: Plain + Equal {
-  const width: Int
-  from_low_bits(bits: i128) -> Self
-  digest(self) -> Int
-}
-
-u8 is Cell {
-  width = 8
-  fn from_low_bits(bits: i128) -> u8 { u8.wrap(bits) }
-  fn digest(self) -> Int { self }
-}
-
-u16 is Cell {
-  width = 16
-  fn from_low_bits(bits: i128) -> u16 { u16.wrap(bits) }
-  fn digest(self) -> Int { self }
-}
-
-u32 is Cell {
-  width = 32
-  fn from_low_bits(bits: i128) -> u32 { u32.wrap(bits) }
-  fn digest(self) -> Int { self }
-}
-
-u64 is Cell {
-  width = 64
-  fn from_low_bits(bits: i128) -> u64 { u64.wrap(bits) }
-  fn digest(self) -> Int { Int.wrap(self) }
-}
-
-U128 is Cell {
-  width = 128
-  fn from_low_bits(bits: i128) -> U128 { u128.wrap(bits) }
-  fn digest(self) -> Int { Int.wrap(@low ^ @high) }
-}
-
-i8 is Cell {
-  width = 8
-  fn from_low_bits(bits: i128) -> i8 { i8.wrap(bits) }
-  fn digest(self) -> Int { self }
-}
-
-i16 is Cell {
-  width = 16
-  fn from_low_bits(bits: i128) -> i16 { i16.wrap(bits) }
-  fn digest(self) -> Int { self }
-}
-
-i32 is Cell {
-  width = 32
-  fn from_low_bits(bits: i128) -> i32 { i32.wrap(bits) }
-  fn digest(self) -> Int { self }
-}
-
-Int is Cell {
-  width = 64
-  fn from_low_bits(bits: i128) -> Int { Int.wrap(bits) }
-  fn digest(self) -> Int { self }
-}
-
-i128 is Cell {
-  width = 128
-  fn from_low_bits(bits: i128) -> i128 { bits }
-  fn digest(self) -> Int { Int.wrap(self) ^ Int(self >> 64) }
+// What an answer adds to a checksum.
+inline fn digest<T: Word>(answer: T) -> Int {
+  bits = answer.to_u128()
+  Int.wrap(if T.bits > 64 { bits.low ^ bits.high } else { bits.low })
 }
 
 type Job = quotients(Rounding) | remainders(Rounding) | shortfalls | divisibility
@@ -96,18 +37,18 @@ const signed_jobs: List<Job> = roundings.map(rounding => Job.quotients(rounding)
   + [:divisibility]
 
 // The buffers that are reused for answers.
-type Buffers<T: Cell> { numbers: List<T>, flags: List<Bool> }
+type Buffers<T: Word> { numbers: List<T>, flags: List<Bool> }
 
 // Each of these does a job for some values in one way, and returns a checksum of its answers.
 trait Prepared: Plain {
-  type Value: Cell
+  type Value: Word
   prepare(value: Self.Value) -> Self
   into_buffer(self, job: Job, xs: [Self.Value], edit out: Buffers<Self.Value>) -> Int
   into_list(self, job: Job, xs: [Self.Value]) -> Int
   singly(self, job: Job, xs: [Self.Value]) -> Int
 }
 
-fn last<T: Cell>(answers: [T]) -> Int { answers[answers.size - 1].digest() }
+fn last<T: Word>(answers: [T]) -> Int { digest(answers[answers.size - 1]) }
 
 inline fn total<T: Plain, E>(xs: [T], f: fn(T) -> Int fails E) -> Int fails E {
   var sum = 0
@@ -115,7 +56,7 @@ inline fn total<T: Plain, E>(xs: [T], f: fn(T) -> Int fails E) -> Int fails E {
   sum
 }
 
-UnsignedDivisor<T: Unsigned + Cell> is Prepared {
+UnsignedDivisor<T: Unsigned> is Prepared {
   Value = T
 
   fn prepare(value: T) -> UnsignedDivisor<T> {
@@ -147,15 +88,15 @@ UnsignedDivisor<T: Unsigned + Cell> is Prepared {
 
   fn singly(self, job: Job, xs: [T]) -> Int {
     match job {
-      :quotients(rounding) => total(xs, x => @quotient(x, rounding).digest())
-      :remainders(_) => total(xs, x => @remainder(x).digest())
-      :shortfalls => total(xs, x => @shortfall(x).digest())
+      :quotients(rounding) => total(xs, x => digest(@quotient(x, rounding)))
+      :remainders(_) => total(xs, x => digest(@remainder(x)))
+      :shortfalls => total(xs, x => digest(@shortfall(x)))
       :divisibility => total(xs, x => Int(@divides(x)))
     }
   }
 }
 
-SignedDivisor<T: Signed + Cell> is Prepared {
+SignedDivisor<T: Signed> is Prepared {
   Value = T
 
   fn prepare(value: T) -> SignedDivisor<T> {
@@ -190,33 +131,24 @@ SignedDivisor<T: Signed + Cell> is Prepared {
   fn singly(self, job: Job, xs: [T]) -> Int {
     match job {
       :quotients(rounding) => {
-        total(xs, x => @quotient(x, rounding).digest()) catch e { panic("{e}") }
+        total(xs, x => digest(@quotient(x, rounding))) catch e { panic("{e}") }
       }
-      :remainders(rounding) => total(xs, x => @remainder(x, rounding).digest())
+      :remainders(rounding) => total(xs, x => digest(@remainder(x, rounding)))
       :shortfalls => panic("a signed divisor has no shortfalls")
       :divisibility => total(xs, x => Int(@divides(x)))
     }
   }
 }
 
-fn random_bits(edit rng: random.Rng) -> i128 {
-  var bits: i128 = 0
-  for _ in 0..4 { bits = (bits <<% 32) | rng.below(1 << 32) }
-  bits
-}
-
 // Small and large, odd and even, and powers of two. If T is signed, a third of them are negative.
-fn a_dozen_divisors<T: Cell>(is_signed: Bool) -> List<T> {
-  half = i128(1) << (T.width / 2)
-  large = i128(1) << (T.width - 2)
+fn a_dozen_divisors<T: Word>(is_signed: Bool) -> List<T> {
+  half = i128(1) << (T.bits / 2)
+  large = i128(1) << (T.bits - 2)
   sizes = [3, 7, 10, 14, 60, 101, 16, large, half + 3, half * 6 + 2, large + large / 3, large - 2]
-  List.filled_by(
-    12,
-    i => T.from_low_bits(if is_signed and i % 3 == 1 { -sizes[i] } else { sizes[i] }),
-  )
+  List.filled_by(12, i => wrapped<T>(if is_signed and i % 3 == 1 { -sizes[i] } else { sizes[i] }))
 }
 
-type Column<T: Cell> { values: List<T>, divisors: List<T>, group_sizes: List<Size> }
+type Column<T: Word> { values: List<T>, divisors: List<T>, group_sizes: List<Size> }
 
 // Does a job for the whole column, with the divisor at position `first`. Groups only start with it.
 fn pass<D: Prepared>(
@@ -255,17 +187,17 @@ fn pass<D: Prepared>(
 fn time_type<D: Prepared>(name: Str, jobs: [Job], ways: [Way]) -> List<Duration> {
   var rng = random.new(1)
   column = Column<D.Value> {
-    values: List.filled_by(column_size, _ => D.Value.from_low_bits(random_bits(edit rng))),
+    values: List.filled_by(column_size, _ => random_value<D.Value>(edit rng)),
     divisors: a_dozen_divisors<D.Value>(is_signed: jobs == signed_jobs),
     group_sizes: List.filled_by(4_096, _ => 5 + rng.below(96)),
   }
 
   var out = Buffers<D.Value> {
-    numbers: List.filled(column_size, D.Value.from_low_bits(0)),
+    numbers: List.filled(column_size, wrapped<D.Value>(0)),
     flags: List.filled(column_size, false),
   }
 
-  uses_of_column = if D.Value.width is 32 | 64 { 4 } else { 1 }
+  uses_of_column = if D.Value.bits is 32 | 64 { 4 } else { 1 }
   var sum = 0, times = List<Duration>(), row = name.pad_end(6)
   for way in ways {
     start = Clock.monotonic()

@@ -1,76 +1,51 @@
 // Times each call beside a loop that uses the language's own division.
 
 import divisor { Signed, SignedDivisor, Unsigned, UnsignedDivisor }
-import random
 import u128 { U128 }
 import extra/timing
+import ./tools { options, print_row, random_values, wrapped }
 
-// A type's own division, and a way to make its values.
-trait Native: Plain + Equal + Shown {
-  from_low_bits(bits: U128) -> Self
-  divided_by(self, by: Self) -> Self
-}
+// A type's own division.
+trait Native: Plain + Equal + Shown { divided_by(self, by: Self) -> Self }
 
 u8 is Native {
-  fn from_low_bits(bits: U128) -> u8 { u8.wrap(bits.low) }
   inline fn divided_by(self, by: u8) -> u8 { self / by }
 }
 
 u16 is Native {
-  fn from_low_bits(bits: U128) -> u16 { u16.wrap(bits.low) }
   inline fn divided_by(self, by: u16) -> u16 { self / by }
 }
 
 u32 is Native {
-  fn from_low_bits(bits: U128) -> u32 { u32.wrap(bits.low) }
   inline fn divided_by(self, by: u32) -> u32 { self / by }
 }
 
 u64 is Native {
-  fn from_low_bits(bits: U128) -> u64 { u64.wrap(bits.low) }
   inline fn divided_by(self, by: u64) -> u64 { self / by }
 }
 
-U128 is Native {
-  fn from_low_bits(bits: U128) -> U128 { bits }
-  inline fn divided_by(self, by: U128) -> U128 { (@divmod(by) else panic("a zero divisor")).0 }
-}
-
 i8 is Native {
-  fn from_low_bits(bits: U128) -> i8 { i8.wrap(bits.low) }
   inline fn divided_by(self, by: i8) -> i8 { self / by }
 }
 
 i16 is Native {
-  fn from_low_bits(bits: U128) -> i16 { i16.wrap(bits.low) }
   inline fn divided_by(self, by: i16) -> i16 { self / by }
 }
 
 i32 is Native {
-  fn from_low_bits(bits: U128) -> i32 { i32.wrap(bits.low) }
   inline fn divided_by(self, by: i32) -> i32 { self / by }
 }
 
 Int is Native {
-  fn from_low_bits(bits: U128) -> Int { Int.wrap(bits.low) }
   inline fn divided_by(self, by: Int) -> Int { self / by }
 }
 
 i128 is Native {
-  fn from_low_bits(bits: U128) -> i128 { bits.wrap_to_i128() }
   inline fn divided_by(self, by: i128) -> i128 { self / by }
 }
 
-fn random_word(edit rng: random.Rng) -> u64 {
-  (u64(rng.below(1 << 32)) << 32) | u64(rng.below(1 << 32))
-}
-
-fn random_values<T: Native>(count: Size) -> List<T> {
-  var rng = random.new(1)
-  List.filled_by(count, _ => T.from_low_bits(U128 {
-    high: random_word(edit rng),
-    low: random_word(edit rng),
-  }))
+U128 is Native {
+  inline fn divided_by(self, by: U128) -> U128 { (@divmod(by) else panic("a zero divisor")).0 }
 }
 
 simd fn divide_natively<T: Native>(values: [T], edit out: [T], by: T) {
@@ -79,18 +54,11 @@ simd fn divide_natively<T: Native>(values: [T], edit out: [T], by: T) {
   for i in 0..values.size { out[i] = values[i].divided_by(by) }
 }
 
-const options = timing.Options { time_per_case: 50ms, rounds: 10 }
-
-fn print_row(title: Str, report: timing.Report, count: Size) {
-  cells = report.cases.map(case => "{case.name} {(case.median() / F64(count)).to_fixed(3)}")
-  Console.print("{title.pad_end(36)}{cells.join("  ")}")
-}
-
 fn time_unsigned<T: Unsigned + Native>(name: Str, count: Size) {
   values = random_values<T>(count)
   var out = copy values, flags = List.filled(count, false)
   for n in [16, 10, 7] {
-    by = UnsignedDivisor<T>.new(T.from_low_bits(u128.wrap(n)))
+    by = UnsignedDivisor<T>.new(wrapped<T>(n))
     input = timing.inputs([by])
     report = timing.run(options, (edit bench) => {
       bench.time("native", input, d => divide_natively(values, edit out, d.value))
@@ -101,7 +69,7 @@ fn time_unsigned<T: Unsigned + Native>(name: Str, count: Size) {
       bench.time("divides", input, d => d.divisibility_into(values, edit flags))
     })
 
-    print_row("{name} / {n}, {by.form}", report, count)
+    print_row("{name} / {n}, {by.form}", report, count, width: 36)
   }
 }
 
@@ -109,7 +77,7 @@ fn time_signed<T: Signed + Native>(name: Str, count: Size) {
   values = random_values<T>(count)
   var out = copy values, flags = List.filled(count, false)
   for n in [16, 7, -7] {
-    by = SignedDivisor<T>.new(T.from_low_bits(u128.wrap(n)))
+    by = SignedDivisor<T>.new(wrapped<T>(n))
     input = timing.inputs([by])
     report = timing.run(options, (edit bench) => {
       bench.time("native", input, d => divide_natively(values, edit out, d.value))
@@ -121,7 +89,7 @@ fn time_signed<T: Signed + Native>(name: Str, count: Size) {
       bench.time("toward zero", input, d => d.quotients_into(values, edit out))
     })
 
-    print_row("{name} / {n}, {by.form}", report, count)
+    print_row("{name} / {n}, {by.form}", report, count, width: 36)
   }
 }
 

@@ -2,9 +2,9 @@
 // with 1 if a power of two is much slower, since that has the shortest form.
 
 import divisor { Rounding, SignedDivisor, UnsignedDivisor }
-import random
 import u128 { U128 }
 import extra/timing
+import ./tools { moderate_values }
 
 const count = 100_000
 const divisors: List<i128> = [60, 64, -1_024, 1 << 100]
@@ -13,16 +13,6 @@ const options = timing.Options { time_per_case: 60ms, rounds: 40 }
 // A nearest snap by a power of two can always overflow, so it reads the values twice. By 60 it
 // can't.
 const most_slowdown = 1.25
-
-// These are at most half way to an end of the type, so that none overflows.
-fn random_values() -> List<i128> {
-  var rng = random.new(1)
-  List.filled_by(count, _ => {
-    var bits: i128 = 0
-    for _ in 0..4 { bits = (bits <<% 32) | rng.below(1 << 32) }
-    bits >> 1
-  })
-}
 
 fn time_unsigned(values: [U128], rounding: Rounding) -> timing.Report {
   var out = copy values, column = copy values
@@ -74,7 +64,7 @@ fn print_rows(title: Str, report: timing.Report) -> Int {
 }
 
 fn main() -> u8 {
-  signed = random_values()
+  signed = moderate_values<i128>(count)
   unsigned = signed.map(x => u128.wrap(x).shr(1))
   Console.print("Nanoseconds for each of {count.with_commas()} values, by 60, 64, ±1,024 and 2^100")
   var slow_rows = 0

@@ -3,21 +3,8 @@
 // a rounding that could overflow, so it reads the values twice.
 
 import divisor { Signed, SignedDivisor, Unsigned, UnsignedDivisor }
-import random
-import u128
 import extra/timing
-
-const options = timing.Options { time_per_case: 50ms, rounds: 10 }
-
-// These are at most half way to an end of the type, so that none overflows.
-fn random_values<T: Signed>(count: Size) -> List<T> {
-  var rng = random.new(1)
-  List.filled_by(count, _ => {
-    var bits: i128 = 0
-    for _ in 0..4 { bits = (bits <<% 32) | rng.below(1 << 32) }
-    T.from_u128(u128.wrap(bits)).shift_right(1)
-  })
-}
+import ./tools { moderate_values, options, print_row, wrapped }
 
 simd fn update<T: Plain>(edit out: [T], f: fn(Size, T) -> T) {
   for i in 0..out.size { out[i] = f(i, out[i]) }
@@ -41,14 +28,9 @@ simd fn multiply_back<T: Plain>(
   found
 }
 
-fn print_row(name: Str, report: timing.Report, count: Size) {
-  cells = report.cases.map(case => "{case.name} {(case.median() / F64(count)).to_fixed(2)}")
-  Console.print("{name.pad_end(6)}{cells.join("  ")}")
-}
-
 fn time_unsigned<T: Unsigned>(name: Str, values: [T]) {
   var out = copy values, rests = copy values
-  (step, half) = (T.from_u128(u128.wrap(60)), T.from_u128(u128.wrap(30)))
+  (step, half) = (wrapped<T>(60), wrapped<T>(30))
   input = timing.inputs([UnsignedDivisor<T>.new(step)])
   report = timing.run(options, (edit bench) => {
     bench.time("nearest", input, d => d.quotients_into(values, edit out, :half_up))
@@ -82,7 +64,7 @@ fn time_unsigned<T: Unsigned>(name: Str, values: [T]) {
 
 fn time_signed<T: Signed>(name: Str, values: [T]) {
   var out = copy values, rests = copy values
-  (step, half) = (T.from_u128(u128.wrap(60)), T.from_u128(u128.wrap(30)))
+  (step, half) = (wrapped<T>(60), wrapped<T>(30))
   input = timing.inputs([SignedDivisor<T>.new(step)])
   report = timing.run(options, (edit bench) => {
     bench.time("nearest", input, d => d.quotients_into(values, edit out, :half_up))
@@ -118,7 +100,7 @@ fn time_signed<T: Signed>(name: Str, values: [T]) {
 }
 
 fn time_width<T: Signed>(unsigned_name: Str, signed_name: Str, count: Size) {
-  values = random_values<T>(count)
+  values = moderate_values<T>(count)
   time_unsigned(unsigned_name, values.map(x => x.to_bits().shift_right(1)))
   time_signed(signed_name, values)
 }
