@@ -4,9 +4,12 @@
 pub module
 
 import cpu/simd512
+import ./batches { replace_each }
+import ./cores { new_list }
 import ./estimates { Reciprocal }
 import ./lanes
-import ./rows { find_outside, find_outside_in_pieces, map_into, new_list, replace_each }
+import ./rows { map_into }
+import ./search { find_outside, find_outside_in_pieces }
 import ./wide_rows { Cutoffs, Job, Signs, answer_each, answer_each_by_power, cutoff_for }
 import ./words {
   Place, Word, is_floor, magnitude, one, scale, scale_next, sign_mask, wraps_to, zero,

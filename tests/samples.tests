@@ -1,7 +1,7 @@
 // The divisors, values and lengths on which the package is compared with the plain version.
 
 import big { Integer, Nat }
-import ../rows { replace_each }
+import ../batches { replace_each }
 import ../words { Word, zero }
 import ./plain { Sample, exact_quotient, power_of_two }
 
