@@ -1,6 +1,6 @@
 // Shares the work of making a long new list among the cores.
 
-import ./words { Word }
+import ./words { Word, has_usual_width }
 
 // Threads only pay once the answers would no longer stay in the caller's own cache.
 const least_bytes_for_threads = 1 << 20
@@ -10,6 +10,8 @@ const huge_page_bytes = 2 << 20
 
 // Whether a slice is long enough to be shared among the cores.
 pub inline fn are_worth_using<T: Word>(values: [T]) -> Bool {
+  require has_usual_width<T>()
+
   values.size >= least_bytes_for_threads / (T.bits / 8)
 }
 
@@ -20,7 +22,7 @@ pub inline fn new_list<T: Word, R: Plain>(
   blank: R,
   fill: pure fn([T], edit [R]),
 ) -> List<R> {
-  require 8 <= T.bits <= 128
+  require has_usual_width<T>()
 
   var out = List.filled(values.size, blank)
   if not are_worth_using(values) {

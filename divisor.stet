@@ -12,7 +12,8 @@ import ./rows { map_into }
 import ./search { find_outside, find_outside_in_pieces }
 import ./wide_rows { Cutoffs, Job, Signs, answer_each, answer_each_by_power, cutoff_for }
 import ./words {
-  Place, Word, is_floor, magnitude, one, scale, scale_next, sign_mask, wraps_to, zero,
+  Place, Word, has_usual_width, is_floor, magnitude, one, scale, scale_next, sign_mask, wraps_to,
+  zero,
 }
 
 part unsigned

@@ -73,7 +73,7 @@ pub fn UnsignedDivisor.snap_each_in_place(self, edit values: [T], rounding: Roun
 
   claim if fails { values == old values }
 
-  @limits(rounding).refuse_outside(values)
+  @limits(rounding).refuse_outside(values, find_outside)
   replace_each(edit values, (batch, edit out) => @wrapping_snap_into(batch, edit out, rounding))
 }
 
@@ -95,6 +95,6 @@ pub fn SignedDivisor.snap_each_in_place(self, edit values: [T], rounding: Roundi
 
   claim if fails { values == old values }
 
-  @limits(rounding).refuse_outside(values)
+  @limits(rounding).refuse_outside(values, find_outside)
   replace_each(edit values, (batch, edit out) => @wrapping_snap_into(batch, edit out, rounding))
 }

@@ -17,7 +17,9 @@ spec fn Limits.refuse_first(self, values: [T], index: Size) -> Bool {
   index < values.size and not @allow(values[index]) and every x in values[..index] { @allow(x) }
 }
 
-inline fn Limits.refuse_outside(self, values: [T]) fails MultipleOverflowAt {
+// `find` is `find_outside`, or `find_outside_in_pieces` for a call that may use every core.
+inline fn Limits.refuse_outside(self, values: [T], find: fn([T], T, T) -> Size?)
+    fails MultipleOverflowAt {
   claim if succeeds {
     every x in values { @allow(x) }
   }
@@ -25,21 +27,7 @@ inline fn Limits.refuse_outside(self, values: [T]) fails MultipleOverflowAt {
   claim if fails MultipleOverflowAt { index } { @refuse_first(values, index) }
 
   if @is_whole_type { return }
-  if find_outside(values, @low, @high) is some(index) { fail MultipleOverflowAt { index } }
-}
-
-// The same for a call that returns a list, which may use every core.
-inline fn Limits.refuse_outside_in_pieces(self, values: [T]) fails MultipleOverflowAt {
-  claim if succeeds {
-    every x in values { @allow(x) }
-  }
-
-  claim if fails MultipleOverflowAt { index } { @refuse_first(values, index) }
-
-  if @is_whole_type { return }
-  if find_outside_in_pieces(values, @low, @high) is some(index) {
-    fail MultipleOverflowAt { index }
-  }
+  if find(values, @low, @high) is some(index) { fail MultipleOverflowAt { index } }
 }
 
 inline fn UnsignedDivisor.limits(self, rounding: Rounding) -> Limits<T> {

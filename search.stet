@@ -5,7 +5,7 @@ import parallel
 import cpu/simd512
 import ./cores
 import ./rows { rows_ahead }
-import ./words { Word, one, zero }
+import ./words { Word, has_usual_width, one, zero }
 
 pub inline spec fn is_within<T: Word>(x: T, low: T, high: T) -> Bool {
   low.number() <= x.number() <= high.number()
@@ -22,7 +22,7 @@ spec fn is_first_outside<T: Word>(found: Int?, values: [T], low: T, high: T) -> 
 
 // Returns the position of the first value that's below `low` or above `high`.
 pub simd fn find_outside<T: Word>(values: [T], low: T, high: T) -> Size? {
-  require 8 <= T.bits <= 128
+  require has_usual_width<T>()
   proved require low.number() <= 0 <= high.number()
   claim is_first_outside(result, values, low, high)
 
@@ -71,7 +71,7 @@ const searched_piece_size = 65_536
 
 // The same as `find_outside`, but a slice that `new_list` would share among the cores is shared.
 pub fn find_outside_in_pieces<T: Word>(values: [T], low: T, high: T) -> Size? {
-  require 8 <= T.bits <= 128
+  require has_usual_width<T>()
   proved require low.number() <= 0 <= high.number()
   claim is_first_outside(result, values, low, high)
 

@@ -7,7 +7,7 @@ pub type SignedDivisor<T: Signed> {
   shift: Int,          // The position of the highest bit of the divisor's magnitude.
   multiplier: T.Bits,  // 2^(bits + shift) / magnitude, rounded up. A plain shift has none.
   multiples: MultipleTest<T.Bits>,
-} where 0 <= shift < T.bits and 8 <= T.bits <= 128 and T.Bits.bits == T.bits
+} where 0 <= shift < T.bits and has_usual_width<T>() and T.Bits.bits == T.bits
   claim 1 << @shift <= absolute(@value.number()) < 2 * (1 << @shift)
   claim @multiples.divisor() == absolute(@value.number())
   claim is_within_signed_bound(

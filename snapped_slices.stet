@@ -24,7 +24,7 @@ pub fn UnsignedDivisor.snap_each_into(
 
   claim if fails { out == old out }
 
-  @limits(rounding).refuse_outside(values)
+  @limits(rounding).refuse_outside(values, find_outside)
   @wrapping_snap_into(values, edit out, rounding)
 }
 
@@ -45,7 +45,7 @@ pub fn UnsignedDivisor.snap_each(self, values: [T], rounding: Rounding = :toward
     }
   }
 
-  @limits(rounding).refuse_outside_in_pieces(values)
+  @limits(rounding).refuse_outside(values, find_outside_in_pieces)
   prove every x in values { @can_snap(x, rounding) }
   new_list(values, zero<T>(), (piece, edit out) => @wrapping_snap_into(piece, edit out, rounding))
 }
@@ -125,7 +125,7 @@ pub fn SignedDivisor.snap_each_into(
 
   claim if fails { out == old out }
 
-  @limits(rounding).refuse_outside(values)
+  @limits(rounding).refuse_outside(values, find_outside)
   @wrapping_snap_into(values, edit out, rounding)
 }
 
@@ -146,7 +146,7 @@ pub fn SignedDivisor.snap_each(self, values: [T], rounding: Rounding = :toward_z
     }
   }
 
-  @limits(rounding).refuse_outside_in_pieces(values)
+  @limits(rounding).refuse_outside(values, find_outside_in_pieces)
   prove every x in values { @can_snap(x, rounding) }
   new_list(values, zero<T>(), (piece, edit out) => @wrapping_snap_into(piece, edit out, rounding))
 }

@@ -1,14 +1,13 @@
 part of divisor
 
-// A prepared divisor of type u8, u16, u32, u64 or U128. Generic code learns the range of widths
-// here, since a ranged `Word.bits` would stop the slices' loops from being inlined.
+// A prepared divisor of type u8, u16, u32, u64 or U128.
 pub type UnsignedDivisor<T: Unsigned> {
   pub readonly value: T,
   pub readonly form: Form,
   shift: Int,     // The position of the divisor's highest bit.
   multiplier: T,  // 2^(bits + shift) / value, rounded as the form needs. A plain shift has none.
   multiples: MultipleTest<T>,
-} where 0 <= shift < T.bits and 8 <= T.bits <= 128
+} where 0 <= shift < T.bits and has_usual_width<T>()
   claim 1 << @shift <= @value.number() < 2 * (1 << @shift)
   claim @multiples.divisor() == @value.number()
   claim is_within_bound(@form, @value.number(), @multiplier.number(), 1 << @shift, 1 << T.bits)

@@ -42,6 +42,11 @@ pub trait Word: Plain + Ordered + Shown {
     claim is_floor(result.number(), @number(), 1 << count)
 }
 
+// This is true of all ten types. Code that's generic over an unknown one has to be told so, or its
+// shifts and sizes keep guards that `must not panic` refuses. A range on `Word.bits` would say it
+// once, but that stops the slices' loops from being inlined.
+pub inline fn has_usual_width<T: Word>() -> Bool { 8 <= T.bits <= 128 }
+
 // Whether n and the word have the same low bits.
 pub inline spec fn wraps_to<T: Word>(n: Int, word: T) -> Bool {
   (n - word.number()) % (1 << T.bits) == 0
