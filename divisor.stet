@@ -8,6 +8,7 @@ import ./batches { replace_each }
 import ./cores { new_list }
 import ./estimates { Reciprocal }
 import ./lanes
+import ./powers { Power }
 import ./rows { map_into }
 import ./search { find_outside, find_outside_in_pieces }
 import ./wide_rows { Cutoffs, Job, Signs, answer_each, answer_each_by_power, cutoff_for }

@@ -5,25 +5,19 @@
 
 import u128 { U128 }
 import ./lanes { add, choose, is_less, subtract }
-import ./wide
 import ./words { Word, is_floor }
 
 part proofs/estimates
 
-// A divisor, as a row needs it.
+// A divisor that isn't a power of two, as a row needs it.
 pub type Reciprocal {
   pub readonly divisor: U128,
   pub readonly shift: Int,        // The position of the divisor's highest bit.
-  pub readonly multiplier: U128,  // 2^(128 + shift) / divisor, rounded down. A `:power` has none.
+  pub readonly multiplier: U128,  // 2^(128 + shift) / divisor, rounded down.
   pub readonly length: Length,
 } where 0 <= shift < 128
-  claim if @length is :power {
-    @divisor.value() == 1 << @shift
-  } else {
-    @shift > 0
-      and @length == length_of(@shift)
-      and is_reciprocal(@divisor.value(), @multiplier.value(), 1 << @shift)
-  }
+  claim @shift > 0 and @length == length_of(@shift)
+  claim is_reciprocal(@divisor.value(), @multiplier.value(), 1 << @shift)
 
 // `power` is 2^shift.
 pub inline spec fn is_reciprocal(by: Int, multiplier: Int, power: Int) -> Bool {
@@ -36,15 +30,8 @@ pub inline fn Reciprocal.new(divisor: U128, shift: Int, multiplier: U128) -> Rec
   Reciprocal { divisor, shift, multiplier, length: length_of(shift) }
 }
 
-pub inline fn Reciprocal.of_power(divisor: U128, shift: Int) -> Reciprocal {
-  proved require 0 <= shift < 128 and divisor.value() == 1 << shift
-
-  Reciprocal { divisor, shift, multiplier: u128.zero, length: :power }
-}
-
 // What a divisor's length lets a loop leave out, or makes it add.
 pub type Length =
-  | power  // A power of two, however long, takes just a shift and a mask.
   | tiny   // The shift is too small to hide the product's error, so a guess can be 4 short.
   | short  // Twice the divisor fits in one digit.
   | one_digit
@@ -69,8 +56,7 @@ spec fn Length.loss(self) -> Int {
 
 // Whether `scaled` is as close to the high half of x times the multiplier as this length needs.
 pub spec fn Length.is_close(self, scaled: U128, x: U128, multiplier: U128) -> Bool {
-  self is :power
-    or 0 <= x.value() * multiplier.value() - scaled.value() * (1 << 128) < @loss() * (1 << 128)
+  0 <= x.value() * multiplier.value() - scaled.value() * (1 << 128) < @loss() * (1 << 128)
 }
 
 // The most that a guess can fall short of the quotient.
@@ -91,7 +77,6 @@ pub inline spec fn is_division(x: Int, by: Int, quotient: Int, rest: Int) -> Boo
 pub inline fn Length.scale(self, x: U128, multiplier: U128) -> U128 {
   claim @is_close(result, x, multiplier)
 
-  if self is :power { return x }
   if self is :long {
     proof high_digits_bound_product(x.value(), multiplier.value(), x.high, multiplier.high)
     return U128 { high: lanes.rough_high_digit(x.high, multiplier.high) }
@@ -106,7 +91,6 @@ pub inline fn Reciprocal.divide(self, length: Length, x: U128, scaled: U128) -> 
   claim is_division(x.value(), @divisor.value(), result.0.value(), result.1.value())
 
   guess = match length {
-    :power => return @divide_by_power(x)
     :tiny | :short | :one_digit => lanes.shift_right(scaled, @shift & 63)
     :middle | :long => U128 { low: scaled.high >> (@shift & 63) }
   }
@@ -135,15 +119,6 @@ pub inline fn Reciprocal.divide(self, length: Length, x: U128, scaled: U128) -> 
   proof quotient_fits(x.value(), @divisor.value(), guess.value() + missing, rest.value())
   quotient = add(guess, U128 { low: missing })
   (if length is :middle | :long { U128 { low: quotient.low } } else { quotient }, rest)
-}
-
-inline fn Reciprocal.divide_by_power(self, x: U128) -> (U128, U128) {
-  proved require @length is :power
-  claim is_division(x.value(), @divisor.value(), result.0.value(), result.1.value())
-
-  low_bits = subtract(@divisor, U128 { low: 1 })
-  proof wide.mask_keeps_low_bits(x, low_bits, @shift)
-  (x.shift_right(@shift), x.bit_and(low_bits))
 }
 
 // Returns how far a guess at the quotient fell short, and the remainder.

@@ -1,4 +1,5 @@
 import random
+import ./wide
 
 fn random_digit(edit rng: random.Rng) -> u64 {
   (u64(rng.below(1 << 32)) << 32) | u64(rng.below(1 << 32))

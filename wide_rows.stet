@@ -4,6 +4,7 @@ import u128 { U128 }
 import ./divisor { Rounding, true_quotient, true_remainder }
 import ./estimates { Length, Reciprocal, is_division }
 import ./lanes { add, choose, flip_if, is_less, is_zero, subtract }
+import ./powers { Power }
 import ./words { Word }
 
 part proofs/wide_rows
@@ -117,35 +118,36 @@ inline fn is_negative(x: U128) -> Bool {
 }
 
 // Tells the compiler that a number which is no larger than the divisor has no high digit to find.
-inline fn fitted(length: Length, n: U128) -> U128 {
-  claim if not length.is_narrow() or n.value() < 1 << 64 { result == n }
+// Here and below, `is_narrow` says that twice the divisor fits in one digit.
+inline fn fitted(is_narrow: Bool, n: U128) -> U128 {
+  claim if not is_narrow or n.value() < 1 << 64 { result == n }
 
-  if length.is_narrow() { U128 { low: n.low } } else { n }
+  if is_narrow { U128 { low: n.low } } else { n }
 }
 
 // Returns the rounded quotient of x and its multiple, given the quotient that's rounded down.
 inline fn Cutoffs.round(
   self,
-  length: Length,
+  is_narrow: Bool,
   by: U128,
   x: U128,
   quotient: U128,
   rest: U128,
 ) -> (U128, U128) {
   proved require is_division(x.value(), by.value(), quotient.value(), rest.value())
-  proved require @suit(by.value()) and (not length.is_narrow() or by.value() < 1 << 63)
+  proved require @suit(by.value()) and (not is_narrow or by.value() < 1 << 63)
   claim result.0 == low_bits(true_quotient(x.value(), by.value(), @rounding))
   claim result.1 == low_bits(x.value() - true_remainder(x.value(), by.value(), @rounding))
 
   proof cutoff_decides(x.value(), by.value(), @rounding, quotient.value(), rest.value())
   is_odd = (quotient.low & 1) == 1
   prove is_odd == (quotient.value() % 2 == 1)
-  is_up = is_less(fitted(length, choose(is_odd, @if_odd, @if_even)), rest)
+  is_up = is_less(fitted(is_narrow, choose(is_odd, @if_odd, @if_even)), rest)
   (add(quotient, U128 { low: u64(is_up) }), add(subtract(x, rest), choose(is_up, by, u128.zero)))
 }
 
-inline fn Signs.bias(self, length: Length, x: U128) -> U128 {
-  fitted(length, choose(is_negative(x), @bias_if_negative, @bias_if_positive))
+inline fn Signs.bias(self, is_narrow: Bool, x: U128) -> U128 {
+  fitted(is_narrow, choose(is_negative(x), @bias_if_negative, @bias_if_positive))
 }
 
 // Returns the quotient of x, given that of its size.
@@ -159,21 +161,21 @@ inline fn Signs.quotient(self, x: U128, unsigned: U128) -> U128 {
 }
 
 // Returns the remainder of x, given that of its size.
-inline fn Signs.remainder(self, length: Length, x: U128, rest: U128) -> U128 {
-  spec unbiased = rest.value() - @bias(length, x).value()
-  claim if not length.is_narrow() or -(1 << 63) <= unbiased < 1 << 63 {
+inline fn Signs.remainder(self, is_narrow: Bool, x: U128, rest: U128) -> U128 {
+  spec unbiased = rest.value() - @bias(is_narrow, x).value()
+  claim if not is_narrow or -(1 << 63) <= unbiased < 1 << 63 {
     result == low_bits(if is_negative(x) { -1 - unbiased } else { unbiased })
   }
 
-  left = flip_if(is_negative(x), subtract(rest, @bias(length, x)))
-  if not length.is_narrow() { return left }
+  left = flip_if(is_negative(x), subtract(rest, @bias(is_narrow, x)))
+  if not is_narrow { return left }
   U128 { high: u64.wrap(Int.wrap(left.low) >> 63), low: left.low }
 }
 
 // Returns the quotient and the remainder of x, given those of its size.
 inline fn Signs.round(
   self,
-  length: Length,
+  is_narrow: Bool,
   by: U128,
   x: U128,
   quotient: U128,
@@ -186,66 +188,64 @@ inline fn Signs.round(
     quotient.value(),
     rest.value(),
   )
-  proved require @suit(by.value()) and (not length.is_narrow() or by.value() < 1 << 63)
+  proved require @suit(by.value()) and (not is_narrow or by.value() < 1 << 63)
   claim result.0 == low_bits(
     (if @is_divisor_negative { -1 } else { 1 }) * true_quotient(signed, by.value(), @rounding)
   )
   claim result.1 == low_bits(true_remainder(signed, by.value(), @rounding))
 
   proof signed_answers(signed, by.value(), @rounding, quotient.value(), rest.value())
-  prove @bias(length, x).value() == bias_for(@rounding, by.value(), signed < 0)
+  prove @bias(is_narrow, x).value() == bias_for(@rounding, by.value(), signed < 0)
   is_odd = (quotient.low & 1) == 1
   prove is_odd == (quotient.value() % 2 == 1)
   goes_back = @has_ties_to_even & is_zero(rest) & is_odd
   untied = U128 { ..quotient, low: quotient.low -% u64(goes_back) }
   prove untied.value() == if goes_back { quotient.value() - 1 } else { quotient.value() }
-  (@quotient(x, untied), @remainder(length, x, choose(goes_back, by, rest)))
+  (@quotient(x, untied), @remainder(is_narrow, x, choose(goes_back, by, rest)))
 }
 
 // Returns the unsigned number to divide for x.
-inline fn Job.size_of(self, length: Length, x: U128) -> U128 {
+inline fn Job.size_of(self, is_narrow: Bool, x: U128) -> U128 {
   match self {
     :signed_quotient(signs) | :signed_remainder(signs) | :signed_multiple(signs) => {
-      add(flip_if(is_negative(x), x), signs.bias(length, x))
+      add(flip_if(is_negative(x), x), signs.bias(is_narrow, x))
     }
     else => x
   }
 }
 
-// Returns the answer for x, given what `Length.scale` made of its size.
-inline fn Job.answer(self, by: Reciprocal, length: Length, x: U128, scaled: U128) -> U128 {
-  proved require length == by.length and @suits(by.divisor.value())
-  proved require length.is_close(scaled, @size_of(length, x), by.multiplier)
-  claim result == @true_answer(by.divisor.value(), x)
-
-  (quotient, rest) = by.divide(length, @size_of(length, x), scaled)
-  proof estimates.length_suits_divisor(by, length)
-  proof unsigned_answers(
-    @size_of(length, x).value(),
-    by.divisor.value(),
+// Returns the answer for x, given the quotient and the remainder of its size.
+inline fn Job.answer(self, is_narrow: Bool, by: U128, x: U128, quotient: U128, rest: U128) -> U128 {
+  proved require is_division(
+    @size_of(is_narrow, x).value(),
+    by.value(),
     quotient.value(),
     rest.value(),
   )
+  proved require @suits(by.value()) and (not is_narrow or by.value() < 1 << 63)
+  claim result == @true_answer(by.value(), x)
+
+  proof unsigned_answers(@size_of(is_narrow, x).value(), by.value(), quotient.value(), rest.value())
   proof if self is :signed_quotient(signs) | :signed_remainder(signs) | :signed_multiple(signs) {
-    size_is_biased(self, signs, by.divisor.value(), length, x)
+    size_is_biased(self, signs, by.value(), is_narrow, x)
   }
 
-  divisor = fitted(length, by.divisor)
-  prove divisor == by.divisor
+  divisor = fitted(is_narrow, by)
+  prove divisor == by
   answer = match self {
     :floor => quotient
     :ceiling => add(quotient, U128 { low: u64(not is_zero(rest)) })
-    :nearest(cutoffs) => cutoffs.round(length, divisor, x, quotient, rest).0
+    :nearest(cutoffs) => cutoffs.round(is_narrow, divisor, x, quotient, rest).0
     :remainder => rest
-    :shortfall => fitted(length, choose(is_zero(rest), rest, subtract(by.divisor, rest)))
-    :multiple(cutoffs) => cutoffs.round(length, divisor, x, quotient, rest).1
-    :signed_quotient(signs) => signs.round(length, divisor, x, quotient, rest).0
-    :signed_remainder(signs) => signs.round(length, divisor, x, quotient, rest).1
-    :signed_multiple(signs) => subtract(x, signs.round(length, divisor, x, quotient, rest).1)
+    :shortfall => fitted(is_narrow, choose(is_zero(rest), rest, subtract(by, rest)))
+    :multiple(cutoffs) => cutoffs.round(is_narrow, divisor, x, quotient, rest).1
+    :signed_quotient(signs) => signs.round(is_narrow, divisor, x, quotient, rest).0
+    :signed_remainder(signs) => signs.round(is_narrow, divisor, x, quotient, rest).1
+    :signed_multiple(signs) => subtract(x, signs.round(is_narrow, divisor, x, quotient, rest).1)
   }
 
   // Taken all at once, the jobs are too much for one search.
-  spec truth = @true_answer(by.divisor.value(), x)
+  spec truth = @true_answer(by.value(), x)
   prove if self is :floor | :remainder { answer == truth }
   prove if self is :ceiling { answer == truth }
   prove if self is :shortfall { answer == truth }
@@ -254,7 +254,7 @@ inline fn Job.answer(self, by: Reciprocal, length: Length, x: U128, scaled: U128
   prove if self is :signed_quotient(_) { answer == truth }
   prove if self is :signed_remainder(_) { answer == truth }
   proof if self is :signed_multiple(signs) {
-    remainder_leaves_multiple(x, by.divisor.value(), signs.rounding)
+    remainder_leaves_multiple(x, by.value(), signs.rounding)
   }
 
   prove if self is :signed_multiple(_) { answer == truth }
@@ -290,35 +290,22 @@ pub inline fn answer_each<T: Word, R: Plain + Equal>(
   convert: fn(U128) -> R,
 ) {
   require out.size == values.size
-  proved require by.length is not :power and job.suits(by.divisor.value())
+  proved require job.suits(by.divisor.value())
   claim every i, x in values {
     out[i] == convert(job.true_answer(by.divisor.value(), x.to_u128()))
   }
 
   match by.length {
-    :tiny => answer_rows(by, :tiny, job, values, edit out, convert)
-    :short => answer_rows(by, :short, job, values, edit out, convert)
-    :one_digit => answer_rows(by, :one_digit, job, values, edit out, convert)
-    :middle => answer_rows(by, :middle, job, values, edit out, convert)
-    else => answer_rows(by, :long, job, values, edit out, convert)
+    :tiny => answer_by_length(by, :tiny, job, values, edit out, convert)
+    :short => answer_by_length(by, :short, job, values, edit out, convert)
+    :one_digit => answer_by_length(by, :one_digit, job, values, edit out, convert)
+    :middle => answer_by_length(by, :middle, job, values, edit out, convert)
+    else => answer_by_length(by, :long, job, values, edit out, convert)
   }
 }
 
-// The same for a power of two. It's apart, since only the nearest roundings need this loop.
-pub inline fn answer_each_by_power<T: Word>(by: Reciprocal, job: Job, values: [T], edit out: [T]) {
-  require out.size == values.size
-  proved require by.length is :power and job.suits(by.divisor.value())
-  claim every i, x in values {
-    out[i] == T.from_u128(job.true_answer(by.divisor.value(), x.to_u128()))
-  }
-
-  answer_rows(by, :power, job, values, edit out, n => T.from_u128(n))
-}
-
-// A vector can't load an i128, so the values pass through a ring of four rows. Each is put there
-// three rows early and taken out one row late, since loading what was just stored in pieces of
-// another size means a wait.
-inline fn answer_rows<T: Word, R: Plain + Equal>(
+// The same with the divisor's length as a literal, so that the loop has just that length's steps.
+inline fn answer_by_length<T: Word, R: Plain + Equal>(
   by: Reciprocal,
   length: Length,
   job: Job,
@@ -336,6 +323,49 @@ inline fn answer_rows<T: Word, R: Plain + Equal>(
   var multipliers = Digits<8>.new()
   for k in 0..8 { multipliers.put(k, by.multiplier) }
 
+  answer_rows(
+    by.divisor,
+    job,
+    values,
+    edit out,
+    convert,
+    (edit ring, at) => answer_row(by, multipliers, length, job, edit ring, at),
+  )
+}
+
+// Writes each value's answer by a power of two to the same position in `out`.
+pub inline fn answer_each_by_power<T: Word>(by: Power, job: Job, values: [T], edit out: [T]) {
+  require out.size == values.size
+  proved require job.suits(by.divisor.value())
+  claim every i, x in values {
+    out[i] == T.from_u128(job.true_answer(by.divisor.value(), x.to_u128()))
+  }
+
+  answer_rows(
+    by.divisor,
+    job,
+    values,
+    edit out,
+    n => T.from_u128(n),
+    (edit ring, at) => answer_row_by_power(by, job, edit ring, at),
+  )
+}
+
+// A vector can't load an i128, so the values pass through a ring of four rows. Each is put there
+// three rows early and taken out one row late, since loading what was just stored in pieces of
+// another size means a wait. In between, `answer` replaces the row at a position with its answers.
+inline fn answer_rows<T: Word, R: Plain + Equal>(
+  by: U128,
+  job: Job,
+  values: [T],
+  edit out: [R],
+  convert: fn(U128) -> R,
+  answer: fn(edit Digits<32>, Size),
+) {
+  require out.size == values.size
+  proved require by.value() > 0
+  claim every i, x in values { out[i] == convert(job.true_answer(by.value(), x.to_u128())) }
+
   var ring = Digits<32>.new()
   for i in 0..min(24, values.size) {
     invariant every j in 0..i { ring.at(j) == values[j].to_u128() }
@@ -346,11 +376,11 @@ inline fn answer_rows<T: Word, R: Plain + Equal>(
   for row in 0..(values.size + 7) / 8 {
     // The row before this one is answered but still in the ring, which also has the next three.
     invariant every i in 0..row * 8 - 8 {
-      out[i] == convert(job.true_answer(by.divisor.value(), values[i].to_u128()))
+      out[i] == convert(job.true_answer(by.value(), values[i].to_u128()))
     }
 
     invariant every i in max(row * 8 - 8, 0)..min(row * 8, values.size) {
-      ring.at(i % 32) == job.true_answer(by.divisor.value(), values[i].to_u128())
+      ring.at(i % 32) == job.true_answer(by.value(), values[i].to_u128())
     }
 
     invariant every i in row * 8..min(row * 8 + 24, values.size) {
@@ -363,7 +393,7 @@ inline fn answer_rows<T: Word, R: Plain + Equal>(
       out.prefetch(ahead)
     }
 
-    answer_row(by, multipliers, length, job, edit ring, here)
+    answer(edit ring, here)
     if row > 0 { store_row(ring, spare, edit out, at - 8, convert) }
     load_row(values, at + 24, edit ring, spare)
   }
@@ -377,13 +407,12 @@ spec fn is_answered(
   was: Digits<32>,
   now: Digits<32>,
   job: Job,
-  by: Reciprocal,
+  by: U128,
   start: Int,
   end: Int,
 ) -> Bool {
   every i in 0..32 {
-    now.at(i)
-      == if start <= i < end { job.true_answer(by.divisor.value(), was.at(i)) } else { was.at(i) }
+    now.at(i) == if start <= i < end { job.true_answer(by.value(), was.at(i)) } else { was.at(i) }
   }
 }
 
@@ -399,13 +428,15 @@ inline fn answer_row(
   require at + 8 <= 32
   proved require length == by.length and job.suits(by.divisor.value())
   proved require every k in 0..8 { multipliers.at(k) == by.multiplier }
-  claim is_answered(old ring, ring, job, by, at, at + 8)
+  claim is_answered(old ring, ring, job, by.divisor, at, at + 8)
 
+  is_narrow = length.is_narrow()
+  proof estimates.length_suits_divisor(by, length)
   var sizes = Digits<8>.new(), scaled = Digits<8>.new()
   for k in 0..8 {
-    invariant every j in 0..k { sizes.at(j) == job.size_of(length, ring.at(at + j)) }
+    invariant every j in 0..k { sizes.at(j) == job.size_of(is_narrow, ring.at(at + j)) }
 
-    sizes.put(k, job.size_of(length, ring.at(at + k)))
+    sizes.put(k, job.size_of(is_narrow, ring.at(at + k)))
   }
 
   for k in 0..8 {
@@ -415,9 +446,26 @@ inline fn answer_row(
   }
 
   for k in 0..8 {
-    invariant is_answered(old ring, ring, job, by, at, at + k)
+    invariant is_answered(old ring, ring, job, by.divisor, at, at + k)
 
-    ring.put(at + k, job.answer(by, length, ring.at(at + k), scaled.at(k)))
+    x = ring.at(at + k)
+    (quotient, rest) = by.divide(length, job.size_of(is_narrow, x), scaled.at(k))
+    ring.put(at + k, job.answer(is_narrow, by.divisor, x, quotient, rest))
+  }
+}
+
+// The same by a power of two, which has one loop whatever its length.
+inline fn answer_row_by_power(by: Power, job: Job, edit ring: Digits<32>, at: Size) {
+  require at + 8 <= 32
+  proved require job.suits(by.divisor.value())
+  claim is_answered(old ring, ring, job, by.divisor, at, at + 8)
+
+  for k in 0..8 {
+    invariant is_answered(old ring, ring, job, by.divisor, at, at + k)
+
+    x = ring.at(at + k)
+    (quotient, rest) = by.divide(job.size_of(false, x))
+    ring.put(at + k, job.answer(false, by.divisor, x, quotient, rest))
   }
 }
 

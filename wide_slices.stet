@@ -24,16 +24,16 @@ fn SignedDivisor.reciprocal(self) -> Reciprocal {
   Reciprocal.new(magnitude(@value).to_u128(), @shift, @multiplier.minus(one<T.Bits>()).to_u128())
 }
 
-inline fn UnsignedDivisor.power(self) -> Reciprocal {
+inline fn UnsignedDivisor.power(self) -> Power {
   proved require T.bits == 128 and @form is :shift
 
-  Reciprocal.of_power(@value.to_u128(), @shift)
+  Power.new(@value.to_u128(), @shift)
 }
 
-inline fn SignedDivisor.power(self) -> Reciprocal {
+inline fn SignedDivisor.power(self) -> Power {
   proved require T.bits == 128 and @form is :shift
 
-  Reciprocal.of_power(magnitude(@value).to_u128(), @shift)
+  Power.new(magnitude(@value).to_u128(), @shift)
 }
 
 inline fn UnsignedDivisor.cutoffs(self, rounding: Rounding) -> Cutoffs {

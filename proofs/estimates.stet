@@ -4,7 +4,7 @@ part of estimates
 // product and the multiplier lose, and whatever is worked out in one digit fits there.
 pub proof fn length_suits_divisor(by: Reciprocal, length: Length) {
   require length == by.length
-  claim length is :power or length.loss() + 1 <= length.most_missing() * (1 << by.shift)
+  claim length.loss() + 1 <= length.most_missing() * (1 << by.shift)
   claim if length.is_narrow() { (length.most_missing() + 1) * by.divisor.value() < 1 << 64 }
   claim if length is :middle | :long { by.divisor.value() > 1 << 64 }
 }

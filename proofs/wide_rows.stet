@@ -23,12 +23,12 @@ spec fn biased_size(x: Int, by: Int, rounding: Rounding) -> Int {
 }
 
 // Neither a bias nor a size loses any bits.
-proof fn size_is_biased(job: Job, signs: Signs, by: Int, length: Length, x: U128) {
+proof fn size_is_biased(job: Job, signs: Signs, by: Int, is_narrow: Bool, x: U128) {
   require job is :signed_quotient(own) | :signed_remainder(own) | :signed_multiple(own)
     and identical(own, signs)
-  require by > 0, job.suits(by), not length.is_narrow() or by < 1 << 64
-  claim signs.bias(length, x).value() == bias_for(signs.rounding, by, x.wrap_to_i128() < 0)
-  claim job.size_of(length, x).value() == biased_size(x.wrap_to_i128(), by, signs.rounding)
+  require by > 0, job.suits(by), not is_narrow or by < 1 << 64
+  claim signs.bias(is_narrow, x).value() == bias_for(signs.rounding, by, x.wrap_to_i128() < 0)
+  claim job.size_of(is_narrow, x).value() == biased_size(x.wrap_to_i128(), by, signs.rounding)
 }
 
 // Dividing the biased size of x gives its quotient and its remainder in any rounding, once a tie to
