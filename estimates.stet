@@ -91,7 +91,7 @@ pub inline fn Reciprocal.divide(self, length: Length, x: U128, scaled: U128) -> 
   claim is_division(x.value(), @divisor.value(), result.0.value(), result.1.value())
 
   guess = match length {
-    :tiny | :short | :one_digit => lanes.shift_right(scaled, @shift & 63)
+    :tiny | :short | :one_digit => lanes.shift_right(scaled, @shift)
     :middle | :long => U128 { low: scaled.high >> (@shift & 63) }
   }
 

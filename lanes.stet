@@ -51,13 +51,14 @@ pub inline fn flip_if(flag: Bool, n: U128) -> U128 {
   choose(flag, U128 { high: ~n.high, low: ~n.low }, n)
 }
 
-// Even a count of 0 would shift within a digit, so a caller's `& 63` leaves no guard.
+// The masks keep each shift within a digit, so that it needs no guard. An importer's
+// `must not panic` can't learn that from a `proved require`.
 pub inline fn shift_right(n: U128, count: Int) -> U128 {
-  require 0 <= count < 64
-  proved require count > 0
+  proved require 0 < count < 64
   claim is_floor(result.value(), n.value(), 1 << count)
 
-  U128 { high: n.high >> count, low: (n.low >> count) | (n.high <<% (-count & 63)) }
+  (down, up) = (count & 63, (0 -% count) & 63)
+  U128 { high: n.high >> down, low: (n.low >> down) | (n.high <<% up) }
 }
 
 // The high half of `a * b`, or up to 2 less.

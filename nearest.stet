@@ -127,14 +127,8 @@ simd fn UnsignedDivisor.nearest_quotients_into(
     out[i].number() == true_quotient(x.number(), @value.number(), rounding)
   }
 
-  if takes_wide_rows(@form, values) {
-    job = Job.nearest(@cutoffs(rounding))
-    return answer_each(@reciprocal(), job, values, edit out, n => T.from_u128(n))
-  }
-
-  if takes_power_rows(@form, values) {
-    job = Job.nearest(@cutoffs(rounding))
-    return answer_each_by_power(@power(), job, values, edit out)
+  if takes_any_rows(@form, rounding, values) {
+    return @answer_in_rows(:nearest(@cutoffs(rounding)), values, edit out)
   }
 
   @map_by_form(
@@ -187,14 +181,8 @@ simd fn SignedDivisor.nearest_quotients_into(self, values: [T], edit out: [T], r
     mirroring_is_exact(x.number(), @value.number(), rounding)
   }
 
-  if takes_wide_rows(@form, values) {
-    job = Job.signed_quotient(@nearest_signs(rounding))
-    return answer_each(@reciprocal(), job, values, edit out, n => T.from_u128(n))
-  }
-
-  if takes_power_rows(@form, values) {
-    job = Job.signed_quotient(@nearest_signs(rounding))
-    return answer_each_by_power(@power(), job, values, edit out)
+  if takes_any_rows(@form, rounding, values) {
+    return @answer_in_rows(:signed_quotient(@nearest_signs(rounding)), values, edit out)
   }
 
   sign = sign_mask(@value)
@@ -213,14 +201,8 @@ simd fn SignedDivisor.nearest_remainders_into(
     out[i].number() == true_remainder(x.number(), absolute(@value.number()), rounding)
   }
 
-  if takes_wide_rows(@form, values) {
-    job = Job.signed_remainder(@nearest_signs(rounding))
-    return answer_each(@reciprocal(), job, values, edit out, n => T.from_u128(n))
-  }
-
-  if takes_power_rows(@form, values) {
-    job = Job.signed_remainder(@nearest_signs(rounding))
-    return answer_each_by_power(@power(), job, values, edit out)
+  if takes_any_rows(@form, rounding, values) {
+    return @answer_in_rows(:signed_remainder(@nearest_signs(rounding)), values, edit out)
   }
 
   @map_nearest(values, edit out, rounding, (_, (_, rest)) => rest)

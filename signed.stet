@@ -325,6 +325,30 @@ inline fn SignedDivisor.left_over(self, form: Form, place: Place, rounding: Roun
   @minus_multiple(x, quotient)
 }
 
+// Returns a power of two's multiple, and the remainder that it leaves.
+inline fn SignedDivisor.by_masking(self, rounding: Rounding, x: T) -> (T, T) {
+  claim wraps_to(true_multiple(x.number(), 1 << @shift, rounding.start()), result.0)
+  claim result.1.number() == true_remainder(x.number(), 1 << @shift, rounding.start())
+
+  low_bits = one<T>().shift_left(@shift).minus(one<T>())
+  prove low_bits.number() == (1 << @shift) - 1
+  proof mask_gives_modulo(sign_mask(x), low_bits, @shift)
+  proof roundings_by_floor(x.number(), 1 << @shift)
+  bias = match rounding {
+    :floor | :half_even | :half_up => zero<T>()
+    :ceiling => low_bits
+    :toward_zero => sign_mask(x).masked(low_bits)
+  }
+
+  raised = x.plus(bias)
+  spec exact = x.number() + bias.number()
+  proof masking_snaps(x.number(), 1 << @shift, rounding.start(), exact)
+  proof wrapping_keeps_low_bits(raised.number(), exact, @shift, T.bits)
+  proof mask_gives_modulo(raised, low_bits, @shift)
+  prove raised.masked(low_bits).number() == words.modulo(exact, 1 << @shift)
+  (raised.minus(raised.masked(low_bits)), raised.masked(low_bits).minus(bias))
+}
+
 // Takes `quotient` times the divisor's magnitude from x.
 inline fn SignedDivisor.minus_multiple(self, x: T, quotient: T) -> T {
   spec rest = x.number() - quotient.number() * absolute(@value.number())

@@ -64,17 +64,10 @@ simd fn UnsignedDivisor.wrapping_snap_into(self, values: [T], edit out: [T], rou
   }
 
   match rounding {
-    _ if takes_wide_rows(@form, values) => answer_each(
-      @reciprocal(),
-      :multiple(@cutoffs(rounding)),
-      values,
-      edit out,
-      n => T.from_u128(n),
-    )
+    _ if takes_any_rows(@form, rounding, values) =>
+      @answer_in_rows(:multiple(@cutoffs(rounding)), values, edit out)
     :floor | :toward_zero => @map_by_form(values, edit out, (form, x) => @snap_down(form, x))
     :ceiling => @map_by_form(values, edit out, (form, x) => @snap_up(form, x))
-    _ if takes_power_rows(@form, values) =>
-      answer_each_by_power(@power(), :multiple(@cutoffs(rounding)), values, edit out)
     :half_even | :half_up => @map_by_form(
       values,
       edit out,
@@ -169,14 +162,12 @@ simd fn SignedDivisor.wrapping_snap_into(self, values: [T], edit out: [T], round
         == x.number() - true_remainder(x.number(), absolute(@value.number()), rounding)
   }
 
-  if takes_wide_rows(@form, values) {
+  if takes_any_rows(@form, rounding, values) {
     signs = if rounding.is_nearest() { @nearest_signs(rounding) } else { @signs(mirrored) }
     prove signs.rounding == rounding
-    answer_each(@reciprocal(), :signed_multiple(signs), values, edit out, n => T.from_u128(n))
+    @answer_in_rows(:signed_multiple(signs), values, edit out)
   } else if not rounding.is_nearest() {
     @map_by_case(values, edit out, mirrored, (form, way, x) => @snapped(form, way, x))
-  } else if takes_power_rows(@form, values) {
-    answer_each_by_power(@power(), :signed_multiple(@nearest_signs(rounding)), values, edit out)
   } else {
     @map_nearest(values, edit out, rounding, (x, (_, rest)) => x.minus(rest))
   }
@@ -209,28 +200,4 @@ inline fn SignedDivisor.snapped_by_multiplying(self, rounding: Rounding, x: T) -
     factor.number(),
   )
   quotient.times(factor)
-}
-
-// Returns a power of two's multiple, and the remainder that it leaves.
-inline fn SignedDivisor.by_masking(self, rounding: Rounding, x: T) -> (T, T) {
-  claim wraps_to(true_multiple(x.number(), 1 << @shift, rounding.start()), result.0)
-  claim result.1.number() == true_remainder(x.number(), 1 << @shift, rounding.start())
-
-  low_bits = one<T>().shift_left(@shift).minus(one<T>())
-  prove low_bits.number() == (1 << @shift) - 1
-  proof mask_gives_modulo(sign_mask(x), low_bits, @shift)
-  proof roundings_by_floor(x.number(), 1 << @shift)
-  bias = match rounding {
-    :floor | :half_even | :half_up => zero<T>()
-    :ceiling => low_bits
-    :toward_zero => sign_mask(x).masked(low_bits)
-  }
-
-  raised = x.plus(bias)
-  spec exact = x.number() + bias.number()
-  proof masking_snaps(x.number(), 1 << @shift, rounding.start(), exact)
-  proof wrapping_keeps_low_bits(raised.number(), exact, @shift, T.bits)
-  proof mask_gives_modulo(raised, low_bits, @shift)
-  prove raised.masked(low_bits).number() == words.modulo(exact, 1 << @shift)
-  (raised.minus(raised.masked(low_bits)), raised.masked(low_bits).minus(bias))
 }

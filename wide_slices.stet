@@ -6,10 +6,36 @@ inline fn takes_wide_rows<T: Word>(form: Form, values: [T]) -> Bool {
   T.bits > 64 and form is not :shift and values.size >= 8
 }
 
-// The same for rounding to the nearest by a power of two. One value is quicker there, so it takes
-// four rows to make up for their slow start.
+// The same for a power of two. One value is quicker there, so it takes four rows to make up for
+// their slow start.
 inline fn takes_power_rows<T: Word>(form: Form, values: [T]) -> Bool {
   T.bits > 64 and form is :shift and values.size >= 32
+}
+
+// Whether a slice is for `answer_in_rows`. Only the nearest roundings gain from a power's rows.
+inline fn takes_any_rows<T: Word>(form: Form, rounding: Rounding, values: [T]) -> Bool {
+  takes_wide_rows(form, values) or (rounding.is_nearest() and takes_power_rows(form, values))
+}
+
+// These test the slice's length again, since a power's rows start sooner where that's known.
+inline fn UnsignedDivisor.answer_in_rows(self, job: Job, values: [T], edit out: [T]) {
+  require out.size == values.size
+
+  if takes_power_rows(@form, values) {
+    return answer_each_by_power(@power(), job, values, edit out)
+  }
+
+  answer_each(@reciprocal(), job, values, edit out, n => T.from_u128(n))
+}
+
+inline fn SignedDivisor.answer_in_rows(self, job: Job, values: [T], edit out: [T]) {
+  require out.size == values.size
+
+  if takes_power_rows(@form, values) {
+    return answer_each_by_power(@power(), job, values, edit out)
+  }
+
+  answer_each(@reciprocal(), job, values, edit out, n => T.from_u128(n))
 }
 
 fn UnsignedDivisor.reciprocal(self) -> Reciprocal {
