@@ -17,6 +17,7 @@ import ./words {
   zero,
 }
 
+part directions
 part unsigned
 part signed
 part nearest

@@ -65,15 +65,6 @@ inline fn SignedDivisor.limits(self, rounding: Rounding) -> Limits<T> {
   Limits { low, high, is_whole_type: low == least<T>() and high == greatest }
 }
 
-// How the size of a negative value is rounded.
-inline fn Rounding.opposite(self) -> Rounding {
-  match self {
-    :floor => :ceiling
-    :ceiling => :floor
-    else => self
-  }
-}
-
 inline fn SignedDivisor.furthest_size(self, rounding: Rounding, end: T.Bits) -> T.Bits {
   proved require 2 * end.number() <= 1 << T.bits
   claim is_furthest(result.number(), rounding, absolute(@value.number()), end.number())

@@ -3,14 +3,6 @@ part of divisor
 // A nearest quotient starts as the one that's rounded down, whose remainder says whether to add 1.
 // Adding half the divisor first would overflow near the top of the type.
 
-// As one pattern, this would be two branches in a caller's loop.
-inline fn Rounding.is_nearest(self) -> Bool { (self is :half_even) | (self is :half_up) }
-
-// The rounding of the quotient that this one starts from.
-spec fn Rounding.start(self) -> Rounding {
-  if self is :half_even | :half_up { :floor } else { self }
-}
-
 // Whether to add 1 to a quotient that was rounded down and left `rest`. It takes no branch.
 inline fn is_raised<T: Unsigned>(
   rounding: Rounding,

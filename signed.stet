@@ -74,7 +74,7 @@ pub inline fn SignedDivisor.quotient(self, x: T, rounding: Rounding = :toward_ze
   // The compiler takes only two levels of tests out of a caller's loop. So -1 shares the first with
   // the nearest roundings, which leaves the second for the form.
   quotient = if not (@is_minus_one() | rounding.is_nearest()) {
-    @singly(rounding, x)
+    @mirrored_quotient(rounding, x)
   } else if @is_minus_one() {
     if x == least<T>() { fail Overflow {} }
     x
@@ -100,7 +100,7 @@ pub inline fn SignedDivisor.remainder(self, x: T, rounding: Rounding = :toward_z
     return @nearest(@form, :alone, rounding, x, @by_magnitude(@form, :alone, :floor, x)).1
   }
 
-  @minus_multiple(x, @singly(rounding, x))
+  @minus_multiple(x, @mirrored_quotient(rounding, x))
 }
 
 // Returns whether x is a multiple of the divisor.
@@ -121,48 +121,47 @@ inline fn least<T: Signed>() -> T {
 
 inline fn SignedDivisor.is_minus_one(self) -> Bool { @value == zero<T>().minus(one<T>()) }
 
-// A negative divisor's quotient is the negation of its magnitude's, rounded the opposite way.
+// A negative divisor's quotient is the negation of its magnitude's, rounded the opposite way. So a
+// quotient or a remainder mirrors its rounding before it calls a helper, which divides by the
+// magnitude and rounds as it's told.
 inline fn SignedDivisor.mirrored(self, rounding: Rounding) -> Rounding {
-  match rounding {
-    :floor if @value < zero<T>() => :ceiling
-    :ceiling if @value < zero<T>() => :floor
-    else => rounding
-  }
+  rounding.opposite(only_if: @value < zero<T>())
 }
 
 // Divides one value by the divisor's magnitude, in the fewest steps that serve every rounding.
 inline fn SignedDivisor.rounded(self, rounding: Rounding, x: T) -> T {
   claim result.number() == true_quotient(x.number(), absolute(@value.number()), rounding)
 
-  start = @by_magnitude(@form, :alone, rounding, x)
+  start = @by_magnitude(@form, :alone, rounding.start(), x)
   if rounding.is_nearest() { @nearest(@form, :alone, rounding, x, start).0 } else { start }
 }
 
-// The same in the mirrored rounding, in a way that suits a caller's loop over 64 bits or fewer.
-inline fn SignedDivisor.singly(self, rounding: Rounding, x: T) -> T {
-  proved require not rounding.is_nearest()
-  claim result.number() == true_quotient(x.number(), absolute(@value.number()), @mirrored(rounding))
+// These two are the only helpers that mirror for themselves. They do it without `mirrored`, whose
+// branch can make a caller's loop over 64 bits or fewer many times slower.
 
-  if T.bits <= 32 { return @without_branching(rounding, x) }
+// Divides by the divisor's magnitude in the mirrored direction, in a way that suits such a loop.
+inline fn SignedDivisor.mirrored_quotient(self, direction: Direction, x: T) -> T {
+  claim result.number()
+    == true_quotient(x.number(), absolute(@value.number()), @mirrored(direction))
 
-  // Unlike `mirrored`, this has no branch, so it's worked out once for a caller's whole loop.
-  is_up = (rounding is :ceiling) != (@value < zero<T>())
-  if @form is :shift { return @without_branching(rounding, x) }
-  if rounding is :toward_zero { return @by_magnitude(@form, :alone, :toward_zero, x) }
+  if T.bits <= 32 { return @mirrored_without_branching(direction, x) }
+
+  is_up = (direction is :ceiling) != (@value < zero<T>())
+  if @form is :shift { return @mirrored_without_branching(direction, x) }
+  if direction is :toward_zero { return @by_magnitude(@form, :alone, :toward_zero, x) }
   if is_up { return @by_magnitude(@form, :alone, :ceiling, x) }
   @by_magnitude(@form, :alone, :floor, x)
 }
 
-// Divides by the divisor's magnitude, in the mirrored rounding, by the same steps whatever that is.
-// A caller's loop over a narrow type can then be vectorized, which more than pays for the extra
-// ones.
-inline fn SignedDivisor.without_branching(self, rounding: Rounding, x: T) -> T {
-  proved require not rounding.is_nearest()
-  claim result.number() == true_quotient(x.number(), absolute(@value.number()), @mirrored(rounding))
+// The same by steps that don't depend on the direction. A caller's loop over a narrow type can then
+// be vectorized, which more than pays for the extra ones.
+inline fn SignedDivisor.mirrored_without_branching(self, direction: Direction, x: T) -> T {
+  claim result.number()
+    == true_quotient(x.number(), absolute(@value.number()), @mirrored(direction))
 
   // Rounding x up is rounding x - 1 down, and adding 1.
-  is_toward_zero = rounding is :toward_zero
-  always_up = T.from_bool((not is_toward_zero) & ((rounding is :ceiling) != (@value < zero<T>())))
+  is_toward_zero = direction is :toward_zero
+  always_up = T.from_bool((not is_toward_zero) & ((direction is :ceiling) != (@value < zero<T>())))
   sign = zero<T>().minus(T.from_bool(x < always_up))
   step = sign.masked(T.from_bool(is_toward_zero)).plus(always_up)
 
@@ -189,7 +188,7 @@ inline fn SignedDivisor.without_branching(self, rounding: Rounding, x: T) -> T {
   // Flipping every bit of a negative value flips every bit of its quotient.
   prove true_quotient(lowered, by, :floor)
     == if lowered < 0 { -1 - quotient.number() } else { quotient.number() }
-  proof stepping_rounds(x.number(), by, @mirrored(rounding), step.number())
+  proof stepping_rounds(x.number(), by, @mirrored(direction), step.number())
   T.from_bits(quotient).flipped(sign).plus(step)
 }
 
@@ -200,29 +199,29 @@ inline fn SignedDivisor.by_magnitude(
   self,
   form: Form,
   place: Place,
-  rounding: Rounding,
+  direction: Direction,
   x: T,
 ) -> T {
   claim if form == @form {
-    result.number() == true_quotient(x.number(), absolute(@value.number()), rounding.start())
+    result.number() == true_quotient(x.number(), absolute(@value.number()), direction)
   }
 
-  if form is :shift { @by_shifting(rounding, x) } else { @by_multiplying(place, rounding, x) }
+  if form is :shift { @by_shifting(direction, x) } else { @by_multiplying(place, direction, x) }
 }
 
-inline fn SignedDivisor.by_shifting(self, rounding: Rounding, x: T) -> T {
-  claim result.number() == true_quotient(x.number(), 1 << @shift, rounding.start())
+inline fn SignedDivisor.by_shifting(self, direction: Direction, x: T) -> T {
+  claim result.number() == true_quotient(x.number(), 1 << @shift, direction)
 
   proof roundings_by_floor(x.number(), 1 << @shift)
-  proof quotient_is_no_larger(x.number(), 1 << @shift, rounding.start())
+  proof quotient_is_no_larger(x.number(), 1 << @shift, direction)
   low_bits = one<T>().shift_left(@shift).minus(one<T>())
   prove low_bits.number() == (1 << @shift) - 1
   proof mask_gives_modulo(x, low_bits, @shift)
   proof mask_gives_modulo(sign_mask(x), low_bits, @shift)
-  match rounding {
-    :floor | :half_even | :half_up => @floor_by_shifting(x)
+  match direction {
+    :floor => @floor_by_shifting(x)
     :ceiling => @floor_by_shifting(x).plus(T.from_bool(x.masked(low_bits) != zero<T>()))
-    :toward_zero => @floor_by_shifting(x.plus(sign_mask(x).masked(low_bits)))
+    else => @floor_by_shifting(x.plus(sign_mask(x).masked(low_bits)))
   }
 }
 
@@ -232,9 +231,9 @@ inline fn SignedDivisor.floor_by_shifting(self, x: T) -> T {
   x.shift_right(@shift)
 }
 
-inline fn SignedDivisor.by_multiplying(self, place: Place, rounding: Rounding, x: T) -> T {
+inline fn SignedDivisor.by_multiplying(self, place: Place, direction: Direction, x: T) -> T {
   claim if @form is :multiply {
-    result.number() == true_quotient(x.number(), absolute(@value.number()), rounding.start())
+    result.number() == true_quotient(x.number(), absolute(@value.number()), direction)
   }
 
   proof roundings_by_floor(x.number(), absolute(@value.number()))
@@ -242,9 +241,9 @@ inline fn SignedDivisor.by_multiplying(self, place: Place, rounding: Rounding, x
 
   // A vector can't multiply signed 64-bit lanes, so it's quicker there to take the sign off first.
   is_unsigned_quicker = T.bits == 64 and place is :in_row
-  match rounding {
+  match direction {
     // Flipping every bit of a negative x flips every bit of its quotient.
-    :floor | :half_even | :half_up => @floor_of_size(place, x.flipped(sign).to_bits()).flipped(sign)
+    :floor => @floor_of_size(place, x.flipped(sign).to_bits()).flipped(sign)
     :ceiling if is_unsigned_quicker => {
       size = if x > zero<T>() { x.minus(one<T>()) } else { zero<T>().minus(x) }
       quotient = @floor_of_size(place, size.to_bits())
@@ -255,7 +254,7 @@ inline fn SignedDivisor.by_multiplying(self, place: Place, rounding: Rounding, x
       if x < zero<T>() { zero<T>().minus(quotient) } else { quotient }
     }
     :ceiling => @estimate(x.minus(sign.plus(one<T>()))).plus(one<T>())
-    :toward_zero => @estimate(x).minus(sign)
+    else => @estimate(x).minus(sign)
   }
 }
 
@@ -311,14 +310,14 @@ inline fn SignedDivisor.estimate(self, x: T) -> T {
   quotient
 }
 
-inline fn SignedDivisor.left_over(self, form: Form, place: Place, rounding: Rounding, x: T) -> T {
+inline fn SignedDivisor.left_over(self, form: Form, place: Place, direction: Direction, x: T) -> T {
   claim if form == @form {
-    result.number() == true_remainder(x.number(), absolute(@value.number()), rounding.start())
+    result.number() == true_remainder(x.number(), absolute(@value.number()), direction)
   }
 
   // Shifting 128 bits down and up again would be slower than a row's multiplication.
-  if T.bits > 64 and form is :shift { return @by_masking(rounding, x).1 }
-  quotient = @by_magnitude(form, place, rounding, x)
+  if T.bits > 64 and form is :shift { return @by_masking(direction, x).1 }
+  quotient = @by_magnitude(form, place, direction, x)
 
   // The multiple may be past an end of the type, but the difference wraps back.
   if form is :shift { return x.minus(quotient.shift_left(@shift)) }
@@ -326,23 +325,23 @@ inline fn SignedDivisor.left_over(self, form: Form, place: Place, rounding: Roun
 }
 
 // Returns a power of two's multiple, and the remainder that it leaves.
-inline fn SignedDivisor.by_masking(self, rounding: Rounding, x: T) -> (T, T) {
-  claim wraps_to(true_multiple(x.number(), 1 << @shift, rounding.start()), result.0)
-  claim result.1.number() == true_remainder(x.number(), 1 << @shift, rounding.start())
+inline fn SignedDivisor.by_masking(self, direction: Direction, x: T) -> (T, T) {
+  claim wraps_to(true_multiple(x.number(), 1 << @shift, direction), result.0)
+  claim result.1.number() == true_remainder(x.number(), 1 << @shift, direction)
 
   low_bits = one<T>().shift_left(@shift).minus(one<T>())
   prove low_bits.number() == (1 << @shift) - 1
   proof mask_gives_modulo(sign_mask(x), low_bits, @shift)
   proof roundings_by_floor(x.number(), 1 << @shift)
-  bias = match rounding {
-    :floor | :half_even | :half_up => zero<T>()
+  bias = match direction {
+    :floor => zero<T>()
     :ceiling => low_bits
-    :toward_zero => sign_mask(x).masked(low_bits)
+    else => sign_mask(x).masked(low_bits)
   }
 
   raised = x.plus(bias)
   spec exact = x.number() + bias.number()
-  proof masking_snaps(x.number(), 1 << @shift, rounding.start(), exact)
+  proof masking_snaps(x.number(), 1 << @shift, direction, exact)
   proof wrapping_keeps_low_bits(raised.number(), exact, @shift, T.bits)
   proof mask_gives_modulo(raised, low_bits, @shift)
   prove raised.masked(low_bits).number() == words.modulo(exact, 1 << @shift)

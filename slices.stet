@@ -31,7 +31,7 @@ pub simd fn UnsignedDivisor.quotients_into(
     _ if takes_wide_rows(@form, values) =>
       answer_each(@reciprocal(), :floor, values, edit out, n => T.from_u128(n))
     :floor | :toward_zero => @map_by_form(values, edit out, (form, x) => @floor(form, :in_row, x))
-    :ceiling => @map_by_form(values, edit out, (form, x) => @rounded(form, :in_row, :ceiling, x))
+    :ceiling => @map_by_form(values, edit out, (form, x) => @ceiling(form, :in_row, x))
   }
 }
 
@@ -93,19 +93,18 @@ pub fn UnsignedDivisor.shortfalls(self, values: [T]) -> List<T> {
   new_list(values, zero<T>(), (piece, edit out) => @shortfalls_into(piece, edit out))
 }
 
-// Has a loop for each form and rounding. `f` gets the rounding to use with the divisor's magnitude.
+// Has a loop for each form and direction, which `f` gets as literals.
 inline fn SignedDivisor.map_by_case(
   self,
   values: [T],
   edit out: [T],
-  rounding: Rounding,
-  f: fn(Form, Rounding, T) -> T,
+  direction: Direction,
+  f: fn(Form, Direction, T) -> T,
 ) {
   require out.size == values.size
-  proved require not rounding.is_nearest()
 
   simd512.enable()
-  match (@form is :shift, @mirrored(rounding)) {
+  match (@form is :shift, direction) {
     (true, :floor) => map_into(values, edit out, x => f(:shift, :floor, x))
     (true, :ceiling) => map_into(values, edit out, x => f(:shift, :ceiling, x))
     (true, _) => map_into(values, edit out, x => f(:shift, :toward_zero, x))
@@ -166,7 +165,7 @@ simd fn SignedDivisor.wrapping_quotients_into(
   }
 
   if rounding.is_nearest() { return @nearest_quotients_into(values, edit out, rounding) }
-  prove @mirrored(rounding).start() == @mirrored(rounding)
+  direction: Direction = @mirrored(rounding)
 
   prove every x in values {
     fits<T>(true_quotient(x.number(), @value.number(), rounding))
@@ -182,7 +181,7 @@ simd fn SignedDivisor.wrapping_quotients_into(
   if takes_wide_rows(@form, values) {
     return answer_each(
       @reciprocal(),
-      :signed_quotient(@signs(rounding)),
+      :signed_quotient(@signs(direction)),
       values,
       edit out,
       n => T.from_u128(n),
@@ -193,11 +192,16 @@ simd fn SignedDivisor.wrapping_quotients_into(
     @map_by_case(
       values,
       edit out,
-      rounding,
+      direction,
       (form, way, x) => zero<T>().minus(@by_magnitude(form, :in_row, way, x)),
     )
   } else {
-    @map_by_case(values, edit out, rounding, (form, way, x) => @by_magnitude(form, :in_row, way, x))
+    @map_by_case(
+      values,
+      edit out,
+      direction,
+      (form, way, x) => @by_magnitude(form, :in_row, way, x),
+    )
   }
 }
 
@@ -221,17 +225,18 @@ pub simd fn SignedDivisor.remainders_into(
   }
 
   if rounding.is_nearest() { return @nearest_remainders_into(values, edit out, rounding) }
+  direction: Direction = @mirrored(rounding)
   if takes_wide_rows(@form, values) {
     return answer_each(
       @reciprocal(),
-      :signed_remainder(@signs(rounding)),
+      :signed_remainder(@signs(direction)),
       values,
       edit out,
       n => T.from_u128(n),
     )
   }
 
-  @map_by_case(values, edit out, rounding, (form, way, x) => @left_over(form, :in_row, way, x))
+  @map_by_case(values, edit out, direction, (form, way, x) => @left_over(form, :in_row, way, x))
 }
 
 // Returns each value's quotient, in a new list.

@@ -91,7 +91,7 @@ inline fn UnsignedDivisor.snap_up(self, form: Form, x: T) -> T {
   }
 
   if form is :shift { return x.plus(@below_multiple(form, :in_row, x)) }
-  @rounded(form, :in_row, :ceiling, x).times(@value)
+  @ceiling(form, :in_row, x).times(@value)
 }
 
 // Writes each value's multiple to the same position in `out`. If one doesn't fit, it writes
@@ -152,9 +152,6 @@ simd fn SignedDivisor.wrapping_snap_into(self, values: [T], edit out: [T], round
       or out[i].number() == true_multiple(x.number(), @value.number(), rounding)
   }
 
-  // `signs` and `map_by_case` mirror the rounding for a negative divisor, which this undoes.
-  mirrored = @mirrored(rounding)
-  prove @mirrored(mirrored) == rounding and mirrored.is_nearest() == rounding.is_nearest()
   prove every x in values {
     true_multiple(x.number(), @value.number(), rounding)
         == true_multiple(x.number(), absolute(@value.number()), rounding)
@@ -163,31 +160,31 @@ simd fn SignedDivisor.wrapping_snap_into(self, values: [T], edit out: [T], round
   }
 
   if takes_any_rows(@form, rounding, values) {
-    signs = if rounding.is_nearest() { @nearest_signs(rounding) } else { @signs(mirrored) }
+    signs = if rounding.is_nearest() { @nearest_signs(rounding) } else { @signs(rounding) }
     prove signs.rounding == rounding
     @answer_in_rows(:signed_multiple(signs), values, edit out)
   } else if not rounding.is_nearest() {
-    @map_by_case(values, edit out, mirrored, (form, way, x) => @snapped(form, way, x))
+    @map_by_case(values, edit out, rounding, (form, way, x) => @snapped(form, way, x))
   } else {
     @map_nearest(values, edit out, rounding, (x, (_, rest)) => x.minus(rest))
   }
 }
 
-inline fn SignedDivisor.snapped(self, form: Form, rounding: Rounding, x: T) -> T {
+inline fn SignedDivisor.snapped(self, form: Form, direction: Direction, x: T) -> T {
   claim if form == @form {
-    wraps_to(true_multiple(x.number(), absolute(@value.number()), rounding.start()), result)
+    wraps_to(true_multiple(x.number(), absolute(@value.number()), direction), result)
   }
 
   prove if @form is :shift { absolute(@value.number()) == 1 << @shift }
-  if form is :shift { @by_masking(rounding, x).0 } else { @snapped_by_multiplying(rounding, x) }
+  if form is :shift { @by_masking(direction, x).0 } else { @snapped_by_multiplying(direction, x) }
 }
 
-inline fn SignedDivisor.snapped_by_multiplying(self, rounding: Rounding, x: T) -> T {
+inline fn SignedDivisor.snapped_by_multiplying(self, direction: Direction, x: T) -> T {
   claim if @form is :multiply {
-    wraps_to(true_multiple(x.number(), absolute(@value.number()), rounding.start()), result)
+    wraps_to(true_multiple(x.number(), absolute(@value.number()), direction), result)
   }
 
-  quotient = @by_multiplying(:in_row, rounding, x)
+  quotient = @by_multiplying(:in_row, direction, x)
   factor = T.from_bits(magnitude(@value))
 
   // Without these steps, the proof for i128 fails in some programs that import it.
@@ -195,7 +192,7 @@ inline fn SignedDivisor.snapped_by_multiplying(self, rounding: Rounding, x: T) -
   proof product_is_multiple(
     x.number(),
     absolute(@value.number()),
-    rounding.start(),
+    direction,
     quotient.number(),
     factor.number(),
   )

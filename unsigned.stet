@@ -84,17 +84,22 @@ pub inline fn UnsignedDivisor.quotient(self, x: T, rounding: Rounding = :toward_
   is_nearest = rounding.is_nearest()
   if T.bits <= 32 {
     if not (is_nearest | (@form is :shift)) {
-      if @form is :multiply { return @rounded(:multiply, :alone, rounding, x) }
-      return @rounded(:multiply_with_correction, :alone, rounding, x)
+      if @form is :multiply {
+        return @floor_or_ceiling(:multiply, :alone, rounding is :ceiling, x)
+      }
+
+      return @floor_or_ceiling(:multiply_with_correction, :alone, rounding is :ceiling, x)
     }
 
-    if not is_nearest { return @rounded(:shift, :alone, rounding, x) }
+    if not is_nearest {
+      return @floor_or_ceiling(:shift, :alone, rounding is :ceiling, x)
+    }
   } else if T.bits == 64 {
     if not (is_nearest | (rounding is :ceiling)) { return @floor(@form, :alone, x) }
-    if not is_nearest { return @rounded(@form, :alone, :ceiling, x) }
+    if not is_nearest { return @ceiling(@form, :alone, x) }
   }
 
-  start = @rounded(@form, :alone, rounding, x)
+  start = @floor_or_ceiling(@form, :alone, rounding is :ceiling, x)
   if is_nearest { @nearest(@form, :alone, rounding, x, start).0 } else { start }
 }
 
@@ -148,17 +153,22 @@ inline fn UnsignedDivisor.floor(self, form: Form, place: Place, x: T) -> T {
   quotient
 }
 
+inline fn UnsignedDivisor.ceiling(self, form: Form, place: Place, x: T) -> T {
+  @floor_or_ceiling(form, place, true, x)
+}
+
 // The usual `(x + divisor - 1) / divisor` would overflow near the top of the type.
-inline fn UnsignedDivisor.rounded(self, form: Form, place: Place, rounding: Rounding, x: T) -> T {
+inline fn UnsignedDivisor.floor_or_ceiling(self, form: Form, place: Place, is_up: Bool, x: T) -> T {
   claim if form == @form {
-    result.number() == true_quotient(x.number(), @value.number(), rounding.start())
+    result.number()
+      == true_quotient(x.number(), @value.number(), if is_up { :ceiling } else { :floor })
   }
 
   // A branch saves a few steps, but it spoils a caller's loop that could have been vectorized.
-  if T.bits > 32 and rounding is not :ceiling { return @floor(form, place, x) }
+  if T.bits > 32 and not is_up { return @floor(form, place, x) }
 
   proof ceiling_by_floor(x.number(), @value.number())
-  step = T.from_bool(rounding is :ceiling).unless(x == zero<T>())
+  step = T.from_bool(is_up).unless(x == zero<T>())
   if T.bits > 32 and form is :multiply_with_correction {
     // The correction would only add the step back.
     scaled = scale(place, x, @multiplier)

@@ -71,17 +71,14 @@ inline fn UnsignedDivisor.cutoffs(self, rounding: Rounding) -> Cutoffs {
 }
 
 // This is apart from `nearest_signs`, so that its loops leave out the steps for ties.
-inline fn SignedDivisor.signs(self, rounding: Rounding) -> Signs {
-  proved require not rounding.is_nearest()
-
+inline fn SignedDivisor.signs(self, direction: Direction) -> Signs {
   size = magnitude(@value)
-  way = @mirrored(rounding)
   Signs {
-    bias_if_positive: size.minus(one<T.Bits>()).unless(way is not :ceiling).to_u128(),
-    bias_if_negative: (if way is :floor { size } else { one<T.Bits>() }).to_u128(),
+    bias_if_positive: size.minus(one<T.Bits>()).unless(direction is not :ceiling).to_u128(),
+    bias_if_negative: (if direction is :floor { size } else { one<T.Bits>() }).to_u128(),
     is_divisor_negative: @value < zero<T>(),
     has_ties_to_even: false,
-    rounding: proof_only(way),
+    rounding: proof_only(direction),
   }
 }
 

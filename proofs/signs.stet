@@ -66,12 +66,7 @@ proof fn stepping_rounds(x: Int, by: Int, rounding: Rounding, step: Int) {
 proof fn mirroring_is_exact(x: Int, by: Int, rounding: Rounding) {
   require by != 0
 
-  spec mirror = match rounding {
-    :floor => Rounding.ceiling
-    :ceiling => Rounding.floor
-    else => rounding
-  }
-
+  spec mirror = rounding.opposite()
   claim if by < 0 {
     true_quotient(x, by, rounding) == -true_quotient(x, -by, mirror)
   }
