@@ -18,6 +18,7 @@ import ./words {
 }
 
 part directions
+part promises
 part unsigned
 part signed
 part nearest

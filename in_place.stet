@@ -19,30 +19,13 @@ pub fn UnsignedDivisor.quotients_in_place(
 // Replaces each value with its quotient. If one doesn't fit, it changes nothing.
 pub fn SignedDivisor.quotients_in_place(self, edit values: [T], rounding: Rounding = :toward_zero)
     fails OverflowAt {
-  claim fails == any x in old values {
-    not fits<T>(true_quotient(x.number(), @value.number(), rounding))
-  }
-
-  claim if fails OverflowAt { index } {
-    index < values.size
-      and not fits<T>(true_quotient(values[index].number(), @value.number(), rounding))
-      and every x in values[..index] {
-        fits<T>(true_quotient(x.number(), @value.number(), rounding))
-      }
-  }
-
-  claim if succeeds {
-    every i, x in old values {
-      values[i].number() == true_quotient(x.number(), @value.number(), rounding)
-    }
-  }
-
+  claim if succeeds { @are_quotients(values, old values, rounding) }
+  claim if fails OverflowAt { index } { @overflows_at(index, values, rounding) }
   claim if fails { values == old values }
 
   // Without this step the proof takes a long search, which every importer would repeat.
   prove every x in values {
-    fits<T>(true_quotient(x.number(), @value.number(), rounding))
-      == not (@is_minus_one() and x == least<T>())
+    @can_divide(x, rounding) == not (@is_minus_one() and x == least<T>())
   } by {
     mirroring_is_exact(x.number(), @value.number(), rounding)
     quotient_is_no_larger(x.number(), absolute(@value.number()), @mirrored(rounding))
@@ -58,19 +41,8 @@ pub fn SignedDivisor.quotients_in_place(self, edit values: [T], rounding: Roundi
 // Replaces each value with its multiple. If one doesn't fit, it changes nothing.
 pub fn UnsignedDivisor.snap_each_in_place(self, edit values: [T], rounding: Rounding = :toward_zero)
     fails MultipleOverflowAt {
-  claim fails == any x in old values { not @can_snap(x, rounding) }
-  claim if fails MultipleOverflowAt { index } {
-    index < values.size
-      and not @can_snap(values[index], rounding)
-      and every x in values[..index] { @can_snap(x, rounding) }
-  }
-
-  claim if succeeds {
-    every i, x in old values {
-      values[i].number() == true_multiple(x.number(), @value.number(), rounding)
-    }
-  }
-
+  claim if succeeds { @are_multiples(values, old values, rounding) }
+  claim if fails MultipleOverflowAt { index } { @snap_overflows_at(index, values, rounding) }
   claim if fails { values == old values }
 
   @limits(rounding).refuse_outside(values, find_outside)
@@ -80,19 +52,8 @@ pub fn UnsignedDivisor.snap_each_in_place(self, edit values: [T], rounding: Roun
 // Replaces each value with its multiple. If one doesn't fit, it changes nothing.
 pub fn SignedDivisor.snap_each_in_place(self, edit values: [T], rounding: Rounding = :toward_zero)
     fails MultipleOverflowAt {
-  claim fails == any x in old values { not @can_snap(x, rounding) }
-  claim if fails MultipleOverflowAt { index } {
-    index < values.size
-      and not @can_snap(values[index], rounding)
-      and every x in values[..index] { @can_snap(x, rounding) }
-  }
-
-  claim if succeeds {
-    every i, x in old values {
-      values[i].number() == true_multiple(x.number(), @value.number(), rounding)
-    }
-  }
-
+  claim if succeeds { @are_multiples(values, old values, rounding) }
+  claim if fails MultipleOverflowAt { index } { @snap_overflows_at(index, values, rounding) }
   claim if fails { values == old values }
 
   @limits(rounding).refuse_outside(values, find_outside)

@@ -13,10 +13,6 @@ spec fn Limits.allow(self, x: T) -> Bool {
   @is_whole_type or @low.number() <= x.number() <= @high.number()
 }
 
-spec fn Limits.refuse_first(self, values: [T], index: Size) -> Bool {
-  index < values.size and not @allow(values[index]) and every x in values[..index] { @allow(x) }
-}
-
 // `find` is `find_outside`, or `find_outside_in_pieces` for a call that may use every core.
 inline fn Limits.refuse_outside(self, values: [T], find: fn([T], T, T) -> Size?)
     fails MultipleOverflowAt {
@@ -24,7 +20,7 @@ inline fn Limits.refuse_outside(self, values: [T], find: fn([T], T, T) -> Size?)
     every x in values { @allow(x) }
   }
 
-  claim if fails MultipleOverflowAt { index } { @refuse_first(values, index) }
+  claim if fails MultipleOverflowAt { index } { is_first_refused(index, values, x => @allow(x)) }
 
   if @is_whole_type { return }
   if find(values, @low, @high) is some(index) { fail MultipleOverflowAt { index } }

@@ -161,7 +161,7 @@ simd fn SignedDivisor.nearest_quotients_into(self, values: [T], edit out: [T], r
   require out.size == values.size
   proved require rounding.is_nearest()
   claim every i, x in values {
-    not fits<T>(true_quotient(x.number(), @value.number(), rounding))
+    not @can_divide(x, rounding)
       or out[i].number() == true_quotient(x.number(), @value.number(), rounding)
   }
 

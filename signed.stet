@@ -58,7 +58,7 @@ pub inline fn SignedDivisor.new(value: T) -> SignedDivisor<T> fails ZeroDivisor 
 // Returns x divided by the divisor. It fails only for the least value of T divided by -1.
 pub inline fn SignedDivisor.quotient(self, x: T, rounding: Rounding = :toward_zero) -> T
     fails Overflow {
-  claim fails == not fits<T>(true_quotient(x.number(), @value.number(), rounding))
+  claim fails == not @can_divide(x, rounding)
   claim if succeeds {
     result.number() == true_quotient(x.number(), @value.number(), rounding)
   }

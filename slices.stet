@@ -123,24 +123,8 @@ pub fn SignedDivisor.quotients_into(
   rounding: Rounding = :toward_zero,
 ) fails OverflowAt {
   require out.size == values.size
-  claim fails == any x in values {
-    not fits<T>(true_quotient(x.number(), @value.number(), rounding))
-  }
-
-  claim if fails OverflowAt { index } {
-    index < values.size
-      and not fits<T>(true_quotient(values[index].number(), @value.number(), rounding))
-      and every x in values[..index] {
-        fits<T>(true_quotient(x.number(), @value.number(), rounding))
-      }
-  }
-
-  claim if succeeds {
-    every i, x in values {
-      out[i].number() == true_quotient(x.number(), @value.number(), rounding)
-    }
-  }
-
+  claim if succeeds { @are_quotients(out, values, rounding) }
+  claim if fails OverflowAt { index } { @overflows_at(index, values, rounding) }
   claim if fails { out == old out }
 
   @refuse_overflow(values)
@@ -160,7 +144,7 @@ simd fn SignedDivisor.wrapping_quotients_into(
 ) {
   require out.size == values.size
   claim every i, x in values {
-    not fits<T>(true_quotient(x.number(), @value.number(), rounding))
+    not @can_divide(x, rounding)
       or out[i].number() == true_quotient(x.number(), @value.number(), rounding)
   }
 
@@ -168,8 +152,7 @@ simd fn SignedDivisor.wrapping_quotients_into(
   direction: Direction = @mirrored(rounding)
 
   prove every x in values {
-    fits<T>(true_quotient(x.number(), @value.number(), rounding))
-        == not (@is_minus_one() and x == least<T>())
+    @can_divide(x, rounding) == not (@is_minus_one() and x == least<T>())
       and true_quotient(x.number(), @value.number(), rounding)
         == (if @value.number() < 0 { -1 } else { 1 })
           * true_quotient(x.number(), absolute(@value.number()), @mirrored(rounding))
@@ -242,29 +225,11 @@ pub simd fn SignedDivisor.remainders_into(
 // Returns each value's quotient, in a new list.
 pub fn SignedDivisor.quotients(self, values: [T], rounding: Rounding = :toward_zero) -> List<T>
     fails OverflowAt {
-  claim fails == any x in values {
-    not fits<T>(true_quotient(x.number(), @value.number(), rounding))
-  }
-
-  claim if fails OverflowAt { index } {
-    index < values.size
-      and not fits<T>(true_quotient(values[index].number(), @value.number(), rounding))
-      and every x in values[..index] {
-        fits<T>(true_quotient(x.number(), @value.number(), rounding))
-      }
-  }
-
-  claim if succeeds { result.size == values.size }
-  claim if succeeds {
-    every i, x in values {
-      result[i].number() == true_quotient(x.number(), @value.number(), rounding)
-    }
-  }
+  claim if succeeds { @are_quotients(result, values, rounding) }
+  claim if fails OverflowAt { index } { @overflows_at(index, values, rounding) }
 
   @refuse_overflow(values)
-  prove every x in values {
-    fits<T>(true_quotient(x.number(), @value.number(), rounding))
-  }
+  prove every x in values { @can_divide(x, rounding) }
 
   new_list(
     values,

@@ -9,19 +9,8 @@ pub fn UnsignedDivisor.snap_each_into(
   rounding: Rounding = :toward_zero,
 ) fails MultipleOverflowAt {
   require out.size == values.size
-  claim fails == any x in values { not @can_snap(x, rounding) }
-  claim if fails MultipleOverflowAt { index } {
-    index < values.size
-      and not @can_snap(values[index], rounding)
-      and every x in values[..index] { @can_snap(x, rounding) }
-  }
-
-  claim if succeeds {
-    every i, x in values {
-      out[i].number() == true_multiple(x.number(), @value.number(), rounding)
-    }
-  }
-
+  claim if succeeds { @are_multiples(out, values, rounding) }
+  claim if fails MultipleOverflowAt { index } { @snap_overflows_at(index, values, rounding) }
   claim if fails { out == old out }
 
   @limits(rounding).refuse_outside(values, find_outside)
@@ -31,19 +20,8 @@ pub fn UnsignedDivisor.snap_each_into(
 // Returns each value's multiple, in a new list.
 pub fn UnsignedDivisor.snap_each(self, values: [T], rounding: Rounding = :toward_zero) -> List<T>
     fails MultipleOverflowAt {
-  claim fails == any x in values { not @can_snap(x, rounding) }
-  claim if fails MultipleOverflowAt { index } {
-    index < values.size
-      and not @can_snap(values[index], rounding)
-      and every x in values[..index] { @can_snap(x, rounding) }
-  }
-
-  claim if succeeds { result.size == values.size }
-  claim if succeeds {
-    every i, x in values {
-      result[i].number() == true_multiple(x.number(), @value.number(), rounding)
-    }
-  }
+  claim if succeeds { @are_multiples(result, values, rounding) }
+  claim if fails MultipleOverflowAt { index } { @snap_overflows_at(index, values, rounding) }
 
   @limits(rounding).refuse_outside(values, find_outside_in_pieces)
   prove every x in values { @can_snap(x, rounding) }
@@ -103,19 +81,8 @@ pub fn SignedDivisor.snap_each_into(
   rounding: Rounding = :toward_zero,
 ) fails MultipleOverflowAt {
   require out.size == values.size
-  claim fails == any x in values { not @can_snap(x, rounding) }
-  claim if fails MultipleOverflowAt { index } {
-    index < values.size
-      and not @can_snap(values[index], rounding)
-      and every x in values[..index] { @can_snap(x, rounding) }
-  }
-
-  claim if succeeds {
-    every i, x in values {
-      out[i].number() == true_multiple(x.number(), @value.number(), rounding)
-    }
-  }
-
+  claim if succeeds { @are_multiples(out, values, rounding) }
+  claim if fails MultipleOverflowAt { index } { @snap_overflows_at(index, values, rounding) }
   claim if fails { out == old out }
 
   @limits(rounding).refuse_outside(values, find_outside)
@@ -125,19 +92,8 @@ pub fn SignedDivisor.snap_each_into(
 // Returns each value's multiple, in a new list.
 pub fn SignedDivisor.snap_each(self, values: [T], rounding: Rounding = :toward_zero) -> List<T>
     fails MultipleOverflowAt {
-  claim fails == any x in values { not @can_snap(x, rounding) }
-  claim if fails MultipleOverflowAt { index } {
-    index < values.size
-      and not @can_snap(values[index], rounding)
-      and every x in values[..index] { @can_snap(x, rounding) }
-  }
-
-  claim if succeeds { result.size == values.size }
-  claim if succeeds {
-    every i, x in values {
-      result[i].number() == true_multiple(x.number(), @value.number(), rounding)
-    }
-  }
+  claim if succeeds { @are_multiples(result, values, rounding) }
+  claim if fails MultipleOverflowAt { index } { @snap_overflows_at(index, values, rounding) }
 
   @limits(rounding).refuse_outside(values, find_outside_in_pieces)
   prove every x in values { @can_snap(x, rounding) }

@@ -39,12 +39,3 @@ pub inline fn SignedDivisor.snap(self, x: T, rounding: Rounding = :toward_zero) 
   if (rounding is not :toward_zero) & has_wrapped { fail MultipleOverflow {} }
   multiple
 }
-
-// Whether the multiple that x is rounded to fits in T.
-pub spec fn UnsignedDivisor.can_snap(self, x: T, rounding: Rounding) -> Bool {
-  0 <= true_multiple(x.number(), @value.number(), rounding) < 1 << T.bits
-}
-
-pub spec fn SignedDivisor.can_snap(self, x: T, rounding: Rounding) -> Bool {
-  fits<T>(true_multiple(x.number(), @value.number(), rounding))
-}
