@@ -296,41 +296,12 @@ pub inline fn answer_each<T: Word, R: Plain + Equal>(
   }
 
   match by.length {
-    :tiny => answer_by_length(by, :tiny, job, values, edit out, convert)
-    :short => answer_by_length(by, :short, job, values, edit out, convert)
-    :one_digit => answer_by_length(by, :one_digit, job, values, edit out, convert)
-    :middle => answer_by_length(by, :middle, job, values, edit out, convert)
-    else => answer_by_length(by, :long, job, values, edit out, convert)
+    :tiny => answer_rows(Spread.new(by, :tiny), job, values, edit out, convert)
+    :short => answer_rows(Spread.new(by, :short), job, values, edit out, convert)
+    :one_digit => answer_rows(Spread.new(by, :one_digit), job, values, edit out, convert)
+    :middle => answer_rows(Spread.new(by, :middle), job, values, edit out, convert)
+    else => answer_rows(Spread.new(by, :long), job, values, edit out, convert)
   }
-}
-
-// The same with the divisor's length as a literal, so that the loop has just that length's steps.
-inline fn answer_by_length<T: Word, R: Plain + Equal>(
-  by: Reciprocal,
-  length: Length,
-  job: Job,
-  values: [T],
-  edit out: [R],
-  convert: fn(U128) -> R,
-) {
-  require out.size == values.size
-  proved require length == by.length and job.suits(by.divisor.value())
-  claim every i, x in values {
-    out[i] == convert(job.true_answer(by.divisor.value(), x.to_u128()))
-  }
-
-  // Without a copy in each lane, the compiler wouldn't use vectors to multiply by this.
-  var multipliers = Digits<8>.new()
-  for k in 0..8 { multipliers.put(k, by.multiplier) }
-
-  answer_rows(
-    by.divisor,
-    job,
-    values,
-    edit out,
-    convert,
-    (edit ring, at) => answer_row(by, multipliers, length, job, edit ring, at),
-  )
 }
 
 // Writes each value's answer by a power of two to the same position in `out`.
@@ -341,30 +312,22 @@ pub inline fn answer_each_by_power<T: Word>(by: Power, job: Job, values: [T], ed
     out[i] == T.from_u128(job.true_answer(by.divisor.value(), x.to_u128()))
   }
 
-  answer_rows(
-    by.divisor,
-    job,
-    values,
-    edit out,
-    n => T.from_u128(n),
-    (edit ring, at) => answer_row_by_power(by, job, edit ring, at),
-  )
+  answer_rows(by, job, values, edit out, n => T.from_u128(n))
 }
 
 // A vector can't load an i128, so the values pass through a ring of four rows. Each is put there
 // three rows early and taken out one row late, since loading what was just stored in pieces of
-// another size means a wait. In between, `answer` replaces the row at a position with its answers.
-inline fn answer_rows<T: Word, R: Plain + Equal>(
-  by: U128,
+// another size means a wait.
+inline fn answer_rows<D: RowDivisor, T: Word, R: Plain + Equal>(
+  by: D,
   job: Job,
   values: [T],
   edit out: [R],
   convert: fn(U128) -> R,
-  answer: fn(edit Digits<32>, Size),
 ) {
   require out.size == values.size
-  proved require by.value() > 0
-  claim every i, x in values { out[i] == convert(job.true_answer(by.value(), x.to_u128())) }
+  proved require by.number() > 0 and job.suits(by.number())
+  claim every i, x in values { out[i] == convert(job.true_answer(by.number(), x.to_u128())) }
 
   var ring = Digits<32>.new()
   for i in 0..min(24, values.size) {
@@ -376,11 +339,11 @@ inline fn answer_rows<T: Word, R: Plain + Equal>(
   for row in 0..(values.size + 7) / 8 {
     // The row before this one is answered but still in the ring, which also has the next three.
     invariant every i in 0..row * 8 - 8 {
-      out[i] == convert(job.true_answer(by.value(), values[i].to_u128()))
+      out[i] == convert(job.true_answer(by.number(), values[i].to_u128()))
     }
 
     invariant every i in max(row * 8 - 8, 0)..min(row * 8, values.size) {
-      ring.at(i % 32) == job.true_answer(by.value(), values[i].to_u128())
+      ring.at(i % 32) == job.true_answer(by.number(), values[i].to_u128())
     }
 
     invariant every i in row * 8..min(row * 8 + 24, values.size) {
@@ -393,7 +356,7 @@ inline fn answer_rows<T: Word, R: Plain + Equal>(
       out.prefetch(ahead)
     }
 
-    answer(edit ring, here)
+    by.answer_row(job, edit ring, here)
     if row > 0 { store_row(ring, spare, edit out, at - 8, convert) }
     load_row(values, at + 24, edit ring, spare)
   }
@@ -407,65 +370,85 @@ spec fn is_answered(
   was: Digits<32>,
   now: Digits<32>,
   job: Job,
-  by: U128,
+  by: Int,
   start: Int,
   end: Int,
 ) -> Bool {
-  every i in 0..32 {
-    now.at(i) == if start <= i < end { job.true_answer(by.value(), was.at(i)) } else { was.at(i) }
+  by > 0 and every i in 0..32 {
+    now.at(i) == if start <= i < end { job.true_answer(by, was.at(i)) } else { was.at(i) }
   }
 }
 
-// Replaces eight values with their answers. As one loop, this would get slower multiplications.
-inline fn answer_row(
+// A divisor that the ring's rows can be divided by. If the ring took a closure instead, every
+// importer would prove it again for each job and length, which takes minutes.
+trait RowDivisor: Plain {
+  spec number(self) -> Int
+
+  // Replaces eight values with their answers.
+  answer_row(self, job: Job, edit ring: Digits<32>, at: Size)
+    require at + 8 <= 32
+    proved require job.suits(@number())
+    claim is_answered(old ring, ring, job, @number(), at, at + 8)
+}
+
+// A reciprocal that's spread over the lanes.
+type Spread {
   by: Reciprocal,
-  multipliers: Digits<8>,
-  length: Length,
-  job: Job,
-  edit ring: Digits<32>,
-  at: Size,
-) {
-  require at + 8 <= 32
-  proved require length == by.length and job.suits(by.divisor.value())
-  proved require every k in 0..8 { multipliers.at(k) == by.multiplier }
-  claim is_answered(old ring, ring, job, by.divisor, at, at + 8)
+  length: Length,          // It's given as a literal, so that a loop has just that length's steps.
+  multipliers: Digits<8>,  // Without a copy in each lane, the compiler wouldn't use vectors.
+}
+  claim @length == @by.length and every k in 0..8 { @multipliers.at(k) == @by.multiplier }
 
-  is_narrow = length.is_narrow()
-  proof estimates.length_suits_divisor(by, length)
-  var sizes = Digits<8>.new(), scaled = Digits<8>.new()
-  for k in 0..8 {
-    invariant every j in 0..k { sizes.at(j) == job.size_of(is_narrow, ring.at(at + j)) }
+inline fn Spread.new(by: Reciprocal, length: Length) -> Spread {
+  proved require length == by.length
 
-    sizes.put(k, job.size_of(is_narrow, ring.at(at + k)))
-  }
+  var multipliers = Digits<8>.new()
+  for k in 0..8 { multipliers.put(k, by.multiplier) }
+  Spread { by, length, multipliers }
+}
 
-  for k in 0..8 {
-    invariant every j in 0..k { length.is_close(scaled.at(j), sizes.at(j), by.multiplier) }
+Spread is RowDivisor {
+  spec fn number(self) -> Int { @by.divisor.value() }
 
-    scaled.put(k, length.scale(sizes.at(k), multipliers.at(k)))
-  }
+  // As one loop, this would get slower multiplications.
+  inline fn answer_row(self, job: Job, edit ring: Digits<32>, at: Size) {
+    is_narrow = @length.is_narrow()
+    proof estimates.length_suits_divisor(@by, @length)
+    var sizes = Digits<8>.new(), scaled = Digits<8>.new()
+    for k in 0..8 {
+      invariant every j in 0..k { sizes.at(j) == job.size_of(is_narrow, ring.at(at + j)) }
 
-  for k in 0..8 {
-    invariant is_answered(old ring, ring, job, by.divisor, at, at + k)
+      sizes.put(k, job.size_of(is_narrow, ring.at(at + k)))
+    }
 
-    x = ring.at(at + k)
-    (quotient, rest) = by.divide(length, job.size_of(is_narrow, x), scaled.at(k))
-    ring.put(at + k, job.answer(is_narrow, by.divisor, x, quotient, rest))
+    for k in 0..8 {
+      invariant every j in 0..k { @length.is_close(scaled.at(j), sizes.at(j), @by.multiplier) }
+
+      scaled.put(k, @length.scale(sizes.at(k), @multipliers.at(k)))
+    }
+
+    for k in 0..8 {
+      invariant is_answered(old ring, ring, job, @by.divisor.value(), at, at + k)
+
+      x = ring.at(at + k)
+      (quotient, rest) = @by.divide(@length, job.size_of(is_narrow, x), scaled.at(k))
+      ring.put(at + k, job.answer(is_narrow, @by.divisor, x, quotient, rest))
+    }
   }
 }
 
-// The same by a power of two, which has one loop whatever its length.
-inline fn answer_row_by_power(by: Power, job: Job, edit ring: Digits<32>, at: Size) {
-  require at + 8 <= 32
-  proved require job.suits(by.divisor.value())
-  claim is_answered(old ring, ring, job, by.divisor, at, at + 8)
+Power is RowDivisor {
+  spec fn number(self) -> Int { @divisor.value() }
 
-  for k in 0..8 {
-    invariant is_answered(old ring, ring, job, by.divisor, at, at + k)
+  inline fn answer_row(self, job: Job, edit ring: Digits<32>, at: Size) {
+    is_narrow = false  // One loop serves every power.
+    for k in 0..8 {
+      invariant is_answered(old ring, ring, job, @divisor.value(), at, at + k)
 
-    x = ring.at(at + k)
-    (quotient, rest) = by.divide(job.size_of(false, x))
-    ring.put(at + k, job.answer(false, by.divisor, x, quotient, rest))
+      x = ring.at(at + k)
+      (quotient, rest) = @divide(job.size_of(is_narrow, x))
+      ring.put(at + k, job.answer(is_narrow, @divisor, x, quotient, rest))
+    }
   }
 }
 
