@@ -35,28 +35,23 @@ spec fn SignedDivisor.snap_overflows_at(self, i: Size, values: [T], rounding: Ro
   is_first_refused(i, values, x => @can_snap(x, rounding))
 }
 
-// These say that every value's answer fits, and is at the same position in `out`.
+// These say that every value's answer fits, and is at the same position in `out`. Without `inline`,
+// the 128-bit proofs take a long search, which every importer would repeat.
 
-spec fn SignedDivisor.are_quotients(self, out: [T], values: [T], rounding: Rounding) -> Bool {
-  out.size == values.size
-    and (every x in values { @can_divide(x, rounding) })
-    and every i, x in values {
-      out[i].number() == true_quotient(x.number(), @value.number(), rounding)
-    }
+inline spec fn SignedDivisor.are_quotients(self, out: [T], xs: [T], rounding: Rounding) -> Bool {
+  out.size == xs.size and (every x in xs { @can_divide(x, rounding) }) and every i, x in xs {
+    out[i].number() == true_quotient(x.number(), @value.number(), rounding)
+  }
 }
 
-spec fn UnsignedDivisor.are_multiples(self, out: [T], values: [T], rounding: Rounding) -> Bool {
-  out.size == values.size
-    and (every x in values { @can_snap(x, rounding) })
-    and every i, x in values {
-      out[i].number() == true_multiple(x.number(), @value.number(), rounding)
-    }
+inline spec fn UnsignedDivisor.are_multiples(self, out: [T], xs: [T], rounding: Rounding) -> Bool {
+  out.size == xs.size and (every x in xs { @can_snap(x, rounding) }) and every i, x in xs {
+    out[i].number() == true_multiple(x.number(), @value.number(), rounding)
+  }
 }
 
-spec fn SignedDivisor.are_multiples(self, out: [T], values: [T], rounding: Rounding) -> Bool {
-  out.size == values.size
-    and (every x in values { @can_snap(x, rounding) })
-    and every i, x in values {
-      out[i].number() == true_multiple(x.number(), @value.number(), rounding)
-    }
+inline spec fn SignedDivisor.are_multiples(self, out: [T], xs: [T], rounding: Rounding) -> Bool {
+  out.size == xs.size and (every x in xs { @can_snap(x, rounding) }) and every i, x in xs {
+    out[i].number() == true_multiple(x.number(), @value.number(), rounding)
+  }
 }
