@@ -20,6 +20,11 @@ inline fn takes_any_rows<T: Word>(form: Form, rounding: Rounding, values: [T]) -
 // These test the slice's length again, since a power's rows start sooner where that's known.
 inline fn UnsignedDivisor.answer_in_rows(self, job: Job, values: [T], edit out: [T]) {
   require out.size == values.size
+  proved require takes_wide_rows(@form, values) or takes_power_rows(@form, values)
+  proved require job.suits(@value.number())
+  claim every i, x in values {
+    out[i] == T.from_u128(job.true_answer(@value.number(), x.to_u128()))
+  }
 
   if takes_power_rows(@form, values) {
     return answer_each_by_power(@power(), job, values, edit out)
@@ -30,6 +35,11 @@ inline fn UnsignedDivisor.answer_in_rows(self, job: Job, values: [T], edit out: 
 
 inline fn SignedDivisor.answer_in_rows(self, job: Job, values: [T], edit out: [T]) {
   require out.size == values.size
+  proved require takes_wide_rows(@form, values) or takes_power_rows(@form, values)
+  proved require job.suits(absolute(@value.number()))
+  claim every i, x in values {
+    out[i] == T.from_u128(job.true_answer(absolute(@value.number()), x.to_u128()))
+  }
 
   if takes_power_rows(@form, values) {
     return answer_each_by_power(@power(), job, values, edit out)
