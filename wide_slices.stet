@@ -17,35 +17,39 @@ inline fn takes_any_rows<T: Word>(form: Form, rounding: Rounding, values: [T]) -
   takes_wide_rows(form, values) or (rounding.is_nearest() and takes_power_rows(form, values))
 }
 
-// These test the slice's length again, since a power's rows start sooner where that's known.
+// These only write to a slice that takes one kind of row or the other. That can't be a requirement,
+// since a narrower type could never meet it. Testing the length here also starts the rows sooner.
+
 inline fn UnsignedDivisor.answer_in_rows(self, job: Job, values: [T], edit out: [T]) {
   require out.size == values.size
-  proved require takes_wide_rows(@form, values) or takes_power_rows(@form, values)
   proved require job.suits(@value.number())
-  claim every i, x in values {
-    out[i] == T.from_u128(job.true_answer(@value.number(), x.to_u128()))
+  claim if takes_wide_rows(@form, values) or takes_power_rows(@form, values) {
+    every i, x in values {
+      out[i] == T.from_u128(job.true_answer(@value.number(), x.to_u128()))
+    }
   }
 
-  if takes_power_rows(@form, values) {
-    return answer_each_by_power(@power(), job, values, edit out)
+  if takes_wide_rows(@form, values) {
+    answer_each(@reciprocal(), job, values, edit out, n => T.from_u128(n))
+  } else if takes_power_rows(@form, values) {
+    answer_each_by_power(@power(), job, values, edit out)
   }
-
-  answer_each(@reciprocal(), job, values, edit out, n => T.from_u128(n))
 }
 
 inline fn SignedDivisor.answer_in_rows(self, job: Job, values: [T], edit out: [T]) {
   require out.size == values.size
-  proved require takes_wide_rows(@form, values) or takes_power_rows(@form, values)
   proved require job.suits(absolute(@value.number()))
-  claim every i, x in values {
-    out[i] == T.from_u128(job.true_answer(absolute(@value.number()), x.to_u128()))
+  claim if takes_wide_rows(@form, values) or takes_power_rows(@form, values) {
+    every i, x in values {
+      out[i] == T.from_u128(job.true_answer(absolute(@value.number()), x.to_u128()))
+    }
   }
 
-  if takes_power_rows(@form, values) {
-    return answer_each_by_power(@power(), job, values, edit out)
+  if takes_wide_rows(@form, values) {
+    answer_each(@reciprocal(), job, values, edit out, n => T.from_u128(n))
+  } else if takes_power_rows(@form, values) {
+    answer_each_by_power(@power(), job, values, edit out)
   }
-
-  answer_each(@reciprocal(), job, values, edit out, n => T.from_u128(n))
 }
 
 fn UnsignedDivisor.reciprocal(self) -> Reciprocal {
