@@ -296,11 +296,11 @@ pub inline fn answer_each<T: Word, R: Plain + Equal>(
   }
 
   match by.length {
-    :tiny => answer_rows(Spread.new(by, :tiny), job, values, edit out, convert)
-    :short => answer_rows(Spread.new(by, :short), job, values, edit out, convert)
-    :one_digit => answer_rows(Spread.new(by, :one_digit), job, values, edit out, convert)
-    :middle => answer_rows(Spread.new(by, :middle), job, values, edit out, convert)
-    else => answer_rows(Spread.new(by, :long), job, values, edit out, convert)
+    :tiny => answer_rows(:spread(Spread.new(by, :tiny)), job, values, edit out, convert)
+    :short => answer_rows(:spread(Spread.new(by, :short)), job, values, edit out, convert)
+    :one_digit => answer_rows(:spread(Spread.new(by, :one_digit)), job, values, edit out, convert)
+    :middle => answer_rows(:spread(Spread.new(by, :middle)), job, values, edit out, convert)
+    else => answer_rows(:spread(Spread.new(by, :long)), job, values, edit out, convert)
   }
 }
 
@@ -312,14 +312,14 @@ pub inline fn answer_each_by_power<T: Word>(by: Power, job: Job, values: [T], ed
     out[i] == T.from_u128(job.true_answer(by.divisor.value(), x.to_u128()))
   }
 
-  answer_rows(by, job, values, edit out, n => T.from_u128(n))
+  answer_rows(:power(by), job, values, edit out, n => T.from_u128(n))
 }
 
 // A vector can't load an i128, so the values pass through a ring of four rows. Each is put there
 // three rows early and taken out one row late, since loading what was just stored in pieces of
 // another size means a wait.
-inline fn answer_rows<D: RowDivisor, T: Word, R: Plain + Equal>(
-  by: D,
+inline fn answer_rows<T: Word, R: Plain + Equal>(
+  by: RowDivisor,
   job: Job,
   values: [T],
   edit out: [R],
@@ -379,16 +379,28 @@ spec fn is_answered(
   }
 }
 
-// A divisor that the ring's rows can be divided by. If the ring took a closure instead, every
-// importer would prove it again for each job and length, which takes minutes.
-trait RowDivisor: Plain {
-  spec number(self) -> Int
+// What the ring's rows are divided by. If the ring took a closure instead, every importer would
+// prove it again for each job and length. With a trait, the slice calls would stop inlining small
+// helpers.
+type RowDivisor = spread(Spread) | power(Power)
 
-  // Replaces eight values with their answers.
-  answer_row(self, job: Job, edit ring: Digits<32>, at: Size)
-    require at + 8 <= 32
-    proved require job.suits(@number())
-    claim is_answered(old ring, ring, job, @number(), at, at + 8)
+spec fn RowDivisor.number(self) -> Int {
+  match self {
+    :spread(spread) => spread.by.divisor.value()
+    :power(power) => power.divisor.value()
+  }
+}
+
+// Replaces eight values with their answers.
+inline fn RowDivisor.answer_row(self, job: Job, edit ring: Digits<32>, at: Size) {
+  require at + 8 <= 32
+  proved require job.suits(@number())
+  claim is_answered(old ring, ring, job, @number(), at, at + 8)
+
+  match self {
+    :spread(spread) => spread.answer_row(job, edit ring, at)
+    :power(power) => answer_row_by_power(power, job, edit ring, at)
+  }
 }
 
 // A reciprocal that's spread over the lanes.
@@ -407,48 +419,48 @@ inline fn Spread.new(by: Reciprocal, length: Length) -> Spread {
   Spread { by, length, multipliers }
 }
 
-Spread is RowDivisor {
-  spec fn number(self) -> Int { @by.divisor.value() }
+// As one loop, this would get slower multiplications.
+inline fn Spread.answer_row(self, job: Job, edit ring: Digits<32>, at: Size) {
+  require at + 8 <= 32
+  proved require job.suits(@by.divisor.value())
+  claim is_answered(old ring, ring, job, @by.divisor.value(), at, at + 8)
 
-  // As one loop, this would get slower multiplications.
-  inline fn answer_row(self, job: Job, edit ring: Digits<32>, at: Size) {
-    is_narrow = @length.is_narrow()
-    proof estimates.length_suits_divisor(@by, @length)
-    var sizes = Digits<8>.new(), scaled = Digits<8>.new()
-    for k in 0..8 {
-      invariant every j in 0..k { sizes.at(j) == job.size_of(is_narrow, ring.at(at + j)) }
+  is_narrow = @length.is_narrow()
+  proof estimates.length_suits_divisor(@by, @length)
+  var sizes = Digits<8>.new(), scaled = Digits<8>.new()
+  for k in 0..8 {
+    invariant every j in 0..k { sizes.at(j) == job.size_of(is_narrow, ring.at(at + j)) }
 
-      sizes.put(k, job.size_of(is_narrow, ring.at(at + k)))
-    }
+    sizes.put(k, job.size_of(is_narrow, ring.at(at + k)))
+  }
 
-    for k in 0..8 {
-      invariant every j in 0..k { @length.is_close(scaled.at(j), sizes.at(j), @by.multiplier) }
+  for k in 0..8 {
+    invariant every j in 0..k { @length.is_close(scaled.at(j), sizes.at(j), @by.multiplier) }
 
-      scaled.put(k, @length.scale(sizes.at(k), @multipliers.at(k)))
-    }
+    scaled.put(k, @length.scale(sizes.at(k), @multipliers.at(k)))
+  }
 
-    for k in 0..8 {
-      invariant is_answered(old ring, ring, job, @by.divisor.value(), at, at + k)
+  for k in 0..8 {
+    invariant is_answered(old ring, ring, job, @by.divisor.value(), at, at + k)
 
-      x = ring.at(at + k)
-      (quotient, rest) = @by.divide(@length, job.size_of(is_narrow, x), scaled.at(k))
-      ring.put(at + k, job.answer(is_narrow, @by.divisor, x, quotient, rest))
-    }
+    x = ring.at(at + k)
+    (quotient, rest) = @by.divide(@length, job.size_of(is_narrow, x), scaled.at(k))
+    ring.put(at + k, job.answer(is_narrow, @by.divisor, x, quotient, rest))
   }
 }
 
-Power is RowDivisor {
-  spec fn number(self) -> Int { @divisor.value() }
+inline fn answer_row_by_power(by: Power, job: Job, edit ring: Digits<32>, at: Size) {
+  require at + 8 <= 32
+  proved require job.suits(by.divisor.value())
+  claim is_answered(old ring, ring, job, by.divisor.value(), at, at + 8)
 
-  inline fn answer_row(self, job: Job, edit ring: Digits<32>, at: Size) {
-    is_narrow = false  // One loop serves every power.
-    for k in 0..8 {
-      invariant is_answered(old ring, ring, job, @divisor.value(), at, at + k)
+  is_narrow = false  // One loop serves every power.
+  for k in 0..8 {
+    invariant is_answered(old ring, ring, job, by.divisor.value(), at, at + k)
 
-      x = ring.at(at + k)
-      (quotient, rest) = @divide(job.size_of(is_narrow, x))
-      ring.put(at + k, job.answer(is_narrow, @divisor, x, quotient, rest))
-    }
+    x = ring.at(at + k)
+    (quotient, rest) = by.divide(job.size_of(is_narrow, x))
+    ring.put(at + k, job.answer(is_narrow, by.divisor, x, quotient, rest))
   }
 }
 
