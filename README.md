@@ -252,6 +252,9 @@ better. From 32 values, the nearest roundings by a power of two use vectors too,
 If you add a call, add it to proved.stet, tests/divisions/calls.stet and tests/importers/ too. The
 proofs that no call panics or allocates cover just the calls that proved.stet makes.
 
+Every importer repeats the proofs without proofs/found/, so a proof has to be quick as well as pass.
+That's why some steps stay that `stet prove --prune` would remove.
+
 ### The scripts
 | In test/ | In slow/ | What they check |
 |-|-|-|

@@ -456,6 +456,7 @@ inline fn answer_row_by_power(by: Power, job: Job, edit ring: Digits<32>, at: Si
 
   is_narrow = false  // One loop serves every power.
   for k in 0..8 {
+    // The lanes before this one are answered, and the rest of the ring is as it was.
     invariant is_answered(old ring, ring, job, by.divisor.value(), at, at + k)
 
     x = ring.at(at + k)
